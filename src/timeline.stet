@@ -1,0 +1,54 @@
+// Events in the order in which they happened, whatever order they arrived in.
+import ./units { Instant }
+
+pub data Event<T> { time: Instant, value: T }
+
+pub type Timeline<T> { pub readonly events: List<Event<T>> }
+  claim every i in 0..@events.size {
+    every j in i..@events.size { @events[i].time <= @events[j].time }
+  }
+
+// Events that have the same time keep their order.
+pub fn Timeline.new<T: Copy + Owned>(take events: List<Event<T>>) -> Timeline<T> {
+  claim is_permutation(result.events, old events)
+
+  events.sort_by_int(event => event.time)
+  Timeline { events }
+}
+
+// The event that's in force at this time.
+pub spec fn Timeline.latest<T: Copy + Owned>(self, time: Int) -> Event<T>? {
+  at = try @events.find_last_where(event => event.time <= time)
+  @events[at]
+}
+
+// Returns the event that's in force at `from`, and when the next one happens or else `limit`.
+pub fn Timeline.in_force<T: Copy + Owned>(
+  self,
+  from: Instant,
+  limit: Instant,
+) -> (Event<T>?, Instant) {
+  require from < limit
+  claim from < result.1 <= limit
+  claim every time in from..result.1 { identical(@latest(time), result.0) }
+
+  count = @events.partition_point(event => event.time <= from)
+  until = if count < @events.size { min(@events[count].time, limit) } else { limit }
+  if count == 0 { return (none, until) }
+  (@events[count - 1], until)
+}
+
+// The event in force is the most recent that has happened, wherever it was among the arrivals.
+pub proof fn arrival_is_ignored<T: Copy + Owned>(
+  arrived: [Event<T>],
+  timeline: Timeline<T>,
+  time: Int,
+) {
+  require is_permutation(timeline.events, arrived)
+  claim match timeline.latest(time) {
+    some(found) => found.time <= time
+      and (any event in arrived { identical(event, found) })
+      and every event in arrived { event.time <= found.time or event.time > time }
+    none => every event in arrived { event.time > time }
+  }
+}

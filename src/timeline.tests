@@ -1,0 +1,20 @@
+fn timeline_of(events: [(Instant, Char)]) -> Timeline<Char> {
+  Timeline.new(events.map(((time, value)) => Event { time, value }))
+}
+
+test "an event is in force from its own second until the next one's" {
+  timeline = timeline_of([(20, 'b'), (10, 'a')])
+  expect timeline.in_force(9, 99) == (none, 10)
+  expect timeline.in_force(10, 99) == (Event { time: 10, value: 'a' }, 20)
+  expect timeline.in_force(19, 99) == (Event { time: 10, value: 'a' }, 20)
+  expect timeline.in_force(20, 99) == (Event { time: 20, value: 'b' }, 99)
+  expect timeline.in_force(10, 15).1 == 15
+}
+
+test "of two events in one second, the one that arrived last is in force" {
+  expect timeline_of([(10, 'b'), (5, 'c'), (10, 'a')]).in_force(10, 99).0?.value == 'a'
+}
+
+test "an empty timeline has nothing in force" {
+  expect timeline_of([]).in_force(0, 99) == (none, 99)
+}
