@@ -1,0 +1,93 @@
+// Where each box was at each moment, according to the scans.
+//
+// A trolley's move is stored once, with the trolley, and is never copied to its boxes. So a late
+// scan has nothing to correct: it applies to whatever was on the trolley at the time.
+import ./timeline { Timeline }
+import ./units { Instant }
+
+// What a box was scanned into. A site is a room or a truck.
+pub type Holder = trolley(Text) | site(Text) | unknown
+
+// The scans of each box and each trolley, by its name. A trolley goes to a site, or to nowhere
+// known.
+pub data Scans {
+  of_boxes: Map<Text, Timeline<Holder>> = Map(),
+  of_trolleys: Map<Text, Timeline<Text?>> = Map(),
+}
+
+pub data Location { trolley: Text? = none, site: Text? = none }
+
+pub fn Location.outermost(self) -> Holder {
+  if @site is some(site) { return :site(site) }
+  if @trolley is some(trolley) { :trolley(trolley) } else { :unknown }
+}
+
+pub spec fn Scans.holder_at(self, box: Str, time: Int) -> Holder {
+  timeline = @of_boxes.get(box) else return :unknown
+  scan = timeline.latest(time) else return :unknown
+  scan.value
+}
+
+pub spec fn Scans.site_at(self, trolley: Str, time: Int) -> Text? {
+  timeline = try @of_trolleys.get(trolley)
+  scan = try timeline.latest(time)
+  scan.value
+}
+
+pub spec fn Scans.location_at(self, box: Str, time: Int) -> Location {
+  match @holder_at(box, time) {
+    :trolley(trolley) => Location { trolley, site: @site_at(trolley, time) }
+    :site(site) => Location { site }
+    :unknown => Location {}
+  }
+}
+
+// Returns where the box is at `from`, and when it or its trolley is next scanned or else `limit`.
+pub fn Scans.locate(self, box: Str, from: Instant, limit: Instant) -> (Location, Instant) {
+  require from < limit
+  claim from < result.1 <= limit
+  claim every time in from..result.1 { @location_at(box, time) == result.0 }
+
+  timeline = @of_boxes.get(box) else return (Location {}, limit)
+  (scan, until) = timeline.in_force(from, limit)
+  match scan?.value else :unknown {
+    :trolley(trolley) => {
+      moves = @of_trolleys.get(trolley) else return (Location { trolley }, until)
+      (move, next_move) = moves.in_force(from, until)
+      (Location { trolley, site: move?.value }, next_move)
+    }
+    :site(site) => (Location { site }, until)
+    :unknown => (Location {}, until)
+  }
+}
+
+// Says whether `other` puts the box somewhere else at any time in `from..to`.
+pub fn Scans.disagrees(self, other: Scans, box: Str, from: Instant, to: Instant) -> Bool {
+  var time = from
+  while time < to {
+    (here, until) = @locate(box, time, to)
+    (there, both_until) = other.locate(box, time, until)
+    if here != there { return true }
+    time = both_until
+  }
+
+  false
+}
+
+// Two boxes on one trolley are never in different places.
+pub proof fn trolley_moves_as_one(scans: Scans, first: Text, second: Text, time: Int) {
+  require scans.holder_at(first, time) is :trolley(_)
+  require scans.holder_at(first, time) == scans.holder_at(second, time)
+  claim scans.location_at(first, time) == scans.location_at(second, time)
+}
+
+// Whatever is learned about a trolley, it doesn't move a box that wasn't on it at the time.
+pub proof fn other_boxes_stay(before: Scans, after: Scans, trolley: Text, box: Text, time: Int) {
+  require identical(before.of_boxes, after.of_boxes)
+  require every other: Text {
+    other == trolley or identical(before.of_trolleys.get(other), after.of_trolleys.get(other))
+  }
+
+  require before.holder_at(box, time) != :trolley(trolley)
+  claim after.location_at(box, time) == before.location_at(box, time)
+}
