@@ -1,0 +1,74 @@
+// How fast a flower ages at each temperature, and without one.
+import ./units { Celsius, Rate, Thousandths }
+
+pub data Row { celsius: Celsius, rate: Rate }
+
+pub type AgingTable { pub readonly rows: List<Row> }
+  claim @rows.size > 0
+  claim every i in 0..@rows.size {
+    every j in i + 1..@rows.size { @rows[i].celsius < @rows[j].celsius }
+  }
+
+// What a rate is based on.
+pub table Basis  | is_estimated: Bool {
+  measured       | false
+  outside_table  | true
+  no_temperature | true
+}
+
+pub data Pace { rate: Rate, basis: Basis }
+
+pub fn AgingTable.new(first: Row) -> AgingTable { AgingTable { rows: [first] } }
+
+// Returns false if the table already has a row for that temperature.
+pub fn AgingTable.add(edit self, row: Row) -> Bool {
+  at = @rows.partition_point(other => other.celsius < row.celsius)
+  if at < @rows.size and @rows[at].celsius == row.celsius { return false }
+  @rows.insert(at, row)
+  true
+}
+
+pub spec fn AgingTable.covers(self, celsius: Celsius) -> Bool {
+  @rows[0].celsius <= celsius <= @rows[@rows.size - 1].celsius
+}
+
+pub fn AgingTable.pace(self, temperature: Celsius?, cautious: Rate) -> Pace {
+  claim if temperature is none { result == Pace { rate: cautious, basis: :no_temperature } }
+  claim result.basis.is_estimated == not (temperature is some(known) and @covers(known))
+  claim every row in @rows {
+    if temperature == row.celsius { result.rate == row.rate }
+  }
+
+  claim every i in 1..@rows.size {
+    if temperature is some(known) and @rows[i - 1].celsius < known < @rows[i].celsius {
+      result.rate == rate_between(@rows[i - 1], @rows[i], known)
+    }
+  }
+
+  // A guess is never kinder than the cautious rate, and great heat never costs less than warmth.
+  claim if result.basis.is_estimated { result.rate >= cautious }
+  claim if temperature is some(known) and known >= @rows[@rows.size - 1].celsius {
+    result.rate >= @rows[@rows.size - 1].rate
+  }
+
+  celsius = temperature else return Pace { rate: cautious, basis: :no_temperature }
+  at = @rows.partition_point(row => row.celsius < celsius)
+  if at == @rows.size { return beyond(@rows[at - 1], cautious) }
+  if @rows[at].celsius == celsius { return Pace { rate: @rows[at].rate, basis: :measured } }
+  if at == 0 { return beyond(@rows[0], cautious) }
+  Pace { rate: rate_between(@rows[at - 1], @rows[at], celsius), basis: :measured }
+}
+
+fn beyond(nearest: Row, cautious: Rate) -> Pace {
+  Pace { rate: max(nearest.rate, cautious), basis: :outside_table }
+}
+
+// Follows a straight line from one row to the next, and rounds up.
+fn rate_between(colder: Row, warmer: Row, celsius: Celsius) -> Rate {
+  require colder.celsius < celsius < warmer.celsius
+  claim min(colder.rate, warmer.rate) <= result <= max(colder.rate, warmer.rate)
+
+  rise = (warmer.rate.units - colder.rate.units) * (celsius.units - colder.celsius.units)
+  run = warmer.celsius.units - colder.celsius.units
+  Thousandths.units(colder.rate.units + rise.ceil_div(run))
+}
