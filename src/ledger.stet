@@ -31,6 +31,8 @@ pub data Entry {
   lost: Life,
 }
 
+pub data Conditions { location: Location, temperature: Celsius?, pace: Pace }
+
 // These say what a box is charged, one second at a time.
 
 spec fn reading_at(thermometer: Timeline<Celsius>, lasts: Int, time: Int) -> Celsius? {
@@ -51,6 +53,10 @@ pub spec fn Journey.lost_between(self, from: Int, to: Int) -> Int {
   range_list(from, to).sum(time => @pace_at(time).rate.units)
 }
 
+pub spec fn Journey.has_estimate(self, from: Int, to: Int) -> Bool {
+  any time in from..to { @pace_at(time).basis.is_estimated }
+}
+
 pub spec fn Journey.is_true(self, entry: Entry) -> Bool {
   entry.from < entry.to
     and entry.lost == @lost_between(entry.from, entry.to)
@@ -64,8 +70,8 @@ fn reading(
   thermometer: Timeline<Celsius>,
   lasts: Size,
   from: Instant,
-  limit: Instant,
-) -> (Celsius?, Instant) {
+  limit: Int,
+) -> (Celsius?, Int) {
   require from < limit
   claim from < result.1 <= limit
   claim every time in from..result.1 { reading_at(thermometer, lasts, time) == result.0 }
@@ -76,6 +82,18 @@ fn reading(
   }
 
   (none, until)
+}
+
+pub fn Journey.conditions(self, time: Instant) -> Conditions {
+  claim result.location == @scans.location_at(@box, time) and result.pace == @pace_at(time)
+
+  (location, _) = @scans.locate(@box, time, time + 1)
+  var temperature: Celsius? = none
+  if location.site is some(site) and @readings.get(site) is some(thermometer) {
+    temperature = reading(thermometer, @policy.reading_lasts_seconds, time, time + 1).0
+  }
+
+  Conditions { location, temperature, pace: @aging.pace(temperature, @policy.cautious_rate) }
 }
 
 fn widened(range: Range?, temperature: Celsius?) -> Range? {
@@ -139,6 +157,7 @@ pub fn Journey.history(self, from: Instant, to: Instant) -> List<Entry> {
   claim every i in 1..result.size { result[i].from == result[i - 1].to }
   claim every entry in result { @is_true(entry) }
   claim result.sum(entry => entry.lost) == @lost_between(from, to)
+  claim result.any(entry => entry.basis.is_estimated) == @has_estimate(from, to)
 
   var entries = List<Entry>(), time = from
   while time < to {
@@ -152,9 +171,11 @@ pub fn Journey.history(self, from: Instant, to: Instant) -> List<Entry> {
     invariant every i in 1..entries.size { entries[i].from == entries[i - 1].to }
     invariant every entry in entries { @is_true(entry) }
     invariant entries.sum(entry => entry.lost) == @lost_between(from, time)
+    invariant entries.any(entry => entry.basis.is_estimated) == @has_estimate(from, time)
 
     next = @entry(time, to)
     proof adds_up(self, from, time, next.to)
+    prove @pace_at(time).basis == next.basis
     time = next.to
     entries.push(next)
   }

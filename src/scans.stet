@@ -43,7 +43,7 @@ pub spec fn Scans.location_at(self, box: Str, time: Int) -> Location {
 }
 
 // Returns where the box is at `from`, and when it or its trolley is next scanned or else `limit`.
-pub fn Scans.locate(self, box: Str, from: Instant, limit: Instant) -> (Location, Instant) {
+pub fn Scans.locate(self, box: Str, from: Instant, limit: Int) -> (Location, Int) {
   require from < limit
   claim from < result.1 <= limit
   claim every time in from..result.1 { @location_at(box, time) == result.0 }

@@ -26,8 +26,8 @@ pub spec fn Timeline.latest<T: Copy + Owned>(self, time: Int) -> Event<T>? {
 pub fn Timeline.in_force<T: Copy + Owned>(
   self,
   from: Instant,
-  limit: Instant,
-) -> (Event<T>?, Instant) {
+  limit: Int,
+) -> (Event<T>?, Int) {
   require from < limit
   claim from < result.1 <= limit
   claim every time in from..result.1 { identical(@latest(time), result.0) }

@@ -1,0 +1,97 @@
+// How many vase days a box has left, and whether an order will keep its promise.
+import ./catalog { FlowerBox, Order }
+import ./ledger { Conditions, Journey }
+import ./units { Days, Instant, Life, life_of }
+
+pub type Stage = not_packed | on_its_way | delivered
+
+pub data Account {
+  stage: Stage,
+  // The box has been charged up to this time, and `conditions` are those at that moment.
+  until: Instant,
+  conditions: Conditions,
+  left: Life,
+  is_estimated: Bool,
+  // What it will have when its order is due, if it keeps its present rate.
+  forecast: Life,
+  is_forecast_estimated: Bool,
+}
+
+pub fn account(journey: Journey, box: FlowerBox, order: Order?, now: Instant) -> Account {
+  claim result.until == max(box.packed, min(now, order?.delivered else now))
+  claim result.left
+    == box.vase_days.units * 864_000 - journey.lost_between(box.packed, result.until)
+  claim result.is_estimated
+    == any time in box.packed..result.until { journey.pace_at(time).basis.is_estimated }
+  claim result.forecast
+    == if order is some(waiting) and not waiting.is_delivered(now) {
+      result.left - journey.pace_at(result.until).rate.units * max(waiting.due - result.until, 0)
+    } else {
+      result.left
+    }
+
+  until = max(box.packed, min(now, order?.delivered else now))
+  history = journey.history(box.packed, until)
+  left = life_of(box.vase_days) - history.sum(entry => entry.lost)
+  is_estimated = history.any(entry => entry.basis.is_estimated)
+  conditions = journey.conditions(until)
+
+  is_delivered = order is some(known) and known.is_delivered(now)
+  wait = if order is some(known) and not is_delivered { max(known.due - until, 0) } else { 0 }
+  forecast = left - conditions.pace.rate.units * wait
+  is_forecast_estimated = is_estimated or (wait > 0 and conditions.pace.basis.is_estimated)
+  stage: Stage = if now < box.packed {
+    :not_packed
+  } else if is_delivered {
+    :delivered
+  } else {
+    :on_its_way
+  }
+
+  Account { stage, until, conditions, left, is_estimated, forecast, is_forecast_estimated }
+}
+
+// The most urgent come first.
+pub table Status  | is_safe: Bool {
+  missed          | false
+  at_risk         | false
+  close           | false
+  not_packed      | false
+  on_track        | true
+  delivered_short | false
+  delivered       | true
+}
+
+// An order is judged by its weakest box.
+pub fn status(order: Order, boxes: [Account], margin: Days, now: Instant) -> Status {
+  spec promise = order.promised.units * 864_000
+  spec is_open = not order.is_delivered(now)
+  spec is_below = any box in boxes { box.left < promise }
+  spec is_heading_below = any box in boxes { box.forecast < promise }
+  spec is_near = any box in boxes { box.forecast < promise + margin.units * 864_000 }
+  spec is_packed = boxes.size > 0 and every box in boxes { box.stage != :not_packed }
+  claim (result == :missed) == (is_open and is_below)
+  claim (result == :at_risk) == (is_open and not is_below and is_heading_below)
+  claim (result == :close) == (is_open and not is_below and not is_heading_below and is_near)
+  claim (result == :on_track) == (is_open and is_packed and not is_below and not is_near)
+  claim (result == :delivered_short) == (not is_open and is_below)
+
+  // No order looks safe with a box that falls short, or with no boxes at all.
+  claim if result.is_safe {
+    is_packed and not is_below and not (is_open and is_heading_below)
+  }
+
+  promised = life_of(order.promised)
+  is_delivered = order.is_delivered(now)
+  if boxes.any(box => box.left < promised) {
+    return if is_delivered { :delivered_short } else { :missed }
+  }
+
+  if not is_delivered {
+    if boxes.any(box => box.forecast < promised) { return :at_risk }
+    if boxes.any(box => box.forecast < promised + life_of(margin)) { return :close }
+  }
+
+  if boxes.is_empty() or boxes.any(box => box.stage is :not_packed) { return :not_packed }
+  if is_delivered { :delivered } else { :on_track }
+}
