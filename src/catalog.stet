@@ -5,10 +5,22 @@ import ./units { Days, Instant }
 pub type PlaceKind = trolley | room | truck
 
 // `promised` is the vase days that each box should have left when it's delivered.
-pub data Order { name: Text, customer: Text, due: Instant, promised: Days, delivered: Instant? = none }
+pub data Order {
+  name: Text,
+  customer: Text,
+  due: Instant,
+  promised: Days,
+  delivered: Instant? = none,
+}
 
 // `vase_days` is what the box had when it was packed.
-pub data FlowerBox { name: Text, flower: Text, packed: Instant, vase_days: Days, order: Text? = none }
+pub data FlowerBox {
+  name: Text,
+  flower: Text,
+  packed: Instant,
+  vase_days: Days,
+  order: Text? = none,
+}
 
 // Each map's key is a name. Every box's flower has a table, and its order is listed.
 pub data Catalog {

@@ -23,11 +23,7 @@ pub spec fn Timeline.latest<T: Copy + Owned>(self, time: Int) -> Event<T>? {
 }
 
 // Returns the event that's in force at `from`, and when the next one happens or else `limit`.
-pub fn Timeline.in_force<T: Copy + Owned>(
-  self,
-  from: Instant,
-  limit: Int,
-) -> (Event<T>?, Int) {
+pub fn Timeline.in_force<T: Copy + Owned>(self, from: Instant, limit: Int) -> (Event<T>?, Int) {
   require from < limit
   claim from < result.1 <= limit
   claim every time in from..result.1 { identical(@latest(time), result.0) }

@@ -1,0 +1,142 @@
+// Reads the rows and cells of the exporter's CSV files.
+import csv
+import zone { Zone }
+import ./units { Celsius, Days, Hundredths, Instant, Rate, TenThousandths, Thousandths, instant_of }
+
+// A log is a file that machines add to.
+pub table Sheet | is_log: Bool | columns: Str {
+  places        | false        | "place,kind"
+  aging         | false        | "flower,celsius,rate"
+  orders        | false        | "order,customer,due,promised_days,delivered"
+  boxes         | false        | "box,flower,packed,vase_days,order"
+  scans         | true         | "time,item,into"
+  temperatures  | true         | "time,place,celsius"
+}
+
+pub fn Sheet.file_name(self) -> Text { "{@name}.csv" }
+
+pub data Problem { sheet: Sheet, line: Int? = none, message: Text }
+
+pub fn Problem.describe(self) -> Text {
+  place = if @line is some(number) { " line {number}" } else { "" }
+  "{@sheet.file_name()}{place}: {@message}"
+}
+
+// What's wrong with one row.
+pub data BadRow { message: Text }
+
+pub type Row { cells: [Text], positions: [(Text, Size)] }
+
+// Passes each row to `handle`, and returns the problems of those that it or the parser refused. It
+// fails if the header can't be read.
+pub fn each_row(sheet: Sheet, contents: [u8], handle: fn(Row) fails BadRow) -> List<Problem> {
+  var reader = csv.line_reader(','), problems = List<Problem>()
+  var positions = List<(Text, Size)>(), width = 0, rest = contents
+  while not rest.is_empty() {
+    end = min(rest.find_or_end('\n') + 1, rest.size)
+    var outcome = reader.add_line(rest[..end])
+    rest = rest[end..]
+
+    // In a log, a quote that's never closed mustn't swallow the lines after it.
+    if reader.is_mid_row() and (sheet.is_log or rest.is_empty()) { outcome = reader.end() }
+    match outcome {
+      :need_input => {}
+      :invalid(reason) => {
+        problem = Problem { sheet, line: reader.error_line(), message: "{reason.message()}" }
+        if positions.is_empty() { fail problem }
+        problems.push(problem)
+      }
+      :row if reader.row.all(cell => cell.is_blank()) => {}
+      :row if positions.is_empty() =>
+        (positions, width) = (find_columns(sheet, reader.row), reader.row.size)
+      :row if reader.row.size != width => {
+        message = "it has {reader.row.size.with_noun("cell", "cells")}, but the header has {width}"
+        problems.push(Problem { sheet, line: reader.line, message })
+      }
+      :row => handle(Row { cells: reader.row, positions }) catch bad {
+        problems.push(Problem { sheet, line: reader.line, message: bad.message })
+      }
+    }
+  }
+
+  if positions.is_empty() {
+    fail Problem { sheet, message: "it needs the header {sheet.columns}" }
+  }
+
+  problems
+}
+
+fn find_columns(sheet: Sheet, header: [Text]) -> List<(Text, Size)> {
+  names = header.map(cell => cell.trim().lower_ascii())
+  var positions = List<(Text, Size)>()
+  for column in sheet.columns.split(',') {
+    at = names.find_where(name => name == column)
+      else fail Problem { sheet, message: "its header has no column called {column}" }
+
+    if names.count(name => name == column) > 1 {
+      fail Problem { sheet, message: "its header has two columns called {column}" }
+    }
+
+    positions.push((column, at))
+  }
+
+  positions
+}
+
+pub fn Row.text(self, column: Str) -> Str {
+  (_, at) =
+    @positions.first_where(((name, _)) => name == column) else panic("the sheet has that column")
+  @cells[at].trim()
+}
+
+fn Row.refusal(self, column: Str, expected: Str) -> BadRow {
+  BadRow { message: "{column} is \"{@text(column)}\", which isn't {expected}" }
+}
+
+pub fn Row.name(self, column: Str) -> Str {
+  name = @text(column)
+  if name.is_empty() { fail BadRow { message: "{column} is empty" } }
+  name
+}
+
+pub fn Row.days(self, column: Str) -> Days {
+  if Hundredths.read(@text(column)) is some(number) and Days.of(number) is some(days) {
+    return days
+  }
+
+  fail @refusal(column, "a number from 0 to 1000 with at most 2 decimals")
+}
+
+pub fn Row.rate(self, column: Str) -> Rate {
+  if Thousandths.read(@text(column)) is some(number) and Rate.of(number) is some(rate) {
+    return rate
+  }
+
+  fail @refusal(column, "a number from 0 to 1000 with at most 3 decimals")
+}
+
+pub fn Row.celsius(self, column: Str) -> Celsius {
+  if TenThousandths.read(@text(column)) is some(number) and Celsius.of(number) is some(celsius) {
+    return celsius
+  }
+
+  fail @refusal(column, "a number from -273.15 to 1000 with at most 4 decimals")
+}
+
+pub fn Row.time(self, column: Str, local: Zone) -> Instant {
+  parse_time(@text(column), local) catch e { fail @refusal(column, e.expected) }
+}
+
+pub table BadTime | expected: Str {
+  unreadable      | "a date and a time such as 2027-01-07 14:30"
+  clock_change    | "a single moment, as the clocks change then (add an offset such as +01:00)"
+}
+
+// A time with no offset is in the zone `local`.
+pub fn parse_time(text: Str, local: Zone) -> Instant {
+  // A date alone would pass for midnight.
+  if not text.has(':') and not text.has('T') { fail BadTime.unreadable }
+  parsed = zone.parse_iso8601(text) else fail BadTime.unreadable
+  :unique(moment) = parsed.moment_in(local) else fail BadTime.clock_change
+  instant_of(moment) else fail BadTime.unreadable
+}

@@ -1,0 +1,68 @@
+const utc = Zone.new_utc()
+
+// Returns each reading as "place=celsius", followed by the problems.
+fn read_log(contents: [u8]) -> List<Text> {
+  var found = List<Text>()
+  problems = each_row(:temperatures, contents, row => {
+    found.push("{row.name("place")}={row.celsius("celsius").text().without_trailing_zeros()}")
+  })
+
+  found + problems.map(problem => problem.describe())
+}
+
+test "columns are found by name, in a file as a spreadsheet saves it" {
+  expect read_log(
+    "\u{feff}Celsius,note, Place ,time\r\n 4.0625 ,x,\"Hall, east\",\r\n\r\n,,,\r\n-1,,Van,"
+  ) == ["Hall, east=4.0625", "Van=-1"]
+}
+
+test "a bad line in a log is reported, and costs only itself" {
+  contents = concat(["time,place,celsius\n,\"A,1\n,B,ERR\n,C,4,5\n,,6\n,D", [0xff], ",1\n,E,7\n"])
+  expect read_log(contents) == [
+    "E=7",
+    "temperatures.csv line 2: a quote isn't closed",
+    `temperatures.csv line 3: celsius is "ERR", which isn't a number from -273.15 to 1000 with at most 4 decimals`,
+    "temperatures.csv line 4: it has 4 cells, but the header has 3",
+    "temperatures.csv line 5: place is empty",
+    "temperatures.csv line 6: the data isn't valid UTF-8",
+  ]
+}
+
+test "a file that people keep may have a line break in a cell" {
+  var names = List<Text>()
+  problems = each_row(:places, "place,kind,note\nA,room,\"one\ntwo\"\nB,room,\"open\n", row => {
+    names.push(row.name("place"))
+  })
+
+  expect names == ["A"] and problems.map(problem => problem.line) == [4]
+}
+
+test "a file without its header is refused" {
+  expect read_log("") fails Problem { message: "it needs the header time,place,celsius", .. }
+  expect read_log("time,place\n") fails Problem {
+    message: "its header has no column called celsius",
+    ..,
+  }
+
+  expect read_log("time,place,celsius,place\n") fails Problem {
+    message: "its header has two columns called place",
+    ..,
+  }
+}
+
+test "a time is local unless it has an offset" {
+  amsterdam = zone.parse_posix("CET-1CEST,M3.5.0,M10.5.0/3") else panic("that's a zone")
+  expect parse_time("1970-01-01 01:01", amsterdam) == 60
+  expect parse_time("1970-01-01T03:00:05.9+03:00", amsterdam) == 5
+  expect parse_time("2026-10-25 02:30", amsterdam) fails BadTime.clock_change
+  expect parse_time("2026-03-29 02:30", amsterdam) fails BadTime.clock_change
+  expect parse_time("2026-10-25T02:30+01:00", amsterdam) == parse_time("2026-10-25 01:30", utc)
+  expect parse_time(
+    each("", "2027-01-07", "2027-02-30 10:00", "10:00"),
+    utc,
+  ) fails BadTime.unreadable
+}
+
+test "no bytes make the reader panic" (bytes: List<u8>) {
+  _ = read_log(concat(["time,place,celsius\n", bytes]))
+}
