@@ -1,0 +1,185 @@
+// Turns the six files into the catalog, the scans and the readings.
+import zone { Zone }
+import ./aging { AgingTable }
+import ./catalog { Catalog, FlowerBox, Order, PlaceKind }
+import ./ledger { Journey, Policy, Readings }
+import ./scans { Holder, Scans }
+import ./sheet { BadRow, Problem, Row, Sheet, each_row }
+import ./timeline { Event, Timeline }
+import ./units { Celsius, Instant }
+
+// The contents of every file.
+pub type Files = Map<Sheet, List<u8>>
+
+pub data Records { catalog: Catalog, scans: Scans, readings: Readings, problems: List<Problem> }
+
+// A bad line in a log is only listed, since the next one may be good. Anywhere else it's a failure,
+// because a box that's left out could make its order look safe.
+pub fn Records.read(files: Files, local: Zone) -> Records {
+  catalog = read_catalog(files, local)
+  (scans, scan_problems) = read_scans(files, catalog, local)
+  (readings, reading_problems) = read_readings(files, catalog, local)
+  Records { catalog, scans, readings, problems: scan_problems + reading_problems }
+}
+
+pub fn Records.journey(self, box: FlowerBox, policy: Policy) -> Journey {
+  aging = @catalog.tables.get(box.flower) else panic("a box is only read if its flower has a table")
+  Journey { box: box.name, aging, scans: @scans, readings: @readings, policy }
+}
+
+pub fn Records.order_of(self, box: FlowerBox) -> read Order? { @catalog.orders.get(try box.order) }
+
+fn contents(files: Files, sheet: Sheet) -> [u8] {
+  files.get(sheet) else panic("every file was read")
+}
+
+fn every_row(files: Files, sheet: Sheet, handle: fn(Row) fails BadRow) {
+  if each_row(sheet, contents(files, sheet), handle).first() is some(problem) { fail copy problem }
+}
+
+fn unlisted(name: Str, sheet: Sheet) -> BadRow {
+  BadRow { message: "{name} isn't in {sheet.file_name()}" }
+}
+
+fn repeated(name: Str) -> BadRow { BadRow { message: "{name} is listed twice" } }
+
+fn read_catalog(files: Files, local: Zone) -> Catalog {
+  var catalog = Catalog {}
+  every_row(files, :places, row => add_place(edit catalog, row))
+  every_row(files, :aging, row => add_rate(edit catalog, row))
+  every_row(files, :orders, row => add_order(edit catalog, row, local))
+  every_row(files, :boxes, row => add_box(edit catalog, row, local))
+  catalog
+}
+
+fn add_place(edit catalog: Catalog, row: Row) {
+  name = row.name("place")
+  if catalog.places.has(name) { fail repeated(name) }
+  catalog.places[name] = PlaceKind.from_name(row.text("kind").lower_ascii())
+    else fail BadRow { message: "kind has to be trolley, room or truck" }
+}
+
+fn add_rate(edit catalog: Catalog, row: Row) {
+  flower = row.name("flower")
+  rate = aging.Row { celsius: row.celsius("celsius"), rate: row.rate("rate") }
+  if edit catalog.tables.get(flower) is some(known) {
+    if not known.add(rate) { fail repeated("{flower} at {row.text("celsius")} °C") }
+  } else {
+    catalog.tables[flower] = AgingTable.new(rate)
+  }
+}
+
+fn add_order(edit catalog: Catalog, row: Row, local: Zone) {
+  name = row.name("order")
+  if catalog.orders.has(name) { fail repeated(name) }
+  catalog.orders[name] = Order {
+    name,
+    customer: row.text("customer"),
+    due: row.time("due", local),
+    promised: row.days("promised_days"),
+    delivered: if row.text("delivered").is_empty() { none } else { row.time("delivered", local) },
+  }
+}
+
+fn add_box(edit catalog: Catalog, row: Row, local: Zone) {
+  var box = FlowerBox {
+    name: row.name("box"),
+    flower: row.name("flower"),
+    packed: row.time("packed", local),
+    vase_days: row.days("vase_days"),
+  }
+
+  if catalog.boxes.has(box.name) { fail repeated(box.name) }
+  if catalog.places.has(box.name) {
+    fail BadRow { message: "{box.name} is also the name of a place" }
+  }
+
+  if not catalog.tables.has(box.flower) { fail unlisted(box.flower, :aging) }
+
+  order_name = row.text("order")
+  if not order_name.is_empty() {
+    order = catalog.orders.get(order_name) else fail unlisted(order_name, :orders)
+    if order.delivered is some(time) and time < box.packed {
+      fail BadRow { message: "{box.name} was packed after {order.name} was delivered" }
+    }
+
+    box.order = order.name
+  }
+
+  catalog.boxes[row.text("box")] = box
+}
+
+fn read_scans(files: Files, catalog: Catalog, local: Zone) -> (Scans, List<Problem>) {
+  var of_boxes = Map<Text, List<Event<Holder>>>(), of_trolleys = Map<Text, List<Event<Text?>>>()
+  problems = each_row(:scans, contents(files, :scans), row => {
+    (time, item, into) = (row.time("time", local), row.name("item"), row.text("into"))
+    holder: Holder = match catalog.places.get(into) {
+      some(:trolley) => :trolley(into)
+      some(:room | :truck) => :site(into)
+      none => :unknown
+    }
+
+    // Even a scan into the wrong place shows that the item has left. If it were dropped, the item
+    // would seem to stay where it was, which may be in the cold.
+    var fits = holder is not :unknown
+    if catalog.boxes.has(item) {
+      of_boxes.get_or_insert(item, []).push(Event { time, value: holder })
+    } else if catalog.places.get(item) is some(:trolley) {
+      fits = holder is :site(_)
+      site: Text? = if fits { into } else { none }
+      of_trolleys.get_or_insert(item, []).push(Event { time, value: site })
+    } else {
+      fail BadRow { message: "{item} isn't a known box or trolley" }
+    }
+
+    if not fits and not into.is_empty() {
+      fail BadRow {
+        message: "{into} isn't a known place for {item}, so its location became unknown",
+      }
+    }
+  })
+
+  scans = Scans { of_boxes: timelines(of_boxes), of_trolleys: timelines(of_trolleys) }
+  conflicts = find_conflicts(scans.of_boxes, local) + find_conflicts(scans.of_trolleys, local)
+  (scans, problems + conflicts)
+}
+
+fn timelines<T: Copy + Owned>(take events: Map<Text, List<Event<T>>>) -> Map<Text, Timeline<T>> {
+  var by_name = Map<Text, Timeline<T>>()
+  for name, list in take events { by_name[name] = Timeline.new(list) }
+  by_name
+}
+
+fn find_conflicts<T: Equal>(scans: Map<Text, Timeline<T>>, local: Zone) -> List<Problem> {
+  var problems = List<Problem>()
+  for item, timeline in scans {
+    for at in 1..timeline.events.size {
+      time = timeline.events[at].time
+      if timeline.events[at - 1].time == time
+          and timeline.events[at - 1].value != timeline.events[at].value {
+        when = local.format("%F %T", Moment.from_seconds(time))
+        message = "{item} went to two places at {when}, so the later line counts"
+        problems.push(Problem { sheet: :scans, message })
+      }
+    }
+  }
+
+  problems
+}
+
+fn read_readings(files: Files, catalog: Catalog, local: Zone) -> (Readings, List<Problem>) {
+  var by_site = Map<Text, List<Event<Celsius>>>()
+  problems = each_row(:temperatures, contents(files, :temperatures), row => {
+    site = row.name("place")
+    if catalog.places.get(site) is not some(:room | :truck) {
+      fail BadRow { message: "{site} isn't a known room or truck" }
+    }
+
+    reading = Event { time: row.time("time", local), value: row.celsius("celsius") }
+    by_site.get_or_insert(site, []).push(reading)
+  })
+
+  // Of a site's readings in one second, this puts the warmest last, and so in force.
+  for _, edit readings in by_site { readings.sort_by_int(reading => reading.value.units) }
+  (timelines(by_site), problems)
+}

@@ -1,0 +1,86 @@
+import ./ledger { Conditions }
+import ./samples { at, policy, records_with }
+import ./scans { Location }
+
+fn refusal(sheet: Sheet, line: Str) -> Text {
+  _ = records_with([(sheet, line)]) catch problem { return problem.describe() }
+  "accepted"
+}
+
+fn Records.at_noon(self, name: Str) -> Conditions {
+  box = @catalog.boxes.get(name) else panic("it's in the sample")
+  @journey(box, policy).conditions(at("12:00"))
+}
+
+fn Records.complaints(self) -> List<Text> { @problems.map(problem => problem.describe()) }
+
+test "the sample is read whole" {
+  records = records_with([])
+  expect records.problems.is_empty() and records.catalog.boxes.size == 3
+  expect records.at_noon("B1").location == Location { trolley: "T1", site: "Store" }
+  expect records.at_noon("B1").temperature == 2
+}
+
+test "a mistake in the catalog is refused, with its line" {
+  expect refusal(:places, "T1,room") == "places.csv line 7: T1 is listed twice"
+  expect refusal(:places, "S,ship") == "places.csv line 7: kind has to be trolley, room or truck"
+  expect refusal(:aging, "Rose,2.0,1") == "aging.csv line 4: Rose at 2.0 °C is listed twice"
+  expect refusal(:aging, "Rose,5,-1").starts_with(`aging.csv line 4: rate is "-1"`)
+  expect refusal(:orders, "O1,Cy,2027-01-03 00:00,8,") == "orders.csv line 4: O1 is listed twice"
+  expect refusal(:orders, "O3,Cy,soon,8,").starts_with(`orders.csv line 4: due is "soon"`)
+  expect refusal(:boxes, "B1,Rose,2027-01-01 00:00,9,") == "boxes.csv line 5: B1 is listed twice"
+  expect refusal(:boxes, "T1,Rose,2027-01-01 00:00,9,")
+    == "boxes.csv line 5: T1 is also the name of a place"
+  expect refusal(:boxes, "B4,Lily,2027-01-01 00:00,9,")
+    == "boxes.csv line 5: Lily isn't in aging.csv"
+  expect refusal(:boxes, "B4,Rose,2027-01-01 00:00,9,O9")
+    == "boxes.csv line 5: O9 isn't in orders.csv"
+  expect refusal(:boxes, "B4,Rose,2027-01-01 00:00,9,") == "accepted"
+}
+
+test "a box can't be packed after its order was delivered" {
+  expect records_with([
+    (:orders, "O3,Cy,2027-01-03 00:00,8,2027-01-01 00:00"),
+    (:boxes, "B4,Rose,2027-01-01 00:01,9,O3"),
+  ]) fails Problem { message: "B4 was packed after O3 was delivered", .. }
+}
+
+test "a scan into nothing takes an item out" {
+  records = records_with([(:scans, "2027-01-01 06:00,B1,"), (:scans, "2027-01-01 06:00,T2,")])
+  expect records.problems.is_empty()
+  expect records.at_noon("B1").location == Location {}
+  expect records.at_noon("B3").location == Location { trolley: "T2" }
+}
+
+test "a scan into a place that can't hold it doesn't leave a trolley in the cold" {
+  into = each("Stor", "T1", "T2", "B1")
+  records = records_with([(:scans, "2027-01-01 06:00,T1,{into}")])
+  expect records.at_noon("B1").location == Location { trolley: "T1" }
+  expect records.complaints()
+    == ["scans.csv line 7: {into} isn't a known place for T1, so its location became unknown"]
+}
+
+test "a line about something unknown is listed" {
+  records = records_with([
+    (:scans, "2027-01-01 06:00,Truck,Hall"),
+    (:scans, "2027-01-01 06:00,B1,B2"),
+    (:temperatures, "2027-01-01 06:00,T1,4"),
+  ])
+  expect records.complaints() == [
+    "scans.csv line 7: Truck isn't a known box or trolley",
+    "scans.csv line 8: B2 isn't a known place for B1, so its location became unknown",
+    "temperatures.csv line 4: T1 isn't a known room or truck",
+  ]
+}
+
+test "of two scans in one second the later line counts, and a repeat is no conflict" {
+  records = records_with([(:scans, "2027-01-01 00:00,T1,Hall"), (:scans, "2027-01-01 00:00,B1,T1")])
+  expect records.at_noon("B1").location.site == "Hall"
+  expect records.complaints()
+    == ["scans.csv: T1 went to two places at 2027-01-01 00:00:00, so the later line counts"]
+}
+
+test "of two readings in one second the warmer counts" {
+  expect records_with([(:temperatures, "2027-01-01 00:00,Store,1")]).at_noon("B1").temperature == 2
+  expect records_with([(:temperatures, "2027-01-01 00:00,Store,3")]).at_noon("B1").temperature == 3
+}
