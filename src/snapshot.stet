@@ -1,0 +1,99 @@
+// The whole ledger at one moment, with the most urgent orders and boxes first.
+import ./catalog { FlowerBox, Order }
+import ./freshness { Account, Status, account, status }
+import ./ledger { Policy }
+import ./records { Records }
+import ./units { Days, Instant, Life }
+
+// `status` is what its order's would be with this box alone. It's none for a box with no order.
+pub data BoxLine { box: FlowerBox, account: Account, status: Status? }
+
+// Vase life, and whether any of what was charged to reach it is a guess.
+pub data Figure { life: Life, is_estimated: Bool }
+
+// `boxes` are positions in the snapshot's, lowest forecast first. The figures are the lowest of
+// theirs, and are estimated if any of theirs is, since that box may really be the weakest.
+pub data OrderLine {
+  order: Order,
+  status: Status,
+  boxes: List<Size>,
+  left: Figure?,
+  forecast: Figure?,
+}
+
+pub data Snapshot {
+  records: Frozen<Records>,
+  policy: Policy,
+  now: Instant,
+  boxes: List<BoxLine>,
+  orders: List<OrderLine>,
+}
+
+// Nothing is carried over from an earlier snapshot, so it can't matter when a line arrived.
+pub fn Snapshot.new(
+  records: Frozen<Records>,
+  policy: Policy,
+  margin: Days,
+  now: Instant,
+) -> Snapshot {
+  var boxes =
+    records.catalog.boxes.map((_, box) => box_line(records.value, box, policy, margin, now))
+  boxes.sort_by(line => (line.account.stage is :delivered, line.account.left))
+
+  var members = Map<Text, List<Size>>()
+  for at, line in boxes {
+    if line.box.order is some(name) { members.get_or_insert(name, []).push(at) }
+  }
+
+  var orders = records.catalog.orders.map((name, order) => {
+    order_line(order, members.swap_remove(name) else [], boxes, margin, now)
+  })
+
+  orders.sort_by(line => (Int(line.status), line.order.due))
+  Snapshot { records, policy, now, boxes, orders }
+}
+
+fn box_line(
+  records: Records,
+  box: FlowerBox,
+  policy: Policy,
+  margin: Days,
+  now: Instant,
+) -> BoxLine {
+  order = records.order_of(box)
+  charged = account(records.journey(box, policy), box, order, now)
+  BoxLine {
+    box,
+    account: charged,
+    status: order.map(known => status(known, [charged], margin, now)),
+  }
+}
+
+fn order_line(
+  order: Order,
+  take members: List<Size>,
+  boxes: [BoxLine],
+  margin: Days,
+  now: Instant,
+) -> OrderLine {
+  members.sort_by_int(at => boxes[at].account.forecast)
+  accounts = members.map(at => copy boxes[at].account)
+  OrderLine {
+    order,
+    status: status(order, accounts, margin, now),
+    boxes: members,
+    left: lowest(accounts.map(each => left(each))),
+    forecast: lowest(accounts.map(each => forecast(each))),
+  }
+}
+
+pub fn left(box: Account) -> Figure { Figure { life: box.left, is_estimated: box.is_estimated } }
+
+pub fn forecast(box: Account) -> Figure {
+  Figure { life: box.forecast, is_estimated: box.is_forecast_estimated }
+}
+
+fn lowest(figures: [Figure]) -> Figure? {
+  weakest = try figures.min_by(figure => figure.life)
+  Figure { life: weakest.life, is_estimated: figures.any(figure => figure.is_estimated) }
+}
