@@ -11,7 +11,7 @@ pub const policy = Policy { cautious_rate: 6, reading_lasts_seconds: 24 * 3600 }
 // A rose loses half a day each day in the store, and 4 in the hall. B1 and B2 ride on T1, and B3 on
 // T2. Both trolleys are in the store.
 pub table sample(sheet: Sheet) -> Str {
-  :places => """
+  :places       => """
     place,kind
     Store,room
     Hall,room
@@ -19,23 +19,23 @@ pub table sample(sheet: Sheet) -> Str {
     T1,trolley
     T2,trolley
     """
-  :aging => """
+  :aging        => """
     flower,celsius,rate
     Rose,20,4
     Rose,2,0.5
     """
-  :orders => """
+  :orders       => """
     order,customer,due,promised_days,delivered
     O1,Ann,2027-01-03 00:00,8,
     O2,Bo,2027-01-02 12:00,7,
     """
-  :boxes => """
+  :boxes        => """
     box,flower,packed,vase_days,order
     B1,Rose,2027-01-01 00:00,10,O1
     B2,Rose,2027-01-01 00:00,11,O1
     B3,Rose,2027-01-01 00:00,9,O2
     """
-  :scans => """
+  :scans        => """
     time,item,into
     2027-01-01 00:00,B1,T1
     2027-01-01 00:00,B2,T1

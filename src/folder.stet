@@ -1,0 +1,17 @@
+// Reads the exporter's folder.
+import io
+import ./records { Files }
+import ./sheet { Problem, Sheet }
+
+fn unreadable(sheet: Sheet, error: io.Error) -> Problem {
+  Problem { sheet, message: "{error.reason}" }
+}
+
+pub fn read_files(folder: Path) -> Files {
+  var files: Files = Map()
+  for sheet in Sheet.all {
+    files[sheet] = io.read("{folder}/{sheet.file_name()}") catch e { fail unreadable(sheet, e) }
+  }
+
+  files
+}

@@ -1,0 +1,51 @@
+// How figures, times and statuses look on the screen.
+import zone { Zone }
+import extra/tui { Style }
+import ./freshness { Status }
+import ./snapshot { Figure }
+import ./units { Instant, days_of }
+
+const half_a_year = 183 * 86_400
+
+pub const muted = Style { dim: true }
+
+pub table status_title(status: Status) -> Str {
+  :missed          => "MISSED"
+  :at_risk         => "AT RISK"
+  :close           => "CLOSE"
+  :not_packed      => "not packed"
+  :on_track        => "on track"
+  :delivered_short => "went short"
+  :delivered       => "delivered"
+}
+
+pub table status_style(status: Status) -> Style {
+  :missed          => Style { color: :magenta, bold: true }
+  :at_risk         => Style { color: :red, bold: true }
+  :close           => Style { color: :yellow, bold: true }
+  :not_packed      => Style {}
+  :on_track        => Style { color: :green }
+  :delivered_short => Style { color: :magenta, dim: true }
+  :delivered       => muted
+}
+
+pub fn estimate_mark(is_estimated: Bool) -> Str {
+  if is_estimated { "~" } else { "" }
+}
+
+pub fn days(figure: Figure?) -> Text {
+  known = figure else return "-"
+  "{estimate_mark(known.is_estimated)}{days_of(known.life)}"
+}
+
+pub fn plain<D: Decimal>(number: D) -> Text { number.text().without_trailing_zeros() }
+
+// A distant time has its year in place of its hour, so that a mistyped year stands out.
+pub fn when(time: Instant, now: Instant, local: Zone) -> Text {
+  pattern = if (time - now).abs() < half_a_year { "%d %b %H:%M" } else { "%d %b %Y" }
+  local.format(pattern, Moment.from_seconds(time))
+}
+
+expect days(Figure { life: 86_400_000 - 1, is_estimated: true }) == "~0.99" and days(none) == "-"
+expect when(60, 0, Zone.new_utc()) == "01 Jan 00:01"
+expect when(60, 365 * 86_400, Zone.new_utc()) == "01 Jan 1970"

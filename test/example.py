@@ -1,0 +1,12 @@
+#!/usr/bin/env python3
+"""Types into the built program, on a copy of the example's files."""
+import pathlib
+import shutil
+
+from driver import Program
+
+shutil.copytree(pathlib.Path(__file__).parent.parent / "example", "data")
+
+with Program("data", "--cautious-rate", "3", "--at", "2027-01-07 12:00") as program:
+    program.wait_for("AT RISK A-1043 De Vries Bloemen 08 Jan 18:00 4 ~10.80 ~8.78 9.00")
+    program.quit()
