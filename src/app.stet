@@ -1,11 +1,93 @@
 // The state of the screen, and what the user can do to it.
+import unicode
 import zone { Zone }
-import ./snapshot { Snapshot }
+import ./snapshot { BoxLine, OrderLine, Snapshot }
 import ./units { Instant }
 import ./words
 
-pub data App { snapshot: Frozen<Snapshot>, local: Zone, selected: Size = 0 }
+pub type Page = orders | boxes | problems | order(Text)
 
-pub fn App.new(snapshot: Frozen<Snapshot>, local: Zone) -> App { App { snapshot, local } }
+// A page, and the user's place in it. `rows` are the positions of what it lists, among the
+// snapshot's orders, boxes or problems.
+pub data Visit { page: Page, query: Text = "", rows: Frozen<List<Size>>, selected: Size = 0 }
+
+// `earlier` has the pages that Escape goes back to.
+pub data App {
+  snapshot: Frozen<Snapshot>,
+  local: Zone,
+  visit: Visit,
+  earlier: List<Visit> = [],
+  is_searching: Bool = false,
+}
+
+pub fn App.new(snapshot: Frozen<Snapshot>, local: Zone) -> App {
+  App { snapshot, local, visit: Visit.new(snapshot.value, :orders) }
+}
 
 pub fn App.when(self, time: Instant) -> Text { words.when(time, @snapshot.now, @local) }
+
+pub fn App.switch_to(edit self, page: Page) {
+  @earlier.clear()
+  @visit = Visit.new(@snapshot.value, page)
+}
+
+pub fn App.open_selected(edit self) {
+  at = @visit.selected_position() else return
+  if @visit.page is not :orders { return }
+  opened = Visit.new(@snapshot.value, :order(@snapshot.orders[at].order.name))
+  @earlier.push(replace(edit @visit, opened))
+}
+
+// Ends the search if there is one, and otherwise leaves the page.
+pub fn App.go_back(edit self) {
+  if @is_searching or not @visit.query.is_empty() {
+    @is_searching = false
+    @search("")
+  } else if @earlier.pop() is some(previous) {
+    @visit = previous
+  }
+}
+
+pub fn App.search(edit self, query: Str) { @visit = Visit.new(@snapshot.value, @visit.page, query) }
+
+pub fn Visit.selected_position(self) -> Size? { @rows.value.get(@selected) }
+
+fn Visit.new(snapshot: Snapshot, page: Page, query: Str = "") -> Visit {
+  wanted = unicode.lower(query.trim())
+  rows = match page {
+    :orders => positions(snapshot.orders, line => order_matches(line, wanted))
+    :boxes => positions(snapshot.boxes, line => box_matches(line, wanted))
+    :problems =>
+      positions(snapshot.records.problems, problem => matches(problem.describe(), wanted))
+    :order(name) => {
+      members = snapshot.find_order(name)?.boxes else []
+      members.filter(at => box_matches(snapshot.boxes[at], wanted))
+    }
+  }
+
+  Visit { page, query, rows: Frozen.of(rows) }
+}
+
+fn positions<T>(items: [T], is_wanted: fn(T) -> Bool) -> List<Size> {
+  var found = List<Size>()
+  for at, item in items {
+    if is_wanted(item) { found.push(at) }
+  }
+
+  found
+}
+
+fn matches(text: Str, wanted: Str) -> Bool {
+  wanted.is_empty() or unicode.lower(text).contains(wanted)
+}
+
+fn order_matches(line: OrderLine, wanted: Str) -> Bool {
+  matches("{line.order.name} {line.order.customer}", wanted)
+}
+
+fn box_matches(line: BoxLine, wanted: Str) -> Bool {
+  matches(
+    "{line.box.name} {line.box.flower} {line.box.order else ""} {words.whereabouts(line.account)}",
+    wanted,
+  )
+}

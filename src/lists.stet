@@ -1,9 +1,11 @@
-// The tables of orders and of boxes.
+// The tables of orders, boxes and problems.
 import extra/term_ui as ui
-import extra/tui { Style }
+import extra/tui { Run, Style }
 import ./app { App }
-import ./snapshot { OrderLine }
-import ./words { days, status_style, status_title }
+import ./catalog { Order }
+import ./freshness { Status }
+import ./snapshot { BoxLine, OrderLine, forecast, left }
+import ./words { days, degrees, status_style, status_title, whereabouts }
 
 const order_columns = [
   ui.TableColumn { title: "Status", width: :fixed(10) },
@@ -16,14 +18,36 @@ const order_columns = [
   ui.TableColumn { title: "Promise", width: :fit, align: :right },
 ]
 
+const box_columns = [
+  ui.TableColumn { title: "Box", width: :at_most(24) },
+  ui.TableColumn { title: "Flower", width: :at_most(16) },
+  ui.TableColumn { title: "Order", width: :at_most(16) },
+  ui.TableColumn { title: "Where" },
+  ui.TableColumn { title: "°C", width: :fit, align: :right },
+  ui.TableColumn { title: "Left", width: :fit, align: :right },
+  ui.TableColumn { title: "At due", width: :fit, align: :right },
+]
+
+// Only what needs attention is in color.
+fn row_style(status: Status?) -> Style {
+  if status is some(known) and known is not :on_track { status_style(known) } else { Style {} }
+}
+
 pub fn orders(edit app: App) {
-  lines = app.snapshot.orders
-  app.selected = ui.table_list("orders", order_columns, lines.size, app.selected, (row, column) => {
-    line = lines[row]
-    is_plain = line.status is :on_track and column > 0
-    style = if is_plain { Style {} } else { status_style(line.status) }
-    ui.label(order_cell(app, line, column), style: style, align: order_columns[column].align)
-  })
+  rows = app.visit.rows.value
+  if rows.is_empty() { return ui.label("No orders.") }
+  app.visit.selected = ui.table_list(
+    "orders",
+    order_columns,
+    rows.size,
+    app.visit.selected,
+    takes_focus: false,
+    (row, column) => {
+      line = app.snapshot.orders[rows[row]]
+      style = if column == 0 { status_style(line.status) } else { row_style(line.status) }
+      ui.label(order_cell(app, line, column), style: style, align: order_columns[column].align)
+    },
+  )
 }
 
 fn order_cell(app: App, line: OrderLine, column: Size) -> Text {
@@ -37,4 +61,72 @@ fn order_cell(app: App, line: OrderLine, column: Size) -> Text {
     6 => days(line.forecast)
     else => "{line.order.promised}"
   }
+}
+
+pub fn order(edit app: App, name: Str) {
+  line = app.snapshot.find_order(name) else return ui.label("{name} is no longer in orders.csv.")
+  ui.styled_text([
+    Run { text: status_title(line.status), style: status_style(line.status) },
+    Run { text: "  {name}  {line.order.customer}", style: Style { bold: true } },
+  ])
+  ui.label("Promised {line.order.promised} days, {timing(app, line.order)}.")
+  ui.separator()
+  boxes(edit app)
+}
+
+fn timing(app: App, order: Order) -> Text {
+  if order.delivered is some(time) and order.is_delivered(app.snapshot.now) {
+    return "delivered {app.when(time)}"
+  }
+
+  if order.due < app.snapshot.now {
+    "overdue since {app.when(order.due)}"
+  } else {
+    "due {app.when(order.due)}"
+  }
+}
+
+pub fn boxes(edit app: App) {
+  rows = app.visit.rows.value
+  if rows.is_empty() { return ui.label("No boxes.") }
+  app.visit.selected = ui.table_list(
+    "boxes",
+    box_columns,
+    rows.size,
+    app.visit.selected,
+    takes_focus: false,
+    (row, column) => {
+      line = app.snapshot.boxes[rows[row]]
+      ui.label(
+        box_cell(line, column),
+        style: row_style(line.status),
+        align: box_columns[column].align,
+      )
+    },
+  )
+}
+
+fn box_cell(line: BoxLine, column: Size) -> Text {
+  match column {
+    0 => line.box.name
+    1 => line.box.flower
+    2 => line.box.order else "-"
+    3 => whereabouts(line.account)
+    4 if line.account.stage is not :on_its_way => "-"
+    4 => if line.account.conditions.temperature is some(celsius) { degrees(celsius) } else { "?" }
+    5 => days(left(line.account))
+    else => if line.box.order is none { "-" } else { days(forecast(line.account)) }
+  }
+}
+
+pub fn problems(edit app: App) {
+  rows = app.visit.rows.value
+  if rows.is_empty() { return ui.label("No problems.") }
+  app.visit.selected = ui.list(
+    "problems",
+    rows.size,
+    app.visit.selected,
+    takes_focus: false,
+    row => { ui.text(app.snapshot.records.problems[rows[row]].describe()) },
+  )
 }

@@ -97,3 +97,7 @@ fn lowest(figures: [Figure]) -> Figure? {
   weakest = try figures.min_by(figure => figure.life)
   Figure { life: weakest.life, is_estimated: figures.any(figure => figure.is_estimated) }
 }
+
+pub fn Snapshot.find_order(self, name: Str) -> read OrderLine? {
+  @orders.first_where(line => line.order.name == name)
+}

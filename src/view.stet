@@ -1,7 +1,7 @@
 // The frame around every page, and the keys that work everywhere.
 import extra/term_ui as ui
-import extra/tui { Run, Style }
-import ./app { App }
+import extra/tui { Style }
+import ./app { App, Page }
 import ./freshness { Status }
 import ./lists
 import ./words { muted, plain, status_style, status_title }
@@ -10,30 +10,83 @@ const urgent: List<Status> = [:missed, :at_risk, :close]
 
 pub fn show(edit app: App) {
   ui.column(padding: (1, 0), () => {
-    heading(app)
+    heading(edit app)
     ui.separator()
-    lists.orders(edit app)
+    ui.column(height: :fill, () => ui.component("{app.visit.page}", () => page(edit app)))
+    search_line(edit app)
     ui.separator()
     legend(app)
     ui.key_help()
   })
 
+  if not app.is_searching { keys(edit app) }
+  can_go_back = app.is_searching or not app.visit.query.is_empty() or not app.earlier.is_empty()
+  if can_go_back and ui.is_pressed(:escape, help: "back") { app.go_back() }
+}
+
+fn keys(edit app: App) {
+  if app.visit.page is :orders and ui.is_pressed(:enter, help: "open") { app.open_selected() }
+  if ui.is_pressed(:char('/'), help: "find") { app.is_searching = true }
   if ui.is_pressed(:char('q'), help: "quit") { ui.quit() }
 }
 
-fn heading(app: App) {
+fn page(edit app: App) {
+  match app.visit.page {
+    :orders => lists.orders(edit app)
+    :boxes => lists.boxes(edit app)
+    :problems => lists.problems(edit app)
+    :order(name) => lists.order(edit app, copy name)
+  }
+}
+
+fn search_line(edit app: App) {
+  if not app.is_searching and app.visit.query.is_empty() { return }
+  ui.row(gap: 1, () => {
+    ui.label("Find:", style: Style { bold: true })
+    var query = copy app.visit.query
+    if app.is_searching {
+      ui.autofocus("query")
+      if ui.text_input("query", edit query) { app.is_searching = false }
+      if query != app.visit.query { app.search(query) }
+    } else {
+      ui.label(query, width: :fill)
+    }
+
+    ui.label("{app.visit.rows.value.size} found", style: muted)
+  })
+}
+
+fn tab(edit app: App, key: Char, title: Str, target: Page, style: Style = Style {}) {
+  is_current = (app.earlier.first()?.page else app.visit.page) == target
+  ui.label(" {key} {title} ", style: Style { ..style, reverse: is_current })
+  if not app.is_searching and ui.is_pressed(:char(key)) { app.switch_to(target) }
+}
+
+fn heading(edit app: App) {
   ui.row(gap: 2, () => {
     ui.label("Flower Freshness Ledger", style: Style { bold: true })
     ui.spacer()
     ui.label(app.local.format("as of %a %d %b %Y %H:%M %Z", Moment.from_seconds(app.snapshot.now)))
   })
 
-  ui.row(gap: 2, () => {
+  ui.row(gap: 1, () => {
+    tab(edit app, '1', "Orders", :orders)
+    tab(edit app, '2', "Boxes", :boxes)
+    problems = app.snapshot.records.problems.size
+    if problems == 0 {
+      tab(edit app, '3', "Problems", :problems)
+    } else {
+      tab(edit app, '3', "Problems ({problems})", :problems, style: Style {
+        color: :red,
+        bold: true,
+      })
+    }
+
     ui.spacer()
     for status in urgent {
       count = app.snapshot.orders.count(line => line.status == status)
       if count > 0 {
-        ui.label("{count} {status_title(status)}", style: status_style(status))
+        ui.label(" {count} {status_title(status)}", style: status_style(status))
       }
     }
   })

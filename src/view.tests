@@ -40,3 +40,39 @@ test "an order with estimated time is marked" {
   var screen = Screen.new([(:scans, "2027-01-01 06:00,T2,Truck")])
   expect screen.after("")[4] == "AT RISK O2 Bo 02 Jan 12:00 1 ~7.37 ~1.37 7.00"
 }
+
+const down = "\x1b[B"
+const escape = "\x1b"
+
+test "Enter lists an order's boxes, and Escape goes back to the same row" {
+  var screen = Screen.new(warm_trolley)
+  lines = screen.after("{down}\r")
+  expect lines[3..5] == ["on track O2 Bo", "Promised 7.00 days, due 02 Jan 12:00."]
+  expect lines[7..9] == ["B3 Rose O2 Store › T2 2 8.75 8.25", ""]
+  expect ui.highlighted_text(screen.press(escape)).contains("O2")
+}
+
+test "the boxes are listed weakest first, with their outermost location" {
+  var screen =
+    Screen.new([(:scans, "2027-01-01 06:00,T1,"), (:boxes, "B4,Rose,2027-01-01 08:00,5,")])
+  expect screen.after("2")[4..8] == [
+    "B4 Rose - ? ? ~4.00 -",
+    "B1 Rose O1 ? › T1 ? ~8.37 ~-0.63",
+    "B3 Rose O2 Store › T2 2 8.75 8.25",
+    "B2 Rose O1 ? › T1 ? ~9.37 ~0.37",
+  ]
+}
+
+test "a search takes every letter and digit, and finds what's on a trolley" {
+  var screen = Screen.new()
+  expect screen.after("2/q")[3] == "No boxes." and not screen.session.has_quit()
+  lines = screen.after("\x7ft1\r")
+  expect lines.has("Find: t1 2 found") and lines[4].starts_with("B1") and lines[5].starts_with("B2")
+  expect screen.after(escape)[4].starts_with("B3")
+}
+
+test "bad lines are counted on every page, and listed on their own" {
+  var screen = Screen.new([(:scans, "2027-01-01 06:00,B9,T1")])
+  expect screen.after("")[1].contains("Problems (1)")
+  expect screen.after("3")[3] == "scans.csv line 7: B9 isn't a known box or trolley"
+}

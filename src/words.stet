@@ -1,9 +1,10 @@
 // How figures, times and statuses look on the screen.
 import zone { Zone }
 import extra/tui { Style }
-import ./freshness { Status }
+import ./freshness { Account, Status }
+import ./scans { Location }
 import ./snapshot { Figure }
-import ./units { Instant, days_of }
+import ./units { Celsius, Instant, days_of }
 
 const half_a_year = 183 * 86_400
 
@@ -39,6 +40,28 @@ pub fn days(figure: Figure?) -> Text {
 }
 
 pub fn plain<D: Decimal>(number: D) -> Text { number.text().without_trailing_zeros() }
+
+pub fn degrees(celsius: Celsius) -> Text {
+  rounded = celsius.round(1, :half_up) else panic("a temperature is small")
+  plain(rounded)
+}
+
+// The outermost location comes first.
+pub fn location(at: Location) -> Text {
+  match at.outermost() {
+    :site(site) => if at.trolley is some(trolley) { "{site} › {trolley}" } else { site }
+    :trolley(trolley) => "? › {trolley}"
+    :unknown => "?"
+  }
+}
+
+pub fn whereabouts(box: Account) -> Text {
+  match box.stage {
+    :not_packed => "not packed"
+    :on_its_way => location(box.conditions.location)
+    :delivered => "delivered"
+  }
+}
 
 // A distant time has its year in place of its hour, so that a mistyped year stands out.
 pub fn when(time: Instant, now: Instant, local: Zone) -> Text {
