@@ -1,15 +1,22 @@
 // The state of the screen, and what the user can do to it.
 import unicode
 import zone { Zone }
+import ./history { History }
 import ./snapshot { BoxLine, OrderLine, Snapshot }
 import ./units { Instant }
 import ./words
 
-pub type Page = orders | boxes | problems | order(Text)
+pub type Page = orders | boxes | problems | order(Text) | box(Text)
 
 // A page, and the user's place in it. `rows` are the positions of what it lists, among the
-// snapshot's orders, boxes or problems.
-pub data Visit { page: Page, query: Text = "", rows: Frozen<List<Size>>, selected: Size = 0 }
+// snapshot's orders, boxes or problems. A box's page has its `history` instead.
+pub data Visit {
+  page: Page,
+  query: Text = "",
+  rows: Frozen<List<Size>>,
+  history: Frozen<History>? = none,
+  selected: Size = 0,
+}
 
 // `earlier` has the pages that Escape goes back to.
 pub data App {
@@ -33,8 +40,13 @@ pub fn App.switch_to(edit self, page: Page) {
 
 pub fn App.open_selected(edit self) {
   at = @visit.selected_position() else return
-  if @visit.page is not :orders { return }
-  opened = Visit.new(@snapshot.value, :order(@snapshot.orders[at].order.name))
+  page: Page = match @visit.page {
+    :orders => :order(@snapshot.orders[at].order.name)
+    :boxes | :order(_) => :box(@snapshot.boxes[at].box.name)
+    :problems | :box(_) => return
+  }
+
+  opened = Visit.new(@snapshot.value, page)
   @earlier.push(replace(edit @visit, opened))
 }
 
@@ -62,6 +74,10 @@ fn Visit.new(snapshot: Snapshot, page: Page, query: Str = "") -> Visit {
     :order(name) => {
       members = snapshot.find_order(name)?.boxes else []
       members.filter(at => box_matches(snapshot.boxes[at], wanted))
+    }
+    :box(name) => {
+      history = snapshot.find_box(name).map(line => Frozen.of(History.new(snapshot, line)))
+      return Visit { page, rows: Frozen.of([]), history }
     }
   }
 

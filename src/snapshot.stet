@@ -101,3 +101,7 @@ fn lowest(figures: [Figure]) -> Figure? {
 pub fn Snapshot.find_order(self, name: Str) -> read OrderLine? {
   @orders.first_where(line => line.order.name == name)
 }
+
+pub fn Snapshot.find_box(self, name: Str) -> read BoxLine? {
+  @boxes.first_where(line => line.box.name == name)
+}

@@ -2,6 +2,7 @@
 import extra/term_ui as ui
 import extra/tui { Style }
 import ./app { App, Page }
+import ./box_page
 import ./freshness { Status }
 import ./lists
 import ./words { muted, plain, status_style, status_title }
@@ -25,8 +26,12 @@ pub fn show(edit app: App) {
 }
 
 fn keys(edit app: App) {
-  if app.visit.page is :orders and ui.is_pressed(:enter, help: "open") { app.open_selected() }
-  if ui.is_pressed(:char('/'), help: "find") { app.is_searching = true }
+  can_open = app.visit.page is not :problems and app.visit.selected_position() is not none
+  if can_open and ui.is_pressed(:enter, help: "open") { app.open_selected() }
+  if app.visit.page is not :box(_) and ui.is_pressed(:char('/'), help: "find") {
+    app.is_searching = true
+  }
+
   if ui.is_pressed(:char('q'), help: "quit") { ui.quit() }
 }
 
@@ -36,6 +41,7 @@ fn page(edit app: App) {
     :boxes => lists.boxes(edit app)
     :problems => lists.problems(edit app)
     :order(name) => lists.order(edit app, copy name)
+    :box(name) => box_page.show(edit app, copy name)
   }
 }
 
@@ -93,9 +99,12 @@ fn heading(edit app: App) {
 }
 
 fn legend(app: App) {
+  key = if app.visit.page is :box(_) {
+    "! is off the aging table."
+  } else {
+    "Figures are vase days."
+  }
+
   rate = plain(app.snapshot.policy.cautious_rate)
-  ui.label(
-    "Figures are vase days. ~ includes estimated time. Cautious rate: {rate} a day.",
-    style: muted,
-  )
+  ui.label("{key} ~ includes estimated time. Cautious rate: {rate} a day.", style: muted)
 }

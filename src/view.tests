@@ -76,3 +76,30 @@ test "bad lines are counted on every page, and listed on their own" {
   expect screen.after("")[1].contains("Problems (1)")
   expect screen.after("3")[3] == "scans.csv line 7: B9 isn't a known box or trolley"
 }
+
+test "a box's history shows where its days went, and marks the estimated time" {
+  var screen = Screen.new([
+    (:scans, "2027-01-01 03:00,T1,Hall\n2027-01-01 06:00,T1,Truck\n2027-01-01 09:00,T1,Store"),
+    (:temperatures, "2027-01-01 05:00,Hall,25\n2027-01-01 10:00,Store,3.8"),
+  ])
+  lines = screen.after("\r\r")
+  expect lines[3..7] == [
+    "B1 Rose for O1 Ann AT RISK",
+    "Packed with 10.00 days, ~8.51 left, ~7.23 at due, 8.00 promised.",
+    "Now: Store › T1, 3.8 °C, losing 0.85 a day.",
+    "Lost 1.49 (1.00 estimated): Truck ~0.75, Hall ~0.58, Store 0.16",
+  ]
+  expect lines[13..18] == [
+    "01 Jan 00:00 3h 00m Store › T1 2 0.07 ■ 9.93",
+    "01 Jan 03:00 2h 00m Hall › T1 20 0.33 ■■■■ 9.60",
+    "01 Jan 05:00 1h 00m Hall › T1 25! ~0.25 ░░░ ~9.35",
+    "01 Jan 06:00 3h 00m Truck › T1 no reading ~0.75 ░░░░░░░░ ~8.60",
+    "01 Jan 09:00 3h 00m Store › T1 2..3.8 0.09 ■ ~8.51",
+  ]
+}
+
+test "a box that has no time to charge still opens" {
+  packed = each("12:00", "12:01")
+  var screen = Screen.new([(:boxes, "B4,Rose,2027-01-01 {packed},5,")])
+  expect screen.after("2\r")[4] == "Packed with 5.00 days, 5.00 left."
+}

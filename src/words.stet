@@ -69,6 +69,18 @@ pub fn when(time: Instant, now: Instant, local: Zone) -> Text {
   local.format(pattern, Moment.from_seconds(time))
 }
 
+pub fn duration(seconds: Int) -> Text {
+  (minutes, hours) = (seconds / 60, seconds / 3600)
+  if minutes == 0 { return "{seconds}s" }
+  if hours == 0 { return "{minutes}m" }
+  if hours < 24 {
+    "{hours}h {(minutes % 60).zero_pad(2)}m"
+  } else {
+    "{hours / 24}d {(hours % 24).zero_pad(2)}h"
+  }
+}
+
+expect [59, 60, 3660, 90_000].map(seconds => duration(seconds)) == ["59s", "1m", "1h 01m", "1d 01h"]
 expect days(Figure { life: 86_400_000 - 1, is_estimated: true }) == "~0.99" and days(none) == "-"
 expect when(60, 0, Zone.new_utc()) == "01 Jan 00:01"
 expect when(60, 365 * 86_400, Zone.new_utc()) == "01 Jan 1970"

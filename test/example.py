@@ -9,4 +9,6 @@ shutil.copytree(pathlib.Path(__file__).parent.parent / "example", "data")
 
 with Program("data", "--cautious-rate", "3", "--at", "2027-01-07 12:00") as program:
     program.wait_for("AT RISK A-1043 De Vries Bloemen 08 Jan 18:00 4 ~10.80 ~8.78 9.00")
+    program.press("/vries\r\r\r")
+    program.wait_for("Truck 2 › T-03 no reading ~0.25")
     program.quit()

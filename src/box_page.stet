@@ -1,0 +1,174 @@
+// One box's history: a summary, a chart of how fast it aged, and a line for each stay.
+import extra/term_ui as ui
+import extra/tui { Frame, Run, Style }
+import ./app { App }
+import ./history { History, Line, Share, slots }
+import ./snapshot { BoxLine, forecast, left }
+import ./units { Thousandths }
+import ./words { days, degrees, estimate_mark, muted, plain, status_style, status_title }
+
+const bar_width = 8
+const chart_rows = 3
+const eighths = [" ", "▁", "▂", "▃", "▄", "▅", "▆", "▇", "█"]
+
+// With fewer rows than this to share, the chart would crowd out the table.
+const rows_for_chart = 11
+
+const columns = [
+  ui.TableColumn { title: "From", width: :fixed(12) },
+  ui.TableColumn { title: "For", width: :fit, align: :right },
+  ui.TableColumn { title: "Where" },
+  ui.TableColumn { title: "°C", width: :fit, align: :right },
+  ui.TableColumn { title: "Lost", width: :fit, align: :right },
+  ui.TableColumn { title: "", width: :fixed(bar_width) },
+  ui.TableColumn { title: "Left", width: :fit, align: :right },
+]
+
+fn basis_style(is_estimated: Bool) -> Style {
+  Style { color: if is_estimated { :yellow } else { :usual } }
+}
+
+pub fn show(edit app: App, name: Str) {
+  line = app.snapshot.find_box(name) else return ui.label("{name} is no longer in boxes.csv.")
+  history = app.visit.history else panic("a listed box's page has its history")
+  summary(app, line)
+  if history.lines.is_empty() { return }
+
+  ui.column(height: :at_most(2), () => ui.text(where_days_went(history.value)))
+  var selected = app.visit.selected
+  ui.with_size((_, rows) => {
+    if rows >= rows_for_chart { chart(app, line, history.lines.get(selected)) }
+    selected = stays(app, history.lines, selected)
+  })
+
+  app.visit.selected = selected
+}
+
+fn stays(app: App, lines: [Line], selected: Size) -> Size {
+  largest = lines.map(line => line.lost.units).max() else panic("there's a line")
+  ui.table_list("history", columns, lines.size, selected, takes_focus: false, (row, column) => {
+    style = basis_style(lines[row].entry.basis.is_estimated)
+    ui.label(cell(app, lines[row], column, largest), style: style, align: columns[column].align)
+  })
+}
+
+fn summary(app: App, line: BoxLine) {
+  var title: List<Run> = [
+    Run { text: "{line.box.name}  {line.box.flower}", style: Style { bold: true } },
+  ]
+  var balance = "Packed with {line.box.vase_days} days, {days(left(line.account))} left"
+  if app.snapshot.records.order_of(line.box) is some(order) and line.status is some(status) {
+    title.push(Run { text: "  for {order.name}  {order.customer}  " })
+    title.push(Run { text: status_title(status), style: status_style(status) })
+    if line.account.stage is not :delivered {
+      balance.add(", {days(forecast(line.account))} at due")
+    }
+
+    balance.add(", {order.promised} promised")
+  }
+
+  ui.styled_text(title)
+  ui.label("{balance}.")
+  ui.label(present(app, line))
+}
+
+fn present(app: App, line: BoxLine) -> Text {
+  now = line.account.conditions
+  match line.account.stage {
+    :not_packed => "Not packed until {app.when(line.box.packed)}."
+    :delivered => "Delivered {app.when(line.account.until)}."
+    :on_its_way => {
+      temperature = if now.temperature is some(celsius) {
+        "{degrees(celsius)} °C"
+      } else {
+        "no reading"
+      }
+
+      rate = "{estimate_mark(now.pace.basis.is_estimated)}{plain(now.pace.rate)}"
+      "Now: {words.location(now.location)}, {temperature}, losing {rate} a day."
+    }
+  }
+}
+
+fn where_days_went(history: History) -> Text {
+  total = history.shares.sum(share => share.lost)
+  guessed = if history.shares.any(share => share.is_estimated) {
+    " ({history.estimated} estimated)"
+  } else {
+    ""
+  }
+
+  "Lost {total}{guessed}: {history.shares.map(share => share_text(share)).join(", ")}"
+}
+
+fn share_text(share: Share) -> Text {
+  place: Str = match share.place {
+    :site(name) | :trolley(name) => name
+    :unknown => "unknown"
+  }
+
+  "{place} {estimate_mark(share.is_estimated)}{share.lost}"
+}
+
+fn cell(app: App, line: Line, column: Size, largest: Int) -> Text {
+  is_estimated = line.entry.basis.is_estimated
+  match column {
+    0 => app.when(line.entry.from)
+    1 => words.duration(line.entry.to - line.entry.from)
+    2 => words.location(line.entry.location)
+    3 => temperatures(line)
+    4 => "{estimate_mark(is_estimated)}{line.lost}"
+    5 if largest == 0 => ""
+    5 => (if is_estimated { "░" } else { "■" }).repeat(
+      (line.lost.units * bar_width).ceil_div(largest)
+    )
+    else => days(line.left)
+  }
+}
+
+fn temperatures(line: Line) -> Text {
+  range = line.entry.temperatures else return "no reading"
+  (low, high) = (degrees(range.coldest), degrees(range.warmest))
+  note = if line.entry.basis is :outside_table { "!" } else { "" }
+  if low == high { "{low}{note}" } else { "{low}..{high}{note}" }
+}
+
+// The axis has a ~ under estimated time, and the selected line's time is in color.
+fn chart(app: App, line: BoxLine, selected: Line?) {
+  ui.canvas(height: :fixed(chart_rows + 2), (edit frame) => {
+    all = slots(app.snapshot.value, line, frame.columns)
+    peak = all.map(slot => slot.rate).max() else return
+    for column, slot in all {
+      is_selected =
+        selected is some(stay) and slot.from < stay.entry.to and stay.entry.from < slot.to
+      style = if is_selected { Style { color: :cyan } } else { basis_style(slot.is_estimated) }
+      if peak > 0 {
+        draw_bar(edit frame, column, (slot.rate * chart_rows * 8).ceil_div(peak), style)
+      }
+
+      frame.put(
+        column,
+        chart_rows,
+        if slot.is_estimated { "~" } else if is_selected { "━" } else { "─" },
+        style,
+      )
+    }
+
+    caption = "days lost a day, up to {plain(Thousandths.units(peak))}"
+    end = app.when(line.account.until)
+    frame.put(0, chart_rows + 1, app.when(line.box.packed), muted)
+    frame.put((frame.columns - caption.size) / 2, chart_rows + 1, caption, muted)
+    frame.put(frame.columns - end.size, chart_rows + 1, end, muted)
+  })
+}
+
+fn draw_bar(edit frame: Frame, column: Int, height_in_eighths: Int, style: Style) {
+  for row in 0..chart_rows {
+    frame.put(
+      column,
+      chart_rows - 1 - row,
+      eighths[(height_in_eighths - row * 8).clamp(0, 8)],
+      style,
+    )
+  }
+}

@@ -1,0 +1,73 @@
+// Where one box's days went.
+import ./ledger { Entry }
+import ./scans { Holder }
+import ./snapshot { BoxLine, Figure, Snapshot }
+import ./units { Days, Hundredths, Instant, days_of, life_of }
+
+// `lost` is the fall in the rounded balance, and not the entry's own loss rounded, so that the
+// column adds up on the screen.
+pub data Line { entry: Entry, lost: Hundredths, left: Figure }
+
+// What was lost in one outermost location, over all of the box's visits.
+pub data Share { place: Holder, lost: Hundredths, is_estimated: Bool }
+
+// The largest share comes first. `estimated` is the part of the loss that's a guess.
+pub data History { lines: List<Line>, shares: List<Share>, estimated: Hundredths }
+
+pub fn History.new(snapshot: Snapshot, line: BoxLine) -> History {
+  lines =
+    with_balances(line.box.vase_days, entries(snapshot, line, line.box.packed, line.account.until))
+  estimated =
+    lines.sum(each => if each.entry.basis.is_estimated { each.lost } else { Hundredths.units(0) })
+  History { shares: shares(lines), estimated, lines }
+}
+
+fn entries(snapshot: Snapshot, line: BoxLine, from: Instant, to: Instant) -> List<Entry> {
+  snapshot.records.journey(line.box, snapshot.policy).history(from, to)
+}
+
+fn with_balances(start: Days, entries: [Entry]) -> List<Line> {
+  claim result.sum(line => line.lost.units)
+    == start.units - (start.units * 864_000 - entries.sum(entry => entry.lost)).floor_div(864_000)
+
+  var lines = List<Line>(), left = Figure { life: life_of(start), is_estimated: false }
+  for at, entry in entries {
+    invariant left.life == start.units * 864_000 - entries[..at].sum(done => done.lost)
+    invariant lines.sum(line => line.lost.units) == start.units - left.life.floor_div(864_000)
+
+    before = days_of(left.life)
+    left.life -= entry.lost
+    left.is_estimated = left.is_estimated or entry.basis.is_estimated
+    lines.push(Line { entry, lost: before - days_of(left.life), left })
+  }
+
+  lines
+}
+
+fn shares(lines: [Line]) -> List<Share> {
+  var by_place = Map<Holder, Share>()
+  for line in lines {
+    place = line.entry.location.outermost()
+    edit share = by_place.get_or_insert(place, Share { place, lost: 0, is_estimated: false })
+    share.lost += line.lost
+    share.is_estimated = share.is_estimated or line.entry.basis.is_estimated
+  }
+
+  by_place.values().sorted_by(share => -share.lost.units)
+}
+
+// One column of a chart. `rate` is the average over its time, in thousandths.
+pub data Slot { from: Instant, to: Instant, rate: Int, is_estimated: Bool }
+
+// Cuts the box's time into `count` even parts, or into seconds if it has fewer of those.
+pub fn slots(snapshot: Snapshot, line: BoxLine, count: Size) -> List<Slot> {
+  seconds = line.account.until - line.box.packed
+  parts = min(count, seconds)
+  List.filled_by(parts, at => {
+    from = line.box.packed + seconds * at / parts
+    to = line.box.packed + seconds * (at + 1) / parts
+    inside = entries(snapshot, line, from, to)
+    rate = inside.sum(entry => entry.lost) / (to - from)
+    Slot { from, to, rate, is_estimated: inside.any(entry => entry.basis.is_estimated) }
+  })
+}
