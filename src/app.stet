@@ -2,8 +2,10 @@
 import unicode
 import zone { Zone }
 import ./history { History }
+import ./sheet { Problem }
 import ./snapshot { BoxLine, OrderLine, Snapshot }
 import ./units { Instant }
+import ./watch { Update }
 import ./words
 
 pub type Page = orders | boxes | problems | order(Text) | box(Text)
@@ -20,15 +22,27 @@ pub data Visit {
 
 // `earlier` has the pages that Escape goes back to.
 pub data App {
+  update_number: Int,
   snapshot: Frozen<Snapshot>,
+  trouble: Problem? = none,
   local: Zone,
   visit: Visit,
   earlier: List<Visit> = [],
   is_searching: Bool = false,
 }
 
-pub fn App.new(snapshot: Frozen<Snapshot>, local: Zone) -> App {
-  App { snapshot, local, visit: Visit.new(snapshot.value, :orders) }
+pub fn App.new(first: Update, local: Zone) -> App {
+  visit = Visit.new(first.snapshot.value, :orders)
+  App { update_number: first.number, snapshot: first.snapshot, local, visit }
+}
+
+pub fn App.receive(edit self, update: Update) {
+  if update.number == @update_number { return }
+  @visit = @visit.carried_over(@snapshot.value, update.snapshot.value)
+  @earlier = @earlier.map(visit => visit.carried_over(@snapshot.value, update.snapshot.value))
+  @update_number = update.number
+  @snapshot = update.snapshot
+  @trouble = update.trouble
 }
 
 pub fn App.when(self, time: Instant) -> Text { words.when(time, @snapshot.now, @local) }
@@ -39,13 +53,7 @@ pub fn App.switch_to(edit self, page: Page) {
 }
 
 pub fn App.open_selected(edit self) {
-  at = @visit.selected_position() else return
-  page: Page = match @visit.page {
-    :orders => :order(@snapshot.orders[at].order.name)
-    :boxes | :order(_) => :box(@snapshot.boxes[at].box.name)
-    :problems | :box(_) => return
-  }
-
+  page = @visit.link(@snapshot.value, @visit.selected) else return
   opened = Visit.new(@snapshot.value, page)
   @earlier.push(replace(edit @visit, opened))
 }
@@ -62,7 +70,27 @@ pub fn App.go_back(edit self) {
 
 pub fn App.search(edit self, query: Str) { @visit = Visit.new(@snapshot.value, @visit.page, query) }
 
-pub fn Visit.selected_position(self) -> Size? { @rows.value.get(@selected) }
+// Returns the page that this row opens.
+pub fn Visit.link(self, snapshot: Snapshot, row: Size) -> Page? {
+  at = try @rows.value.get(row)
+  match @page {
+    :orders => :order(snapshot.orders[at].order.name)
+    :boxes | :order(_) => :box(snapshot.boxes[at].box.name)
+    :problems | :box(_) => none
+  }
+}
+
+// The selection stays on its order or box, wherever that has moved in the ranking.
+fn Visit.carried_over(self, before: Snapshot, after: Snapshot) -> Visit {
+  var next = Visit.new(after, @page, @query)
+  next.selected = @selected
+  chosen = @link(before, @selected) else return next
+  for row in 0..next.rows.value.size {
+    if next.link(after, row) == chosen { next.selected = row }
+  }
+
+  next
+}
 
 fn Visit.new(snapshot: Snapshot, page: Page, query: Str = "") -> Visit {
   wanted = unicode.lower(query.trim())

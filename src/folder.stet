@@ -15,3 +15,13 @@ pub fn read_files(folder: Path) -> Files {
 
   files
 }
+
+// These differ once a file has changed.
+pub fn stat_files(folder: Path) -> List<io.Stat?> {
+  var stats = List<io.Stat?>()
+  for sheet in Sheet.all {
+    stats.push(io.stat("{folder}/{sheet.file_name()}") catch e { fail unreadable(sheet, e) })
+  }
+
+  stats
+}

@@ -5,17 +5,16 @@ import cli
 import io
 import screen_io { ScreenIo }
 import system
+import tasks
 import terminal
-import zone { Zone }
+import zone
 import extra/term_ui as ui
 import ./app { App }
-import ./folder { read_files }
 import ./ledger { Policy }
-import ./records { Records }
 import ./sheet { parse_time }
-import ./snapshot { Snapshot }
-import ./units { Days, Instant, Rate, instant_of }
+import ./units { Days, Instant, Rate }
 import ./view
+import ./watch { Board, Setup, Updates, follow }
 
 type Lifetime = Duration where it >= 1s, "has to be at least 1s"
 
@@ -39,9 +38,11 @@ Options is cli.Cli {
 const time_to_stop = 5s
 
 // Takes over the terminal, runs the view until it ends, and then puts the terminal back.
-fn run_on_screen(edit app: App) -> ui.Ending {
+fn run_on_screen(edit app: App, changed: tasks.Notify) -> ui.Ending {
+  options = ui.Options { redraw_on: changed }
   (ending, received) = terminal.full_screen(time_to_stop, screen => with ScreenIo = screen.io() {
-    ui.run(edit app, (edit draft, edit provider) => with ui.View = edit provider {
+    ui.run(edit app, options, (edit draft, edit provider) => with ui.View = edit provider {
+      draft.receive(Updates.latest())
       view.show(edit draft)
     })
   })
@@ -61,19 +62,23 @@ fn main() -> u8 {
     }
   }
 
-  records = Records.read(read_files(options.folder.path()), local) catch problem {
-    return io.report(1, "freshness: {system.unquoted_line(problem.describe())}")
-  }
-
   policy = Policy {
     cautious_rate: options.cautious_rate,
     reading_lasts_seconds: options.reading_lasts.seconds(),
   }
 
-  now = stopped_at else instant_of(Clock.now()) else panic("the year is at most 9999")
-  var app = App.new(Frozen.of(Snapshot.new(Frozen.of(records), policy, options.margin, now)), local)
-  ending = run_on_screen(edit app) catch e {
-    return io.report(1, "freshness: can't use the terminal: {e}")
+  setup = Setup { folder: options.folder.path(), local, margin: options.margin, stopped_at }
+  mark = setup.mark()
+  first = setup.first_update(policy) catch problem {
+    return io.report(1, "freshness: {system.unquoted_line(problem.describe())}")
+  }
+
+  var app = App.new(first, setup.local)
+  changed = tasks.Notify.new()
+  ending = with Updates = Board { update: first, changed } {
+    tasks.cancel_when(() => run_on_screen(edit app, changed), () => follow(setup, mark)) catch e {
+      return io.report(1, "freshness: can't use the terminal: {e}")
+    }
   }
 
   match ending {

@@ -7,11 +7,16 @@ import ./freshness { Status }
 import ./lists
 import ./words { muted, plain, status_style, status_title }
 
+const alarm = Style { color: :red, bold: true }
 const urgent: List<Status> = [:missed, :at_risk, :close]
 
 pub fn show(edit app: App) {
   ui.column(padding: (1, 0), () => {
     heading(edit app)
+    if app.trouble is some(problem) {
+      ui.text("Not up to date. {problem.describe()}", style: alarm)
+    }
+
     ui.separator()
     ui.column(height: :fill, () => ui.component("{app.visit.page}", () => page(edit app)))
     search_line(edit app)
@@ -26,7 +31,7 @@ pub fn show(edit app: App) {
 }
 
 fn keys(edit app: App) {
-  can_open = app.visit.page is not :problems and app.visit.selected_position() is not none
+  can_open = app.visit.link(app.snapshot.value, app.visit.selected) is not none
   if can_open and ui.is_pressed(:enter, help: "open") { app.open_selected() }
   if app.visit.page is not :box(_) and ui.is_pressed(:char('/'), help: "find") {
     app.is_searching = true
@@ -82,10 +87,7 @@ fn heading(edit app: App) {
     if problems == 0 {
       tab(edit app, '3', "Problems", :problems)
     } else {
-      tab(edit app, '3', "Problems ({problems})", :problems, style: Style {
-        color: :red,
-        bold: true,
-      })
+      tab(edit app, '3', "Problems ({problems})", :problems, style: alarm)
     }
 
     ui.spacer()

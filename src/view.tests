@@ -2,6 +2,7 @@
 import ./samples { at, policy, records_with, utc }
 import ./sheet { Sheet }
 import ./snapshot { Snapshot }
+import ./watch { Update }
 
 type Screen { app: App, session: ui.Session }
 
@@ -10,7 +11,10 @@ fn at_noon(lines: [(Sheet, Str)]) -> Frozen<Snapshot> {
 }
 
 fn Screen.new(lines: [(Sheet, Str)] = []) -> Screen {
-  Screen { app: App.new(at_noon(lines), utc), session: ui.Session.new((80, 24)) }
+  Screen {
+    app: App.new(Update { snapshot: at_noon(lines) }, utc),
+    session: ui.Session.new((80, 24)),
+  }
 }
 
 fn Screen.press(edit self, keys: Str) -> tui.Frame {
@@ -102,4 +106,21 @@ test "a box that has no time to charge still opens" {
   packed = each("12:00", "12:01")
   var screen = Screen.new([(:boxes, "B4,Rose,2027-01-01 {packed},5,")])
   expect screen.after("2\r")[4] == "Packed with 5.00 days, 5.00 left."
+}
+
+test "the selection stays on its order when an update reorders them" {
+  var screen = Screen.new()
+  expect screen.after("\r")[3] == "on track O2 Bo"
+  screen.app.receive(Update { number: 1, snapshot: at_noon(warm_trolley) })
+  expect screen.after(escape)[5].contains("O2")
+  expect ui.highlighted_text(screen.press("")).contains("O2")
+}
+
+test "a page says so if its box and order are removed" {
+  var screen =
+    Screen.new([(:orders, "O3,Cy,2027-01-02 00:00,9,"), (:boxes, "B4,Rose,2027-01-01 00:00,5,O3")])
+  _ = screen.press("\r\r")
+  screen.app.receive(Update { number: 1, snapshot: at_noon([]) })
+  expect screen.after("")[3] == "B4 is no longer in boxes.csv."
+  expect screen.after(escape)[3] == "O3 is no longer in orders.csv."
 }

@@ -11,4 +11,11 @@ with Program("data", "--cautious-rate", "3", "--at", "2027-01-07 12:00") as prog
     program.wait_for("AT RISK A-1043 De Vries Bloemen 08 Jan 18:00 4 ~10.80 ~8.78 9.00")
     program.press("/vries\r\r\r")
     program.wait_for("Truck 2 › T-03 no reading ~0.25")
+
+    # T-03 really went back to the cold room, whose thermometer worked.
+    with open("data/scans.csv", "a") as scans:
+        scans.write("2027-01-07 05:00,T-03,Cold room\n")
+    program.wait_for("Now: Cold room › T-03")
+    program.press("1")
+    program.wait_for("on track A-1043")
     program.quit()

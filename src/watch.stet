@@ -1,0 +1,78 @@
+// Keeps the snapshot up to date with the files and the clock, beside the screen.
+import cores
+import io
+import tasks { Notify }
+import zone { Zone }
+import ./folder { read_files, stat_files }
+import ./ledger { Policy }
+import ./records { Records }
+import ./sheet { Problem }
+import ./snapshot { Snapshot }
+import ./units { Days, Instant, instant_of }
+
+const poll_interval = 1s
+
+pub data Setup { folder: Path, local: Zone, margin: Days, stopped_at: Instant? }
+
+// While there's `trouble`, the snapshot is from the last files that could be read.
+pub data Update { number: Int = 0, snapshot: Frozen<Snapshot>, trouble: Problem? = none }
+
+// Where the screen finds the latest update.
+pub shared port Updates = Board { latest, post }
+
+pub data Board { update: Update, changed: Notify }
+
+pub fn Board.latest(self) -> Update { @update }
+
+pub fn Board.post(edit self, take update: Update) {
+  @update = update
+  @changed.wake_all()
+}
+
+// What the files looked like, and in which minute. Reading again each minute moves the clock on,
+// and also catches an edit that left a file's size and time as they were.
+pub data Mark { stats: List<io.Stat?>?, minute: Int }
+
+pub fn Setup.mark(self) -> Mark {
+  // If this fails, so will reading the files, and that's reported.
+  stats: List<io.Stat?>? = stat_files(@folder) catch _ { none }
+  Mark { stats, minute: Clock.now().ms().floor_div(60_000) }
+}
+
+fn Setup.now(self) -> Instant {
+  @stopped_at else instant_of(Clock.now()) else panic("the year is at most 9999")
+}
+
+pub fn Setup.first_update(self, policy: Policy) -> Update {
+  records = Frozen.of(Records.read(read_files(@folder), @local))
+  Update { snapshot: Frozen.of(Snapshot.new(records, policy, @margin, @now())) }
+}
+
+// Runs until it's canceled. `first` has to be from before the first update's files were read, or a
+// change made during that read would be missed.
+pub fn follow(setup: Setup, first: Mark) {
+  var seen = first
+  while tasks.sleep(poll_interval) is :woke {
+    mark = setup.mark()
+    if mark == seen { continue }
+    seen = mark
+    Updates.post(next_update(setup, Updates.latest()) else return)
+  }
+}
+
+// Returns none if it's canceled.
+fn next_update(setup: Setup, last: Update) -> Update? {
+  (local, margin) = (setup.local, setup.margin)
+  var records = last.snapshot.records, trouble: Problem? = none
+  {
+    files = read_files(setup.folder)
+    records = try cores.compute(() => Frozen.of(Records.read(files, local)))
+  } catch problem {
+    trouble = problem
+  }
+
+  // Time passes even with old records, whose last readings then run out.
+  (policy, now) = (last.snapshot.policy, setup.now())
+  snapshot = try cores.compute(() => Frozen.of(Snapshot.new(records, policy, margin, now)))
+  Update { number: last.number + 1, snapshot, trouble }
+}

@@ -1,0 +1,82 @@
+import system { FakeDisk }
+import ./samples { at, files_with, policy, utc }
+import ./sheet { Sheet }
+import ./snapshot { left }
+import ./words { days }
+
+fn sample_disk() -> FakeDisk {
+  var disk = FakeDisk.new()
+  for sheet, contents in files_with([]) { disk.files["data/{sheet.file_name()}"] = contents }
+  disk
+}
+
+with Fs, Disk, FileInfo, FileControl = sample_disk()
+
+fn append(sheet: Sheet, line: Str) { io.append_lines("data/{sheet.file_name()}", "{line}\n") }
+
+fn wait(time: Duration) { _ = tasks.sleep(time) }
+
+fn days_left(name: Str) -> Text {
+  days(Updates.latest().snapshot.find_box(name).map(line => left(line.account)))
+}
+
+fn sample_board() -> Board {
+  snapshot = Snapshot.new(Frozen.of(samples.records_with([])), policy, 0.5, at("12:00"))
+  Board { update: Update { snapshot: Frozen.of(snapshot) }, changed: Notify.new() }
+}
+
+with Updates = sample_board()
+
+fn while_following<E>(stopped_at: Instant?, act: fn() fails E) {
+  run_as_written()  // These tests say what happens to the files, and how soon it has to show.
+  setup = Setup { folder: "data", local: utc, margin: 0.5, stopped_at }
+  mark = setup.mark()
+  Updates.post(setup.first_update(policy))
+  tasks.cancel_when(act, () => follow(setup, mark))
+}
+
+test "a late scan shows within two seconds" {
+  while_following(at("12:00"), () => {
+    expect days_left("B1") == "9.75"
+    append(:scans, "2027-01-01 06:00,T1,Hall")
+    wait(2s)
+    expect days_left("B1") == "8.87" and days_left("B3") == "8.75"
+  })
+}
+
+test "a scanner and a thermometer write while it reads" {
+  while_following(at("12:00"), () => {
+    _ = tasks.map(
+      [Sheet.scans, Sheet.temperatures],
+      sheet => for hour in reverse 6..=9 {
+        wait(700ms)
+        append(
+          sheet,
+          "2027-01-01 0{hour}:00,{if sheet is :scans { "T1,Truck" } else { "Truck,20" }}",
+        )
+      },
+    )
+
+    wait(2s)
+    expect days_left("B1") == "8.87"
+  })
+}
+
+test "a file that breaks is reported until it's mended, and the last good records stay" {
+  while_following(at("12:00"), () => {
+    io.rename("data/boxes.csv", "data/moved.csv")
+    wait(2s)
+    expect Updates.latest().trouble?.sheet == :boxes and days_left("B1") == "9.75"
+    io.rename("data/moved.csv", "data/boxes.csv")
+    wait(2s)
+    expect Updates.latest().trouble is none
+  })
+}
+
+test "with no change to the files, it recalculates once a minute" {
+  while_following(none, () => {
+    start = Updates.latest().snapshot.now
+    wait(10m + 2s)
+    expect Updates.latest().number == 10 and 600 <= Updates.latest().snapshot.now - start <= 602
+  })
+}
