@@ -25,6 +25,7 @@ pub data App {
   update_number: Int,
   snapshot: Frozen<Snapshot>,
   trouble: Problem? = none,
+  rerouted: Frozen<Set<Text>>? = none,
   local: Zone,
   visit: Visit,
   earlier: List<Visit> = [],
@@ -43,6 +44,11 @@ pub fn App.receive(edit self, update: Update) {
   @update_number = update.number
   @snapshot = update.snapshot
   @trouble = update.trouble
+  @rerouted = update.rerouted
+}
+
+pub fn App.is_rerouted(self, line: BoxLine) -> Bool {
+  @rerouted is some(names) and names.value.has(line.box.name)
 }
 
 pub fn App.when(self, time: Instant) -> Text { words.when(time, @snapshot.now, @local) }

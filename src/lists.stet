@@ -33,6 +33,10 @@ fn row_style(status: Status?) -> Style {
   if status is some(known) and known is not :on_track { status_style(known) } else { Style {} }
 }
 
+fn marked(name: Str, is_rerouted: Bool) -> Text {
+  if is_rerouted { "{name}*" } else { name }
+}
+
 pub fn orders(edit app: App) {
   rows = app.visit.rows.value
   if rows.is_empty() { return ui.label("No orders.") }
@@ -53,7 +57,7 @@ pub fn orders(edit app: App) {
 fn order_cell(app: App, line: OrderLine, column: Size) -> Text {
   match column {
     0 => status_title(line.status)
-    1 => line.order.name
+    1 => marked(line.order.name, line.boxes.any(at => app.is_rerouted(app.snapshot.boxes[at])))
     2 => line.order.customer
     3 => app.when(line.order.due)
     4 => "{line.boxes.size}"
@@ -98,7 +102,7 @@ pub fn boxes(edit app: App) {
     (row, column) => {
       line = app.snapshot.boxes[rows[row]]
       ui.label(
-        box_cell(line, column),
+        box_cell(app, line, column),
         style: row_style(line.status),
         align: box_columns[column].align,
       )
@@ -106,9 +110,9 @@ pub fn boxes(edit app: App) {
   )
 }
 
-fn box_cell(line: BoxLine, column: Size) -> Text {
+fn box_cell(app: App, line: BoxLine, column: Size) -> Text {
   match column {
-    0 => line.box.name
+    0 => marked(line.box.name, app.is_rerouted(line))
     1 => line.box.flower
     2 => line.box.order else "-"
     3 => whereabouts(line.account)

@@ -3,6 +3,7 @@ import ./catalog { FlowerBox, Order }
 import ./freshness { Account, Status, account, status }
 import ./ledger { Policy }
 import ./records { Records }
+import ./scans { Scans }
 import ./units { Days, Instant, Life }
 
 // `status` is what its order's would be with this box alone. It's none for a box with no order.
@@ -104,4 +105,16 @@ pub fn Snapshot.find_order(self, name: Str) -> read OrderLine? {
 
 pub fn Snapshot.find_box(self, name: Str) -> read BoxLine? {
   @boxes.first_where(line => line.box.name == name)
+}
+
+// Returns the names of the boxes whose past is different here than by the `earlier` scans.
+pub fn Snapshot.rerouted_since(self, earlier: Scans) -> Set<Text> {
+  var names = Set<Text>()
+  for line in @boxes {
+    if @records.scans.disagrees(earlier, line.box.name, line.box.packed, line.account.until) {
+      names.add(line.box.name)
+    }
+  }
+
+  names
 }

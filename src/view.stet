@@ -21,6 +21,11 @@ pub fn show(edit app: App) {
     ui.column(height: :fill, () => ui.component("{app.visit.page}", () => page(edit app)))
     search_line(edit app)
     ui.separator()
+    if app.rerouted is some(names) {
+      count = names.value.size.with_noun("box", "boxes")
+      ui.label("* The latest scans recalculated {count}.", style: Style { color: :cyan })
+    }
+
     legend(app)
     ui.key_help()
   })

@@ -124,3 +124,21 @@ test "a page says so if its box and order are removed" {
   expect screen.after("")[3] == "B4 is no longer in boxes.csv."
   expect screen.after(escape)[3] == "O3 is no longer in orders.csv."
 }
+
+test "recalculated boxes and their orders are starred" {
+  var screen = Screen.new()
+  rerouted = Frozen.of(Set.of<Text>(["B1", "B2"]))
+  screen.app.receive(Update { number: 1, snapshot: at_noon(warm_trolley), rerouted })
+  lines = screen.after("")
+  expect lines[4].starts_with("AT RISK O1* ") and lines[5].starts_with("on track O2 ")
+  expect lines.has("* The latest scans recalculated 2 boxes.")
+  expect screen.after("2")[4..7].map(line => copy line.cut(' ').0) == ["B3", "B1*", "B2*"]
+}
+
+test "every page says when a file can't be read" {
+  var screen = Screen.new()
+  trouble = sheet.Problem { sheet: :boxes, line: 2, message: "box is empty" }
+  screen.app.receive(Update { number: 1, snapshot: at_noon([]), trouble })
+  expect screen.after(each("", "2", "3", "\r\r"))[2]
+    == "Not up to date. boxes.csv line 2: box is empty"
+}

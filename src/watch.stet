@@ -14,8 +14,14 @@ const poll_interval = 1s
 
 pub data Setup { folder: Path, local: Zone, margin: Days, stopped_at: Instant? }
 
-// While there's `trouble`, the snapshot is from the last files that could be read.
-pub data Update { number: Int = 0, snapshot: Frozen<Snapshot>, trouble: Problem? = none }
+// While there's `trouble`, the snapshot is from the last files that could be read. `rerouted`
+// names the boxes that were recalculated by the last scans to move any.
+pub data Update {
+  number: Int = 0,
+  snapshot: Frozen<Snapshot>,
+  trouble: Problem? = none,
+  rerouted: Frozen<Set<Text>>? = none,
+}
 
 // Where the screen finds the latest update.
 pub shared port Updates = Board { latest, post }
@@ -74,5 +80,8 @@ fn next_update(setup: Setup, last: Update) -> Update? {
   // Time passes even with old records, whose last readings then run out.
   (policy, now) = (last.snapshot.policy, setup.now())
   snapshot = try cores.compute(() => Frozen.of(Snapshot.new(records, policy, margin, now)))
-  Update { number: last.number + 1, snapshot, trouble }
+  earlier = last.snapshot.records
+  moved = try cores.compute(() => Frozen.of(snapshot.value.rerouted_since(earlier.scans)))
+  rerouted = if moved.value.is_empty() { last.rerouted } else { moved }
+  Update { number: last.number + 1, snapshot, trouble, rerouted }
 }

@@ -80,3 +80,19 @@ test "with no change to the files, it recalculates once a minute" {
     expect Updates.latest().number == 10 and 600 <= Updates.latest().snapshot.now - start <= 602
   })
 }
+
+test "it names the boxes that were on the trolley, until other scans move others" {
+  while_following(at("12:00"), () => {
+    append(:temperatures, "2027-01-01 01:00,Store,5")
+    wait(2s)
+    expect Updates.latest().rerouted is none
+
+    append(:scans, "2027-01-01 06:00,T1,Hall")
+    wait(2m)
+    expect Updates.latest().rerouted?.value == Set.of<Text>(["B1", "B2"])
+
+    append(:scans, "2027-01-01 07:00,T2,Hall")
+    wait(2s)
+    expect Updates.latest().rerouted?.value == Set.of<Text>(["B3"])
+  })
+}

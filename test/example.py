@@ -17,5 +17,6 @@ with Program("data", "--cautious-rate", "3", "--at", "2027-01-07 12:00") as prog
         scans.write("2027-01-07 05:00,T-03,Cold room\n")
     program.wait_for("Now: Cold room › T-03")
     program.press("1")
-    program.wait_for("on track A-1043")
+    program.wait_for("on track A-1043*")
+    program.wait_for("The latest scans recalculated 4 boxes.")
     program.quit()
