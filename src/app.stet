@@ -103,8 +103,7 @@ fn Visit.new(snapshot: Snapshot, page: Page, query: Str = "") -> Visit {
   rows = match page {
     :orders => positions(snapshot.orders, line => order_matches(line, wanted))
     :boxes => positions(snapshot.boxes, line => box_matches(line, wanted))
-    :problems =>
-      positions(snapshot.records.problems, problem => matches(problem.describe(), wanted))
+    :problems => positions(snapshot.problems, problem => matches(problem.describe(), wanted))
     :order(name) => {
       members = snapshot.find_order(name)?.boxes else []
       members.filter(at => box_matches(snapshot.boxes[at], wanted))

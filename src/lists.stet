@@ -131,6 +131,6 @@ pub fn problems(edit app: App) {
     rows.size,
     app.visit.selected,
     takes_focus: false,
-    row => { ui.text(app.snapshot.records.problems[rows[row]].describe()) },
+    row => { ui.text(app.snapshot.problems[rows[row]].describe()) },
   )
 }

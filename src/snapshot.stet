@@ -4,7 +4,12 @@ import ./freshness { Account, Status, account, status }
 import ./ledger { Policy }
 import ./records { Records }
 import ./scans { Scans }
+import ./sheet { Problem, Sheet }
+import ./timeline { Timeline }
 import ./units { Days, Instant, Life }
+
+// A line may be this far ahead of our clock without being a problem. It counts once its time comes.
+const clock_drift_seconds = 300
 
 // `status` is what its order's would be with this box alone. It's none for a box with no order.
 pub data BoxLine { box: FlowerBox, account: Account, status: Status? }
@@ -28,6 +33,7 @@ pub data Snapshot {
   now: Instant,
   boxes: List<BoxLine>,
   orders: List<OrderLine>,
+  problems: List<Problem>,
 }
 
 // Nothing is carried over from an earlier snapshot, so it can't matter when a line arrived.
@@ -51,7 +57,27 @@ pub fn Snapshot.new(
   })
 
   orders.sort_by(line => (Int(line.status), line.order.due))
-  Snapshot { records, policy, now, boxes, orders }
+  problems = records.problems
+    + dated_ahead(:scans, records.scans.of_boxes, now)
+    + dated_ahead(:scans, records.scans.of_trolleys, now)
+    + dated_ahead(:temperatures, records.readings, now)
+  Snapshot { records, policy, now, boxes, orders, problems }
+}
+
+// A scanner with the wrong year or time zone would otherwise just seem to be silent.
+fn dated_ahead<T: Copy + Owned>(
+  sheet: Sheet,
+  timelines: Map<Text, Timeline<T>>,
+  now: Instant,
+) -> List<Problem> {
+  timelines.filter_map((name, timeline) => {
+    latest = try timeline.events.last()
+    if latest.time <= now + clock_drift_seconds { return none }
+    Problem {
+      sheet,
+      message: "{name} has a line that's dated in the future, and doesn't count yet",
+    }
+  })
 }
 
 fn box_line(

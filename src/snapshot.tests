@@ -30,6 +30,19 @@ test "an order's figures are estimated even if only a stronger box's are" {
   expect snapshot.orders[0].left == Figure { life: units.life_of(9.75), is_estimated: true }
 }
 
+test "a line from the future doesn't count, and is a problem unless a clock is just a little fast" {
+  snapshot = at_noon([
+    (:scans, "2072-01-01 06:00,T1,Hall\n2027-01-01 12:05,T2,Hall\n2027-01-01 12:06,B3,Hall"),
+    (:temperatures, "9999-12-31 23:59:59,Store,20"),
+  ])
+  expect snapshot.days_left() == at_noon([]).days_left()
+  expect snapshot.problems.map(problem => problem.describe()) == [
+    "scans.csv: B3 has a line that's dated in the future, and doesn't count yet",
+    "scans.csv: T1 has a line that's dated in the future, and doesn't count yet",
+    "temperatures.csv: Store has a line that's dated in the future, and doesn't count yet",
+  ]
+}
+
 // The rest compares the program with a model that acts out a small world minute by minute.
 
 type Minute = Int where 0 <= it <= 59

@@ -88,7 +88,7 @@ fn heading(edit app: App) {
   ui.row(gap: 1, () => {
     tab(edit app, '1', "Orders", :orders)
     tab(edit app, '2', "Boxes", :boxes)
-    problems = app.snapshot.records.problems.size
+    problems = app.snapshot.problems.size
     if problems == 0 {
       tab(edit app, '3', "Problems", :problems)
     } else {
