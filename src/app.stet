@@ -4,7 +4,7 @@ import zone { Zone }
 import ./history { History }
 import ./sheet { Problem }
 import ./snapshot { BoxLine, OrderLine, Snapshot }
-import ./units { Instant }
+import ./units { Instant, Rate, Thousandths }
 import ./watch { Update }
 import ./words
 
@@ -26,6 +26,7 @@ pub data App {
   snapshot: Frozen<Snapshot>,
   trouble: Problem? = none,
   rerouted: Frozen<Set<Text>>? = none,
+  wanted_rate: Rate,
   local: Zone,
   visit: Visit,
   earlier: List<Visit> = [],
@@ -34,7 +35,8 @@ pub data App {
 
 pub fn App.new(first: Update, local: Zone) -> App {
   visit = Visit.new(first.snapshot.value, :orders)
-  App { update_number: first.number, snapshot: first.snapshot, local, visit }
+  wanted_rate = first.snapshot.policy.cautious_rate
+  App { update_number: first.number, snapshot: first.snapshot, wanted_rate, local, visit }
 }
 
 pub fn App.receive(edit self, update: Update) {
@@ -52,6 +54,11 @@ pub fn App.is_rerouted(self, line: BoxLine) -> Bool {
 }
 
 pub fn App.when(self, time: Instant) -> Text { words.when(time, @snapshot.now, @local) }
+
+// A step that would leave a rate's range does nothing.
+pub fn App.step_rate(edit self, step: Thousandths) {
+  if Rate.of(@wanted_rate + step) is some(rate) { @wanted_rate = rate }
+}
 
 pub fn App.switch_to(edit self, page: Page) {
   @earlier.clear()

@@ -44,6 +44,7 @@ fn run_on_screen(edit app: App, changed: tasks.Notify) -> ui.Ending {
     ui.run(edit app, options, (edit draft, edit provider) => with ui.View = edit provider {
       draft.receive(Updates.latest())
       view.show(edit draft)
+      Updates.ask_for(draft.wanted_rate)
     })
   })
 
@@ -75,8 +76,11 @@ fn main() -> u8 {
 
   var app = App.new(first, setup.local)
   changed = tasks.Notify.new()
-  ending = with Updates = Board { update: first, changed } {
-    tasks.cancel_when(() => run_on_screen(edit app, changed), () => follow(setup, mark)) catch e {
+  ending = with Updates = Board { update: first, rate: options.cautious_rate, changed } {
+    tasks.cancel_when(
+      () => run_on_screen(edit app, changed),
+      () => follow(setup, mark, changed),
+    ) catch e {
       return io.report(1, "freshness: can't use the terminal: {e}")
     }
   }

@@ -5,8 +5,10 @@ import ./app { App, Page }
 import ./box_page
 import ./freshness { Status }
 import ./lists
+import ./units { Thousandths }
 import ./words { muted, plain, status_style, status_title }
 
+const rate_step: Thousandths = 0.25
 const alarm = Style { color: :red, bold: true }
 const urgent: List<Status> = [:missed, :at_risk, :close]
 
@@ -42,6 +44,11 @@ fn keys(edit app: App) {
     app.is_searching = true
   }
 
+  if ui.is_pressed(:char('+'), help: "raise rate") or ui.is_pressed(:char('=')) {
+    app.step_rate(rate_step)
+  }
+
+  if ui.is_pressed(:char('-'), help: "lower rate") { app.step_rate(-rate_step) }
   if ui.is_pressed(:char('q'), help: "quit") { ui.quit() }
 }
 
@@ -112,6 +119,13 @@ fn legend(app: App) {
     "Figures are vase days."
   }
 
-  rate = plain(app.snapshot.policy.cautious_rate)
-  ui.label("{key} ~ includes estimated time. Cautious rate: {rate} a day.", style: muted)
+  // The figures are at the old rate until the next update comes.
+  charged = app.snapshot.policy.cautious_rate
+  rate = if app.wanted_rate == charged {
+    plain(charged)
+  } else {
+    "{plain(charged)} → {plain(app.wanted_rate)}"
+  }
+
+  ui.label("{key} ~ includes estimated time. Cautious rate: {rate}", style: muted)
 }

@@ -142,3 +142,33 @@ test "every page says when a file can't be read" {
   expect screen.after(each("", "2", "3", "\r\r"))[2]
     == "Not up to date. boxes.csv line 2: box is empty"
 }
+
+test "+ and - ask for another cautious rate, which can't go below 0" {
+  var screen = Screen.new()
+  expect screen.after("+++-")[22].ends_with("Cautious rate: 6 → 6.5")
+  _ = screen.press("-".repeat(30))
+  expect screen.app.wanted_rate == 0
+}
+
+type Step = key(u8) | resize(u8, u8) | update(Bool)
+
+test "no keys, sizes or updates leave it on a row that isn't there" (steps: List<Step>) {
+  var screen = Screen.new(warm_trolley)
+  for number, step in steps.first_items(30) {
+    match step {
+      :key(choice) => {
+        events = screen.session.active_events()
+        screen.session.send_event(events[choice % events.size])
+      }
+      :resize(columns, rows) => screen.session.resize((columns % 100, rows % 30))
+      :update(has_more) => {
+        extra = if has_more { "B4,Rose,2027-01-01 11:59:57,0,O1" } else { "" }
+        screen.app.receive(Update { number: number + 1, snapshot: at_noon([(:boxes, extra)]) })
+      }
+    }
+
+    _ = screen.press("")
+    rows = screen.app.visit.rows.value
+    expect rows.is_empty() or screen.app.visit.selected < rows.size
+  }
+}

@@ -8,7 +8,7 @@ import ./ledger { Policy }
 import ./records { Records }
 import ./sheet { Problem }
 import ./snapshot { Snapshot }
-import ./units { Days, Instant, instant_of }
+import ./units { Days, Instant, Rate, instant_of }
 
 const poll_interval = 1s
 
@@ -23,16 +23,28 @@ pub data Update {
   rerouted: Frozen<Set<Text>>? = none,
 }
 
-// Where the screen finds the latest update.
-pub shared port Updates = Board { latest, post }
+// Where the screen finds the latest update, and leaves the cautious rate that the user wants.
+pub shared port Updates = Board { latest, post, wanted_rate, ask_for }
 
-pub data Board { update: Update, changed: Notify }
+pub data Board { update: Update, rate: Rate, changed: Notify }
 
 pub fn Board.latest(self) -> Update { @update }
 
 pub fn Board.post(edit self, take update: Update) {
   @update = update
   @changed.wake_all()
+}
+
+pub fn Board.wanted_rate(self) -> Rate { @rate }
+
+pub fn Board.ask_for(edit self, rate: Rate) {
+  if rate == @rate { return }
+  @rate = rate
+  @changed.wake_all()
+}
+
+fn is_rate_pending() -> Bool {
+  Updates.wanted_rate() != Updates.latest().snapshot.policy.cautious_rate
 }
 
 // What the files looked like, and in which minute. Reading again each minute moves the clock on,
@@ -56,29 +68,35 @@ pub fn Setup.first_update(self, policy: Policy) -> Update {
 
 // Runs until it's canceled. `first` has to be from before the first update's files were read, or a
 // change made during that read would be missed.
-pub fn follow(setup: Setup, first: Mark) {
+pub fn follow(setup: Setup, first: Mark, changed: Notify) {
   var seen = first
-  while tasks.sleep(poll_interval) is :woke {
+  loop {
+    has_new_rate = changed.wait_until(poll_interval, () => is_rate_pending())
+    if tasks.is_canceled() { return }
     mark = setup.mark()
-    if mark == seen { continue }
+    if mark == seen and not has_new_rate { continue }
+    Updates.post(next_update(setup, Updates.latest(), rereads: mark != seen) else return)
     seen = mark
-    Updates.post(next_update(setup, Updates.latest()) else return)
   }
 }
 
 // Returns none if it's canceled.
-fn next_update(setup: Setup, last: Update) -> Update? {
+fn next_update(setup: Setup, last: Update, rereads: Bool) -> Update? {
   (local, margin) = (setup.local, setup.margin)
-  var records = last.snapshot.records, trouble: Problem? = none
-  {
-    files = read_files(setup.folder)
-    records = try cores.compute(() => Frozen.of(Records.read(files, local)))
-  } catch problem {
-    trouble = problem
+  var records = last.snapshot.records, trouble = last.trouble
+  if rereads {
+    {
+      files = read_files(setup.folder)
+      records = try cores.compute(() => Frozen.of(Records.read(files, local)))
+      trouble = none
+    } catch problem {
+      trouble = problem
+    }
   }
 
   // Time passes even with old records, whose last readings then run out.
-  (policy, now) = (last.snapshot.policy, setup.now())
+  now = setup.now()
+  policy = Policy { ..last.snapshot.policy, cautious_rate: Updates.wanted_rate() }
   snapshot = try cores.compute(() => Frozen.of(Snapshot.new(records, policy, margin, now)))
   earlier = last.snapshot.records
   moved = try cores.compute(() => Frozen.of(snapshot.value.rerouted_since(earlier.scans)))

@@ -22,7 +22,11 @@ fn days_left(name: Str) -> Text {
 
 fn sample_board() -> Board {
   snapshot = Snapshot.new(Frozen.of(samples.records_with([])), policy, 0.5, at("12:00"))
-  Board { update: Update { snapshot: Frozen.of(snapshot) }, changed: Notify.new() }
+  Board {
+    update: Update { snapshot: Frozen.of(snapshot) },
+    rate: policy.cautious_rate,
+    changed: Notify.new(),
+  }
 }
 
 with Updates = sample_board()
@@ -32,7 +36,8 @@ fn while_following<E>(stopped_at: Instant?, act: fn() fails E) {
   setup = Setup { folder: "data", local: utc, margin: 0.5, stopped_at }
   mark = setup.mark()
   Updates.post(setup.first_update(policy))
-  tasks.cancel_when(act, () => follow(setup, mark))
+  changed = Updates.changed
+  tasks.cancel_when(act, () => follow(setup, mark, changed))
 }
 
 test "a late scan shows within two seconds" {
@@ -94,5 +99,19 @@ test "it names the boxes that were on the trolley, until other scans move others
     append(:scans, "2027-01-01 07:00,T2,Hall")
     wait(2s)
     expect Updates.latest().rerouted?.value == Set.of<Text>(["B3"])
+  })
+}
+
+test "a new cautious rate recharges just the estimated time, and doesn't hide a broken file" {
+  append(:scans, "2027-01-01 06:00,T1,Truck")
+  while_following(at("12:00"), () => {
+    append(:places, "Ship,ship")
+    wait(2s)
+    expect days_left("B1") == "~8.37"
+    Updates.ask_for(8)
+    Updates.ask_for(10)
+    wait(100ms)
+    expect days_left("B1") == "~7.37" and days_left("B3") == "8.75"
+    expect Updates.latest().trouble?.sheet == :places
   })
 }

@@ -11,6 +11,8 @@ with Program("data", "--cautious-rate", "3", "--at", "2027-01-07 12:00") as prog
     program.wait_for("AT RISK A-1043 De Vries Bloemen 08 Jan 18:00 4 ~10.80 ~8.78 9.00")
     program.press("/vries\r\r\r")
     program.wait_for("Truck 2 › T-03 no reading ~0.25")
+    program.press("++++")
+    program.wait_for("Truck 2 › T-03 no reading ~0.33")
 
     # T-03 really went back to the cold room, whose thermometer worked.
     with open("data/scans.csv", "a") as scans:
