@@ -69,6 +69,7 @@ pub spec fn Journey.is_true(self, entry: Entry) -> Bool {
 fn reading(
   thermometer: Timeline<Celsius>,
   lasts: Size,
+  edit cursor: Size,
   from: Instant,
   limit: Int,
 ) -> (Celsius?, Int) {
@@ -76,7 +77,7 @@ fn reading(
   claim from < result.1 <= limit
   claim every time in from..result.1 { reading_at(thermometer, lasts, time) == result.0 }
 
-  (latest, until) = thermometer.in_force(from, limit)
+  (latest, until) = thermometer.step(edit cursor, from, limit)
   if latest is some(event) and from < event.time + lasts {
     return (event.value, min(until, event.time + lasts))
   }
@@ -90,7 +91,8 @@ pub fn Journey.conditions(self, time: Instant) -> Conditions {
   (location, _) = @scans.locate(@box, time, time + 1)
   var temperature: Celsius? = none
   if location.site is some(site) and @readings.get(site) is some(thermometer) {
-    temperature = reading(thermometer, @policy.reading_lasts_seconds, time, time + 1).0
+    var cursor: Size = 0
+    temperature = reading(thermometer, @policy.reading_lasts_seconds, edit cursor, time, time + 1).0
   }
 
   Conditions { location, temperature, pace: @aging.pace(temperature, @policy.cautious_rate) }
@@ -119,12 +121,14 @@ fn Journey.entry(self, from: Instant, limit: Instant) -> Entry {
       lost: 0,
     }
 
+    var cursor: Size = 0
     while entry.to < moved {
       invariant entry.from == from and from <= entry.to <= moved and entry.location == here
       invariant entry.lost == @lost_between(from, entry.to)
       invariant every time in from..entry.to { @pace_at(time).basis == entry.basis }
 
-      (temperature, until) = reading(thermometer, @policy.reading_lasts_seconds, entry.to, moved)
+      (temperature, until) =
+        reading(thermometer, @policy.reading_lasts_seconds, edit cursor, entry.to, moved)
       pace = @aging.pace(temperature, @policy.cautious_rate)
       if entry.to > from and pace.basis != entry.basis { break }
       proof steady(self, entry.to, until, pace.rate.units)

@@ -1,4 +1,5 @@
 // The whole ledger at one moment, with the most urgent orders and boxes first.
+import parallel
 import ./catalog { FlowerBox, Order }
 import ./freshness { Account, Status, account, status }
 import ./ledger { Policy }
@@ -43,8 +44,9 @@ pub fn Snapshot.new(
   margin: Days,
   now: Instant,
 ) -> Snapshot {
+  current = records.value
   var boxes =
-    records.catalog.boxes.map((_, box) => box_line(records.value, box, policy, margin, now))
+    parallel.map(current.catalog.boxes.values(), box => box_line(current, box, policy, margin, now))
   boxes.sort_by(line => (line.account.stage is :delivered, line.account.left))
 
   var members = Map<Text, List<Size>>()

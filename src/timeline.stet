@@ -28,10 +28,27 @@ pub fn Timeline.in_force<T: Copy + Owned>(self, from: Instant, limit: Int) -> (E
   claim from < result.1 <= limit
   claim every time in from..result.1 { identical(@latest(time), result.0) }
 
-  count = @events.partition_point(event => event.time <= from)
-  until = if count < @events.size { min(@events[count].time, limit) } else { limit }
-  if count == 0 { return (none, until) }
-  (@events[count - 1], until)
+  var cursor: Size = 0
+  @step(edit cursor, from, limit)
+}
+
+// Like `in_force`, but needs no search when each call is for the next event. `cursor` keeps the
+// place between calls, and is only a hint.
+pub fn Timeline.step<T: Copy + Owned>(
+  self,
+  edit cursor: Size,
+  from: Instant,
+  limit: Int,
+) -> (Event<T>?, Int) {
+  require from < limit
+  claim from < result.1 <= limit
+  claim every time in from..result.1 { identical(@latest(time), result.0) }
+
+  is_next = cursor + 1 < @events.size and @events[cursor].time <= from < @events[cursor + 1].time
+  cursor = if is_next { cursor + 1 } else { @events.partition_point(event => event.time <= from) }
+  until = if cursor < @events.size { min(@events[cursor].time, limit) } else { limit }
+  if cursor == 0 { return (none, until) }
+  (@events[cursor - 1], until)
 }
 
 // The event in force is the most recent that has happened, wherever it was among the arrivals.

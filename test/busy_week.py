@@ -1,0 +1,60 @@
+#!/usr/bin/env python3
+"""Runs a large exporter's week: 10,000 boxes, and 40 thermometers that report every minute."""
+import datetime
+import pathlib
+import time
+
+from driver import Program
+
+BOXES, PER_TROLLEY, PER_ORDER, ROOMS, MINUTES = 10_000, 25, 10, 40, 7 * 24 * 60
+TROLLEYS = BOXES // PER_TROLLEY
+START = datetime.datetime(2027, 1, 1)
+CLOCK = [f"{START + datetime.timedelta(minutes=minute):%F %H:%M}" for minute in range(MINUTES + 1)]
+
+
+def write(name, header, lines):
+    pathlib.Path("data").mkdir(exist_ok=True)
+    pathlib.Path(f"data/{name}.csv").write_text("\n".join([header, *lines, ""]))
+
+
+write("places", "place,kind", [f"R{n},room" for n in range(ROOMS)] + [f"T{n},trolley" for n in range(TROLLEYS)])
+write("aging", "flower,celsius,rate", ["Rose,0,0", "Rose,10,1", "Rose,30,5"])
+write(
+    "orders",
+    "order,customer,due,promised_days,delivered",
+    [f"O{n},Shop,{CLOCK[-1]},7," for n in range(BOXES // PER_ORDER)],
+)
+write(
+    "boxes",
+    "box,flower,packed,vase_days,order",
+    [f"B{n},Rose,{CLOCK[0]},12,O{n // PER_ORDER}" for n in range(BOXES)],
+)
+write(
+    "scans",
+    "time,item,into",
+    [f"{CLOCK[0]},B{n},T{n // PER_TROLLEY}" for n in range(BOXES)]
+    + [f"{CLOCK[at]},T{n},R{(n + at // 720) % ROOMS}" for n in range(TROLLEYS) for at in range(0, MINUTES, 720)],
+)
+
+# Each room swings between 4 and 6 °C, so the week costs exactly 3.5 days.
+write(
+    "temperatures",
+    "time,place,celsius",
+    [f"{CLOCK[at]},R{n},{4 + at % 2 * 2}" for at in range(MINUTES) for n in range(ROOMS)],
+)
+
+started = time.monotonic()
+with Program("data", "--cautious-rate", "6.5", "--at", CLOCK[-1]) as program:
+    program.wait_for("on track O0 Shop 08 Jan 00:00 10 8.50 8.50 7.00")
+    print(f"started in {time.monotonic() - started:.1f} s")
+
+    # The last trolley was left outside for its last six hours.
+    started = time.monotonic()
+    with open("data/scans.csv", "a") as scans:
+        scans.write(f"{CLOCK[-361]},T{TROLLEYS - 1},\n")
+    program.wait_for("The latest scans recalculated 25 boxes.")
+    print(f"took in a late scan in {time.monotonic() - started:.1f} s")
+
+    program.press("2/b9999\r\r")
+    program.wait_for("Packed with 12.00 days, ~7.00 left")
+    program.quit()
