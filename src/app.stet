@@ -41,7 +41,11 @@ pub fn App.new(first: Update, local: Zone) -> App {
 
 pub fn App.receive(edit self, update: Update) {
   if update.number == @update_number { return }
+  was_at_top = @visit.selected == 0
   @visit = @visit.carried_over(@snapshot.value, update.snapshot.value)
+
+  // A screen that nobody is using mustn't follow its first order down, away from the urgent ones.
+  if was_at_top { @visit.selected = 0 }
   @earlier = @earlier.map(visit => visit.carried_over(@snapshot.value, update.snapshot.value))
   @update_number = update.number
   @snapshot = update.snapshot

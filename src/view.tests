@@ -116,6 +116,12 @@ test "the selection stays on its order when an update reorders them" {
   expect ui.highlighted_text(screen.press("")).contains("O2")
 }
 
+test "a list that's at its top stays there, where the most urgent order is" {
+  var screen = Screen.new()
+  screen.app.receive(Update { number: 1, snapshot: at_noon(warm_trolley) })
+  expect ui.highlighted_text(screen.press("")).contains("AT RISK")
+}
+
 test "a page says so if its box and order are removed" {
   var screen =
     Screen.new([(:orders, "O3,Cy,2027-01-02 00:00,9,"), (:boxes, "B4,Rose,2027-01-01 00:00,5,O3")])
