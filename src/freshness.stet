@@ -12,7 +12,8 @@ pub data Account {
   conditions: Conditions,
   left: Life,
   is_estimated: Bool,
-  // What it will have when its order is due, if it keeps its present rate.
+  // What it will have when its order is due, if it keeps its present rate. A box that isn't
+  // packed has no rate yet, so this is all that it starts with.
   forecast: Life,
   is_forecast_estimated: Bool,
 }
@@ -21,14 +22,21 @@ pub fn account(journey: Journey, box: FlowerBox, order: Order?, now: Instant) ->
   claim result.until == max(box.packed, min(now, order?.delivered else now))
   claim result.left
     == box.vase_days.units * 864_000 - journey.lost_between(box.packed, result.until)
-  claim result.is_estimated
-    == any time in box.packed..result.until { journey.pace_at(time).basis.is_estimated }
-  claim result.forecast
-    == if order is some(waiting) and not waiting.is_delivered(now) {
-      result.left - journey.pace_at(result.until).rate.units * max(waiting.due - result.until, 0)
-    } else {
-      result.left
-    }
+  claim result.is_estimated == journey.has_estimate(box.packed, result.until)
+  claim (result.stage == :not_packed) == (now < box.packed)
+  claim (result.stage == :delivered)
+    == (now >= box.packed and (order?.delivered else now + 1) <= now)
+
+  spec pace = journey.pace_at(now)
+  spec ahead = if now >= box.packed and (order?.delivered else now + 1) > now {
+    max((order?.due else now) - now, 0)
+  } else {
+    0
+  }
+
+  claim result.forecast == result.left - pace.rate.units * ahead
+  claim result.is_forecast_estimated
+    == (result.is_estimated or (ahead > 0 and pace.basis.is_estimated))
 
   until = max(box.packed, min(now, order?.delivered else now))
   history = journey.history(box.packed, until)
@@ -36,18 +44,17 @@ pub fn account(journey: Journey, box: FlowerBox, order: Order?, now: Instant) ->
   is_estimated = history.any(entry => entry.basis.is_estimated)
   conditions = journey.conditions(until)
 
-  is_delivered = order is some(known) and known.is_delivered(now)
-  wait = if order is some(known) and not is_delivered { max(known.due - until, 0) } else { 0 }
-  forecast = left - conditions.pace.rate.units * wait
-  is_forecast_estimated = is_estimated or (wait > 0 and conditions.pace.basis.is_estimated)
   stage: Stage = if now < box.packed {
     :not_packed
-  } else if is_delivered {
+  } else if order is some(known) and known.is_delivered(now) {
     :delivered
   } else {
     :on_its_way
   }
 
+  wait = if order is some(known) and stage is :on_its_way { max(known.due - now, 0) } else { 0 }
+  forecast = left - conditions.pace.rate.units * wait
+  is_forecast_estimated = is_estimated or (wait > 0 and conditions.pace.basis.is_estimated)
   Account { stage, until, conditions, left, is_estimated, forecast, is_forecast_estimated }
 }
 

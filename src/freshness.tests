@@ -65,3 +65,8 @@ test "an order isn't safe with no boxes, or with one that's packed in the far fu
   future = account_at(day, promise(1), packed: 253_402_300_799)
   expect status(promise(1), [account_at(day, promise(1)), future], 0.5, day) == :not_packed
 }
+
+test "a box that's packed tomorrow raises no alarm just for having no location yet" {
+  planned = account_at(-2 * day, promise(7), packed: -day)
+  expect status(promise(7), [planned], 0.5, -2 * day) == :not_packed
+}
