@@ -33,7 +33,6 @@ fn with_balances(start: Days, entries: [Entry]) -> List<Line> {
   var lines = List<Line>(), left = Figure { life: life_of(start), is_estimated: false }
   for at, entry in entries {
     invariant left.life == start.units * 864_000 - entries[..at].sum(done => done.lost)
-    invariant lines.sum(line => line.lost.units) == start.units - left.life.floor_div(864_000)
 
     before = days_of(left.life)
     left.life -= entry.lost

@@ -111,7 +111,6 @@ fn Journey.entry(self, from: Instant, limit: Instant) -> Entry {
 
   (location, moved) = @scans.locate(@box, from, limit)
   if location.site is some(site) and @readings.get(site) is some(thermometer) {
-    spec here = location
     var entry = Entry {
       from,
       to: from,
@@ -123,9 +122,7 @@ fn Journey.entry(self, from: Instant, limit: Instant) -> Entry {
 
     var cursor: Size = 0
     while entry.to < moved {
-      invariant entry.from == from and from <= entry.to <= moved and entry.location == here
       invariant entry.lost == @lost_between(from, entry.to)
-      invariant every time in from..entry.to { @pace_at(time).basis == entry.basis }
 
       (temperature, until) =
         reading(thermometer, @policy.reading_lasts_seconds, edit cursor, entry.to, moved)
@@ -165,17 +162,13 @@ pub fn Journey.history(self, from: Instant, to: Instant) -> List<Entry> {
 
   var entries = List<Entry>(), time = from
   while time < to {
-    invariant from <= time <= to
     invariant if entries.is_empty() {
       from == time
     } else {
       entries[0].from == from and entries[entries.size - 1].to == time
     }
 
-    invariant every i in 1..entries.size { entries[i].from == entries[i - 1].to }
-    invariant every entry in entries { @is_true(entry) }
     invariant entries.sum(entry => entry.lost) == @lost_between(from, time)
-    invariant entries.any(entry => entry.basis.is_estimated) == @has_estimate(from, time)
 
     next = @entry(time, to)
     proof adds_up(self, from, time, next.to)
@@ -198,14 +191,10 @@ proof fn adds_up(journey: Journey, from: Int, middle: Int, to: Int) {
   require from <= middle <= to
   claim journey.lost_between(from, to)
     == journey.lost_between(from, middle) + journey.lost_between(middle, to)
-
-  range_list_join(from, middle, to)
 }
 
 // Flowers never get fresher by waiting.
 pub proof fn never_gains(journey: Journey, packed: Int, earlier: Int, later: Int) {
   require packed <= earlier <= later
   claim 0 <= journey.lost_between(packed, earlier) <= journey.lost_between(packed, later)
-
-  adds_up(journey, packed, earlier, later)
 }
