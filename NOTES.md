@@ -25,3 +25,27 @@ SPEC.md leaves these open. Each says what the program does until the owner decid
 5. An order never looks safe while one of its boxes is below the promise, or is heading below it by
    the time that it's due.
 6. A line that can't be read, or a file that can't be, is never passed over in silence.
+
+## Other rules
+- A bad line in scans.csv or temperatures.csv is skipped, and listed under Problems.
+- But a scan into a place that's unknown, or can't hold the item, still shows that it left. Its
+  location becomes unknown, and the line is listed.
+- A mistake in any other file, or a file that's missing or has no header, stops the program from
+  starting. If it's already running, it keeps the last good records and says "Not up to date".
+- Of an item's scans in one second, the later line counts, and a disagreement is listed. Of a site's
+  readings in one second, the warmest counts.
+- A scan or a reading that's dated in the future counts once its time comes. If it's more than five
+  minutes ahead, it's listed.
+- Times are kept to the second. A date alone is refused, and so is a local time that the clocks skip
+  or repeat, unless it has an offset.
+- Names are matched exactly, apart from spaces around them. A box can't share its name with another
+  box or a place, or be packed after its order was delivered.
+- Days and rates go from 0 to 1000, with at most 2 and 3 decimals. A temperature goes from -273.15
+  to 1000, with at most 4.
+- Days left are rounded down on the screen, and can be negative. A rate between two rows is rounded
+  up. A history's "Lost" is the fall in its rounded balance, so that the column adds up.
+- An overdue order is judged by what its boxes have now. A box that isn't packed yet is taken to
+  have all of its days.
+- An order's figures have a `~` if any of its boxes' do.
+- Stars stay until other scans move some box.
+- The selection follows its order or box when the ranking changes, unless it's on the first row.
