@@ -84,8 +84,9 @@ These hold for any scans, readings and tables, once they've been read.
 
 ## What's only tested
 Reading the files, settling two lines that have the same time, the straight line between a table's
-rows, gathering each order's boxes, ranking, starring, following changes and all that's drawn. The
-path from the files' text to an order's status is compared with a minute-by-minute model. A script
-runs a week of 10,000 boxes and 400,000 readings, which takes about half a second and 70 MB.
+rows, finding each box's table and each order's boxes, ranking, starring, following changes and all
+that's drawn. The path from the files' text to an order's status is compared with a minute-by-minute
+model. A script runs a week of 10,000 boxes and 400,000 readings, which takes about half a second on
+four cores, and 70 MB.
 
 Overflow and indexes are checked at run time where they aren't proved.

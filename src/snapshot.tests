@@ -25,6 +25,15 @@ test "a late scan recharges the boxes that were on the trolley, and puts their o
   expect snapshot.statuses() == [("O1", :at_risk), ("O2", :on_track)]
 }
 
+test "two flowers on one trolley each age by their own table" {
+  snapshot = at_noon([
+    (:aging, "Lily,2,1.5"),
+    (:boxes, "B4,Lily,2027-01-01 00:00,10,"),
+    (:scans, "2027-01-01 00:00,B4,T1"),
+  ])
+  expect snapshot.days_left() == ["B3 8.75", "B4 9.25", "B1 9.75", "B2 10.75"]
+}
+
 test "an order's figures are estimated even if only a stronger box's are" {
   snapshot = at_noon([(:scans, "2027-01-01 11:00,B2,")])
   expect snapshot.orders[0].left == Figure { life: units.life_of(9.75), is_estimated: true }
