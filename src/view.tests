@@ -45,6 +45,133 @@ test "an order with estimated time is marked" {
   expect screen.after("")[4] == "AT RISK O2 Bo 02 Jan 12:00 1 ~7.37 ~1.37 7.00"
 }
 
+// Returns each style that's used on the rows that have this text, apart from the selection's bar.
+fn styles_of_rows(frame: tui.Frame, text: Str) -> List<Style> {
+  var styles = List<Style>()
+  for row in frame.runs() {
+    if not row.map(run => copy run.text).join("").contains(text) { continue }
+    for run in row {
+      if not run.text.is_blank() { styles.push_unique(Style { ..run.style, reverse: false }) }
+    }
+  }
+
+  styles
+}
+
+// With the sample's two, which are on track, there's an order of every status. They're listed with
+// the least urgent first, and each box has 10 days less a quarter at noon.
+const every_status: [(Sheet, Str); 3] = [
+  (
+    :orders,
+    """
+      O3,Cy,2027-01-02 00:00,9,2027-01-01 12:00
+      O4,Di,2027-01-02 00:00,9.8,2027-01-01 12:00
+      O5,Ed,2027-01-03 00:00,9,
+      O6,Flo,2027-01-04 00:00,8.4,
+      O7,Gus,2027-01-05 00:00,9,
+      O8,Hal,2027-01-06 00:00,9.8,
+      """,
+  ),
+  (
+    :boxes,
+    """
+      C3,Rose,2027-01-01 00:00,10,O3
+      C4,Rose,2027-01-01 00:00,10,O4
+      C6,Rose,2027-01-01 00:00,10,O6
+      C7,Rose,2027-01-01 00:00,10,O7
+      C8,Rose,2027-01-01 00:00,10,O8
+      """,
+  ),
+  (
+    :scans,
+    """
+      2027-01-01 00:00,C3,Store
+      2027-01-01 00:00,C4,Store
+      2027-01-01 00:00,C6,Store
+      2027-01-01 00:00,C7,Store
+      2027-01-01 00:00,C8,Store
+      """,
+  ),
+]
+
+test "every status has its word and its place in the list" {
+  var screen = Screen.new(every_status)
+  lines = screen.after("")
+  expect lines[1].ends_with("Problems 1 MISSED 1 AT RISK 1 CLOSE")
+  expect lines[4..12] == [
+    "MISSED O8 Hal 06 Jan 00:00 1 9.75 7.50 9.80",
+    "AT RISK O7 Gus 05 Jan 00:00 1 9.75 8.00 9.00",
+    "CLOSE O6 Flo 04 Jan 00:00 1 9.75 8.50 8.40",
+    "not packed O5 Ed 03 Jan 00:00 0 - - 9.00",
+    "on track O2 Bo 02 Jan 12:00 1 8.75 8.25 7.00",
+    "on track O1 Ann 03 Jan 00:00 2 9.75 9.00 8.00",
+    "went short O4 Di 02 Jan 00:00 1 9.75 9.75 9.80",
+    "delivered O3 Cy 02 Jan 00:00 1 9.75 9.75 9.00",
+  ]
+}
+
+const bold = Style { bold: true }
+const bold_magenta = Style { color: :magenta, bold: true }
+const bold_red = Style { color: :red, bold: true }
+const bold_yellow = Style { color: :yellow, bold: true }
+
+test "an order that needs attention is in bold and color right across its row, as is its box" {
+  var screen = Screen.new(every_status)
+  frame = screen.press(each("1", "2"))
+  expect styles_of_rows(frame, "O8") == [bold_magenta]
+  expect styles_of_rows(frame, "O7") == [bold_red]
+  expect styles_of_rows(frame, "O6") == [bold_yellow]
+  expect styles_of_rows(frame, "O4") == [Style { color: :magenta, dim: true }]
+  expect styles_of_rows(frame, "O3") == [Style { dim: true }]
+  expect styles_of_rows(frame, "1 MISSED") == [Style {}, bold_magenta, bold_red, bold_yellow]
+}
+
+test "the other rows don't compete for attention" {
+  var screen = Screen.new(every_status)
+  expect styles_of_rows(screen.press(""), "O1") == [Style { color: :green }, Style {}]
+  expect styles_of_rows(screen.press(""), "O5") == [Style {}]
+  expect styles_of_rows(screen.press("2"), "O1") == [Style {}]
+}
+
+test "the status keeps its color on an order's page and on its box's" {
+  var screen = Screen.new(warm_trolley)
+  expect styles_of_rows(screen.press("\r"), "Ann") == [bold_red, bold]
+  expect styles_of_rows(screen.press("\r"), "Ann") == [bold, Style {}, bold_red]
+}
+
+test "a delivered order and its box say when they arrived, and have no forecast" {
+  var screen = Screen.new(every_status)
+  lines = screen.after("/o4\r\r")
+  expect lines[3..5] == ["went short O4 Di", "Promised 9.80 days, delivered 01 Jan 12:00."]
+  expect lines[7] == "C4 Rose O4 delivered - 9.75 9.75"
+  expect screen.after("\r")[4..6]
+    == ["Packed with 10.00 days, 9.75 left, 9.80 promised.", "Delivered 01 Jan 12:00."]
+}
+
+test "a forecast at the cautious rate is marked on every page, though the past is all measured" {
+  var screen = Screen.new([(:scans, "2027-01-01 12:00,T2,Truck")])
+  expect screen.after("")[4] == "AT RISK O2 Bo 02 Jan 12:00 1 8.75 ~2.75 7.00"
+  expect screen.after("\r")[7] == "B3 Rose O2 Truck › T2 ? 8.75 ~2.75"
+  expect screen.after("\r")[4..7] == [
+    "Packed with 9.00 days, 8.75 left, ~2.75 at due, 7.00 promised.",
+    "Now: Truck › T2, no reading, losing ~6 a day.",
+    "Lost 0.25: Store 0.25",
+  ]
+}
+
+test "a box's chart and its lines show which time is estimated" {
+  var screen = Screen.new([(:scans, "2027-01-01 04:00,T1,Hall\n2027-01-01 08:00,T1,Truck")])
+  frame = screen.press("\r\r")
+  expect screen.after("")[7..11] == [
+    "█".repeat(26),
+    "█".repeat(52),
+    "▂".repeat(26) + "█".repeat(52),
+    "━".repeat(26) + "─".repeat(26) + "~".repeat(26),
+  ]
+  expect styles_of_rows(frame, "Hall › T1") == [Style {}]
+  expect styles_of_rows(frame, "01 Jan 08:00") == [Style { color: :yellow }]
+}
+
 const down = "\x1b[B"
 const escape = "\x1b"
 
@@ -77,7 +204,9 @@ test "a search takes every letter and digit, and finds what's on a trolley" {
 
 test "bad lines are counted on every page, and listed on their own" {
   var screen = Screen.new([(:scans, "2027-01-01 06:00,B9,T1")])
-  expect screen.after("")[1].contains("Problems (1)")
+  keys = each("", "2", "3", "\r", "\r\r")
+  expect screen.after(keys)[1].contains("Problems (1)")
+  expect styles_of_rows(screen.press(""), "Problems (1)").has(bold_red)
   expect screen.after("3")[3] == "scans.csv line 7: B9 isn't a known box or trolley"
 }
 
@@ -147,6 +276,10 @@ test "every page says when a file can't be read" {
   screen.app.receive(Update { number: 1, snapshot: at_noon([]), trouble })
   expect screen.after(each("", "2", "3", "\r\r"))[2]
     == "Not up to date. boxes.csv line 2: box is empty"
+  expect styles_of_rows(screen.press(""), "Not up to date") == [bold_red]
+
+  screen.app.receive(Update { number: 2, snapshot: at_noon([]) })
+  expect not screen.press("").text().contains("Not up to date")
 }
 
 test "+ and - ask for another cautious rate, which can't go below 0" {
