@@ -47,5 +47,7 @@ SPEC.md leaves these open. Each says what the program does until the owner decid
 - An overdue order is judged by what its boxes have now. A box that isn't packed yet is taken to
   have all of its days.
 - An order's figures have a `~` if any of its boxes' do.
+- A box's page shows its order's status, and then the box's own if that's different. In a list, a
+  box has the color of its own.
 - Stars stay until other scans move some box.
 - The selection follows its order or box when the ranking changes, unless it's on the first row.

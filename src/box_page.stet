@@ -57,14 +57,20 @@ fn summary(app: App, line: BoxLine) {
     Run { text: "{line.box.name}  {line.box.flower}", style: Style { bold: true } },
   ]
   var balance = "Packed with {line.box.vase_days} days, {days(left(line.account))} left"
-  if app.snapshot.records.order_of(line.box) is some(order) and line.status is some(status) {
-    title.push(Run { text: "  for {order.name}  {order.customer}  " })
-    title.push(Run { text: status_title(status), style: status_style(status) })
+  if line.box.order is some(name) {
+    // The status beside an order's name is the whole order's, which a weaker box may decide.
+    whole = app.snapshot.find_order(name) else panic("a box's order is listed")
+    title.push(Run { text: "  for {name}  {whole.order.customer}  " })
+    title.push(Run { text: status_title(whole.status), style: status_style(whole.status) })
+    if line.status is some(alone) and alone != whole.status {
+      title.push(Run { text: "  (this box: {status_title(alone)})" })
+    }
+
     if line.account.stage is not :delivered {
       balance.add(", {days(forecast(line.account))} at due")
     }
 
-    balance.add(", {order.promised} promised")
+    balance.add(", {whole.order.promised} promised")
   }
 
   ui.styled_text(title)

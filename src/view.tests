@@ -231,6 +231,12 @@ test "a box's history shows where its days went, and marks the estimated time" {
   ]
 }
 
+test "a sound box's page doesn't make its order look safe" {
+  var screen = Screen.new([(:scans, "2027-01-01 06:00,B1,Hall")])
+  expect screen.after("\r{down}\r")[3] == "B2 Rose for O1 Ann AT RISK (this box: on track)"
+  expect styles_of_rows(screen.press(""), "Ann") == [bold, Style {}, bold_red]
+}
+
 test "a box that has no time to charge still opens" {
   packed = each("12:00", "12:01")
   var screen = Screen.new([(:boxes, "B4,Rose,2027-01-01 {packed},5,")])
