@@ -14,6 +14,10 @@ fn Snapshot.statuses(self) -> List<(Text, Status)> {
   @orders.map(line => (copy line.order.name, line.status))
 }
 
+fn Snapshot.names_in(self, line: OrderLine) -> List<Text> {
+  line.boxes.map(at => copy @boxes[at].box.name)
+}
+
 test "the weakest boxes and the orders that are due soonest come first" {
   expect at_noon([]).days_left() == ["B3 8.75", "B1 9.75", "B2 10.75"]
   expect at_noon([]).statuses() == [("O2", :on_track), ("O1", :on_track)]
@@ -39,6 +43,26 @@ test "an order's figures are estimated even if only a stronger box's are" {
   expect snapshot.orders[0].left == Figure { life: units.life_of(9.75), is_estimated: true }
 }
 
+test "an order lists just its own boxes, with the lowest forecast first" {
+  // B2 has a day more than B1 now, but it has just gone into the hall.
+  snapshot =
+    at_noon([(:scans, "2027-01-01 12:00,B2,Hall"), (:boxes, "B4,Rose,2027-01-01 00:00,5,")])
+  expect snapshot.orders.map(line => snapshot.names_in(line)) == [["B2", "B1"], ["B3"]]
+}
+
+test "a delivered box is starred for a move before its delivery, and not for one after" {
+  delivered: List<(Sheet, Str)> = [
+    (:orders, "O3,Cy,2027-01-02 00:00,8,2027-01-01 06:00"),
+    (:boxes, "B4,Rose,2027-01-01 00:00,10,O3"),
+    (:scans, "2027-01-01 00:00,B4,T2"),
+  ]
+  earlier = records_with(delivered).scans
+  expect at_noon(delivered + [(:scans, "2027-01-01 05:59:59,T2,Hall")]).rerouted_since(earlier)
+    == Set.of<Text>(["B3", "B4"])
+  expect at_noon(delivered + [(:scans, "2027-01-01 06:00,T2,Hall")]).rerouted_since(earlier)
+    == Set.of<Text>(["B3"])
+}
+
 test "a line from the future doesn't count, and is a problem unless a clock is just a little fast" {
   snapshot = at_noon([
     (:scans, "2072-01-01 06:00,T1,Hall\n2027-01-01 12:05,T2,Hall\n2027-01-01 12:06,B3,Hall"),
@@ -55,10 +79,23 @@ test "a line from the future doesn't count, and is a problem unless a clock is j
 // The rest compares the program with a model that acts out a small world minute by minute.
 
 type Minute = Int where 0 <= it <= 59
-type Carton = Int where 0 <= it <= 2
+type Now = Int where -10 <= it <= 59  // counted from when the last box is packed
+type Carton = Int where 0 <= it <= 3
 type Cart = Int where 0 <= it <= 1
 type Site = store | hall | truck
 type Degrees = Int where -1 <= it <= 21
+
+// A flower's table goes from 0 to 20 °C, and its rate rises by this many thousandths a degree.
+table Flower | slope: Int {
+  rose       | 200
+  lily       | 250
+}
+
+// `due` is a minute, and `promise` is in hundredths of a day.
+table Buyer | due: Int | promise: Int {
+  ann       | 70       | 88
+  bo        | 40       | 93
+}
 
 type Happening =
   | loaded(Carton, Cart)
@@ -66,16 +103,22 @@ type Happening =
   | pushed(Cart, Site?)
   | measured(Site, Degrees)
 
-const packed_at = [0, 0, 10]
+data Packing { flower: Flower, buyer: Buyer? }
+
+// The log is in the order of arrival. There's a delivery for each buyer.
+data World { log: List<(Minute, Happening)>, cartons: [Packing; 4], deliveries: [Minute?; 2] }
+
+const packed_at = [0, 0, 10, 10]
 const cautious = 3000
 const reading_lasts = 15
-const due = 70
 
 fn clock(minute: Int) -> Text { "2027-01-01 0{minute / 60}:{(minute % 60).zero_pad(2)}" }
 
-fn files_for(log: [(Minute, Happening)], delivered: Int?) -> records.Files {
+fn World.delivery(self, buyer: Buyer) -> Int? { (try @deliveries[Int(buyer)]) + 10 }
+
+fn World.files(self) -> records.Files {
   var scans = "time,item,into\n", readings = "time,place,celsius\n"
-  for (minute, happening) in log {
+  for (minute, happening) in @log {
     match happening {
       :loaded(box, cart) => scans.add("{clock(minute)},B{box},T{cart + 1}\n")
       :put_down(box, site) => scans.add("{clock(minute)},B{box},{site?.name else ""}\n")
@@ -85,42 +128,61 @@ fn files_for(log: [(Minute, Happening)], delivered: Int?) -> records.Files {
   }
 
   var boxes = "box,flower,packed,vase_days,order\n"
-  for box, minute in packed_at { boxes.add("B{box},Rose,{clock(minute)},1,O1\n") }
-  delivery = if delivered is some(minute) { clock(minute) } else { "" }
+  for number, box in @cartons {
+    boxes.add(
+      "B{number},{box.flower.name},{clock(packed_at[number])},1,{box.buyer?.name else ""}\n"
+    )
+  }
+
+  var orders = "order,customer,due,promised_days,delivered\n"
+  for buyer in Buyer.all {
+    delivery = if @delivery(buyer) is some(minute) { clock(minute) } else { "" }
+    orders.add("{buyer.name},,{clock(buyer.due)},0.{buyer.promise},{delivery}\n")
+  }
 
   var files = Map<Sheet, List<u8>>()
   files[:places] =
     concat(["place,kind\nstore,room\nhall,room\ntruck,truck\nT1,trolley\nT2,trolley"])
-  files[:aging] = concat(["flower,celsius,rate\nRose,0,0\nRose,20,4\n"])
-  files[:orders] =
-    concat(["order,customer,due,promised_days,delivered\nO1,,{clock(due)},0.88,{delivery}"])
+  files[:aging] = concat(["flower,celsius,rate\nrose,0,0\nrose,20,4\nlily,20,5\nlily,0,0\n"])
+  files[:orders] = orders.into_bytes()
   files[:boxes] = boxes.into_bytes()
   files[:scans] = scans.into_bytes()
   files[:temperatures] = readings.into_bytes()
   files
 }
 
-type ModelBox {
-  cart: Cart? = none,
-  site: Site? = none,
-  left: Int = 86_400_000,
-  rate: Int = 0,
-  is_estimated: Bool = false,
+fn World.snapshot(self, minute: Int) -> Snapshot {
+  rules = Policy { cautious_rate: 3, reading_lasts_seconds: reading_lasts * 60 }
+  Snapshot.new(Frozen.of(Records.read(@files(), utc)), rules, 0.01, at("00:00") + minute * 60)
 }
 
-// Pushing a cart carries along each box that's on it.
-fn act_out(log: [(Minute, Happening)], end: Int) -> [ModelBox; 3] {
-  var boxes = [ModelBox {}; 3], carts: [Site?; 2] = [none, none], seen = Map<Site, (Int, Int)>()
+// `trail` has where the box was in each minute that it was charged for.
+type ModelBox {
+  name: Text,
+  buyer: Buyer?,
+  stage: freshness.Stage = :not_packed,
+  cart: Cart? = none,
+  site: Site? = none,
+  trail: List<(Cart?, Site?)> = [],
+  left: Figure = Figure { life: 86_400_000, is_estimated: false },
+  forecast: Figure = Figure { life: 86_400_000, is_estimated: false },
+}
+
+// Pushing a cart carries along each box that's on it. A delivered box has gone, and stays as it
+// was.
+fn World.act_out(self, end: Int) -> List<ModelBox> {
+  var boxes = List.filled_by(4, at => ModelBox { name: "B{at}", buyer: @cartons[at].buyer })
+  var carts: [Site?; 2] = [none, none], seen = Map<Site, (Int, Int)>()
   for now in 0..=end {
-    for (minute, happening) in log {
+    for (minute, happening) in @log {
       if minute != now { continue }
       match happening {
-        :loaded(box, cart) => (boxes[box].cart, boxes[box].site) = (cart, carts[cart])
-        :put_down(box, site) => (boxes[box].cart, boxes[box].site) = (none, site)
+        :loaded(box, cart) => boxes[box].move(cart, carts[cart])
+        :put_down(box, site) => boxes[box].move(none, site)
         :pushed(cart, site) => {
           carts[cart] = site
           for edit box in boxes {
-            if box.cart == cart { box.site = site }
+            if box.cart == cart { box.move(cart, site) }
           }
         }
         :measured(site, degrees) => seen[site] = max(seen.get(site) else (-1, 0), (now, degrees))
@@ -128,18 +190,28 @@ fn act_out(log: [(Minute, Happening)], end: Int) -> [ModelBox; 3] {
     }
 
     for number, edit box in boxes {
-      var is_guess = true
-      box.rate = cautious
+      if now < packed_at[number] or box.stage is :delivered { continue }
+      if box.buyer is some(buyer) and @delivery(buyer) == now {
+        (box.stage, box.forecast) = (:delivered, box.left)
+        continue
+      }
+
+      var rate = cautious, is_guess = true
       if box.site is some(site)
           and seen.get(site) is some((minute, degrees))
           and now - minute < reading_lasts {
         is_guess = degrees < 0 or degrees > 20
-        box.rate = if degrees < 0 { cautious } else { min(degrees, 20) * 200 }
+        rate = if degrees < 0 { cautious } else { min(degrees, 20) * @cartons[number].flower.slope }
       }
 
-      if packed_at[number] <= now < end {
-        box.left -= box.rate * 60
-        box.is_estimated = box.is_estimated or is_guess
+      (box.stage, box.forecast) = (:on_its_way, box.left)
+      if now < end {
+        charge_a_minute(edit box.left, rate, is_guess)
+        box.trail.push((box.cart, box.site))
+      } else {
+        for _ in now..(box.buyer?.due else now) {
+          charge_a_minute(edit box.forecast, rate, is_guess)
+        }
       }
     }
   }
@@ -147,42 +219,75 @@ fn act_out(log: [(Minute, Happening)], end: Int) -> [ModelBox; 3] {
   boxes
 }
 
-test "the ledger agrees with the model, in whatever order lines arrive" (
-  log: List<(Minute, Happening)>,
-  now: Minute,
-  delivery: Minute?,
-) {
-  end_of_run = now + 10
-  delivered = delivery.map(minute => minute + 10)
-  is_delivered = delivered is some(minute) and minute <= end_of_run
-  end = min(end_of_run, delivered else end_of_run)
-  model = act_out(log, end)
+fn ModelBox.move(edit self, cart: Cart?, site: Site?) {
+  if @stage is not :delivered { (@cart, @site) = (cart, site) }
+}
 
-  read = Frozen.of(Records.read(files_for(log, delivered), utc))
-  rules = Policy { cautious_rate: 3, reading_lasts_seconds: reading_lasts * 60 }
-  snapshot = Snapshot.new(read, rules, 0.01, at("00:00") + end_of_run * 60)
+fn charge_a_minute(edit figure: Figure, rate: Int, is_guess: Bool) {
+  figure.life -= rate * 60
+  if is_guess { figure.is_estimated = true }
+}
 
-  forecasts =
-    model.map(box => box.left - if is_delivered { 0 } else { box.rate * 60 * (due - end) })
-  for number, box in model {
-    line =
-      snapshot.boxes.first_where(line => line.box.name == "B{number}") else panic("it's listed")
-    expect line.account.left == box.left and line.account.is_estimated == box.is_estimated
-    expect line.account.forecast == forecasts[number]
-    expect (line.account.conditions.location.site else "") == (box.site?.name else "")
-  }
-
-  promise = 864_000 * 88
-  expected: Status = match (is_delivered, model.any(box => box.left < promise)) {
+fn World.verdict(self, buyer: Buyer, boxes: [ModelBox], end: Int) -> Status {
+  promise = 864_000 * buyer.promise
+  is_delivered = @delivery(buyer) is some(minute) and minute <= end
+  match (is_delivered, boxes.any(box => box.left.life < promise)) {
     (true, true) => :delivered_short
-    (true, false) => :delivered
     (false, true) => :missed
-    _ if forecasts.any(life => life < promise) => :at_risk
-    _ if forecasts.any(life => life < promise + 864_000) => :close
-    _ => :on_track
+    (false, _) if boxes.any(box => box.forecast.life < promise) => :at_risk
+    (false, _) if boxes.any(box => box.forecast.life < promise + 864_000) => :close
+    _ if boxes.is_empty() or boxes.any(box => box.stage is :not_packed) => :not_packed
+    (true, _) => :delivered
+    (false, _) => :on_track
+  }
+}
+
+fn worst(figures: [Figure]) -> Figure? {
+  life = try figures.map(figure => figure.life).min()
+  Figure { life, is_estimated: figures.any(figure => figure.is_estimated) }
+}
+
+test "the ledger agrees with the model, in whatever order lines arrive" (world: World, now: Now) {
+  end = now + 10
+  (model, snapshot) = (world.act_out(end), world.snapshot(end))
+  expect snapshot.boxes.size == 4 and snapshot.orders.size == 2
+  for box in model {
+    line = snapshot.find_box(box.name) else panic("it's listed")
+    expect left(line.account) == box.left and forecast(line.account) == box.forecast
+    expect line.account.stage == box.stage
+    expect line.status == box.buyer.map(buyer => world.verdict(buyer, [box], end))
+    if box.stage is not :not_packed {
+      expect (line.account.conditions.location.site else "") == (box.site?.name else "")
+      expect line.account.conditions.location.trolley == box.cart.map(cart => "T{cart + 1}")
+    }
   }
 
-  expect snapshot.statuses() == [("O1", expected)]
-  expect snapshot.orders[0].forecast?.life == forecasts.min()
-  expect snapshot.orders[0].left?.life == model.map(box => box.left).min()
+  for buyer in Buyer.all {
+    own = model.filter(box => box.buyer == buyer)
+    line = snapshot.find_order(buyer.name) else panic("it's listed")
+    expect line.status == world.verdict(buyer, own, end)
+    expect line.left == worst(own.map(box => box.left))
+    expect line.forecast == worst(own.map(box => box.forecast))
+    expect snapshot.names_in(line).sorted() == own.map(box => copy box.name)
+    expect line.boxes.map(at => snapshot.boxes[at].account.forecast).is_sorted()
+  }
+
+  expect snapshot.orders.map(line => (Int(line.status), line.order.due)).is_sorted()
+  expect snapshot.boxes
+    .map(line => (line.account.stage is :delivered, line.account.left))
+    .is_sorted()
+}
+
+test "late lines star the boxes whose trail they change in the model" (
+  world: World,
+  late: List<(Minute, Happening)>,
+  now: Now,
+) {
+  end = now + 10
+  later = World { ..world, log: world.log + late }
+  before = world.act_out(end)
+  starred = later.snapshot(end).rerouted_since(world.snapshot(end).records.scans)
+  for number, box in later.act_out(end) {
+    expect starred.has(box.name) == (box.trail != before[number].trail)
+  }
 }
