@@ -22,12 +22,36 @@ pub data FlowerBox {
   order: Text? = none,
 }
 
-// Each map's key is a name. Every box's flower has a table, and its order is listed.
-pub data Catalog {
-  places: Map<Text, PlaceKind> = Map(),
-  tables: Map<Text, AgingTable> = Map(),
-  orders: Map<Text, Order> = Map(),
-  boxes: Map<Text, FlowerBox> = Map(),
+// Each map's key is a name. Every box's flower has a table.
+pub type Catalog {
+  pub places: Map<Text, PlaceKind> = Map(),
+  pub tables: Map<Text, AgingTable> = Map(),
+  pub readonly orders: Map<Text, Order> = Map(),
+  pub readonly boxes: Map<Text, FlowerBox> = Map(),
+}
+  claim every name, order in @orders { order.name == name }
+  claim every name, box in @boxes { box.name == name }
+
+  // No box is meant for an order that's missing from the screen.
+  claim every _, box in @boxes {
+    if box.order is some(name) { @orders.has(name) }
+  }
+
+pub fn Catalog.new() -> Catalog { Catalog {} }
+
+pub fn Catalog.add_order(edit self, take order: Order) {
+  require not @orders.has(order.name)
+
+  name = copy order.name
+  @orders[name] = order
+}
+
+pub fn Catalog.add_box(edit self, take box: FlowerBox) {
+  require not @boxes.has(box.name)
+  require if box.order is some(wanted) { @orders.has(wanted) }
+
+  name = copy box.name
+  @boxes[name] = box
 }
 
 pub fn Order.is_delivered(self, now: Instant) -> Bool { @delivered is some(time) and time <= now }

@@ -44,7 +44,7 @@ fn unlisted(name: Str, sheet: Sheet) -> BadRow {
 fn repeated(name: Str) -> BadRow { BadRow { message: "{name} is listed twice" } }
 
 fn read_catalog(files: Files, local: Zone) -> Catalog {
-  var catalog = Catalog {}
+  var catalog = Catalog.new()
   every_row(files, :places, row => add_place(edit catalog, row))
   every_row(files, :aging, row => add_rate(edit catalog, row))
   every_row(files, :orders, row => add_order(edit catalog, row, local))
@@ -72,13 +72,13 @@ fn add_rate(edit catalog: Catalog, row: Row) {
 fn add_order(edit catalog: Catalog, row: Row, local: Zone) {
   name = row.name("order")
   if catalog.orders.has(name) { fail repeated(name) }
-  catalog.orders[name] = Order {
+  catalog.add_order(Order {
     name,
     customer: row.text("customer"),
     due: row.time("due", local),
     promised: row.days("promised_days"),
     delivered: if row.text("delivered").is_empty() { none } else { row.time("delivered", local) },
-  }
+  })
 }
 
 fn add_box(edit catalog: Catalog, row: Row, local: Zone) {
@@ -106,7 +106,7 @@ fn add_box(edit catalog: Catalog, row: Row, local: Zone) {
     box.order = order.name
   }
 
-  catalog.boxes[row.text("box")] = box
+  catalog.add_box(box)
 }
 
 fn read_scans(files: Files, catalog: Catalog, local: Zone) -> (Scans, List<Problem>) {
