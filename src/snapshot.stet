@@ -1,6 +1,6 @@
 // The whole ledger at one moment, with the most urgent orders and boxes first.
 import parallel
-import ./catalog { FlowerBox, Order }
+import ./catalog { Catalog, FlowerBox, Order }
 import ./freshness { Account, Status, account, status }
 import ./ledger { Policy }
 import ./records { Records }
@@ -37,6 +37,13 @@ pub data Snapshot {
   problems: List<Problem>,
 }
 
+// These are the positions of all the boxes that are meant for this order, once each.
+pub spec fn are_members(positions: [Size], boxes: [BoxLine], order: Text) -> Bool {
+  (every at in positions { at < boxes.size }) and every at in 0..boxes.size {
+    positions.count_of(at) == if boxes[at].box.order == order { 1 } else { 0 }
+  }
+}
+
 // Nothing is carried over from an earlier snapshot, so it can't matter when a line arrived.
 pub fn Snapshot.new(
   records: Frozen<Records>,
@@ -44,21 +51,24 @@ pub fn Snapshot.new(
   margin: Days,
   now: Instant,
 ) -> Snapshot {
-  current = records.value
-  var boxes =
-    parallel.map(current.catalog.boxes.values(), box => box_line(current, box, policy, margin, now))
-  boxes.sort_by(line => (line.account.stage is :delivered, line.account.left))
+  spec catalog = records.catalog
 
-  var members = Map<Text, List<Size>>()
-  for at, line in boxes {
-    if line.box.order is some(name) { members.get_or_insert(name, []).push(at) }
+  // Every box is listed once, and is charged by its own flower's table until its own delivery.
+  claim is_permutation(result.boxes.map(line => line.box), catalog.boxes.values())
+  claim every line in result.boxes {
+    line.account
+      == account(records.journey(line.box, policy), line.box, records.order_of(line.box), now)
   }
 
-  var orders = records.catalog.orders.map((name, order) => {
-    order_line(order, members.swap_remove(name) else [], boxes, margin, now)
-  })
+  // Every order is listed once, and is judged by all of its own boxes and no others.
+  claim is_permutation(result.orders.map(line => line.order), catalog.orders.values())
+  claim every line in result.orders { are_members(line.boxes, result.boxes, line.order.name) }
+  claim every line in result.orders {
+    line.status == status(line.order, accounts_at(line.boxes, result.boxes), margin, now)
+  }
 
-  orders.sort_by(line => (Int(line.status), line.order.due))
+  boxes = box_lines(records.value, policy, margin, now)
+  orders = order_lines(records.catalog, boxes, margin, now)
   problems = records.problems
     + dated_ahead(:scans, records.scans.of_boxes, now)
     + dated_ahead(:scans, records.scans.of_trolleys, now)
@@ -82,6 +92,19 @@ fn dated_ahead<T: Copy + Owned>(
   })
 }
 
+fn box_lines(records: Records, policy: Policy, margin: Days, now: Instant) -> List<BoxLine> {
+  claim is_permutation(result.map(line => line.box), records.catalog.boxes.values())
+  claim every line in result {
+    line.account
+      == account(records.journey(line.box, policy), line.box, records.order_of(line.box), now)
+  }
+
+  var lines =
+    parallel.map(records.catalog.boxes.values(), box => box_line(records, box, policy, margin, now))
+  lines.sort_by(line => (line.account.stage is :delivered, line.account.left))
+  lines
+}
+
 fn box_line(
   records: Records,
   box: FlowerBox,
@@ -98,6 +121,38 @@ fn box_line(
   }
 }
 
+fn order_lines(catalog: Catalog, boxes: [BoxLine], margin: Days, now: Instant) -> List<OrderLine> {
+  claim is_permutation(result.map(line => line.order), catalog.orders.values())
+  claim every line in result { are_members(line.boxes, boxes, line.order.name) }
+  claim every line in result {
+    line.status == status(line.order, accounts_at(line.boxes, boxes), margin, now)
+  }
+
+  members = members_by_order(boxes)
+  var lines = catalog.orders.map(
+    (name, order) => order_line(order, members.get(name) else [], boxes, margin, now)
+  )
+  lines.sort_by(line => (Int(line.status), line.order.due))
+  lines
+}
+
+fn members_by_order(boxes: [BoxLine]) -> Map<Text, List<Size>> {
+  claim every name: Text { are_members(result.get(name) else [], boxes, name) }
+
+  var members = Map<Text, List<Size>>()
+  for at, line in boxes {
+    invariant every name: Text { are_members(members.get(name) else [], boxes[..at], name) }
+
+    if line.box.order is some(name) { members.get_or_insert(name, []).push(at) }
+  }
+
+  members
+}
+
+fn accounts_at(positions: [Size], boxes: [BoxLine]) -> List<Account> {
+  positions.map(at => copy boxes[at].account)
+}
+
 fn order_line(
   order: Order,
   take members: List<Size>,
@@ -105,8 +160,12 @@ fn order_line(
   margin: Days,
   now: Instant,
 ) -> OrderLine {
+  proved require are_members(members, boxes, order.name)
+  claim result.order == order and are_members(result.boxes, boxes, order.name)
+  claim result.status == status(order, accounts_at(result.boxes, boxes), margin, now)
+
   members.sort_by_int(at => boxes[at].account.forecast)
-  accounts = members.map(at => copy boxes[at].account)
+  accounts = accounts_at(members, boxes)
   OrderLine {
     order,
     status: status(order, accounts, margin, now),
