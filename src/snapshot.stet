@@ -44,6 +44,35 @@ pub spec fn are_members(positions: [Size], boxes: [BoxLine], order: Text) -> Boo
   }
 }
 
+// The figure has the lowest of these lives, and is marked if any of them is.
+pub spec fn is_lowest(figure: Figure?, lives: [Life], marks: [Bool]) -> Bool {
+  known = figure else return lives.is_empty()
+  lives.has(known.life)
+    and (every life in lives { known.life <= life })
+    and known.is_estimated == marks.has(true)
+}
+
+pub spec fn OrderLine.sums_up(self, boxes: [BoxLine]) -> Bool {
+  if not (every at in @boxes { at < boxes.size }) { return false }
+  own = @boxes.map(at => boxes[at].account)
+  is_lowest(@left, own.map(box => box.left), own.map(box => box.is_estimated))
+    and is_lowest(
+      @forecast,
+      own.map(box => box.forecast),
+      own.map(box => box.is_forecast_estimated),
+    )
+    and every i in 1..own.size { own[i - 1].forecast <= own[i].forecast }
+}
+
+// The most urgent status comes first, and within a status the order that's due soonest.
+pub spec fn is_ranked(orders: [OrderLine]) -> Bool {
+  every i in 1..orders.size {
+    Int(orders[i - 1].status) < Int(orders[i].status)
+      or (orders[i - 1].status == orders[i].status
+        and orders[i - 1].order.due <= orders[i].order.due)
+  }
+}
+
 // Nothing is carried over from an earlier snapshot, so it can't matter when a line arrived.
 pub fn Snapshot.new(
   records: Frozen<Records>,
@@ -66,6 +95,10 @@ pub fn Snapshot.new(
   claim every line in result.orders {
     line.status == status(line.order, accounts_at(line.boxes, result.boxes), margin, now)
   }
+
+  claim every line in result.orders { line.sums_up(result.boxes) }
+  claim is_ranked(result.orders)
+  claim identical(result.records, records) and result.policy == policy and result.now == now
 
   boxes = box_lines(records.value, policy, margin, now)
   orders = order_lines(records.catalog, boxes, margin, now)
@@ -128,6 +161,9 @@ fn order_lines(catalog: Catalog, boxes: [BoxLine], margin: Days, now: Instant) -
     line.status == status(line.order, accounts_at(line.boxes, boxes), margin, now)
   }
 
+  claim every line in result { line.sums_up(boxes) }
+  claim is_ranked(result)
+
   members = members_by_order(boxes)
   var lines = catalog.orders.map(
     (name, order) => order_line(order, members.get(name) else [], boxes, margin, now)
@@ -163,6 +199,7 @@ fn order_line(
   proved require are_members(members, boxes, order.name)
   claim result.order == order and are_members(result.boxes, boxes, order.name)
   claim result.status == status(order, accounts_at(result.boxes, boxes), margin, now)
+  claim result.sums_up(boxes)
 
   members.sort_by_int(at => boxes[at].account.forecast)
   accounts = accounts_at(members, boxes)
@@ -182,6 +219,8 @@ pub fn forecast(box: Account) -> Figure {
 }
 
 fn lowest(figures: [Figure]) -> Figure? {
+  claim is_lowest(result, figures.map(each => each.life), figures.map(each => each.is_estimated))
+
   weakest = try figures.min_by(figure => figure.life)
   Figure { life: weakest.life, is_estimated: figures.any(figure => figure.is_estimated) }
 }
