@@ -18,25 +18,32 @@ pub data Account {
   is_forecast_estimated: Bool,
 }
 
+// This is the account that the box should have.
+pub spec fn Account.is_true(
+  self,
+  journey: Journey,
+  box: FlowerBox,
+  order: Order?,
+  now: Int,
+) -> Bool {
+  is_packed = now >= box.packed
+  has_arrived = (order?.delivered else now + 1) <= now
+  pace = journey.pace_at(now)
+  ahead = if is_packed and not has_arrived { max((order?.due else now) - now, 0) } else { 0 }
+
+  @until == max(box.packed, min(now, order?.delivered else now))
+    and @left == box.vase_days.units * 864_000 - journey.lost_between(box.packed, @until)
+    and @is_estimated == journey.has_estimate(box.packed, @until)
+    and @conditions.location == journey.scans.location_at(journey.box, @until)
+    and @conditions.pace == journey.pace_at(@until)
+    and (@stage == :not_packed) == (not is_packed)
+    and (@stage == :delivered) == (is_packed and has_arrived)
+    and @forecast == @left - pace.rate.units * ahead
+    and @is_forecast_estimated == (@is_estimated or (ahead > 0 and pace.basis.is_estimated))
+}
+
 pub fn account(journey: Journey, box: FlowerBox, order: Order?, now: Instant) -> Account {
-  claim result.until == max(box.packed, min(now, order?.delivered else now))
-  claim result.left
-    == box.vase_days.units * 864_000 - journey.lost_between(box.packed, result.until)
-  claim result.is_estimated == journey.has_estimate(box.packed, result.until)
-  claim (result.stage == :not_packed) == (now < box.packed)
-  claim (result.stage == :delivered)
-    == (now >= box.packed and (order?.delivered else now + 1) <= now)
-
-  spec pace = journey.pace_at(now)
-  spec ahead = if now >= box.packed and (order?.delivered else now + 1) > now {
-    max((order?.due else now) - now, 0)
-  } else {
-    0
-  }
-
-  claim result.forecast == result.left - pace.rate.units * ahead
-  claim result.is_forecast_estimated
-    == (result.is_estimated or (ahead > 0 and pace.basis.is_estimated))
+  claim result.is_true(journey, box, order, now)
 
   until = max(box.packed, min(now, order?.delivered else now))
   history = journey.history(box.packed, until)
@@ -72,7 +79,7 @@ pub table Status  | is_safe: Bool {
 // An order is judged by its weakest box.
 pub fn status(order: Order, boxes: [Account], margin: Days, now: Instant) -> Status {
   spec promise = order.promised.units * 864_000
-  spec is_open = not order.is_delivered(now)
+  spec is_open = (order.delivered else now + 1) > now
   spec is_below = any box in boxes { box.left < promise }
   spec is_heading_below = any box in boxes { box.forecast < promise }
   spec is_near = any box in boxes { box.forecast < promise + margin.units * 864_000 }
@@ -82,6 +89,7 @@ pub fn status(order: Order, boxes: [Account], margin: Days, now: Instant) -> Sta
   claim (result == :close) == (is_open and not is_below and not is_heading_below and is_near)
   claim (result == :on_track) == (is_open and is_packed and not is_below and not is_near)
   claim (result == :delivered_short) == (not is_open and is_below)
+  claim (result == :delivered) == (not is_open and is_packed and not is_below)
 
   // No order looks safe with a box that falls short, or with no boxes at all.
   claim if result.is_safe {

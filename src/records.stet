@@ -22,7 +22,15 @@ pub fn Records.read(files: Files, local: Zone) -> Records {
   Records { catalog, scans, readings, problems: scan_problems + reading_problems }
 }
 
+// A box goes by its own scans, and ages by its own flower's table.
+pub spec fn Records.own_journey(self, box: FlowerBox, policy: Policy) -> Journey? {
+  aging = try @catalog.tables.get(box.flower)
+  Journey { box: box.name, aging, scans: @scans, readings: @readings, policy }
+}
+
 pub fn Records.journey(self, box: FlowerBox, policy: Policy) -> Journey {
+  claim @own_journey(box, policy) is some(own) and identical(result, own)
+
   aging = @catalog.tables.get(box.flower) else panic("a box is only read if its flower has a table")
   Journey { box: box.name, aging, scans: @scans, readings: @readings, policy }
 }

@@ -37,6 +37,13 @@ pub data Snapshot {
   problems: List<Problem>,
 }
 
+// The box is charged for its own journey, until its own order is delivered.
+pub spec fn BoxLine.is_true(self, records: Records, policy: Policy, now: Int) -> Bool {
+  journey = records.own_journey(@box, policy) else return false
+  name = @box.order else return @account.is_true(journey, @box, none, now)
+  @account.is_true(journey, @box, records.catalog.orders.get(name), now)
+}
+
 // These are the positions of all the boxes that are meant for this order, once each.
 pub spec fn are_members(positions: [Size], boxes: [BoxLine], order: Text) -> Bool {
   (every at in positions { at < boxes.size }) and every at in 0..boxes.size {
@@ -82,12 +89,9 @@ pub fn Snapshot.new(
 ) -> Snapshot {
   spec catalog = records.catalog
 
-  // Every box is listed once, and is charged by its own flower's table until its own delivery.
+  // Every box is listed once, with the account that it should have.
   claim is_permutation(result.boxes.map(line => line.box), catalog.boxes.values())
-  claim every line in result.boxes {
-    line.account
-      == account(records.journey(line.box, policy), line.box, records.order_of(line.box), now)
-  }
+  claim every line in result.boxes { line.is_true(records.value, policy, now) }
 
   // Every order is listed once, and is judged by all of its own boxes and no others.
   claim is_permutation(result.orders.map(line => line.order), catalog.orders.values())
@@ -127,14 +131,14 @@ fn dated_ahead<T: Copy + Owned>(
 
 fn box_lines(records: Records, policy: Policy, margin: Days, now: Instant) -> List<BoxLine> {
   claim is_permutation(result.map(line => line.box), records.catalog.boxes.values())
-  claim every line in result {
-    line.account
-      == account(records.journey(line.box, policy), line.box, records.order_of(line.box), now)
-  }
+  claim every line in result { line.is_true(records, policy, now) }
 
   var lines =
     parallel.map(records.catalog.boxes.values(), box => box_line(records, box, policy, margin, now))
+  spec unsorted = lines
+  prove unsorted.map(line => line.box) == records.catalog.boxes.values()
   lines.sort_by(line => (line.account.stage is :delivered, line.account.left))
+  proof permutation_map(lines, unsorted, line => line.box)
   lines
 }
 
@@ -145,6 +149,8 @@ fn box_line(
   margin: Days,
   now: Instant,
 ) -> BoxLine {
+  claim result.box == box and result.is_true(records, policy, now)
+
   order = records.order_of(box)
   charged = account(records.journey(box, policy), box, order, now)
   BoxLine {
@@ -168,7 +174,10 @@ fn order_lines(catalog: Catalog, boxes: [BoxLine], margin: Days, now: Instant) -
   var lines = catalog.orders.map(
     (name, order) => order_line(order, members.get(name) else [], boxes, margin, now)
   )
+  spec unsorted = lines
+  prove unsorted.map(line => line.order) == catalog.orders.values()
   lines.sort_by(line => (Int(line.status), line.order.due))
+  proof permutation_map(lines, unsorted, line => line.order)
   lines
 }
 
@@ -186,6 +195,9 @@ fn members_by_order(boxes: [BoxLine]) -> Map<Text, List<Size>> {
 }
 
 fn accounts_at(positions: [Size], boxes: [BoxLine]) -> List<Account> {
+  claim result.size == positions.size
+  claim every i, at in positions { at < boxes.size and result[i] == boxes[at].account }
+
   positions.map(at => copy boxes[at].account)
 }
 
