@@ -13,12 +13,16 @@ SPEC.md leaves these open. Each says what the program does until the owner decid
    scan can't put a trolley on a trolley, or a truck in a room.
 5. **Where does the data come from?** From CSV files that other systems write. The program only
    reads them, so a forgotten scan is added to the file, and not typed on the screen.
+6. **Which of an item's two scans in one second counts?** The later line, so there the order of
+   arrival matters (rule 2). If scanners only write minutes, that's any two in one minute. Charging
+   for the warmer place would avoid it.
 
 ## Rules that must always hold
 1. A box is in exactly one outermost location at any moment. On a trolley, it's wherever that
    trolley is.
 2. A late scan gives the same answer as one that came on time, for every box that was on the
-   trolley, and leaves the other boxes alone.
+   trolley, and leaves the other boxes alone. The one limit is two scans that put an item in
+   different places in the same second. There the later line counts, and it's listed as a problem.
 3. Every second from packing to now, or to delivery, is charged once, so a box's history adds up to
    the days that it has lost.
 4. Time without a temperature is charged at my cautious rate, and is always marked as estimated.

@@ -70,8 +70,9 @@ ignored. A time is local, unless it has an offset, as in `2027-01-07T12:00+03:00
 ## What's proved
 These hold for any scans, readings and tables, once they've been read.
 - At each second a box has one location, given by its most recent scan and its trolley's, whatever
-  order those arrived in. Boxes on one trolley are in one place, and a trolley's scans never move a
-  box that wasn't on it at the time.
+  order those arrived in, unless two of an item's scans in one second disagree. Then the later line
+  counts. Boxes on one trolley are in one place, and a trolley's scans never move a box that wasn't
+  on it at the time.
 - A box's history covers every second from packing to now, or to delivery, exactly once. Its days
   left are what it was packed with, less each second's rate, and time never gives days back.
 - A second with no temperature is charged at the cautious rate. One outside the aging table is

@@ -198,3 +198,15 @@ pub proof fn never_gains(journey: Journey, packed: Int, earlier: Int, later: Int
   require packed <= earlier <= later
   claim 0 <= journey.lost_between(packed, earlier) <= journey.lost_between(packed, later)
 }
+
+// Scans only matter through where they put the box.
+pub proof fn same_route_same_charge(a: Journey, b: Journey, from: Int, to: Int) {
+  require identical(b, Journey { ..a, scans: b.scans })
+  require every time in from..=to {
+    a.scans.location_at(a.box, time) == b.scans.location_at(a.box, time)
+  }
+
+  claim every time in from..=to { a.pace_at(time) == b.pace_at(time) }
+  claim a.lost_between(from, to) == b.lost_between(from, to)
+  claim a.has_estimate(from, to) == b.has_estimate(from, to)
+}

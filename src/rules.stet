@@ -1,10 +1,111 @@
 // The rules in NOTES.md, proved of a whole snapshot. They're stated from the records and each
 // second's rate alone, so they don't trust the code that finds a box's table or an order's boxes.
 import ./catalog { FlowerBox, Order }
-import ./ledger { Policy }
+import ./ledger { Policy, same_route_same_charge }
 import ./records { Records }
-import ./snapshot { OrderLine, Snapshot }
+import ./scans { Scans, late_scans_locate_alike, other_boxes_stay }
+import ./snapshot { BoxLine, OrderLine, Snapshot }
 import ./units { Days, Instant }
+
+// These are one box's lines, in snapshots whose records differ only in their scans.
+spec fn is_rescanned(
+  records: Records,
+  scans: Scans,
+  policy: Policy,
+  now: Int,
+  before: BoxLine,
+  after: BoxLine,
+) -> Bool {
+  before.box == after.box
+    and before.is_true(records, policy, now)
+    and after.is_true(Records { ..records, scans }, policy, now)
+}
+
+spec fn have_same_figures(a: BoxLine, b: BoxLine) -> Bool {
+  a.account.left == b.account.left
+    and a.account.is_estimated == b.account.is_estimated
+    and a.account.forecast == b.account.forecast
+    and a.account.is_forecast_estimated == b.account.is_forecast_estimated
+}
+
+// Rule 2. A box's figures don't depend on the order in which its scans and its trolley's arrived.
+pub proof fn late_scans_charge_alike(
+  records: Records,
+  scans: Scans,
+  policy: Policy,
+  now: Int,
+  on_time: BoxLine,
+  late: BoxLine,
+) {
+  require is_rescanned(records, scans, policy, now, on_time, late)
+  require scans.is_reordering_of(records.scans)
+  claim have_same_figures(on_time, late)
+
+  box = on_time.box
+  prove every time in box.packed..=on_time.account.until {
+    scans.location_at(box.name, time) == records.scans.location_at(box.name, time)
+  } by {
+    late_scans_locate_alike(records.scans, scans, box.name, time)
+  }
+
+  same_route_same_figures(records, scans, policy, now, on_time, late)
+}
+
+// Rule 2. A trolley's scans don't touch the figures of a box that was off it at the times they
+// change.
+pub proof fn other_boxes_keep_their_figures(
+  records: Records,
+  scans: Scans,
+  trolley: Text,
+  policy: Policy,
+  now: Int,
+  before: BoxLine,
+  after: BoxLine,
+) {
+  require is_rescanned(records, scans, policy, now, before, after)
+  require identical(records.scans.of_boxes, scans.of_boxes)
+  require every other: Text {
+    other == trolley
+      or identical(records.scans.of_trolleys.get(other), scans.of_trolleys.get(other))
+  }
+
+  require every time in before.box.packed..=before.account.until {
+    records.scans.holder_at(before.box.name, time) != :trolley(trolley)
+      or records.scans.site_at(trolley, time) == scans.site_at(trolley, time)
+  }
+
+  claim have_same_figures(before, after)
+
+  box = before.box
+  prove every time in box.packed..=before.account.until {
+    scans.location_at(box.name, time) == records.scans.location_at(box.name, time)
+  } by {
+    other_boxes_stay(records.scans, scans, trolley, box.name, time)
+  }
+
+  same_route_same_figures(records, scans, policy, now, before, after)
+}
+
+proof fn same_route_same_figures(
+  records: Records,
+  scans: Scans,
+  policy: Policy,
+  now: Int,
+  before: BoxLine,
+  after: BoxLine,
+) {
+  require is_rescanned(records, scans, policy, now, before, after)
+  require every time in before.box.packed..=before.account.until {
+    scans.location_at(before.box.name, time) == records.scans.location_at(before.box.name, time)
+  }
+
+  claim have_same_figures(before, after)
+
+  if records.own_journey(before.box, policy) is some(a)
+      and Records { ..records, scans }.own_journey(before.box, policy) is some(b) {
+    same_route_same_charge(a, b, before.box.packed, before.account.until)
+  }
+}
 
 // The box is packed and has the promised days. Unless it has been delivered, it will still have
 // them when the order is due, at its present rate.

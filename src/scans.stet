@@ -2,7 +2,7 @@
 //
 // A trolley's move is stored once, with the trolley, and is never copied to its boxes. So a late
 // scan has nothing to correct: it applies to whatever was on the trolley at the time.
-import ./timeline { Timeline }
+import ./timeline { Timeline, is_reordering, reordering_is_ignored }
 import ./units { Instant }
 
 // What a box was scanned into. A site is a room or a truck.
@@ -90,4 +90,28 @@ pub proof fn other_boxes_stay(before: Scans, after: Scans, trolley: Text, box: T
 
   require before.holder_at(box, time) != :trolley(trolley)
   claim after.location_at(box, time) == before.location_at(box, time)
+}
+
+// The same scans arrived in another order, and none disagrees with its item's others in that
+// second.
+pub spec fn Scans.is_reordering_of(self, other: Scans) -> Bool {
+  every item: Text {
+    is_reordering(@of_boxes.get(item), other.of_boxes.get(item))
+      and is_reordering(@of_trolleys.get(item), other.of_trolleys.get(item))
+  }
+}
+
+pub proof fn late_scans_locate_alike(on_time: Scans, late: Scans, box: Text, time: Int) {
+  require late.is_reordering_of(on_time)
+  claim late.location_at(box, time) == on_time.location_at(box, time)
+
+  if late.of_boxes.get(box) is some(a) and on_time.of_boxes.get(box) is some(b) {
+    reordering_is_ignored(a, b, time)
+  }
+
+  if late.holder_at(box, time) is :trolley(trolley)
+      and late.of_trolleys.get(trolley) is some(a)
+      and on_time.of_trolleys.get(trolley) is some(b) {
+    reordering_is_ignored(a, b, time)
+  }
 }

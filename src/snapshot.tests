@@ -29,6 +29,13 @@ test "a late scan recharges the boxes that were on the trolley, and puts their o
   expect snapshot.statuses() == [("O1", :at_risk), ("O2", :on_track)]
 }
 
+test "the order of arrival decides between two scans in one second, and that's listed" {
+  (hall, store) = ("2027-01-01 06:00,T1,Hall", "2027-01-01 06:00,T1,Store")
+  (cold, warm) = (at_noon([(:scans, "{hall}\n{store}")]), at_noon([(:scans, "{store}\n{hall}")]))
+  expect cold.days_left() == ["B3 8.75", "B1 9.75", "B2 10.75"] and cold.problems.size == 1
+  expect warm.days_left() == ["B3 8.75", "B1 8.87", "B2 9.87"] and warm.problems.size == 1
+}
+
 test "two flowers on one trolley each age by their own table" {
   snapshot = at_noon([
     (:aging, "Lily,2,1.5"),

@@ -12,6 +12,13 @@ pub type Timeline<T> { pub readonly events: List<Event<T>> }
 pub fn Timeline.new<T: Copy + Owned>(take events: List<Event<T>>) -> Timeline<T> {
   claim is_permutation(result.events, old events)
 
+  // Of the events in one second, the last to arrive is in force.
+  claim every at, event in old events {
+    if every later in at + 1..(old events).size { (old events)[later].time != event.time } {
+      identical(result.latest(event.time), event)
+    }
+  }
+
   events.sort_by_int(event => event.time)
   Timeline { events }
 }
@@ -64,4 +71,21 @@ pub proof fn arrival_is_ignored<T: Copy + Owned>(
       and every event in arrived { event.time <= found.time or event.time > time }
     none => every event in arrived { event.time > time }
   }
+}
+
+// Both have the same events, which may have arrived in different orders. No two that have the same
+// time disagree, since the order of arrival would decide between those.
+pub spec fn is_reordering<T: Copy + Owned>(a: Timeline<T>?, b: Timeline<T>?) -> Bool {
+  (some(first), some(second)) = (a, b) else return a is none and b is none
+  is_permutation(first.events, second.events) and every x in first.events {
+    every y in first.events { x.time != y.time or identical(x, y) }
+  }
+}
+
+pub proof fn reordering_is_ignored<T: Copy + Owned>(a: Timeline<T>, b: Timeline<T>, time: Int) {
+  require is_reordering(a, b)
+  claim identical(a.latest(time), b.latest(time))
+
+  arrival_is_ignored(a.events, a, time)
+  arrival_is_ignored(a.events, b, time)
 }
