@@ -42,6 +42,10 @@ pub spec fn Scans.location_at(self, box: Str, time: Int) -> Location {
   }
 }
 
+pub spec fn Scans.reroutes(self, other: Scans, box: Str, from: Int, to: Int) -> Bool {
+  any time in from..to { @location_at(box, time) != other.location_at(box, time) }
+}
+
 // Returns where the box is at `from`, and when it or its trolley is next scanned or else `limit`.
 pub fn Scans.locate(self, box: Str, from: Instant, limit: Int) -> (Location, Int) {
   require from < limit
@@ -63,10 +67,15 @@ pub fn Scans.locate(self, box: Str, from: Instant, limit: Int) -> (Location, Int
 
 // Says whether `other` puts the box somewhere else at any time in `from..to`.
 pub fn Scans.disagrees(self, other: Scans, box: Str, from: Instant, to: Instant) -> Bool {
+  claim result == @reroutes(other, box, from, to)
+
   var time = from
   while time < to {
+    invariant not @reroutes(other, box, from, time)
+
     (here, until) = @locate(box, time, to)
     (there, both_until) = other.locate(box, time, until)
+    prove @location_at(box, time) == here and other.location_at(box, time) == there
     if here != there { return true }
     time = both_until
   }

@@ -247,6 +247,13 @@ pub fn Snapshot.find_box(self, name: Str) -> read BoxLine? {
 
 // Returns the names of the boxes whose past is different here than by the `earlier` scans.
 pub fn Snapshot.rerouted_since(self, earlier: Scans) -> Set<Text> {
+  claim every name: Text {
+    result.has(name) == any line in @boxes {
+      line.box.name == name
+        and @records.scans.reroutes(earlier, name, line.box.packed, line.account.until)
+    }
+  }
+
   var names = Set<Text>()
   for line in @boxes {
     if @records.scans.disagrees(earlier, line.box.name, line.box.packed, line.account.until) {
