@@ -18,10 +18,17 @@ pub table Basis  | is_estimated: Bool {
 
 pub data Pace { rate: Rate, basis: Basis }
 
-pub fn AgingTable.new(first: Row) -> AgingTable { AgingTable { rows: [first] } }
+pub fn AgingTable.new(first: Row) -> AgingTable {
+  claim result.rows == [first]
+
+  AgingTable { rows: [first] }
+}
 
 // Returns false if the table already has a row for that temperature.
 pub fn AgingTable.add(edit self, row: Row) -> Bool {
+  claim result == every other in old @rows { other.celsius != row.celsius }
+  claim if result { is_permutation(@rows, old @rows + [row]) } else { @rows == old @rows }
+
   at = @rows.partition_point(other => other.celsius < row.celsius)
   if at < @rows.size and @rows[at].celsius == row.celsius { return false }
   @rows.insert(at, row)
@@ -43,6 +50,11 @@ pub fn AgingTable.pace(self, temperature: Celsius?, cautious: Rate) -> Pace {
     if temperature is some(known) and @rows[i - 1].celsius < known < @rows[i].celsius {
       result.rate == rate_between(@rows[i - 1], @rows[i], known)
     }
+  }
+
+  claim if temperature is some(known) and not @covers(known) {
+    nearest = if known < @rows[0].celsius { @rows[0] } else { @rows[@rows.size - 1] }
+    result == Pace { rate: max(nearest.rate, cautious), basis: :outside_table }
   }
 
   // A guess is never kinder than the cautious rate, and great heat never costs less than warmth.
@@ -67,6 +79,12 @@ fn beyond(nearest: Row, cautious: Rate) -> Pace {
 fn rate_between(colder: Row, warmer: Row, celsius: Celsius) -> Rate {
   require colder.celsius < celsius < warmer.celsius
   claim min(colder.rate, warmer.rate) <= result <= max(colder.rate, warmer.rate)
+
+  // It's the two rates, each weighted by how near its row is, and less than a thousandth more.
+  spec below = celsius.units - colder.celsius.units
+  spec above = warmer.celsius.units - celsius.units
+  spec weighted = colder.rate.units * above + warmer.rate.units * below
+  claim (result.units - 1) * (below + above) < weighted <= result.units * (below + above)
 
   rise = (warmer.rate.units - colder.rate.units) * (celsius.units - colder.celsius.units)
   run = warmer.celsius.units - colder.celsius.units

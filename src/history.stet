@@ -15,6 +15,17 @@ pub data Share { place: Holder, lost: Hundredths, is_estimated: Bool }
 pub data History { lines: List<Line>, shares: List<Share>, estimated: Hundredths }
 
 pub fn History.new(snapshot: Snapshot, line: BoxLine) -> History {
+  // The lines and the shares both add up to what the lists say that the box has lost, and the last
+  // line ends on the box's own figure.
+  claim if line.is_true(snapshot.records.value, snapshot.policy, snapshot.now) {
+    lost = line.box.vase_days.units - line.account.left.floor_div(864_000)
+    result.lines.sum(each => each.lost.units) == lost
+      and result.shares.sum(share => share.lost.units) == lost
+      and if result.lines.last() is some(last) {
+        last.left.life == line.account.left and last.left.is_estimated == line.account.is_estimated
+      }
+  }
+
   lines =
     with_balances(line.box.vase_days, entries(snapshot, line, line.box.packed, line.account.until))
   estimated =
@@ -26,13 +37,25 @@ fn entries(snapshot: Snapshot, line: BoxLine, from: Instant, to: Instant) -> Lis
   snapshot.records.journey(line.box, snapshot.policy).history(from, to)
 }
 
+// A balance is marked from the first estimate on.
+spec fn Line.is_balance_after(self, start: Days, done: [Entry]) -> Bool {
+  done.last() == @entry
+    and @left.life == start.units * 864_000 - done.sum(entry => entry.lost)
+    and @left.is_estimated == done.any(entry => entry.basis.is_estimated)
+}
+
 fn with_balances(start: Days, entries: [Entry]) -> List<Line> {
   claim result.sum(line => line.lost.units)
     == start.units - (start.units * 864_000 - entries.sum(entry => entry.lost)).floor_div(864_000)
+  claim result.size == entries.size
+  claim every at, line in result { line.is_balance_after(start, entries[..at + 1]) }
 
   var lines = List<Line>(), left = Figure { life: life_of(start), is_estimated: false }
   for at, entry in entries {
     invariant left.life == start.units * 864_000 - entries[..at].sum(done => done.lost)
+    invariant left.is_estimated == entries[..at].any(done => done.basis.is_estimated)
+    invariant lines.size == at
+    invariant every i, line in lines { line.is_balance_after(start, entries[..i + 1]) }
 
     before = days_of(left.life)
     left.life -= entry.lost
@@ -44,8 +67,13 @@ fn with_balances(start: Days, entries: [Entry]) -> List<Line> {
 }
 
 fn shares(lines: [Line]) -> List<Share> {
+  claim result.sum(share => share.lost.units) == lines.sum(line => line.lost.units)
+
   var by_place = Map<Holder, Share>()
-  for line in lines {
+  for at, line in lines {
+    invariant by_place.values().sum(share => share.lost.units)
+      == lines[..at].sum(done => done.lost.units)
+
     place = line.entry.location.outermost()
     edit share = by_place.get_or_insert(place, Share { place, lost: 0, is_estimated: false })
     share.lost += line.lost
