@@ -1,5 +1,5 @@
 import ./ledger { Conditions }
-import ./samples { at, policy, records_with }
+import ./samples { at, files_with, policy, records_with, sample, utc }
 import ./scans { Location }
 
 fn refusal(sheet: Sheet, line: Str) -> Text {
@@ -83,4 +83,66 @@ test "of two scans in one second the later line counts, and a repeat is no confl
 test "of two readings in one second the warmer counts" {
   expect records_with([(:temperatures, "2027-01-01 00:00,Store,1")]).at_noon("B1").temperature == 2
   expect records_with([(:temperatures, "2027-01-01 00:00,Store,3")]).at_noon("B1").temperature == 3
+}
+
+test "a bad time, name or temperature in a log is listed, and changes nothing" {
+  (sheet, line) = each<(Sheet, Str)>(
+    (:scans, "2027-01-01,T1,Hall"),
+    (:scans, "9999-12-31 23:59-05:00,T1,Hall"),
+    (:scans, "2027-01-01 06:00,,Hall"),
+    (:scans, "2027-01-01 06:00,t1,Hall"),
+    (:temperatures, "06:00,Store,9"),
+    (:temperatures, "2027-01-01 06:00,Store,"),
+    (:temperatures, "2027-01-01 06:00,Store,-273.1501"),
+    (:temperatures, "2027-01-01 06:00,Store,1000.0001"),
+    (:temperatures, "2027-01-01 06:00,Store,9.00001"),
+  )
+  records = records_with([(sheet, line)])
+  expect records.problems.map(problem => (problem.sheet, problem.line))
+    == [(sheet, sample(sheet).lines().size + 1)]
+  expect records.at_noon("B1") == records_with([]).at_noon("B1")
+}
+
+test "a cell that can't be read in the catalog is refused, and never given a default" {
+  days = each("", "x", "-0.01", "1000.01", "8.001")
+  expect refusal(:orders, "O3,Cy,2027-01-03 00:00,{days},").contains("promised_days is")
+  expect refusal(:boxes, "B4,Rose,2027-01-01 00:00,{days},").contains("vase_days is")
+  expect refusal(:orders, "O3,Cy,2027-01-03 00:00,8,yes").contains("delivered is")
+  expect refusal(:boxes, "B4,Rose,2027-01-01,8,").contains("packed is")
+  expect refusal(:aging, "Rose,5,0.0001").contains("rate is")
+  expect refusal(:boxes, "B4,Rose,2027-01-01 00:00,8").contains("it has 4 cells")
+}
+
+test "the ends of each range are accepted" {
+  expect records_with([
+    (:aging, "Rose,-273.15,0\nRose,1000,1000"),
+    (:orders, "O3,Cy,9999-12-31 23:59:59,1000,2027-01-01 00:00"),
+    (:boxes, "B4,Rose,2027-01-01 00:00,0,O3"),
+  ]).catalog.boxes.size == 4
+}
+
+test "every file needs its header, even a log" {
+  sheet = each(Sheet.all)
+  var files = files_with([])
+  files[sheet] = concat([each("", sample(sheet).cut('\n').1 else "")])
+  refused: Sheet? = {
+    _ = Records.read(files, utc)
+    none
+  } catch problem {
+    problem.sheet
+  }
+
+  expect refused == sheet
+}
+
+test "a box's two scans in one second are listed too" {
+  records = records_with([(:scans, "2027-01-01 00:00,B1,T2")])
+  expect records.at_noon("B1").location.trolley == "T2"
+  expect records.complaints()
+    == ["scans.csv: B1 went to two places at 2027-01-01 00:00:00, so the later line counts"]
+}
+
+test "a last box whose line is too long, with an open quote, isn't left out in silence" {
+  expect refusal(:boxes, "B4,Rose,2027-01-01 00:00,1,\"{"O".repeat(1 << 20)}")
+    .starts_with("boxes.csv line 5: ")
 }

@@ -38,7 +38,12 @@ pub fn each_row(sheet: Sheet, contents: [u8], handle: fn(Row) fails BadRow) -> L
     rest = rest[end..]
 
     // In a log, a quote that's never closed mustn't swallow the lines after it.
-    if reader.is_mid_row() and (sheet.is_log or rest.is_empty()) { outcome = reader.end() }
+    if reader.is_mid_row() and (sheet.is_log or rest.is_empty()) {
+      // A row that was just refused as too long isn't refused again here.
+      ending = reader.end()
+      if outcome is :need_input { outcome = ending }
+    }
+
     match outcome {
       :need_input => {}
       :invalid(reason) => {

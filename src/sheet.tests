@@ -66,3 +66,54 @@ test "a time is local unless it has an offset" {
 test "no bytes make the reader panic" (bytes: List<u8>) {
   _ = read_log(concat(["time,place,celsius\n", bytes]))
 }
+
+table Piece | text: Str {
+  good      | ",A,1"
+  comma     | ","
+  quote     | "\""
+  word      | "x"
+  space     | " "
+  cr        | "\r"
+  lf        | "\n"
+  mark      | "\u{feff}"
+}
+
+// Returns how many of a log's rows were taken, and the lines of its problems.
+fn tally(body: Str) -> (Int, List<Int?>) {
+  var taken = 0
+  problems = each_row(:temperatures, "time,place,celsius\n{body}", row => {
+    _ = row.celsius("celsius")
+    taken += 1
+  })
+
+  (taken, problems.map(problem => problem.line))
+}
+
+const punctuation = ascii_set(`,"`)
+
+test "each line of a log is taken or reported, once, whatever is around it" (pieces: List<Piece>) {
+  body = pieces.map(piece => copy piece.text).join("")
+  lines = body.split('\n').list()
+  var all_taken = 0, all_reported = List<Int?>()
+  for at, line in lines {
+    (taken, reported) = tally(if at + 1 < lines.size { "{line}\n" } else { "{line}" })
+    all_taken += taken
+    if not reported.is_empty() { all_reported.push(at + 2) }
+
+    // Only a line that has nothing in its cells may be neither.
+    is_empty = line.split_in(punctuation).all(part => part.is_blank())
+    expect taken + reported.size == 1 or (is_empty and taken + reported.size == 0)
+  }
+
+  expect tally(body) == (all_taken, all_reported)
+}
+
+test "a line that's too long for the parser is reported, and costs only itself" {
+  opening = each("", "\"")
+  found = read_log("time,place,celsius\n,{opening}{"A".repeat(1 << 20)},1\n,B,2\n")
+  expect found.size == 2 and found[0] == "B=2" and found[1].starts_with("temperatures.csv line 2: ")
+}
+
+test "a header that can't be parsed is refused, so a file with only CRs isn't taken for empty" {
+  expect read_log("time,place,celsius,note\r,A,1,\r") fails Problem { line: some(1), .. }
+}
