@@ -115,3 +115,66 @@ test "a new cautious rate recharges just the estimated time, and doesn't hide a 
     expect Updates.latest().trouble?.sheet == :places
   })
 }
+
+test "any file that can't be opened is reported, even a log" {
+  sheet = each(Sheet.all)
+  while_following(at("12:00"), () => {
+    Fs.denied.push("data/{sheet.file_name()}")
+    wait(62s)
+    expect Updates.latest().trouble?.sheet == sheet and days_left("B1") == "9.75"
+  })
+}
+
+test "an edit that keeps a file's size and time shows within a minute" {
+  while_following(at("12:00"), () => {
+    before = stat_files("data")
+    Fs.files["data/aging.csv"] = concat([samples.sample(:aging).replace("0.5", "1.5"), "\n"])
+    expect stat_files("data") == before
+    wait(62s)
+    expect days_left("B1") == "9.25"
+  })
+}
+
+test "the boxes go on aging while a file is broken" {
+  while_following(none, () => {
+    append(:places, "Ship,ship")
+    wait(2s)
+    before = Updates.latest().snapshot
+    wait(5m)
+    after = Updates.latest().snapshot
+    expect Updates.latest().trouble?.sheet == :places and after.now - before.now >= 240
+    expect before.boxes[0].account.left - after.boxes[0].account.left
+      == 6000 * (after.now - before.now)
+  })
+}
+
+test "a scan that's read half written is listed, and counts once it's whole" {
+  while_following(at("12:00"), () => {
+    Fs.write_file("data/scans.csv", "{samples.sample(:scans)}\n2027-01-01 06:00,T1,Ha")
+    wait(2s)
+    expect days_left("B1") == "~8.37" and Updates.latest().snapshot.problems.size == 1
+    Fs.write_file("data/scans.csv", "{samples.sample(:scans)}\n2027-01-01 06:00,T1,Hall\n")
+    wait(2s)
+    expect days_left("B1") == "8.87" and Updates.latest().snapshot.problems.is_empty()
+  })
+}
+
+test "whatever fails as it reads, an update has the late scan or says that it's out of date" {
+  setup = Setup { folder: "data", local: utc, margin: 0.5, stopped_at: at("12:00") }
+  mark = setup.mark()
+  Updates.post(setup.first_update(policy))
+  append(:scans, "2027-01-01 06:00,T1,Hall")
+  changed = Updates.changed
+  tasks.cancel_when(
+    () => {
+      simulate(() => wait(3s))
+      update = Updates.latest()
+      expect update.number == 0 or update.trouble is not none or days_left("B1") == "8.87"
+
+      // The longest outage is ten minutes.
+      wait(12m)
+      expect Updates.latest().trouble is none and days_left("B1") == "8.87"
+    },
+    () => follow(setup, mark, changed),
+  )
+}
