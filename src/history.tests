@@ -30,6 +30,13 @@ test "visits to one place are added together" {
   ]
 }
 
+test "a place's share stays marked after a later visit that's measured" {
+  records = records_with([(:temperatures, "2027-01-01 01:00,Store,21\n2027-01-01 02:00,Store,2")])
+  snapshot = Snapshot.new(Frozen.of(records), policy, 0.5, at("06:00"))
+  expect History.new(snapshot, first_box(snapshot)).shares
+    == [Share { place: :site("Store"), lost: 0.36, is_estimated: true }]
+}
+
 test "a chart's column has the average rate, and shows any estimate in it" {
   columns = slots(trip(), first_box(trip()), 3).map(slot => (slot.rate, slot.is_estimated))
   expect columns == [(2250, false), (2250, false), (3250, true)]

@@ -202,6 +202,47 @@ test "a search takes every letter and digit, and finds what's on a trolley" {
   expect screen.after(escape)[4].starts_with("B3")
 }
 
+test "a search finds an order by its customer, a box by any of its columns, and a problem" {
+  var screen = Screen.new([
+    (:aging, "Lily,2,1"),
+    (:boxes, "B4,Lily,2027-01-01 00:00,10,"),
+    (:scans, "2027-01-01 00:00,B4,Hall\n2027-01-01 06:00,B8,T1\n2027-01-01 06:00,B9,T1"),
+  ])
+  (page, query, expected) = each(
+    ("1", "ANN", "on track O1 Ann"),
+    ("2", "b2", "B2 Rose O1"),
+    ("2", "lily", "B4 Lily - Hall 20"),
+    ("2", "hall", "B4 Lily - Hall 20"),
+    ("2", "o2", "B3 Rose O2"),
+    ("3", "b9", "scans.csv line 9"),
+  )
+  lines = screen.after("{page}/{query}\r")
+  expect lines.has("Find: {query} 1 found") and lines.any(line => line.starts_with(expected))
+}
+
+test "a number key starts its page afresh" {
+  var screen = Screen.new()
+  expect screen.after("\r\r2{escape}")[3].starts_with("Box Flower Order")
+  expect screen.after("")[4..7].map(line => copy line.cut(' ').0) == ["B3", "B1", "B2"]
+}
+
+test "an overdue order says so, and is judged by what its boxes have now" {
+  var screen = Screen.new([
+    (:orders, "O3,Cy,2027-01-01 11:00,9.76,"),
+    (:boxes, "B4,Rose,2027-01-01 00:00,10,O3"),
+    (:scans, "2027-01-01 00:00,B4,T1"),
+  ])
+  expect screen.after("\r")[3..5]
+    == ["MISSED O3 Cy", "Promised 9.76 days, overdue since 01 Jan 11:00."]
+}
+
+test "a box that isn't packed yet says so, and keeps its order from being on track" {
+  var screen = Screen.new([(:boxes, "B4,Rose,2027-01-01 13:00,8.6,O1")])
+  expect screen.after("")[4] == "not packed O1 Ann 03 Jan 00:00 3 8.60 8.60 8.00"
+  expect screen.after("\r")[7] == "B4 Rose O1 not packed - 8.60 8.60"
+  expect screen.after("\r")[5] == "Not packed until 01 Jan 13:00."
+}
+
 test "bad lines are counted on every page, and listed on their own" {
   var screen = Screen.new([(:scans, "2027-01-01 06:00,B9,T1")])
   keys = each("", "2", "3", "\r", "\r\r")
@@ -251,6 +292,21 @@ test "the selection stays on its order when an update reorders them" {
   expect ui.highlighted_text(screen.press("")).contains("O2")
 }
 
+test "a search and the selected box both outlast an update that reorders the boxes" {
+  var screen = Screen.new()
+  expect ui.highlighted_text(screen.press("2/t1\r{down}")).contains("B2")
+  screen.app.receive(Update {
+    number: 1,
+    snapshot: at_noon([
+      (:boxes, "B0,Rose,2027-01-01 00:00,1,"),
+      (:scans, "2027-01-01 00:00,B0,T1"),
+    ]),
+  })
+
+  expect screen.after("").has("Find: t1 3 found")
+  expect ui.highlighted_text(screen.press("")).contains("B2")
+}
+
 test "a list that's at its top stays there, where the most urgent order is" {
   var screen = Screen.new()
   screen.app.receive(Update { number: 1, snapshot: at_noon(warm_trolley) })
@@ -291,6 +347,7 @@ test "every page says when a file can't be read" {
 test "+ and - ask for another cautious rate, which can't go below 0" {
   var screen = Screen.new()
   expect screen.after("+++-")[22].ends_with("Cautious rate: 6 → 6.5")
+  expect screen.after("=")[22].ends_with("Cautious rate: 6 → 6.75")
   _ = screen.press("-".repeat(30))
   expect screen.app.wanted_rate == 0
 }
