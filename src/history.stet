@@ -54,8 +54,6 @@ fn with_balances(start: Days, entries: [Entry]) -> List<Line> {
   for at, entry in entries {
     invariant left.life == start.units * 864_000 - entries[..at].sum(done => done.lost)
     invariant left.is_estimated == entries[..at].any(done => done.basis.is_estimated)
-    invariant lines.size == at
-    invariant every i, line in lines { line.is_balance_after(start, entries[..i + 1]) }
 
     before = days_of(left.life)
     left.life -= entry.lost

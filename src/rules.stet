@@ -3,7 +3,7 @@
 import ./catalog { FlowerBox, Order }
 import ./ledger { Policy, same_route_same_charge }
 import ./records { Records }
-import ./scans { Scans, late_scans_locate_alike, other_boxes_stay }
+import ./scans { Scans, late_scans_locate_alike }
 import ./snapshot { BoxLine, OrderLine, Snapshot }
 import ./units { Days, Instant }
 
@@ -76,13 +76,6 @@ pub proof fn other_boxes_keep_their_figures(
 
   claim have_same_figures(before, after)
 
-  box = before.box
-  prove every time in box.packed..=before.account.until {
-    scans.location_at(box.name, time) == records.scans.location_at(box.name, time)
-  } by {
-    other_boxes_stay(records.scans, scans, trolley, box.name, time)
-  }
-
   same_route_same_figures(records, scans, policy, now, before, after)
 }
 
@@ -132,36 +125,27 @@ pub proof fn safe_orders_keep_their_promise(
   policy: Policy,
   margin: Days,
   now: Instant,
+  snapshot: Snapshot,
   line: OrderLine,
-  name: Text,
+  box: FlowerBox,
 ) {
-  claim if Snapshot.new(records, policy, margin, now) returns snapshot
-      and snapshot.orders.has(line)
-      and line.status is :on_track | :delivered
-      and records.catalog.boxes.get(name) is some(box)
-      and box.order == line.order.name {
-    keeps_promise(records.value, policy, box, line.order, now)
-  }
+  require identical(snapshot, Snapshot.new(records, policy, margin, now))
+  require snapshot.orders.has(line), line.status is :on_track | :delivered
+  require records.catalog.boxes.values().has(box), box.order == line.order.name
+  claim keeps_promise(records.value, policy, box, line.order, now)
 
-  if Snapshot.new(records, policy, margin, now) returns snapshot
-      and snapshot.orders.has(line)
-      and line.status is :on_track | :delivered
-      and records.catalog.boxes.get(name) is some(box)
-      and box.order == line.order.name {
-    prove snapshot.orders.map(each => each.order).has(line.order)
-    prove records.catalog.orders.values().has(line.order)
-    prove records.catalog.orders.get(line.order.name) == line.order
-    prove records.catalog.boxes.values().has(box)
-    prove snapshot.boxes.map(each => each.box).has(box)
-    prove any each in snapshot.boxes { each.box == box }
-    if snapshot.boxes.find_where(each => each.box == box) is some(at) {
-      prove line.boxes.count_of(at) == 1
-      prove line.boxes.has(at)
-      charged = snapshot.boxes[at].account
-      prove charged.stage != :not_packed and charged.left >= line.order.promised.units * 864_000
-      prove if line.status is :on_track { charged.forecast >= line.order.promised.units * 864_000 }
-      prove (line.status is :delivered) == (line.order.delivered is some(time) and time <= now)
-      prove keeps_promise(records.value, policy, box, line.order, now)
-    }
+  // The line's order is the one that the box names.
+  prove snapshot.orders.map(each => each.order).has(line.order)
+  prove records.catalog.orders.get(line.order.name) == line.order
+
+  // The box has a line, which is among those that the order was judged by.
+  prove snapshot.boxes.map(each => each.box).has(box)
+
+  if snapshot.boxes.find_where(each => each.box == box) is some(at) {
+    prove line.boxes.has(at)
+    charged = snapshot.boxes[at].account
+    prove charged.stage != :not_packed and charged.left >= line.order.promised.units * 864_000
+    prove if line.status is :on_track { charged.forecast >= line.order.promised.units * 864_000 }
+    prove keeps_promise(records.value, policy, box, line.order, now)
   }
 }

@@ -71,6 +71,7 @@ pub fn Scans.disagrees(self, other: Scans, box: Str, from: Instant, to: Instant)
 
   var time = from
   while time < to {
+    // Neither location changes within a step, so comparing them at its start is enough.
     invariant not @reroutes(other, box, from, time)
 
     (here, until) = @locate(box, time, to)

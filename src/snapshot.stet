@@ -138,7 +138,6 @@ fn box_lines(records: Records, policy: Policy, margin: Days, now: Instant) -> Li
   spec unsorted = lines
   prove unsorted.map(line => line.box) == records.catalog.boxes.values()
   lines.sort_by(line => (line.account.stage is :delivered, line.account.left))
-  proof permutation_map(lines, unsorted, line => line.box)
   lines
 }
 
@@ -177,7 +176,6 @@ fn order_lines(catalog: Catalog, boxes: [BoxLine], margin: Days, now: Instant) -
   spec unsorted = lines
   prove unsorted.map(line => line.order) == catalog.orders.values()
   lines.sort_by(line => (Int(line.status), line.order.due))
-  proof permutation_map(lines, unsorted, line => line.order)
   lines
 }
 

@@ -85,7 +85,4 @@ pub spec fn is_reordering<T: Copy + Owned>(a: Timeline<T>?, b: Timeline<T>?) -> 
 pub proof fn reordering_is_ignored<T: Copy + Owned>(a: Timeline<T>, b: Timeline<T>, time: Int) {
   require is_reordering(a, b)
   claim identical(a.latest(time), b.latest(time))
-
-  arrival_is_ignored(a.events, a, time)
-  arrival_is_ignored(a.events, b, time)
 }
