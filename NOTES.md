@@ -31,7 +31,8 @@ SPEC.md leaves these open. Each says what the program does until the owner decid
 6. A line that can't be read, or a file that can't be, is never passed over in silence.
 
 ## Other rules
-- A bad line in scans.csv or temperatures.csv is skipped, and listed under Problems.
+- A bad line in scans.csv or temperatures.csv is skipped, and listed under Problems. A line of
+  more than 1 MiB is a bad one.
 - But a scan into a place that's unknown, or can't hold the item, still shows that it left. Its
   location becomes unknown, and the line is listed.
 - A mistake in any other file, or a file that's missing or has no header, stops the program from

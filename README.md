@@ -68,26 +68,53 @@ ignored. A time is local, unless it has an offset, as in `2027-01-07T12:00+03:00
 | temperatures.csv | time, place, celsius | For rooms and trucks |
 
 ## What's proved
-These hold for any scans, readings and tables, once they've been read.
-- At each second a box has one location, given by its most recent scan and its trolley's, whatever
-  order those arrived in, unless two of an item's scans in one second disagree. Then the later line
-  counts. Boxes on one trolley are in one place, and a trolley's scans never move a box that wasn't
-  on it at the time.
+The proofs start from the catalog, scans and readings as they've been read, and from the options as
+they've been passed in. They stop at the figures and statuses, before those are drawn. The rules
+that cross several modules are in src/rules.stet.
+
+**Where a box is**
+- At each second a box has one location, given by its most recent scan and its trolley's. Boxes on
+  one trolley are in one place.
+- The order in which scans arrived makes no difference to a box's location, days left, forecast or
+  marks, unless two of an item's scans in one second disagree. Then the later arrival counts.
+- A trolley's scans don't move or recharge a box that was off it at the times that they change.
+- Given two sets of scans, the boxes that are picked for a star are exactly those whose location
+  differs at some second between packing and now, or delivery.
+
+**What it's charged**
 - A box's history covers every second from packing to now, or to delivery, exactly once. Its days
-  left are what it was packed with, less each second's rate, and time never gives days back.
+  left are what it was packed with, less each second's rate by its own flower's table, and time
+  never gives days back.
+- The history's lines add up to the days that the box has lost, and so do its totals by place. The
+  last line ends on the box's own figure.
 - A second with no temperature is charged at the cautious rate. One outside the aging table is
-  charged at least that. A box is marked as estimated exactly when it has such a second.
-- A temperature that's in the table gets that row's rate, and one between two rows gets a rate
-  between theirs.
-- An order isn't "on track" or "delivered" if it has no boxes, or if one of them is below the
-  promise, and isn't "on track" if one is forecast below it. MISSED, AT RISK and CLOSE mean what the
-  table above says.
+  charged that or the nearest row's rate, whichever is higher. A box is marked as estimated exactly
+  when it has such a second. Its forecast is also marked if it carries such a rate forward.
+- A temperature that's in the table gets that row's rate, and one between two rows gets the rate on
+  the straight line between them, rounded up to a thousandth.
+
+**How an order is judged**
+- Every order and every box is in the ledger once, and an order is judged by all of its own boxes
+  and no others. Each status means what the table above says.
+- If an order is "on track" or "delivered", it has boxes, and every one is packed and has the
+  promised days. If it's "on track", every one is also forecast to have them when it's due.
+- An order's figures are the lowest of its boxes', and are marked if any of theirs is. Orders are
+  ranked by status and then by due time, and an order's boxes by forecast.
 
 ## What's only tested
-Reading the files, settling two lines that have the same time, the straight line between a table's
-rows, finding each box's table and each order's boxes, ranking, starring, following changes and all
-that's drawn. The path from the files' text to an order's status is compared with a minute-by-minute
-model. A script runs a week of 10,000 boxes and 400,000 readings, which takes about half a second on
-four cores, and 70 MB.
+- **Reading the files.** That includes reporting every bad line and file, giving each scan to the
+  right item in the order of its lines, and keeping the warmest of a site's readings in one second.
+  The path from the files' text to the figures, statuses and stars is compared with a
+  minute-by-minute model, which has two orders and two flowers.
+- **The options,** from the command line to the screen.
+- **Following changes,** also while the disk fails, and how long stars stay.
+- **All that's drawn,** including the colors and each `~` and `*`, and the searches. So are the
+  ranking of the list of all boxes, a box's own status, the temperatures that are shown, naming the
+  outermost place, the chart, and how a history's total is split by place and into measured and
+  estimated days.
+- **Size.** A script runs a week of 10,000 boxes and 400,000 readings, which takes about half a
+  second on four cores, and 70 MB.
 
-Overflow and indexes are checked at run time where they aren't proved.
+## What's checked at run time
+That a box's flower has a table, and overflow and indexes where they aren't proved. The proofs say
+nothing about a calculation that such a check stops.

@@ -1,4 +1,4 @@
-// The rules in NOTES.md, proved of a whole snapshot. They're stated from the records and each
+// Rules 2 and 5 in NOTES.md, proved of a snapshot's lines. They're stated from the records and each
 // second's rate alone, so they don't trust the code that finds a box's table or an order's boxes.
 import ./catalog { FlowerBox, Order }
 import ./ledger { Policy, same_route_same_charge }
