@@ -159,6 +159,21 @@ test "a scan that's read half written is listed, and counts once it's whole" {
   })
 }
 
+test "a reading that's half written doesn't make a warm room look cold" {
+  append(:scans, "2027-01-01 11:00,T1,Hall")
+  while_following(at("12:00"), () => {
+    Fs.files["data/temperatures.csv"].extend("2027-01-01 11:59,Hall,2")
+    wait(2s)
+    expect Updates.latest().snapshot.find_order("O1")?.status == :at_risk
+    expect Updates.latest().snapshot.problems.map(problem => problem.line) == [4]
+
+    Fs.files["data/temperatures.csv"].extend("5\n")
+    wait(2s)
+    expect Updates.latest().snapshot.find_box("B1")?.account.conditions.temperature == 25
+    expect Updates.latest().snapshot.problems.is_empty()
+  })
+}
+
 test "whatever fails as it reads, an update has the late scan or says that it's out of date" {
   setup = Setup { folder: "data", local: utc, margin: 0.5, stopped_at: at("12:00") }
   mark = setup.mark()
