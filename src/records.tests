@@ -146,3 +146,39 @@ test "a last box whose line is too long, with an open quote, isn't left out in s
   expect refusal(:boxes, "B4,Rose,2027-01-01 00:00,1,\"{"O".repeat(1 << 20)}")
     .starts_with("boxes.csv line 5: ")
 }
+
+// A line of a log, whose columns are rotated so that any of them may come last.
+data Entry { second: u8, hundredths: i16, rotation: u8, has_crlf: Bool }
+
+fn Entry.line(self, cells: [Str; 3]) -> Text {
+  rotated = List.filled_by(3, at => "{cells[(at + @rotation) % 3]}")
+  "{rotated.join(",")}{if @has_crlf { "\r\n" } else { "\n" }}"
+}
+
+// Returns the log's header and its one line. Each name in it begins with another that's known.
+fn Entry.log(self, sheet: Sheet) -> (Text, Text) {
+  time = "2027-01-01 06:00:{(@second % 60).zero_pad(2)}"
+  if sheet is :scans {
+    return (@line(["time", "item", "into"]), @line([time, "T12", "Hall 2"]))
+  }
+
+  celsius = "{units.Hundredths.units(Int(@hundredths) % 10_000)}"
+  (@line(["time", "place", "celsius"]), @line([time, "Hall 2", celsius]))
+}
+
+test "wherever a log's last line is cut, it's listed, and gives no reading" (entry: Entry) {
+  var files = files_with([(:places, "Hall 2,room\nT12,trolley")])
+  for sheet in [Sheet.scans, Sheet.temperatures] {
+    (header, line) = entry.log(sheet)
+    for size in 1..=line.size {
+      files[sheet] = concat([header, line[..size]])
+      records = Records.read(files, utc)
+      is_whole = size == line.size
+      expect records.problems.map(problem => (problem.sheet, problem.line))
+        == if is_whole { [] } else { [(sheet, 2)] }
+      if sheet is :temperatures {
+        expect records.readings.keys() == if is_whole { ["Hall 2"] } else { [] }
+      }
+    }
+  }
+}
