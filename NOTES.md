@@ -35,6 +35,8 @@ SPEC.md leaves these open. Each says what the program does until the owner decid
   more than 1 MiB is a bad one.
 - But a scan into a place that's unknown, or can't hold the item, still shows that it left. Its
   location becomes unknown, and the line is listed.
+- In those two files, a last line with no line break may be half written, so it's listed. A reading
+  doesn't count until its line ends. A scan does, since it shows that the item left.
 - A mistake in any other file, or a file that's missing or has no header, stops the program from
   starting. If it's already running, it keeps the last good records and says "Not up to date".
 - Of an item's scans in one second, the later line counts, and a disagreement is listed. Of a site's

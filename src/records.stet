@@ -51,6 +51,10 @@ fn unlisted(name: Str, sheet: Sheet) -> BadRow {
 
 fn repeated(name: Str) -> BadRow { BadRow { message: "{name} is listed twice" } }
 
+fn unfinished(effect: Str) -> BadRow {
+  BadRow { message: "it has no line break yet, so it may be half written, {effect}" }
+}
+
 fn read_catalog(files: Files, local: Zone) -> Catalog {
   var catalog = Catalog.new()
   every_row(files, :places, row => add_place(edit catalog, row))
@@ -145,6 +149,9 @@ fn read_scans(files: Files, catalog: Catalog, local: Zone) -> (Scans, List<Probl
         message: "{into} isn't a known place for {item}, so its location became unknown",
       }
     }
+
+    // It counts for the same reason, and because a person may have typed it.
+    if not row.has_line_break { fail unfinished("but it counts") }
   })
 
   scans = Scans { of_boxes: timelines(of_boxes), of_trolleys: timelines(of_trolleys) }
@@ -178,6 +185,8 @@ fn find_conflicts<T: Equal>(scans: Map<Text, Timeline<T>>, local: Zone) -> List<
 fn read_readings(files: Files, catalog: Catalog, local: Zone) -> (Readings, List<Problem>) {
   var by_site = Map<Text, List<Event<Celsius>>>()
   problems = each_row(:temperatures, contents(files, :temperatures), row => {
+    // 25 °C would pass for 2.
+    if not row.has_line_break { fail unfinished("and doesn't count") }
     site = row.name("place")
     if catalog.places.get(site) is not some(:room | :truck) {
       fail BadRow { message: "{site} isn't a known room or truck" }

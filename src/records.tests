@@ -147,6 +147,18 @@ test "a last box whose line is too long, with an open quote, isn't left out in s
     .starts_with("boxes.csv line 5: ")
 }
 
+test "a last line that has no line break is listed, and only a scan counts" {
+  var files = files_with([])
+  files[:scans].extend("2027-01-01 06:00,T1,Hall")
+  files[:temperatures].extend("2027-01-01 06:00,Hall,2")
+  records = Records.read(files, utc)
+  expect records.at_noon("B1").location.site == "Hall" and records.at_noon("B1").temperature == 20
+  expect records.complaints() == [
+    "scans.csv line 7: it has no line break yet, so it may be half written, but it counts",
+    "temperatures.csv line 4: it has no line break yet, so it may be half written, and doesn't count",
+  ]
+}
+
 // A line of a log, whose columns are rotated so that any of them may come last.
 data Entry { second: u8, hundredths: i16, rotation: u8, has_crlf: Bool }
 

@@ -25,7 +25,8 @@ pub fn Problem.describe(self) -> Text {
 // What's wrong with one row.
 pub data BadRow { message: Text }
 
-pub type Row { cells: [Text], positions: [(Text, Size)] }
+// A file's last row may have no line break, and then its last cell may be only partly written.
+pub type Row { cells: [Text], positions: [(Text, Size)], pub readonly has_line_break: Bool }
 
 // Passes each row to `handle`, and returns the problems of those that it or the parser refused. It
 // fails if the header can't be read.
@@ -35,6 +36,7 @@ pub fn each_row(sheet: Sheet, contents: [u8], handle: fn(Row) fails BadRow) -> L
   while not rest.is_empty() {
     end = min(rest.find_or_end('\n') + 1, rest.size)
     var outcome = reader.add_line(rest[..end])
+    has_line_break = rest[end - 1] == '\n'
     rest = rest[end..]
 
     // In a log, a quote that's never closed mustn't swallow the lines after it.
@@ -58,7 +60,7 @@ pub fn each_row(sheet: Sheet, contents: [u8], handle: fn(Row) fails BadRow) -> L
         message = "it has {reader.row.size.with_noun("cell", "cells")}, but the header has {width}"
         problems.push(Problem { sheet, line: reader.line, message })
       }
-      :row => handle(Row { cells: reader.row, positions }) catch bad {
+      :row => handle(Row { cells: reader.row, positions, has_line_break }) catch bad {
         problems.push(Problem { sheet, line: reader.line, message: bad.message })
       }
     }
