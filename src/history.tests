@@ -37,6 +37,29 @@ test "a place's share stays marked after a later visit that's measured" {
     == [Share { place: :site("Store"), lost: 0.36, is_estimated: true }]
 }
 
+// B4 stays in the store for five minutes of every ten, and is on a truck with no thermometer for
+// the other five. Each round costs exactly 0.01 days, and 87% of that is on the truck.
+test "many short stays don't move the loss to the wrong place, or pass it off as measured" {
+  moves = List.filled_by(144, step => {
+    time = "{(step / 12).zero_pad(2)}:{(step % 12 * 5).zero_pad(2)}"
+    "2027-01-01 {time},B4,{if step % 2 == 0 { "Store" } else { "Truck" }}"
+  })
+
+  records = records_with([
+    (:aging, "Lily,2,0.38"),
+    (:boxes, "B4,Lily,2027-01-01 00:00,5,"),
+    (:scans, moves.join("\n")),
+  ])
+  rules = ledger.Policy { ..policy, cautious_rate: 2.5 }
+  snapshot = Snapshot.new(Frozen.of(records), rules, 0.5, at("12:00"))
+  history = History.new(snapshot, snapshot.find_box("B4") else panic("it was added"))
+  expect history.estimated == 0.63
+  expect history.shares == [
+    Share { place: :site("Truck"), lost: 0.62, is_estimated: true },
+    Share { place: :site("Store"), lost: 0.10, is_estimated: false },
+  ]
+}
+
 test "a chart's column has the average rate, and shows any estimate in it" {
   columns = slots(trip(), first_box(trip()), 3).map(slot => (slot.rate, slot.is_estimated))
   expect columns == [(2250, false), (2250, false), (3250, true)]

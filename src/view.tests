@@ -272,6 +272,15 @@ test "a box's history shows where its days went, and marks the estimated time" {
   ]
 }
 
+test "the longest bar is for the stay that cost the most, however the figures are rounded" {
+  var screen = Screen.new([
+    (:boxes, "B4,Rose,2027-01-01 11:56,5,"),
+    (:scans, "2027-01-01 11:56,B4,Store\n2027-01-01 11:57,B4,Hall"),
+  ])
+  expect screen.after("2\r")[13..15]
+    == ["01 Jan 11:56 1m Store 2 0.01 ■ 4.99", "01 Jan 11:57 3m Hall 20 0.00 ■■■■■■■■ 4.99"]
+}
+
 test "a sound box's page doesn't make its order look safe" {
   var screen = Screen.new([(:scans, "2027-01-01 06:00,B1,Hall")])
   expect screen.after("\r{down}\r")[3] == "B2 Rose for O1 Ann AT RISK (this box: on track)"
