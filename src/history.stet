@@ -14,6 +14,18 @@ pub data Share { place: Holder, lost: Hundredths, is_estimated: Bool }
 // The largest share comes first. `estimated` is the part of the loss that's a guess.
 pub data History { lines: List<Line>, shares: List<Share>, estimated: Hundredths }
 
+spec fn lost_in(lines: [Line], place: Holder) -> Int {
+  lines.sum(line => if line.entry.location.outermost() == place { line.entry.lost } else { 0 })
+}
+
+spec fn lost_by_estimate(lines: [Line]) -> Int {
+  lines.sum(line => if line.entry.basis.is_estimated { line.entry.lost } else { 0 })
+}
+
+spec fn is_within_a_hundredth(shown: Hundredths, life: Int) -> Bool {
+  (shown.units - 1) * 864_000 < life < (shown.units + 1) * 864_000
+}
+
 pub fn History.new(snapshot: Snapshot, line: BoxLine) -> History {
   // The lines and the shares both add up to what the lists say that the box has lost, and the last
   // line ends on the box's own figure.
@@ -25,6 +37,13 @@ pub fn History.new(snapshot: Snapshot, line: BoxLine) -> History {
         last.left.life == line.account.left and last.left.is_estimated == line.account.is_estimated
       }
   }
+
+  // However many lines there are, rounding doesn't move days to another place, or hide a guess.
+  claim every share in result.shares {
+    is_within_a_hundredth(share.lost, lost_in(result.lines, share.place))
+  }
+
+  claim is_within_a_hundredth(result.estimated, lost_by_estimate(result.lines))
 
   lines =
     with_balances(line.box.vase_days, entries(snapshot, line, line.box.packed, line.account.until))
