@@ -50,7 +50,8 @@ SPEC.md leaves these open. Each says what the program does until the owner decid
 - Days and rates go from 0 to 1000, with at most 2 and 3 decimals. A temperature goes from -273.15
   to 1000, with at most 4.
 - Days left are rounded down on the screen, and can be negative. A rate between two rows is rounded
-  up. A history's "Lost" is the fall in its rounded balance, so that the column adds up.
+  up. A history's "Lost" is the fall in its rounded balance, so that the column adds up. Its bars
+  and totals come from the exact losses, so a total may differ from the sum of its lines.
 - An overdue order is judged by what its boxes have now. A box that isn't packed yet is taken to
   have all of its days.
 - An order's figures have a `~` if any of its boxes' do.

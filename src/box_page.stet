@@ -4,7 +4,7 @@ import extra/tui { Frame, Run, Style }
 import ./app { App }
 import ./history { History, Line, Share, slots }
 import ./snapshot { BoxLine, forecast, left }
-import ./units { Thousandths }
+import ./units { Life, Thousandths }
 import ./words { days, degrees, estimate_mark, muted, plain, status_style, status_title }
 
 const bar_width = 8
@@ -45,7 +45,7 @@ pub fn show(edit app: App, name: Str) {
 }
 
 fn stays(app: App, lines: [Line], selected: Size) -> Size {
-  largest = lines.map(line => line.lost.units).max() else panic("there's a line")
+  largest = lines.map(line => line.entry.lost).max() else panic("there's a line")
   ui.table_list("history", columns, lines.size, selected, takes_focus: false, (row, column) => {
     style = basis_style(lines[row].entry.basis.is_estimated)
     ui.label(cell(app, lines[row], column, largest), style: style, align: columns[column].align)
@@ -116,7 +116,7 @@ fn share_text(share: Share) -> Text {
   "{place} {estimate_mark(share.is_estimated)}{share.lost}"
 }
 
-fn cell(app: App, line: Line, column: Size, largest: Int) -> Text {
+fn cell(app: App, line: Line, column: Size, largest: Life) -> Text {
   is_estimated = line.entry.basis.is_estimated
   match column {
     0 => app.when(line.entry.from)
@@ -126,7 +126,7 @@ fn cell(app: App, line: Line, column: Size, largest: Int) -> Text {
     4 => "{estimate_mark(is_estimated)}{line.lost}"
     5 if largest == 0 => ""
     5 => (if is_estimated { "░" } else { "■" }).repeat(
-      (line.lost.units * bar_width).ceil_div(largest)
+      (line.entry.lost * bar_width).ceil_div(largest)
     )
     else => days(line.left)
   }

@@ -2,10 +2,10 @@
 import ./ledger { Entry }
 import ./scans { Holder }
 import ./snapshot { BoxLine, Figure, Snapshot }
-import ./units { Days, Hundredths, Instant, days_of, life_of }
+import ./units { Days, Hundredths, Instant, days_lost, days_of, life_of }
 
 // `lost` is the fall in the rounded balance, and not the entry's own loss rounded, so that the
-// column adds up on the screen.
+// column adds up on the screen. Don't total some of the lines by it, since its errors can pile up.
 pub data Line { entry: Entry, lost: Hundredths, left: Figure }
 
 // What was lost in one outermost location, over all of the box's visits.
@@ -47,9 +47,8 @@ pub fn History.new(snapshot: Snapshot, line: BoxLine) -> History {
 
   lines =
     with_balances(line.box.vase_days, entries(snapshot, line, line.box.packed, line.account.until))
-  estimated =
-    lines.sum(each => if each.entry.basis.is_estimated { each.lost } else { Hundredths.units(0) })
-  History { shares: shares(lines), estimated, lines }
+  estimated = lines.sum(each => if each.entry.basis.is_estimated { each.entry.lost } else { 0 })
+  History { shares: shares(lines), estimated: days_lost(estimated), lines }
 }
 
 fn entries(snapshot: Snapshot, line: BoxLine, from: Instant, to: Instant) -> List<Entry> {
@@ -83,21 +82,46 @@ fn with_balances(start: Days, entries: [Entry]) -> List<Line> {
   lines
 }
 
+// Each share is the rise in the rounded running total, so that they add up.
 fn shares(lines: [Line]) -> List<Share> {
-  claim result.sum(share => share.lost.units) == lines.sum(line => line.lost.units)
-
-  var by_place = Map<Holder, Share>()
-  for at, line in lines {
-    invariant by_place.values().sum(share => share.lost.units)
-      == lines[..at].sum(done => done.lost.units)
-
-    place = line.entry.location.outermost()
-    edit share = by_place.get_or_insert(place, Share { place, lost: 0, is_estimated: false })
-    share.lost += line.lost
-    share.is_estimated = share.is_estimated or line.entry.basis.is_estimated
+  claim result.sum(share => share.lost.units)
+    == lines.sum(line => line.entry.lost).ceil_div(864_000)
+  claim every share in result {
+    is_within_a_hundredth(share.lost, lost_in(lines, share.place))
   }
 
-  by_place.values().sorted_by(share => -share.lost.units)
+  losses = losses_by_place(lines)
+  var rounded = List<Share>(), total = 0
+  for place, loss in losses {
+    invariant total == losses.values()[..rounded.size].sum(done => done.life)
+    invariant rounded.sum(share => share.lost.units) == total.ceil_div(864_000)
+
+    lost = days_lost(total + loss.life) - days_lost(total)
+    rounded.push(Share { place, lost, is_estimated: loss.is_estimated })
+    total += loss.life
+  }
+
+  rounded.sorted_by(share => -share.lost.units)
+}
+
+fn losses_by_place(lines: [Line]) -> Map<Holder, Figure> {
+  claim result.values().sum(loss => loss.life) == lines.sum(line => line.entry.lost)
+  claim every place: Holder { (result.get(place)?.life else 0) == lost_in(lines, place) }
+
+  var losses = Map<Holder, Figure>()
+  for at, line in lines {
+    invariant losses.values().sum(loss => loss.life) == lines[..at].sum(done => done.entry.lost)
+    invariant every place: Holder {
+      (losses.get(place)?.life else 0) == lost_in(lines[..at], place)
+    }
+
+    place = line.entry.location.outermost()
+    edit loss = losses.get_or_insert(place, Figure { life: 0, is_estimated: false })
+    loss.life += line.entry.lost
+    loss.is_estimated = loss.is_estimated or line.entry.basis.is_estimated
+  }
+
+  losses
 }
 
 // One column of a chart. `rate` is the average over its time, in thousandths.

@@ -27,8 +27,12 @@ pub fn days_of(life: Life) -> Hundredths {
   Hundredths.units(life.floor_div(life_per_hundredth))
 }
 
+// A loss is rounded up, to match.
+pub fn days_lost(life: Life) -> Hundredths { Hundredths.units(life.ceil_div(life_per_hundredth)) }
+
 pub fn instant_of(moment: Moment) -> Instant? { Instant.of(moment.ms().floor_div(1000)) }
 
 expect life_of(1) == 86_400_000
 expect days_of(life_of(7.25)) == 7.25 and days_of(life_of(7.25) - 1) == 7.24
 expect days_of(-1) == -0.01
+expect days_lost(life_of(7.25)) == 7.25 and days_lost(life_of(7.25) + 1) == 7.26
