@@ -102,6 +102,17 @@ test "it names the boxes that were on the trolley, until other scans move others
   })
 }
 
+test "a scan from this very second stars the boxes that it moves" {
+  while_following(at("12:00"), () => {
+    append(:scans, "2027-01-01 06:00,T2,Hall")
+    wait(2s)
+    append(:scans, "2027-01-01 12:00,T1,Hall")
+    wait(2s)
+    expect Updates.latest().snapshot.find_order("O1")?.status == :at_risk
+    expect Updates.latest().rerouted?.value == Set.of<Text>(["B1", "B2"])
+  })
+}
+
 test "a new cautious rate recharges just the estimated time, and doesn't hide a broken file" {
   append(:scans, "2027-01-01 06:00,T1,Truck")
   while_following(at("12:00"), () => {
