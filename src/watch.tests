@@ -113,6 +113,28 @@ test "a scan from this very second stars the boxes that it moves" {
   })
 }
 
+// How many seconds a scanner's clock is ahead of ours.
+type Drift = Int where -300 <= it <= 300
+
+test "a scan stars its boxes as it starts to count, whatever its clock says" (
+  drift: Drift,
+  ms: u8,
+) {
+  while_following(none, () => {
+    wait(10m + Duration.from_ms(Int(ms) * 4))
+    scanned = Clock.now() + Duration.from_seconds(drift)
+    append(:scans, "{utc.format("%F %T", scanned)},T1,Hall")
+    for pause in [2s, 1m, 5m] {
+      wait(pause)
+      update = Updates.latest()
+      has_moved = update.snapshot.find_box("B1")?.account.conditions.location.site == "Hall"
+      expect has_moved or pause < 5m
+      expect (update.rerouted?.value.keys().sorted() else [])
+        == if has_moved { ["B1", "B2"] } else { [] }
+    }
+  })
+}
+
 test "a new cautious rate recharges just the estimated time, and doesn't hide a broken file" {
   append(:scans, "2027-01-01 06:00,T1,Truck")
   while_following(at("12:00"), () => {
