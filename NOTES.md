@@ -57,5 +57,6 @@ SPEC.md leaves these open. Each says what the program does until the owner decid
 - An order's figures have a `~` if any of its boxes' do.
 - A box's page shows its order's status, and then the box's own if that's different. In a list, a
   box has the color of its own.
-- Stars stay until other scans move some box.
+- A scan stars the boxes that it moves as it starts to count, whether it's late or on time. Stars stay
+  until other scans move some box.
 - The selection follows its order or box when the ranking changes, unless it's on the first row.

@@ -78,8 +78,8 @@ that cross several modules are in src/rules.stet.
 - The order in which scans arrived makes no difference to a box's location, days left, forecast or
   marks, unless two of an item's scans in one second disagree. Then the later arrival counts.
 - A trolley's scans don't move or recharge a box that was off it at the times that they change.
-- Given two sets of scans, the boxes that are picked for a star are exactly those whose location
-  differs at some second between packing and now, or delivery.
+- A box is picked for a star exactly when the scans that have begun to count since the last update
+  change where it is now, or where it was at some second between packing and delivery.
 
 **What it's charged**
 - A box's history covers every second from packing to now, or to delivery, exactly once. Its days

@@ -42,8 +42,10 @@ pub spec fn Scans.location_at(self, box: Str, time: Int) -> Location {
   }
 }
 
-pub spec fn Scans.reroutes(self, other: Scans, box: Str, from: Int, to: Int) -> Bool {
-  any time in from..to { @location_at(box, time) != other.location_at(box, time) }
+pub spec fn Scans.reroutes(self, other: Scans, as_of: Int, box: Str, from: Int, to: Int) -> Bool {
+  any time in from..to {
+    @location_at(box, time) != other.location_at(box, min(time, as_of))
+  }
 }
 
 // Returns where the box is at `from`, and when it or its trolley is next scanned or else `limit`.
@@ -65,20 +67,28 @@ pub fn Scans.locate(self, box: Str, from: Instant, limit: Int) -> (Location, Int
   }
 }
 
-// Says whether `other` puts the box somewhere else at any time in `from..to`.
-pub fn Scans.disagrees(self, other: Scans, box: Str, from: Instant, to: Instant) -> Bool {
-  claim result == @reroutes(other, box, from, to)
+// Says whether `other` puts the box somewhere else at any time in `from..to`. Its scans after
+// `as_of` don't count.
+pub fn Scans.disagrees(
+  self,
+  other: Scans,
+  as_of: Instant,
+  box: Str,
+  from: Instant,
+  to: Int,
+) -> Bool {
+  claim result == @reroutes(other, as_of, box, from, to)
 
-  var time = from
+  var time: Int = from
   while time < to {
     // Neither location changes within a step, so comparing them at its start is enough.
-    invariant not @reroutes(other, box, from, time)
+    invariant not @reroutes(other, as_of, box, from, time)
 
     (here, until) = @locate(box, time, to)
-    (there, both_until) = other.locate(box, time, until)
-    prove @location_at(box, time) == here and other.location_at(box, time) == there
+    (there, next_scan) = other.locate(box, min(time, as_of), until)
+    prove @location_at(box, time) == here and other.location_at(box, min(time, as_of)) == there
     if here != there { return true }
-    time = both_until
+    time = if next_scan > as_of { until } else { next_scan }
   }
 
   false

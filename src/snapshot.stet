@@ -4,7 +4,6 @@ import ./catalog { Catalog, FlowerBox, Order }
 import ./freshness { Account, Status, account, status }
 import ./ledger { Policy }
 import ./records { Records }
-import ./scans { Scans }
 import ./sheet { Problem, Sheet }
 import ./timeline { Timeline }
 import ./units { Days, Instant, Life }
@@ -243,19 +242,24 @@ pub fn Snapshot.find_box(self, name: Str) -> read BoxLine? {
   @boxes.first_where(line => line.box.name == name)
 }
 
-// Returns the names of the boxes whose past is different here than by the `earlier` scans.
-pub fn Snapshot.rerouted_since(self, earlier: Scans) -> Set<Text> {
+// Returns the names of the boxes that have been somewhere, or are somewhere now, that isn't where
+// the scans that counted in `earlier` put them.
+pub fn Snapshot.rerouted_since(self, earlier: Snapshot) -> Set<Text> {
   claim every name: Text {
     result.has(name) == any line in @boxes {
+      end = line.account.until + if line.account.stage is :on_its_way { 1 } else { 0 }
       line.box.name == name
-        and @records.scans.reroutes(earlier, name, line.box.packed, line.account.until)
+        and @records.scans.reroutes(earlier.records.scans, earlier.now, name, line.box.packed, end)
     }
   }
 
   var names = Set<Text>()
   for line in @boxes {
-    if @records.scans.disagrees(earlier, line.box.name, line.box.packed, line.account.until) {
-      names.add(line.box.name)
+    // The present second hasn't been charged, but the forecast goes by it.
+    end = line.account.until + if line.account.stage is :on_its_way { 1 } else { 0 }
+    name = line.box.name
+    if @records.scans.disagrees(earlier.records.scans, earlier.now, name, line.box.packed, end) {
+      names.add(name)
     }
   }
 

@@ -63,7 +63,7 @@ test "a delivered box is starred for a move before its delivery, and not for one
     (:boxes, "B4,Rose,2027-01-01 00:00,10,O3"),
     (:scans, "2027-01-01 00:00,B4,T2"),
   ]
-  earlier = records_with(delivered).scans
+  earlier = at_noon(delivered)
   expect at_noon(delivered + [(:scans, "2027-01-01 05:59:59,T2,Hall")]).rerouted_since(earlier)
     == Set.of<Text>(["B3", "B4"])
   expect at_noon(delivered + [(:scans, "2027-01-01 06:00,T2,Hall")]).rerouted_since(earlier)
@@ -163,7 +163,7 @@ fn World.snapshot(self, minute: Int) -> Snapshot {
   Snapshot.new(Frozen.of(Records.read(@files(), utc)), rules, 0.01, at("00:00") + minute * 60)
 }
 
-// `trail` has where the box was in each minute that it was charged for.
+// `trail` has where the box was in each minute that it was charged for, and then where it is now.
 type ModelBox {
   name: Text,
   buyer: Buyer?,
@@ -212,9 +212,9 @@ fn World.act_out(self, end: Int) -> List<ModelBox> {
       }
 
       (box.stage, box.forecast) = (:on_its_way, box.left)
+      box.trail.push((box.cart, box.site))
       if now < end {
         charge_a_minute(edit box.left, rate, is_guess)
-        box.trail.push((box.cart, box.site))
       } else {
         for _ in now..(box.buyer?.due else now) {
           charge_a_minute(edit box.forecast, rate, is_guess)
@@ -289,11 +289,13 @@ test "late lines star the boxes whose trail they change in the model" (
   world: World,
   late: List<(Minute, Happening)>,
   now: Now,
+  minutes_between: Minute?,
 ) {
   end = now + 10
+  start = end - (minutes_between else 0)
   later = World { ..world, log: world.log + late }
-  before = world.act_out(end)
-  starred = later.snapshot(end).rerouted_since(world.snapshot(end).records.scans)
+  before = World { ..world, log: world.log.filter(((minute, _)) => minute <= start) }.act_out(end)
+  starred = later.snapshot(end).rerouted_since(world.snapshot(start))
   for number, box in later.act_out(end) {
     expect starred.has(box.name) == (box.trail != before[number].trail)
   }

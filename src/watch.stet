@@ -98,8 +98,8 @@ fn next_update(setup: Setup, last: Update, rereads: Bool) -> Update? {
   now = setup.now()
   policy = Policy { ..last.snapshot.policy, cautious_rate: Updates.wanted_rate() }
   snapshot = try cores.compute(() => Frozen.of(Snapshot.new(records, policy, margin, now)))
-  earlier = last.snapshot.records
-  moved = try cores.compute(() => Frozen.of(snapshot.value.rerouted_since(earlier.scans)))
+  earlier = last.snapshot
+  moved = try cores.compute(() => Frozen.of(snapshot.value.rerouted_since(earlier.value)))
   rerouted = if moved.value.is_empty() { last.rerouted } else { moved }
   Update { number: last.number + 1, snapshot, trouble, rerouted }
 }
