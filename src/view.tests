@@ -341,6 +341,22 @@ test "recalculated boxes and their orders are starred" {
   expect screen.after("2")[4..7].map(line => copy line.cut(' ').0) == ["B3", "B1*", "B2*"]
 }
 
+test "long names don't cut off a box's forecast, its star or where it is" {
+  (box, flower, order) =
+    ("BX-2027-01-01-NAIVASHA-000123", "Rose Red Naomi 60cm", "PO-2027-000123-AMS")
+  snapshot = at_noon([
+    (:aging, "{flower},2,0.5"),
+    (:orders, "{order},Cy,2027-01-09 00:00,10,"),
+    (:boxes, "{box},{flower},2027-01-01 00:00,14,{order}"),
+    (:scans, "2027-01-01 00:00,{box},T1"),
+    (:temperatures, "2027-01-01 11:00,Store,12.5"),
+  ])
+  var screen = Screen.new()
+  screen.app.receive(Update { number: 1, snapshot, rerouted: Frozen.of(Set.of<Text>([box])) })
+  row = screen.after("2")[7]
+  expect row.ends_with(" Store › T1 12.5 ~13.52 ~-31.48") and row.contains("123* ")
+}
+
 test "every page says when a file can't be read" {
   var screen = Screen.new()
   trouble = sheet.Problem { sheet: :boxes, line: 2, message: "box is empty" }
