@@ -357,6 +357,49 @@ test "long names don't cut off a box's forecast, its star or where it is" {
   expect row.ends_with(" Store › T1 12.5 ~13.52 ~-31.48") and row.contains("123* ")
 }
 
+table Letter | text: Str {
+  narrow     | "x"
+  wide       | "花"
+  accented   | "e\u{301}"
+  spaced     | " y"
+  tabbed     | "\tz"
+}
+
+type Length = Int where 0 <= it <= 30
+type Columns = Int where 80 <= it <= 140
+
+test "whatever the files call things, each page has its figures and stars whole" (
+  names: [(Letter, Length); 6],
+  columns: Columns,
+  trouble_lines: Length,
+) {
+  [box, flower, order, customer, trolley, room] = List.filled_by(
+    6,
+    at => "N{at}{names[at].0.text.repeat(names[at].1)}",
+  ) else panic("there are six")
+  snapshot = at_noon([
+    (:places, "{trolley},trolley\n{room},room"),
+    (:aging, "{flower},2,0.5"),
+    (:orders, "{order},{customer},2027-01-09 00:00,10,"),
+    (:boxes, "{box},{flower},2027-01-01 00:00,1,{order}"),
+    (:scans, "2027-01-01 00:00,{box},{trolley}\n2027-01-01 00:00,{trolley},{room}"),
+  ])
+  trouble = sheet.Problem { sheet: :boxes, message: "a cell's line\n".repeat(trouble_lines) }
+  rerouted = Frozen.of(Set.of<Text>([box]))
+  var screen = Screen.new()
+  screen.session.resize((columns, 24))
+  screen.app.receive(Update { number: 1, snapshot, trouble, rerouted })
+  for (keys, figures) in [
+    ("1", " 09 Jan 00:00 1 ~-2.00 ~-47.00 10.00"),
+    ("\r", " ? ~-2.00 ~-47.00"),
+    ("2", " ? ~-2.00 ~-47.00"),
+  ] {
+    expect screen.after(keys).any(line => line.ends_with(figures) and line.contains("* N"))
+  }
+
+  expect screen.after("\r").join(" ").contains("no reading, losing ~6 a day.")
+}
+
 test "every page says when a file can't be read" {
   var screen = Screen.new()
   trouble = sheet.Problem { sheet: :boxes, line: 2, message: "box is empty" }
