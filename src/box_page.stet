@@ -2,6 +2,7 @@
 import extra/term_ui as ui
 import extra/tui { Frame, Run, Style }
 import ./app { App }
+import ./fitted { Column }
 import ./history { History, Line, Share, slots }
 import ./snapshot { BoxLine, forecast, left }
 import ./units { Life, Thousandths }
@@ -15,13 +16,13 @@ const eighths = [" ", "▁", "▂", "▃", "▄", "▅", "▆", "▇", "█"]
 const rows_for_chart = 11
 
 const columns = [
-  ui.TableColumn { title: "From", width: :fixed(12) },
-  ui.TableColumn { title: "For", width: :fit, align: :right },
-  ui.TableColumn { title: "Where" },
-  ui.TableColumn { title: "°C", width: :fit, align: :right },
-  ui.TableColumn { title: "Lost", width: :fit, align: :right },
-  ui.TableColumn { title: "", width: :fixed(bar_width) },
-  ui.TableColumn { title: "Left", width: :fit, align: :right },
+  Column { title: "From", content: :words, min_width: 12 },
+  Column { title: "For", content: :figure },
+  Column { title: "Where", content: :main_name },
+  Column { title: "°C", content: :figure },
+  Column { title: "Lost", content: :figure },
+  Column { title: "", content: :words, min_width: bar_width },
+  Column { title: "Left", content: :figure },
 ]
 
 fn basis_style(is_estimated: Bool) -> Style {
@@ -46,10 +47,14 @@ pub fn show(edit app: App, name: Str) {
 
 fn stays(app: App, lines: [Line], selected: Size) -> Size {
   largest = lines.map(line => line.entry.lost).max() else panic("there's a line")
-  ui.table_list("history", columns, lines.size, selected, takes_focus: false, (row, column) => {
-    style = basis_style(lines[row].entry.basis.is_estimated)
-    ui.label(cell(app, lines[row], column, largest), style: style, align: columns[column].align)
-  })
+  fitted.list(
+    "history",
+    columns,
+    lines.size,
+    selected,
+    cell: (row, column) => cell(app, lines[row], column, largest),
+    style: (row, _) => basis_style(lines[row].entry.basis.is_estimated),
+  )
 }
 
 fn summary(app: App, line: BoxLine) {
@@ -75,7 +80,7 @@ fn summary(app: App, line: BoxLine) {
 
   ui.styled_text(title)
   ui.label("{balance}.")
-  ui.label(present(app, line))
+  ui.text(present(app, line))
 }
 
 fn present(app: App, line: BoxLine) -> Text {

@@ -3,29 +3,30 @@ import extra/term_ui as ui
 import extra/tui { Run, Style }
 import ./app { App }
 import ./catalog { Order }
+import ./fitted { Column }
 import ./freshness { Status }
 import ./snapshot { BoxLine, OrderLine, forecast, left }
 import ./words { days, degrees, status_style, status_title, whereabouts }
 
 const order_columns = [
-  ui.TableColumn { title: "Status", width: :fixed(10) },
-  ui.TableColumn { title: "Order", width: :at_most(24) },
-  ui.TableColumn { title: "Customer" },
-  ui.TableColumn { title: "Due", width: :fixed(12) },
-  ui.TableColumn { title: "Boxes", width: :fit, align: :right },
-  ui.TableColumn { title: "Left", width: :fit, align: :right },
-  ui.TableColumn { title: "At due", width: :fit, align: :right },
-  ui.TableColumn { title: "Promise", width: :fit, align: :right },
+  Column { title: "Status", content: :words, min_width: 10 },
+  Column { title: "Order", content: :name },
+  Column { title: "Customer", content: :main_name },
+  Column { title: "Due", content: :words, min_width: 12 },
+  Column { title: "Boxes", content: :figure },
+  Column { title: "Left", content: :figure },
+  Column { title: "At due", content: :figure },
+  Column { title: "Promise", content: :figure },
 ]
 
 const box_columns = [
-  ui.TableColumn { title: "Box", width: :at_most(24) },
-  ui.TableColumn { title: "Flower", width: :at_most(16) },
-  ui.TableColumn { title: "Order", width: :at_most(16) },
-  ui.TableColumn { title: "Where" },
-  ui.TableColumn { title: "°C", width: :fit, align: :right },
-  ui.TableColumn { title: "Left", width: :fit, align: :right },
-  ui.TableColumn { title: "At due", width: :fit, align: :right },
+  Column { title: "Box", content: :name },
+  Column { title: "Flower", content: :name },
+  Column { title: "Order", content: :name },
+  Column { title: "Where", content: :main_name },
+  Column { title: "°C", content: :figure },
+  Column { title: "Left", content: :figure },
+  Column { title: "At due", content: :figure },
 ]
 
 // Only what needs attention is in color.
@@ -40,16 +41,15 @@ fn marked(name: Str, is_rerouted: Bool) -> Text {
 pub fn orders(edit app: App) {
   rows = app.visit.rows.value
   if rows.is_empty() { return ui.label("No orders.") }
-  app.visit.selected = ui.table_list(
+  app.visit.selected = fitted.list(
     "orders",
     order_columns,
     rows.size,
     app.visit.selected,
-    takes_focus: false,
-    (row, column) => {
-      line = app.snapshot.orders[rows[row]]
-      style = if column == 0 { status_style(line.status) } else { row_style(line.status) }
-      ui.label(order_cell(app, line, column), style: style, align: order_columns[column].align)
+    cell: (row, column) => order_cell(app, app.snapshot.orders[rows[row]], column),
+    style: (row, column) => {
+      status = app.snapshot.orders[rows[row]].status
+      if column == 0 { status_style(status) } else { row_style(status) }
     },
   )
 }
@@ -93,20 +93,13 @@ fn timing(app: App, order: Order) -> Text {
 pub fn boxes(edit app: App) {
   rows = app.visit.rows.value
   if rows.is_empty() { return ui.label("No boxes.") }
-  app.visit.selected = ui.table_list(
+  app.visit.selected = fitted.list(
     "boxes",
     box_columns,
     rows.size,
     app.visit.selected,
-    takes_focus: false,
-    (row, column) => {
-      line = app.snapshot.boxes[rows[row]]
-      ui.label(
-        box_cell(app, line, column),
-        style: row_style(line.status),
-        align: box_columns[column].align,
-      )
-    },
+    cell: (row, column) => box_cell(app, app.snapshot.boxes[rows[row]], column),
+    style: (row, _) => row_style(app.snapshot.boxes[rows[row]].status),
   )
 }
 

@@ -16,7 +16,11 @@ pub fn show(edit app: App) {
   ui.column(padding: (1, 0), () => {
     heading(edit app)
     if app.trouble is some(problem) {
-      ui.text("Not up to date. {problem.describe()}", style: alarm)
+      // It may quote a cell of any length.
+      ui.column(
+        height: :at_most(3),
+        () => ui.text("Not up to date. {problem.describe()}", style: alarm),
+      )
     }
 
     ui.separator()

@@ -357,6 +357,21 @@ test "long names don't cut off a box's forecast, its star or where it is" {
   expect row.ends_with(" Store › T1 12.5 ~13.52 ~-31.48") and row.contains("123* ")
 }
 
+test "a wider figure is whole as soon as it comes into view, by a key or by an update" {
+  stock = List.filled_by(100, at => "C{at},Rose,2027-01-01 12:00,{at % 9},")
+  widest = "C100,Rose,2027-01-01 11:59,1000,"
+  var screen = Screen.new([(:boxes, stock.join("\n")), (:boxes, widest)])
+  expect not screen.after("2").any(line => line.starts_with("C100"))
+  expect screen.after("\x1b[F").any(line => line.starts_with("C100 Rose - ? ? ~999.99 -"))
+
+  screen.app.receive(Update {
+    number: 1,
+    snapshot: at_noon([(:boxes, "B4,Rose,2027-01-01 11:59,1000,")]),
+  })
+
+  expect screen.after("")[7] == "B4 Rose - ? ? ~999.99 -"
+}
+
 table Letter | text: Str {
   narrow     | "x"
   wide       | "花"
