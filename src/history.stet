@@ -38,6 +38,16 @@ pub fn History.new(snapshot: Snapshot, line: BoxLine) -> History {
       }
   }
 
+  // The lines follow one another from packing on, and each is true of the box's own journey.
+  claim if snapshot.records.own_journey(line.box, snapshot.policy) is some(journey) {
+    every at, each in result.lines {
+      journey.is_true(each.entry)
+        and each.entry.from == if at == 0 { line.box.packed } else { result.lines[at - 1].entry.to }
+    }
+  }
+
+  claim (result.lines.last()?.entry.to else line.box.packed) == line.account.until
+
   // However many lines there are, rounding doesn't move days to another place, or hide a guess.
   claim every share in result.shares {
     is_within_a_hundredth(share.lost, lost_in(result.lines, share.place))
