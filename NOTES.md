@@ -16,6 +16,22 @@ SPEC.md leaves these open. Each says what the program does until the owner decid
 6. **Which of an item's two scans in one second counts?** The later line, so there the order of
    arrival matters (rule 2). If scanners only write minutes, that's any two in one minute. Charging
    for the warmer place would avoid it.
+7. **Should a skipped line count against an order?** It's only listed, so the order can stay "on
+   track" with no `~`. That's so of a warm reading such as 21.111111, which has too many decimals,
+   and of every scan with no offset in the hour that the clocks repeat. Rounding the one, and taking
+   the earlier hour for the other, would keep them.
+8. **Should the list of orders show one that's overdue?** If its boxes still have their days, it's
+   "on track", and only its own page says that it's overdue.
+9. **Should a packing time that's far ahead be a problem?** A box whose year is mistyped is just
+   "not packed", and isn't charged, even if it has been scanned into a warm room.
+10. **Can the four files that aren't logs be trusted to be whole?** They're taken to be, so replace
+    one by renaming. Their cells may have line breaks, so two stray quotes, such as ditto marks in
+    a column of notes, hide the rows between them. A box that's lost either way only shows as scans
+    of an unknown box. Refusing line breaks in cells would catch the quotes.
+11. **May a file be a link to another folder?** No, it's refused as "access is denied". The folder
+    itself may be a link.
+12. **Who clears out old lines?** Nobody here, and every update reads them all. After three months
+    of 10,000 boxes a week, a scan takes 5 to 12 seconds to show, with 430 MB in use.
 
 ## Rules that must always hold
 1. A box is in exactly one outermost location at any moment. On a trolley, it's wherever that
@@ -57,7 +73,7 @@ SPEC.md leaves these open. Each says what the program does until the owner decid
 - An order's figures have a `~` if any of its boxes' do.
 - A box's page shows its order's status, and then the box's own if that's different. In a list, a
   box has the color of its own.
-- A scan stars the boxes that it moves as it starts to count, whether it's late or on time. Stars stay
-  until other scans move some box.
+- A scan stars the boxes that it moves as it starts to count, whether it's late or on time. Stars
+  stay until other scans move some box.
 - If a list is too wide, its longest names lose their middles, so that figures and stars stay whole.
 - The selection follows its order or box when the ranking changes, unless it's on the first row.

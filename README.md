@@ -23,7 +23,7 @@ recalculated and starred, and order A-1043 is back on track.
 
 ## The screen
 It's laid out for 80 columns or more. A `~` marks a figure that includes estimated time, and a `?`
-an unknown place or temperature.
+an unknown place or temperature. A `*` marks what the latest scans recalculated.
 
 | Key | What it does |
 |-|-|
@@ -35,7 +35,7 @@ an unknown place or temperature.
 | `q` | Quits |
 
 An order is judged by its weakest box. "At due" is what that will have when the order is due, if it
-keeps aging at its present rate.
+keeps aging at its present rate. Until it's delivered, it has the first status that fits.
 
 | Status | Meaning |
 |-|-|
@@ -56,7 +56,8 @@ keeps aging at its present rate.
 ## The files
 The folder has six CSV files, which the program only reads. It looks for changes every second, and
 recalculates at least once a minute. Rows and columns can be in any order, and other columns are
-ignored. A time is local, unless it has an offset, as in `2027-01-07T12:00+03:00`.
+ignored. A time is local, unless it has an offset, as in `2027-01-07T12:00+03:00`. End every scan
+and reading with a line break, or it's listed as half written.
 
 | File | Columns | Notes |
 |-|-|-|
@@ -78,15 +79,16 @@ that cross several modules are in src/rules.stet.
 - The order in which scans arrived makes no difference to a box's location, days left, forecast or
   marks, unless two of an item's scans in one second disagree. Then the later arrival counts.
 - A trolley's scans don't move or recharge a box that was off it at the times that they change.
-- A box is picked for a star exactly when the scans that have begun to count since the last update
-  change where it is now, or where it was at some second between packing and delivery.
+- Given two updates, a box is picked for a star exactly when the scans that count in each disagree
+  about where it is now, or where it has been. Only the time from packing to delivery matters.
 
 **What it's charged**
 - A box's history covers every second from packing to now, or to delivery, exactly once. Its days
   left are what it was packed with, less each second's rate by its own flower's table, and time
   never gives days back.
 - The history's lines add up to the days that the box has lost, and so do its totals by place. The
-  last line ends on the box's own figure.
+  last line ends on the box's own figure. Each place's total, and the estimated part, is within a
+  hundredth of a day of the exact loss.
 - A second with no temperature is charged at the cautious rate. One outside the aging table is
   charged that or the nearest row's rate, whichever is higher. A box is marked as estimated exactly
   when it has such a second. Its forecast is also marked if it carries such a rate forward.
@@ -102,16 +104,15 @@ that cross several modules are in src/rules.stet.
   ranked by status and then by due time, and an order's boxes by forecast.
 
 ## What's only tested
-- **Reading the files.** That includes reporting every bad line and file, giving each scan to the
-  right item in the order of its lines, and keeping the warmest of a site's readings in one second.
-  The path from the files' text to the figures, statuses and stars is compared with a
-  minute-by-minute model, which has two orders and two flowers.
+- **Reading the files.** That includes reporting every bad or half-written line and every bad file,
+  giving each scan to the right item in the order of its lines, and keeping the warmest of a site's
+  readings in one second. The path from the files' text to the figures, statuses and stars is
+  compared with a minute-by-minute model, which has two orders and two flowers.
 - **The options,** from the command line to the screen.
 - **Following changes,** also while the disk fails, and how long stars stay.
 - **All that's drawn,** including the colors and each `~` and `*`, and the searches. So are the
   ranking of the list of all boxes, a box's own status, the temperatures that are shown, naming the
-  outermost place, the chart, and how a history's total is split by place and into measured and
-  estimated days.
+  outermost place, the chart and the bars, and fitting long names on the screen.
 - **Size.** A script runs a week of 10,000 boxes and 400,000 readings, which takes about half a
   second on four cores, and 70 MB.
 
