@@ -372,6 +372,23 @@ test "a wider figure is whole as soon as it comes into view, by a key or by an u
   expect screen.after("")[7] == "B4 Rose - ? ? ~999.99 -"
 }
 
+test "names that would fill the screen leave room for the figures on an order's and a box's page" {
+  filler = each("\tz".repeat(28), "x".repeat(2000))
+  snapshot = at_noon([
+    (:places, "T{filler},trolley\nR{filler},room"),
+    (:orders, "O{filler},C{filler},2027-01-09 00:00,10,"),
+    (:boxes, "B4,Rose,2027-01-01 00:00,1,O{filler}"),
+    (:scans, "2027-01-01 00:00,B4,T{filler}\n2027-01-01 00:00,T{filler},R{filler}"),
+  ])
+  var screen = Screen.new()
+  trouble = sheet.Problem { sheet: :boxes, message: "a cell's line\n".repeat(2) }
+  screen.app.receive(Update { number: 1, snapshot, trouble })
+  expect screen.after("\r").any(line => line.ends_with(" ? ~-2.00 ~-47.00"))
+  page = screen.after("\r").join(" ")
+  expect page.contains("MISSED Packed with 1.00 days, ~-2.00 left, ~-47.00 at due")
+  expect page.contains("no reading, losing ~6 a day.")
+}
+
 table Letter | text: Str {
   narrow     | "x"
   wide       | "花"
