@@ -76,4 +76,5 @@ SPEC.md leaves these open. Each says what the program does until the owner decid
 - A scan stars the boxes that it moves as it starts to count, whether it's late or on time. Stars
   stay until other scans move some box.
 - If a list is too wide, its longest names lose their middles, so that figures and stars stay whole.
+  Elsewhere, a name of more than 60 columns does.
 - The selection follows its order or box when the ranking changes, unless it's on the first row.

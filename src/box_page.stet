@@ -2,7 +2,7 @@
 import extra/term_ui as ui
 import extra/tui { Frame, Run, Style }
 import ./app { App }
-import ./fitted { Column }
+import ./fitted { Column, brief }
 import ./history { History, Line, Share, slots }
 import ./snapshot { BoxLine, forecast, left }
 import ./units { Life, Thousandths }
@@ -59,13 +59,13 @@ fn stays(app: App, lines: [Line], selected: Size) -> Size {
 
 fn summary(app: App, line: BoxLine) {
   var title: List<Run> = [
-    Run { text: "{line.box.name}  {line.box.flower}", style: Style { bold: true } },
+    Run { text: "{brief(line.box.name)}  {brief(line.box.flower)}", style: Style { bold: true } },
   ]
   var balance = "Packed with {line.box.vase_days} days, {days(left(line.account))} left"
   if line.box.order is some(name) {
     // The status beside an order's name is the whole order's, which a weaker box may decide.
     whole = app.snapshot.find_order(name) else panic("a box's order is listed")
-    title.push(Run { text: "  for {name}  {whole.order.customer}  " })
+    title.push(Run { text: "  for {brief(name)}  {brief(whole.order.customer)}  " })
     title.push(Run { text: status_title(whole.status), style: status_style(whole.status) })
     if line.status is some(alone) and alone != whole.status {
       title.push(Run { text: "  (this box: {status_title(alone)})" })
@@ -96,7 +96,7 @@ fn present(app: App, line: BoxLine) -> Text {
       }
 
       rate = "{estimate_mark(now.pace.basis.is_estimated)}{plain(now.pace.rate)}"
-      "Now: {words.location(now.location)}, {temperature}, losing {rate} a day."
+      "Now: {brief(words.location(now.location))}, {temperature}, losing {rate} a day."
     }
   }
 }
@@ -118,7 +118,7 @@ fn share_text(share: Share) -> Text {
     :unknown => "unknown"
   }
 
-  "{place} {estimate_mark(share.is_estimated)}{share.lost}"
+  "{brief(place)} {estimate_mark(share.is_estimated)}{share.lost}"
 }
 
 fn cell(app: App, line: Line, column: Size, largest: Life) -> Text {

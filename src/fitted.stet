@@ -1,9 +1,11 @@
-// A table whose names give way, so that its figures are never cut short. The library's own table
-// takes room from every column.
+// Makes long names give way, so that figures are never cut short or pushed off the screen.
 import printf
 import unicode
 import extra/term_ui as ui
 import extra/tui { Style, display_width }
+
+// The four names in a box's heading then leave most of a small screen for the rest.
+const max_width_in_text = 60
 
 // Only a name is ever shortened. A table has one `main_name`, which gets any room that's spare.
 pub table Content | is_name: Bool | align: ui.Align {
@@ -15,7 +17,11 @@ pub table Content | is_name: Bool | align: ui.Align {
 
 pub data Column { title: Str, content: Content, min_width: Size = 0 }
 
-// Returns the row that's selected now. `cell` and `style` take a row and a column.
+// Returns a name as it should be in text that wraps.
+pub fn brief(name: Str) -> Text { shortened(printable(name), max_width_in_text) }
+
+// Draws a table, and returns the row that's selected now. `cell` and `style` take a row and a
+// column. Left to itself, `ui.table_list` would take room from every column.
 pub fn list(
   name: Str,
   columns: [Column],

@@ -3,7 +3,7 @@ import extra/term_ui as ui
 import extra/tui { Run, Style }
 import ./app { App }
 import ./catalog { Order }
-import ./fitted { Column }
+import ./fitted { Column, brief }
 import ./freshness { Status }
 import ./snapshot { BoxLine, OrderLine, forecast, left }
 import ./words { days, degrees, status_style, status_title, whereabouts }
@@ -71,7 +71,7 @@ pub fn order(edit app: App, name: Str) {
   line = app.snapshot.find_order(name) else return ui.label("{name} is no longer in orders.csv.")
   ui.styled_text([
     Run { text: status_title(line.status), style: status_style(line.status) },
-    Run { text: "  {name}  {line.order.customer}", style: Style { bold: true } },
+    Run { text: "  {brief(name)}  {brief(line.order.customer)}", style: Style { bold: true } },
   ])
   ui.label("Promised {line.order.promised} days, {timing(app, line.order)}.")
   ui.separator()
