@@ -31,7 +31,7 @@ SPEC.md leaves these open. Each says what the program does until the owner decid
 11. **May a file be a link to another folder?** No, it's refused as "access is denied". The folder
     itself may be a link.
 12. **Who clears out old lines?** Nobody here, and every update reads them all. After three months
-    of 10,000 boxes a week, a scan takes 5 to 12 seconds to show, with 430 MB in use.
+    of 10,000 boxes a week, a scan took about 12 seconds to show, with 430 MB in use.
 
 ## Rules that must always hold
 1. A box is in exactly one outermost location at any moment. On a trolley, it's wherever that
