@@ -17,7 +17,7 @@ fn start_at_noon(options: Str) -> HostProcess {
 }
 
 // Waits for a line that has these words.
-fn shows(program: HostProcess, expected: Str) -> Bool {
+pub fn shows(program: HostProcess, expected: Str) -> Bool {
   becomes_true(3s, () => {
     var pane = tui.Pane.new(80, 24, 0)
     _ = pane.push(program.terminal_output().bytes)

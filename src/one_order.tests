@@ -1,0 +1,64 @@
+// These run the real main on the files of one order, and check that it looks no better than it is.
+import server/scenarios { HostProcess, start_command, write_file }
+import ./main
+import ./options { shows }
+
+// Each field is a file. The box has spent a day on a trolley in the cold room.
+data Folder {
+  places: Str = "place,kind\nCold,room\nDock,room\nT1,trolley\n",
+  aging: Str = "flower,celsius,rate\nRose,2,0.5\nRose,20,2\nRose,30,6\n",
+  orders: Str = "order,customer,due,promised_days,delivered\nO1,Ann,2027-01-08 00:00,8,\n",
+  boxes: Str = "box,flower,packed,vase_days,order\nB1,Rose,2027-01-06 00:00,10,O1\n",
+  scans: Str = "time,item,into\n2027-01-06 00:00,B1,T1\n2027-01-06 00:00,T1,Cold\n",
+  temperatures: Str = "time,place,celsius\n2027-01-06 00:00,Cold,2\n2027-01-06 00:00,Dock,20\n",
+}
+
+fn Folder.start(self, at: Str = "2027-01-07T00:00", options: Str = "") -> HostProcess {
+  write_file("data/places.csv", @places)
+  write_file("data/aging.csv", @aging)
+  write_file("data/orders.csv", @orders)
+  write_file("data/boxes.csv", @boxes)
+  write_file("data/scans.csv", @scans)
+  write_file("data/temperatures.csv", @temperatures)
+  start_command(
+    "data --cautious-rate 3 --reading-lasts 72h --at {at} {options}",
+    has_terminal: true,
+  )
+}
+
+const on_track = "on track O1 Ann 08 Jan 00:00 1 9.50 9.00 8.00"
+
+fn boxes_with_notes(first: Str, second: Str) -> Text {
+  """
+    box,flower,packed,vase_days,order,note
+    B1,Rose,2027-01-06 00:00,10,O1,{first}
+    B2,Rose,2027-01-06 00:00,7,O1,{second}
+
+    """
+}
+
+test "ditto marks stop it from starting, and don't hide a box" with scenarios {
+  scenarios.run(main.main, autostart: false, () => {
+    program = Folder { boxes: boxes_with_notes("\"", "\"") }.start()
+    expect program.wait_for_exit(3s) == 1
+    expect program.stderr() + program.terminal_output()
+      == "freshness: boxes.csv line 2: a quote isn't closed\n"
+  })
+}
+
+test "ditto marks that come while it runs leave it with its last good records" with scenarios {
+  scenarios.run(main.main, autostart: false, () => {
+    program = Folder {}.start()
+    expect shows(program, on_track)
+    write_file("data/boxes.csv", boxes_with_notes("\"", "\""))
+    expect shows(program, "Not up to date. boxes.csv line 2: a quote isn't closed")
+    expect shows(program, on_track)
+  })
+}
+
+test "a note may have a quoted comma and doubled quotes" with scenarios {
+  scenarios.run(main.main, autostart: false, () => {
+    program = Folder { boxes: boxes_with_notes(`"tall, ""red"""`, "") }.start()
+    expect shows(program, "MISSED O1 Ann 08 Jan 00:00 2 ~4.00 ~1.00 8.00")
+  })
+}
