@@ -117,3 +117,42 @@ test "a line that's too long for the parser is reported, and costs only itself" 
 test "a header that can't be parsed is refused, so a file with only CRs isn't taken for empty" {
   expect read_log("time,place,celsius,note\r,A,1,\r") fails Problem { line: some(1), .. }
 }
+
+table Note | text: Str {
+  empty    | ""
+  word     | "tall"
+  quoted   | `"tall, ""red"""`
+  ditto    | `"`
+  opening  | `"tall`
+  closing  | `tall"`
+}
+
+// The parser only counts a line at an LF.
+table Break | text: Str {
+  lf        | "\n"
+  crlf      | "\r\n"
+  cr        | "\r"
+}
+
+test "in any file, every row is taken or its line is reported, whatever the notes say" (
+  sheet: Sheet,
+  header: (Note, Break),
+  rows: List<(Note, Break)>,
+) {
+  columns = sheet.columns.split(',').list()
+  var contents = "{sheet.columns},{header.0.text}{header.1.text}", lines = List<Int>()
+  for number, (note, ending) in rows {
+    lines.push(contents.count("\n") + 1)
+    contents.add("{"{number},".repeat(columns.size)}{note.text}{ending.text}")
+  }
+
+  var taken = List<Text>()
+  problems = each_row(sheet, contents, row => taken.push(row.text(columns[0]))) catch problem {
+    expect problem.line == 1 and (header.0 is :ditto | :opening | :closing or header.1 is :cr)
+    return
+  }
+
+  for number, line in lines {
+    expect taken.has("{number}") != problems.any(problem => problem.line == line)
+  }
+}
