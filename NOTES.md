@@ -24,10 +24,6 @@ SPEC.md leaves these open. Each says what the program does until the owner decid
    "on track", and only its own page says that it's overdue.
 9. **Should a packing time that's far ahead be a problem?** A box whose year is mistyped is just
    "not packed", and isn't charged, even if it has been scanned into a warm room.
-10. **Can the four files that aren't logs be trusted to be whole?** They're taken to be, so replace
-    one by renaming. Their cells may have line breaks, so two stray quotes, such as ditto marks in
-    a column of notes, hide the rows between them. A box that's lost either way only shows as scans
-    of an unknown box. Refusing line breaks in cells would catch the quotes.
 11. **May a file be a link to another folder?** No, it's refused as "access is denied". The folder
     itself may be a link.
 12. **Who clears out old lines?** Nobody here, and every update reads them all. After three months
@@ -44,7 +40,8 @@ SPEC.md leaves these open. Each says what the program does until the owner decid
 4. Time without a temperature is charged at my cautious rate, and is always marked as estimated.
 5. An order never looks safe while one of its boxes is below the promise, or is heading below it by
    the time that it's due.
-6. A line that can't be read, or a file that can't be, is never passed over in silence.
+6. Every row of my files is used, listed under Problems, or named as the mistake that stops the file
+   from loading. No row can hide another, and a file that can't be read is never passed over.
 
 ## Other rules
 - A bad line in scans.csv or temperatures.csv is skipped, and listed under Problems. A line of
@@ -55,6 +52,9 @@ SPEC.md leaves these open. Each says what the program does until the owner decid
   doesn't count until its line ends. A scan does, since it shows that the item left.
 - A mistake in any other file, or a file that's missing or has no header, stops the program from
   starting. If it's already running, it keeps the last good records and says "Not up to date".
+- The four files that aren't logs are taken to be saved whole, so replace one by renaming.
+- A quote that isn't closed on its own line is a mistake in the line where it opens. A lone CR in a
+  cell counts as a line break.
 - Of an item's scans in one second, the later line counts, and a disagreement is listed. Of a site's
   readings in one second, the warmest counts.
 - A scan or a reading that's dated in the future counts once its time comes. If it's more than five

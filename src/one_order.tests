@@ -41,8 +41,7 @@ test "ditto marks stop it from starting, and don't hide a box" with scenarios {
   scenarios.run(main.main, autostart: false, () => {
     program = Folder { boxes: boxes_with_notes("\"", "\"") }.start()
     expect program.wait_for_exit(3s) == 1
-    expect program.stderr() + program.terminal_output()
-      == "freshness: boxes.csv line 2: a quote isn't closed\n"
+    expect program.stderr() == "freshness: boxes.csv line 2: a quote isn't closed\n"
   })
 }
 

@@ -3,14 +3,13 @@ import csv
 import zone { Zone }
 import ./units { Celsius, Days, Hundredths, Instant, Rate, TenThousandths, Thousandths, instant_of }
 
-// A log is a file that machines add to.
-pub table Sheet | is_log: Bool | columns: Str {
-  places        | false        | "place,kind"
-  aging         | false        | "flower,celsius,rate"
-  orders        | false        | "order,customer,due,promised_days,delivered"
-  boxes         | false        | "box,flower,packed,vase_days,order"
-  scans         | true         | "time,item,into"
-  temperatures  | true         | "time,place,celsius"
+pub table Sheet | columns: Str {
+  places        | "place,kind"
+  aging         | "flower,celsius,rate"
+  orders        | "order,customer,due,promised_days,delivered"
+  boxes         | "box,flower,packed,vase_days,order"
+  scans         | "time,item,into"
+  temperatures  | "time,place,celsius"
 }
 
 pub fn Sheet.file_name(self) -> Text { "{@name}.csv" }
@@ -39,8 +38,8 @@ pub fn each_row(sheet: Sheet, contents: [u8], handle: fn(Row) fails BadRow) -> L
     has_line_break = rest[end - 1] == '\n'
     rest = rest[end..]
 
-    // In a log, a quote that's never closed mustn't swallow the lines after it.
-    if reader.is_mid_row() and (sheet.is_log or rest.is_empty()) {
+    // A row ends with its line, so that an open quote can't swallow the rows after it.
+    if reader.is_mid_row() {
       // A row that was just refused as too long isn't refused again here.
       ending = reader.end()
       if outcome is :need_input { outcome = ending }
@@ -48,11 +47,11 @@ pub fn each_row(sheet: Sheet, contents: [u8], handle: fn(Row) fails BadRow) -> L
 
     match outcome {
       :need_input => {}
-      :invalid(reason) => {
-        problem = Problem { sheet, line: reader.error_line(), message: "{reason.message()}" }
-        if positions.is_empty() { fail problem }
-        problems.push(problem)
-      }
+      :invalid(reason) =>
+        problems.push(Problem { sheet, line: reader.error_line(), message: "{reason.message()}" })
+      // The parser lets a lone CR through between quotes, though some programs end a row with it.
+      :row if reader.row.any(cell => cell.has('\r')) =>
+        problems.push(Problem { sheet, line: reader.line, message: "a cell has a line break" })
       :row if reader.row.all(cell => cell.is_blank()) => {}
       :row if positions.is_empty() =>
         (positions, width) = (find_columns(sheet, reader.row), reader.row.size)
@@ -64,6 +63,8 @@ pub fn each_row(sheet: Sheet, contents: [u8], handle: fn(Row) fails BadRow) -> L
         problems.push(Problem { sheet, line: reader.line, message: bad.message })
       }
     }
+
+    if positions.is_empty() and problems.pop() is some(in_header) { fail in_header }
   }
 
   if positions.is_empty() {

@@ -28,13 +28,23 @@ test "a bad line in a log is reported, and costs only itself" {
   ]
 }
 
-test "a file that people keep may have a line break in a cell" {
+test "no cell may have a line break, and the line where its quote opens is reported" {
   var names = List<Text>()
-  problems = each_row(:places, "place,kind,note\nA,room,\"one\ntwo\"\nB,room,\"open\n", row => {
-    names.push(row.name("place"))
-  })
+  contents = "place,kind,note\nA,room,\"one\ntwo\"\nB,room,\"\rC,room,\"\nD,room,\nE,room,\"open"
+  problems = each_row(:places, contents, row => names.push(row.name("place")))
+  expect names == ["D"]
+  expect problems.map(problem => problem.describe()) == [
+    "places.csv line 2: a quote isn't closed",
+    "places.csv line 3: an unquoted cell contains a quote",
+    "places.csv line 4: a cell has a line break",
+    "places.csv line 6: a quote isn't closed",
+  ]
+}
 
-  expect names == ["A"] and problems.map(problem => problem.line) == [4]
+test "no header may have a line break either" {
+  sheet = each(Sheet.all)
+  contents = "\n{sheet.columns},\"one{each("\n", "\r\n", "\r")}two\"\n"
+  expect each_row(sheet, contents, _ => {}) fails Problem { line: some(2), .. }
 }
 
 test "a file without its header is refused" {
