@@ -61,3 +61,27 @@ test "a note may have a quoted comma and doubled quotes" with scenarios {
     expect shows(program, "MISSED O1 Ann 08 Jan 00:00 2 ~4.00 ~1.00 8.00")
   })
 }
+
+test "a reading is rounded to 4 decimals, and is no problem" with scenarios {
+  (readings, expected) = each(
+    ("2\n2027-01-06 06:00,Cold,21.111111", "AT RISK O1 Ann 08 Jan 00:00 1 8.04 5.59 8.00"),
+    ("1.99995", on_track),
+    ("1.99994", "MISSED O1 Ann 08 Jan 00:00 1 ~7.00 ~4.00 8.00"),
+  )
+  temperatures = "time,place,celsius\n2027-01-06 00:00,Cold,{readings}\n"
+  scenarios.run(main.main, autostart: false, () => {
+    program = Folder { temperatures }.start()
+    expect shows(program, expected)
+    program.type_text("3")
+    expect shows(program, "No problems.")
+  })
+}
+
+test "a reading that's rounded out of range is skipped and listed" with scenarios {
+  temperatures = Folder {}.temperatures + "2027-01-06 06:00,Cold,1000.00005\n"
+  scenarios.run(main.main, autostart: false, () => {
+    program = Folder { temperatures }.start()
+    expect shows(program, on_track)
+    expect shows(program, "1 Orders 2 Boxes 3 Problems (1)")
+  })
+}
