@@ -194,3 +194,32 @@ test "wherever a log's last line is cut, it's listed, and gives no reading" (ent
     }
   }
 }
+
+// In ten-thousandths of a degree, to just beyond each end of the range.
+type Rounded = Int where -2_731_502 <= it <= 10_000_002
+
+// Eleven more decimals, from half a ten-thousandth colder to just under half warmer.
+type Excess = Int where -50_000_000_000 <= it <= 49_999_999_999
+type Exponent = Int where -15 <= it <= 15
+
+// Writes a number that has 15 decimals, with its point moved to suit the exponent.
+fn spelled(number: Int, exponent: Exponent?) -> Text {
+  digits = number.abs().zero_pad(31)
+  point = 16 - (exponent else 0)
+  ending = if exponent is some(power) { "e{power}" } else { "" }
+  "{if number < 0 { "-" } else { "" }}{digits[..point]}.{digits[point..]}{ending}"
+}
+
+test "a reading with extra decimals is read as that reading rounded, however it's written" (
+  rounded: Rounded,
+  excess: Excess,
+  exponent: Exponent?,
+) {
+  text = spelled(rounded * 100_000_000_000 + excess, exponent)
+  records = records_with([(:temperatures, "2027-01-01 06:00,Store,{text}")])
+  if -2_731_500 <= rounded <= 10_000_000 {
+    expect records.at_noon("B1").temperature?.units == rounded and records.problems.is_empty()
+  } else {
+    expect records.at_noon("B1").temperature == 2 and records.problems.size == 1
+  }
+}
