@@ -17,9 +17,8 @@ SPEC.md leaves these open. Each says what the program does until the owner decid
    arrival matters (rule 2). If scanners only write minutes, that's any two in one minute. Charging
    for the warmer place would avoid it.
 7. **Should a skipped line count against an order?** It's only listed, so the order can stay "on
-   track" with no `~`. That's so of a warm reading such as 21.111111, which has too many decimals,
-   and of every scan with no offset in the hour that the clocks repeat. Rounding the one, and taking
-   the earlier hour for the other, would keep them.
+   track" with no `~`. That's so of every scan with no offset in the hour that the clocks repeat.
+   Taking the earlier hour would keep them.
 8. **Should the list of orders show one that's overdue?** If its boxes still have their days, it's
    "on track", and only its own page says that it's overdue.
 9. **Should a packing time that's far ahead be a problem?** A box whose year is mistyped is just
@@ -42,6 +41,7 @@ SPEC.md leaves these open. Each says what the program does until the owner decid
    the time that it's due.
 6. Every row of my files is used, listed under Problems, or named as the mistake that stops the file
    from loading. No row can hide another, and a file that can't be read is never passed over.
+7. A reading with extra decimals gives the same answers as that reading rounded.
 
 ## Other rules
 - A bad line in scans.csv or temperatures.csv is skipped, and listed under Problems. A line of
@@ -64,7 +64,7 @@ SPEC.md leaves these open. Each says what the program does until the owner decid
 - Names are matched exactly, apart from spaces around them. A box can't share its name with another
   box or a place, or be packed after its order was delivered.
 - Days and rates go from 0 to 1000, with at most 2 and 3 decimals. A temperature goes from -273.15
-  to 1000, with at most 4.
+  to 1000, with at most 4 in aging.csv. A reading's range is checked after it's rounded.
 - Days left are rounded down on the screen, and can be negative. A rate between two rows is rounded
   up. A history's "Lost" is the fall in its rounded balance, so that the column adds up. Its bars
   and totals come from the exact losses, so a total may differ from the sum of its lines.

@@ -70,7 +70,7 @@ as in `"tall, ""red"""`.
 | orders.csv | order, customer, due, promised_days, delivered | `delivered` is empty, or the time at which its boxes stop being charged |
 | boxes.csv | box, flower, packed, vase_days, order | `vase_days` is what it had when packed. `order` may be empty |
 | scans.csv | time, item, into | A box joins a trolley, or a box or a trolley enters a room or a truck. An empty `into` means that it left for nowhere known |
-| temperatures.csv | time, place, celsius | For rooms and trucks |
+| temperatures.csv | time, place, celsius | For rooms and trucks. `celsius` may have any number of decimals. It's rounded to the nearest 0.0001, and an exact half goes to the warmer side |
 
 ## What's proved
 The proofs start from the catalog, scans and readings as they've been read, and from the options as

@@ -192,7 +192,7 @@ fn read_readings(files: Files, catalog: Catalog, local: Zone) -> (Readings, List
       fail BadRow { message: "{site} isn't a known room or truck" }
     }
 
-    reading = Event { time: row.time("time", local), value: row.celsius("celsius") }
+    reading = Event { time: row.time("time", local), value: row.rounded_celsius("celsius") }
     by_site.get_or_insert(site, []).push(reading)
   })
 

@@ -95,7 +95,8 @@ test "a bad time, name or temperature in a log is listed, and changes nothing" {
     (:temperatures, "2027-01-01 06:00,Store,"),
     (:temperatures, "2027-01-01 06:00,Store,-273.1501"),
     (:temperatures, "2027-01-01 06:00,Store,1000.0001"),
-    (:temperatures, "2027-01-01 06:00,Store,9.00001"),
+    (:temperatures, "2027-01-01 06:00,Store,-273.150051"),
+    (:temperatures, "2027-01-01 06:00,Store,1000.00005"),
   )
   records = records_with([(sheet, line)])
   expect records.problems.map(problem => (problem.sheet, problem.line))
@@ -110,6 +111,7 @@ test "a cell that can't be read in the catalog is refused, and never given a def
   expect refusal(:orders, "O3,Cy,2027-01-03 00:00,8,yes").contains("delivered is")
   expect refusal(:boxes, "B4,Rose,2027-01-01,8,").contains("packed is")
   expect refusal(:aging, "Rose,5,0.0001").contains("rate is")
+  expect refusal(:aging, "Rose,5.00001,1").ends_with("with at most 4 decimals")
   expect refusal(:boxes, "B4,Rose,2027-01-01 00:00,8").contains("it has 4 cells")
 }
 

@@ -1,7 +1,9 @@
 // Reads the rows and cells of the exporter's CSV files.
 import csv
 import zone { Zone }
-import ./units { Celsius, Days, Hundredths, Instant, Rate, TenThousandths, Thousandths, instant_of }
+import ./units {
+  Celsius, Days, Hundredths, Instant, Rate, TenThousandths, Thousandths, instant_of, read_rounded,
+}
 
 pub table Sheet | columns: Str {
   places        | "place,kind"
@@ -129,6 +131,15 @@ pub fn Row.celsius(self, column: Str) -> Celsius {
   }
 
   fail @refusal(column, "a number from -273.15 to 1000 with at most 4 decimals")
+}
+
+// A thermometer may give any number of decimals.
+pub fn Row.rounded_celsius(self, column: Str) -> Celsius {
+  if read_rounded(@text(column)) is some(number) and Celsius.of(number) is some(celsius) {
+    return celsius
+  }
+
+  fail @refusal(column, "a number from -273.15 to 1000")
 }
 
 pub fn Row.time(self, column: Str, local: Zone) -> Instant {

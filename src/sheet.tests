@@ -4,7 +4,9 @@ const utc = Zone.new_utc()
 fn read_log(contents: [u8]) -> List<Text> {
   var found = List<Text>()
   problems = each_row(:temperatures, contents, row => {
-    found.push("{row.name("place")}={row.celsius("celsius").text().without_trailing_zeros()}")
+    found.push(
+      "{row.name("place")}={row.rounded_celsius("celsius").text().without_trailing_zeros()}"
+    )
   })
 
   found + problems.map(problem => problem.describe())
@@ -21,7 +23,7 @@ test "a bad line in a log is reported, and costs only itself" {
   expect read_log(contents) == [
     "E=7",
     "temperatures.csv line 2: a quote isn't closed",
-    `temperatures.csv line 3: celsius is "ERR", which isn't a number from -273.15 to 1000 with at most 4 decimals`,
+    `temperatures.csv line 3: celsius is "ERR", which isn't a number from -273.15 to 1000`,
     "temperatures.csv line 4: it has 4 cells, but the header has 3",
     "temperatures.csv line 5: place is empty",
     "temperatures.csv line 6: the data isn't valid UTF-8",
@@ -92,7 +94,7 @@ table Piece | text: Str {
 fn tally(body: Str) -> (Int, List<Int?>) {
   var taken = 0
   problems = each_row(:temperatures, "time,place,celsius\n{body}", row => {
-    _ = row.celsius("celsius")
+    _ = row.rounded_celsius("celsius")
     taken += 1
   })
 

@@ -30,6 +30,32 @@ pub fn days_of(life: Life) -> Hundredths {
 // A loss is rounded up, to match.
 pub fn days_lost(life: Life) -> Hundredths { Hundredths.units(life.ceil_div(life_per_hundredth)) }
 
+// Like `TenThousandths.read`, but takes any number of decimals, and rounds to the nearest. An exact
+// half goes to the greater side. It works on the digits, since a float could cross that half.
+pub fn read_rounded(text: Str) -> TenThousandths? {
+  if TenThousandths.read(text) is some(exact) { return exact }
+
+  lower = text.lower_ascii()
+  (mantissa, power) = lower.cut('e')
+  exponent = power else "0"
+  is_negative = mantissa.starts_with("-")
+  (whole, fraction) = mantissa.trim_prefix(if is_negative { "-" } else { "+" }).cut('.')
+  digits = whole + (fraction else "")
+  if digits.is_empty() or not digits.bytes.all(byte => byte.is_digit()) { return none }
+  if exponent.bytes.count(byte => byte.is_digit()) > 3 { return none }
+
+  kept = whole.size + (try exponent.to_int()) + 4
+  if kept < 0 { return 0 }
+  units = try "0{try digits.slice(0, kept)}".to_int()
+  dropped = digits[kept..]
+  half = "5".pad_end(dropped.size, '0')
+  if is_negative {
+    TenThousandths.units(-units - if dropped > half { 1 } else { 0 })
+  } else {
+    TenThousandths.units(try units.checked_add(if dropped >= half { 1 } else { 0 }))
+  }
+}
+
 pub fn instant_of(moment: Moment) -> Instant? { Instant.of(moment.ms().floor_div(1000)) }
 
 expect life_of(1) == 86_400_000
