@@ -85,3 +85,24 @@ test "a reading that's rounded out of range is skipped and listed" with scenario
     expect shows(program, "1 Orders 2 Boxes 3 Problems (1)")
   })
 }
+
+test "a scan in the hour that the clocks repeat counts at the earlier time" with scenarios {
+  listed = "scans.csv line 4: the clocks repeat its time, so it was taken as the earlier"
+  (time, count, problem) =
+    each(("2027-10-31 02:30", " (1)", listed), ("2027-10-31T02:30+02:00", "", "No problems."))
+  usual = Folder {}
+  folder = Folder {
+    orders: usual.orders.replace("01-08", "11-02"),
+    boxes: usual.boxes.replace("01-06", "10-31"),
+    scans: usual.scans.replace("01-06", "10-31") + "{time},T1,Dock\n",
+    temperatures: usual.temperatures.replace("01-06", "10-31"),
+  }
+
+  scenarios.run(main.main, autostart: false, settings: ["TZ=CET-1CEST,M3.5.0,M10.5.0/3"], () => {
+    program = folder.start(at: "2027-11-01T00:00")
+    expect shows(program, "AT RISK O1 Ann 02 Nov 00:00 1 8.07 6.07 8.00")
+    expect shows(program, "1 Orders 2 Boxes 3 Problems{count} 1 AT RISK")
+    program.type_text("3")
+    expect shows(program, problem)
+  })
+}
