@@ -225,3 +225,62 @@ test "a reading with extra decimals is read as that reading rounded, however it'
     expect records.at_noon("B1").temperature == 2 and records.problems.size == 1
   }
 }
+
+// Each zone's clocks go back by this many seconds, at this time.
+table Region | rules: Str                             | shift: Int | change: Str {
+  amsterdam  | "CET-1CEST,M3.5.0,M10.5.0/3"           | 3600       | "2027-10-31T01:00Z"
+  santiago   | "<-04>4<-03>,M9.1.6/24,M4.1.6/24"      | 3600       | "2027-04-04T03:00Z"
+  lord_howe  | "<+1030>-10:30<+11>-11,M10.1.0,M4.1.0" | 1800       | "2027-04-03T15:00Z"
+}
+
+fn Region.zone(self) -> Zone { zone.parse_posix(@rules) else panic("that's a zone") }
+
+type Seconds = Int where -4000 <= it <= 4000
+
+test "a scan counts at the first moment that its clock showed, and says so if there were two" (
+  region: Region,
+  since_change: Seconds,
+  has_offset: Bool,
+  is_whole: Bool,
+) {
+  (item, into) = each(("B1", "Hall"), ("T1", "Hall"), ("T1", "Hal"), ("T1", ""))
+  scanned = sheet.parse_time(region.change, utc) + since_change
+  time =
+    region.zone().format(if has_offset { "%FT%T%z" } else { "%F %T" }, Moment.from_seconds(scanned))
+  var files = files_with([])
+  files[:scans].extend("{time},{item},{into}{if is_whole { "\n" } else { "" }}")
+  records = Records.read(files, region.zone())
+
+  is_repeated = not has_offset and -region.shift <= since_change < region.shift
+  counted = if is_repeated and since_change >= 0 { scanned - region.shift } else { scanned }
+  expect records.scans.locate("B1", counted - 1, counted + 1)
+    == (Location { trolley: "T1", site: "Store" }, counted)
+  expect records.scans.locate("B1", counted, counted + 1).0.site != "Store"
+
+  // The line is listed once, and a repeated time doesn't hide what else is wrong with it.
+  listed = records.complaints().join("\n")
+  expect records.problems.size == if is_repeated or into == "Hal" or not is_whole { 1 } else { 0 }
+  expect listed.contains("taken as the earlier") == is_repeated
+  expect listed.contains("became unknown") == (into == "Hal")
+  expect listed.contains("half written") == (into != "Hal" and not is_whole)
+}
+
+test "a time that the clocks skip is refused, and so is a repeated one that isn't a scan's" {
+  (sheet, line) = each<(Sheet, Str)>(
+    (:scans, "2027-03-28 02:30,T1,Hall"),
+    (:temperatures, "2027-10-31 02:30,Store,9"),
+    (:orders, "O3,Cy,2027-10-31 02:30,8,"),
+    (:orders, "O3,Cy,2027-11-01 00:00,8,2027-10-31 02:30"),
+    (:boxes, "B4,Rose,2027-10-31 02:30,9,"),
+  )
+  refused = {
+    records = Records.read(files_with([(sheet, line)]), Region.amsterdam.zone())
+    expect records.scans.of_trolleys["T1"].events.size == 1
+    expect records.readings["Store"].events.size == 1
+    records.complaints().join("\n")
+  } catch problem {
+    problem.describe()
+  }
+
+  expect refused.starts_with(sheet.file_name()) and refused.contains("isn't a single moment")
+}
