@@ -16,9 +16,6 @@ SPEC.md leaves these open. Each says what the program does until the owner decid
 6. **Which of an item's two scans in one second counts?** The later line, so there the order of
    arrival matters (rule 2). If scanners only write minutes, that's any two in one minute. Charging
    for the warmer place would avoid it.
-7. **Should a skipped line count against an order?** It's only listed, so the order can stay "on
-   track" with no `~`. That's so of every scan with no offset in the hour that the clocks repeat.
-   Taking the earlier hour would keep them.
 8. **Should the list of orders show one that's overdue?** If its boxes still have their days, it's
    "on track", and only its own page says that it's overdue.
 9. **Should a packing time that's far ahead be a problem?** A box whose year is mistyped is just
@@ -44,8 +41,8 @@ SPEC.md leaves these open. Each says what the program does until the owner decid
 7. A reading with extra decimals gives the same answers as that reading rounded.
 
 ## Other rules
-- A bad line in scans.csv or temperatures.csv is skipped, and listed under Problems. A line of
-  more than 1 MiB is a bad one.
+- A bad line in scans.csv or temperatures.csv is skipped, and listed under Problems. It doesn't
+  count against any order. A line of more than 1 MiB is a bad one.
 - But a scan into a place that's unknown, or can't hold the item, still shows that it left. Its
   location becomes unknown, and the line is listed.
 - In those two files, a last line with no line break may be half written, so it's listed. A reading
@@ -60,7 +57,7 @@ SPEC.md leaves these open. Each says what the program does until the owner decid
 - A scan or a reading that's dated in the future counts once its time comes. If it's more than five
   minutes ahead, it's listed.
 - Times are kept to the second. A date alone is refused, and so is a local time that the clocks skip
-  or repeat, unless it has an offset.
+  or repeat, unless it has an offset. Only a scan may have a repeated one, as README.md says.
 - Names are matched exactly, apart from spaces around them. A box can't share its name with another
   box or a place, or be packed after its order was delivered.
 - Days and rates go from 0 to 1000, with at most 2 and 3 decimals. A temperature goes from -273.15

@@ -59,6 +59,9 @@ recalculates at least once a minute. Rows and columns can be in any order, and o
 ignored. A time is local, unless it has an offset, as in `2027-01-07T12:00+03:00`. End every scan
 and reading with a line break, or it's listed as half written.
 
+A scan with no offset, in the hour that the clocks repeat, could mean either of two moments. It
+counts at the earlier one, and is listed under Problems. That may be wrong, and an offset avoids it.
+
 No cell may hold a line break, even in a header or a column that's ignored. So a quote has to close
 on its own line, and a lone `"` as a ditto mark is a mistake. Quoted commas and doubled quotes work,
 as in `"tall, ""red"""`.

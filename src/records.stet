@@ -51,8 +51,8 @@ fn unlisted(name: Str, sheet: Sheet) -> BadRow {
 
 fn repeated(name: Str) -> BadRow { BadRow { message: "{name} is listed twice" } }
 
-fn unfinished(effect: Str) -> BadRow {
-  BadRow { message: "it has no line break yet, so it may be half written, {effect}" }
+fn unfinished(effect: Str) -> Text {
+  "it has no line break yet, so it may be half written, {effect}"
 }
 
 fn read_catalog(files: Files, local: Zone) -> Catalog {
@@ -124,7 +124,8 @@ fn add_box(edit catalog: Catalog, row: Row, local: Zone) {
 fn read_scans(files: Files, catalog: Catalog, local: Zone) -> (Scans, List<Problem>) {
   var of_boxes = Map<Text, List<Event<Holder>>>(), of_trolleys = Map<Text, List<Event<Text?>>>()
   problems = each_row(:scans, contents(files, :scans), row => {
-    (time, item, into) = (row.time("time", local), row.name("item"), row.text("into"))
+    (time, is_repeated) = row.earliest_time("time", local)
+    (item, into) = (row.name("item"), row.text("into"))
     holder: Holder = match catalog.places.get(into) {
       some(:trolley) => :trolley(into)
       some(:room | :truck) => :site(into)
@@ -144,14 +145,19 @@ fn read_scans(files: Files, catalog: Catalog, local: Zone) -> (Scans, List<Probl
       fail BadRow { message: "{item} isn't a known box or trolley" }
     }
 
-    if not fits and not into.is_empty() {
-      fail BadRow {
-        message: "{into} isn't a known place for {item}, so its location became unknown",
-      }
+    var doubts = List<Text>()
+    if is_repeated {
+      doubts.push("the clocks repeat its time, so it was taken as the earlier")
     }
 
-    // It counts for the same reason, and because a person may have typed it.
-    if not row.has_line_break { fail unfinished("but it counts") }
+    if not fits and not into.is_empty() {
+      doubts.push("{into} isn't a known place for {item}, so its location became unknown")
+    } else if not row.has_line_break {
+      // It counts for the same reason, and because a person may have typed it.
+      doubts.push(unfinished("but it counts"))
+    }
+
+    if not doubts.is_empty() { fail BadRow { message: doubts.join("; ") } }
   })
 
   scans = Scans { of_boxes: timelines(of_boxes), of_trolleys: timelines(of_trolleys) }
@@ -186,7 +192,7 @@ fn read_readings(files: Files, catalog: Catalog, local: Zone) -> (Readings, List
   var by_site = Map<Text, List<Event<Celsius>>>()
   problems = each_row(:temperatures, contents(files, :temperatures), row => {
     // 25 °C would pass for 2.
-    if not row.has_line_break { fail unfinished("and doesn't count") }
+    if not row.has_line_break { fail BadRow { message: unfinished("and doesn't count") } }
     site = row.name("place")
     if catalog.places.get(site) is not some(:room | :truck) {
       fail BadRow { message: "{site} isn't a known room or truck" }
