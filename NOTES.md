@@ -39,6 +39,7 @@ SPEC.md leaves these open. Each says what the program does until the owner decid
 6. Every row of my files is used, listed under Problems, or named as the mistake that stops the file
    from loading. No row can hide another, and a file that can't be read is never passed over.
 7. A reading with extra decimals gives the same answers as that reading rounded.
+8. An order that's past its due time and isn't delivered never reads "on track".
 
 ## Other rules
 - A bad line in scans.csv or temperatures.csv is skipped, and listed under Problems. It doesn't

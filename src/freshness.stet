@@ -96,6 +96,9 @@ pub fn status(order: Order, boxes: [Account], margin: Days, now: Instant) -> Sta
     is_packed and not is_below and not (is_open and is_heading_below)
   }
 
+  // Nor does one that should have arrived by now.
+  claim if is_open and order.due < now { not result.is_safe }
+
   promised = life_of(order.promised)
   is_delivered = order.is_delivered(now)
   if boxes.any(box => box.left < promised) {

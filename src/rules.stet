@@ -1,5 +1,6 @@
-// Rules 2 and 5 in NOTES.md, proved of a snapshot's lines. They're stated from the records and each
-// second's rate alone, so they don't trust the code that finds a box's table or an order's boxes.
+// Rules 2, 5 and 8 in NOTES.md, proved of a snapshot's lines. They're stated from the records and
+// each second's rate alone, so they don't trust the code that finds a box's table or an order's
+// boxes.
 import ./catalog { FlowerBox, Order }
 import ./ledger { Policy, same_route_same_charge }
 import ./records { Records }
@@ -148,4 +149,19 @@ pub proof fn safe_orders_keep_their_promise(
     prove if line.status is :on_track { charged.forecast >= line.order.promised.units * 864_000 }
     prove keeps_promise(records.value, policy, box, line.order, now)
   }
+}
+
+// Rule 8. A customer who's still waiting after the due time never has an order that looks safe.
+pub proof fn late_orders_never_look_safe(
+  records: Frozen<Records>,
+  policy: Policy,
+  margin: Days,
+  now: Instant,
+  snapshot: Snapshot,
+  line: OrderLine,
+) {
+  require identical(snapshot, Snapshot.new(records, policy, margin, now))
+  require snapshot.orders.has(line)
+  require line.order.due < now, (line.order.delivered else now + 1) > now
+  claim line.status is not :on_track | :delivered
 }

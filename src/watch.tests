@@ -135,6 +135,20 @@ test "a scan stars its boxes as it starts to count, whatever its clock says" (
   })
 }
 
+type Second = Int where 0 <= it <= 120
+
+test "on a running clock, an order stops being on track as soon as it's late" (second: Second) {
+  (start, due) = (Clock.now(), Clock.now() + Duration.from_seconds(second))
+  append(:orders, "O3,Cy,{utc.format("%F %T", due)},1,")
+  append(:boxes, "B4,Rose,{utc.format("%F %T", start)},10,O3")
+  while_following(none, () => {
+    wait(due - start)
+    expect Updates.latest().snapshot.find_order("O3")?.status == :on_track
+    wait(2500ms)
+    expect Updates.latest().snapshot.find_order("O3")?.status != :on_track
+  })
+}
+
 test "a new cautious rate recharges just the estimated time, and doesn't hide a broken file" {
   append(:scans, "2027-01-01 06:00,T1,Truck")
   while_following(at("12:00"), () => {
