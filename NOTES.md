@@ -16,8 +16,6 @@ SPEC.md leaves these open. Each says what the program does until the owner decid
 6. **Which of an item's two scans in one second counts?** The later line, so there the order of
    arrival matters (rule 2). If scanners only write minutes, that's any two in one minute. Charging
    for the warmer place would avoid it.
-8. **Should the list of orders show one that's overdue?** If its boxes still have their days, it's
-   "on track", and only its own page says that it's overdue.
 9. **Should a packing time that's far ahead be a problem?** A box whose year is mistyped is just
    "not packed", and isn't charged, even if it has been scanned into a warm room.
 11. **May a file be a link to another folder?** No, it's refused as "access is denied". The folder
@@ -68,9 +66,13 @@ SPEC.md leaves these open. Each says what the program does until the owner decid
   and totals come from the exact losses, so a total may differ from the sum of its lines.
 - An overdue order is judged by what its boxes have now. A box that isn't packed yet is taken to
   have all of its days.
+- An order is OVERDUE from the second after it's due. That starts an update, without waiting for
+  the minute.
+- The top of the screen counts the MISSED, AT RISK, OVERDUE and CLOSE orders, on two rows if it has
+  to. OVERDUE has CLOSE's color.
 - An order's figures have a `~` if any of its boxes' do.
-- A box's page shows its order's status, and then the box's own if that's different. In a list, a
-  box has the color of its own.
+- A box's page shows its order's status, and then the box's own if that's different. That's what
+  the order's would be with this box alone. In a list, a box has the color of its own.
 - A scan stars the boxes that it moves as it starts to count, whether it's late or on time. Stars
   stay until other scans move some box.
 - If a list is too wide, its longest names lose their middles, so that figures and stars stay whole.

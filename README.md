@@ -41,6 +41,7 @@ keeps aging at its present rate. Until it's delivered, it has the first status t
 |-|-|
 | MISSED | A box is already below the promise |
 | AT RISK | A box will be below it when the order is due |
+| OVERDUE | Its due time has passed, even if it has no boxes |
 | CLOSE | A box will have less than the margin to spare |
 | not packed | The order has no boxes, or has one whose packing time hasn't come |
 | on track | None of those |
@@ -107,6 +108,8 @@ that cross several modules are in src/rules.stet.
   and no others. Each status means what the table above says.
 - If an order is "on track" or "delivered", it has boxes, and every one is packed and has the
   promised days. If it's "on track", every one is also forecast to have them when it's due.
+- An order that's past its due time and isn't delivered is never "on track", as of the time at the
+  top of the screen.
 - An order's figures are the lowest of its boxes', and are marked if any of theirs is. Orders are
   ranked by status and then by due time, and an order's boxes by forecast.
 
@@ -116,7 +119,8 @@ that cross several modules are in src/rules.stet.
   readings in one second. The path from the files' text to the figures, statuses and stars is
   compared with a minute-by-minute model, which has two orders and two flowers.
 - **The options,** from the command line to the screen.
-- **Following changes,** also while the disk fails, and how long stars stay.
+- **Following changes,** also while the disk fails, updating as soon as an order is overdue, and how
+  long stars stay.
 - **All that's drawn,** including the colors and each `~` and `*`, and the searches. So are the
   ranking of the list of all boxes, a box's own status, the temperatures that are shown, naming the
   outermost place, the chart and the bars, and fitting long names on the screen.

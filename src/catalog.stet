@@ -55,3 +55,5 @@ pub fn Catalog.add_box(edit self, take box: FlowerBox) {
 }
 
 pub fn Order.is_delivered(self, now: Instant) -> Bool { @delivered is some(time) and time <= now }
+
+pub fn Order.is_overdue(self, now: Instant) -> Bool { @due < now and not @is_delivered(now) }

@@ -69,6 +69,7 @@ pub fn account(journey: Journey, box: FlowerBox, order: Order?, now: Instant) ->
 pub table Status  | is_safe: Bool {
   missed          | false
   at_risk         | false
+  overdue         | false
   close           | false
   not_packed      | false
   on_track        | true
@@ -80,14 +81,18 @@ pub table Status  | is_safe: Bool {
 pub fn status(order: Order, boxes: [Account], margin: Days, now: Instant) -> Status {
   spec promise = order.promised.units * 864_000
   spec is_open = (order.delivered else now + 1) > now
+  spec is_late = is_open and order.due < now
   spec is_below = any box in boxes { box.left < promise }
   spec is_heading_below = any box in boxes { box.forecast < promise }
   spec is_near = any box in boxes { box.forecast < promise + margin.units * 864_000 }
   spec is_packed = boxes.size > 0 and every box in boxes { box.stage != :not_packed }
   claim (result == :missed) == (is_open and is_below)
   claim (result == :at_risk) == (is_open and not is_below and is_heading_below)
-  claim (result == :close) == (is_open and not is_below and not is_heading_below and is_near)
-  claim (result == :on_track) == (is_open and is_packed and not is_below and not is_near)
+  claim (result == :overdue) == (is_late and not is_below and not is_heading_below)
+  claim (result == :close)
+    == (is_open and not is_late and not is_below and not is_heading_below and is_near)
+  claim (result == :on_track)
+    == (is_open and not is_late and is_packed and not is_below and not is_near)
   claim (result == :delivered_short) == (not is_open and is_below)
   claim (result == :delivered) == (not is_open and is_packed and not is_below)
 
@@ -97,7 +102,7 @@ pub fn status(order: Order, boxes: [Account], margin: Days, now: Instant) -> Sta
   }
 
   // Nor does one that should have arrived by now.
-  claim if is_open and order.due < now { not result.is_safe }
+  claim if is_late { not result.is_safe }
 
   promised = life_of(order.promised)
   is_delivered = order.is_delivered(now)
@@ -107,6 +112,7 @@ pub fn status(order: Order, boxes: [Account], margin: Days, now: Instant) -> Sta
 
   if not is_delivered {
     if boxes.any(box => box.forecast < promised) { return :at_risk }
+    if order.is_overdue(now) { return :overdue }
     if boxes.any(box => box.forecast < promised + life_of(margin)) { return :close }
   }
 

@@ -60,6 +60,15 @@ test "each status begins where the one before it ends" {
   expect status_at(3 * day, promise(9.01, delivered: 2 * day)) == :delivered_short
 }
 
+test "being overdue overrides close and not packed, but not missed or delivered" {
+  late = 6 * day + 1
+  expect status_at(late - 1, promise(1)) == :on_track and status_at(late, promise(1)) == :overdue
+  expect status_at(late - 1, promise(3.9)) == :close and status_at(late, promise(3.9)) == :overdue
+  expect status_at(late, promise(4)) == :missed
+  expect status_at(late, promise(1, delivered: late)) == :delivered
+  expect status(promise(1), [account_at(late, promise(1), packed: 7 * day)], 0.5, late) == :overdue
+}
+
 test "an order isn't safe with no boxes, or with one that's packed in the far future" {
   expect status(promise(1), [], 0.5, day) == :not_packed
   future = account_at(day, promise(1), packed: 253_402_300_799)

@@ -83,7 +83,7 @@ fn timing(app: App, order: Order) -> Text {
     return "delivered {app.when(time)}"
   }
 
-  if order.due < app.snapshot.now {
+  if order.is_overdue(app.snapshot.now) {
     "overdue since {app.when(order.due)}"
   } else {
     "due {app.when(order.due)}"

@@ -242,6 +242,10 @@ pub fn Snapshot.find_box(self, name: Str) -> read BoxLine? {
   @boxes.first_where(line => line.box.name == name)
 }
 
+pub fn Snapshot.has_newly_overdue_order(self, later: Instant) -> Bool {
+  @orders.any(line => line.order.is_overdue(later) and not line.order.is_overdue(@now))
+}
+
 // Returns the names of the boxes that have been somewhere, or are somewhere now, that isn't where
 // the scans that counted in `earlier` put them.
 pub fn Snapshot.rerouted_since(self, earlier: Snapshot) -> Set<Text> {

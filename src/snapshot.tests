@@ -242,6 +242,7 @@ fn World.verdict(self, buyer: Buyer, boxes: [ModelBox], end: Int) -> Status {
     (true, true) => :delivered_short
     (false, true) => :missed
     (false, _) if boxes.any(box => box.forecast.life < promise) => :at_risk
+    (false, _) if buyer.due < end => :overdue
     (false, _) if boxes.any(box => box.forecast.life < promise + 864_000) => :close
     _ if boxes.is_empty() or boxes.any(box => box.stage is :not_packed) => :not_packed
     (true, _) => :delivered

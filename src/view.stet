@@ -1,6 +1,6 @@
 // The frame around every page, and the keys that work everywhere.
 import extra/term_ui as ui
-import extra/tui { Style }
+import extra/tui { Run, Style }
 import ./app { App, Page }
 import ./box_page
 import ./freshness { Status }
@@ -10,7 +10,7 @@ import ./words { muted, plain, status_style, status_title }
 
 const rate_step: Thousandths = 0.25
 const alarm = Style { color: :red, bold: true }
-const urgent: List<Status> = [:missed, :at_risk, :close]
+const urgent: List<Status> = [:missed, :at_risk, :overdue, :close]
 
 pub fn show(edit app: App) {
   ui.column(padding: (1, 0), () => {
@@ -106,12 +106,25 @@ fn heading(edit app: App) {
       tab(edit app, '3', "Problems ({problems})", :problems, style: alarm)
     }
 
-    ui.spacer()
-    for status in urgent {
-      count = app.snapshot.orders.count(line => line.status == status)
-      if count > 0 {
-        ui.label(" {count} {status_title(status)}", style: status_style(status))
-      }
+    urgent_counts(app)
+  })
+}
+
+// They take a second row if they don't fit on one.
+fn urgent_counts(app: App) {
+  counts = urgent.filter_map(status => {
+    count = app.snapshot.orders.count(line => line.status == status)
+    if count == 0 { return none }
+    Run { text: " {count} {status_title(status)}", style: status_style(status) }
+  })
+
+  ui.with_size(height: :fit, (width, _) => {
+    fits = counts.sum(count => count.text.size + 1) <= width
+    for group in counts.chunks(if fits { urgent.size } else { 2 }) {
+      ui.row(gap: 1, () => {
+        ui.spacer()
+        for count in group { ui.label(count.text, style: count.style) }
+      })
     }
   })
 }

@@ -68,6 +68,7 @@ const every_status: [(Sheet, Str); 3] = [
       O4,Di,2027-01-02 00:00,9.8,2027-01-01 12:00
       O5,Ed,2027-01-03 00:00,9,
       O6,Flo,2027-01-04 00:00,8.4,
+      O9,Ida,2027-01-01 11:00,9,
       O7,Gus,2027-01-05 00:00,9,
       O8,Hal,2027-01-06 00:00,9.8,
       """,
@@ -78,6 +79,7 @@ const every_status: [(Sheet, Str); 3] = [
       C3,Rose,2027-01-01 00:00,10,O3
       C4,Rose,2027-01-01 00:00,10,O4
       C6,Rose,2027-01-01 00:00,10,O6
+      C9,Rose,2027-01-01 00:00,10,O9
       C7,Rose,2027-01-01 00:00,10,O7
       C8,Rose,2027-01-01 00:00,10,O8
       """,
@@ -88,6 +90,7 @@ const every_status: [(Sheet, Str); 3] = [
       2027-01-01 00:00,C3,Store
       2027-01-01 00:00,C4,Store
       2027-01-01 00:00,C6,Store
+      2027-01-01 00:00,C9,Store
       2027-01-01 00:00,C7,Store
       2027-01-01 00:00,C8,Store
       """,
@@ -97,10 +100,11 @@ const every_status: [(Sheet, Str); 3] = [
 test "every status has its word and its place in the list" {
   var screen = Screen.new(every_status)
   lines = screen.after("")
-  expect lines[1].ends_with("Problems 1 MISSED 1 AT RISK 1 CLOSE")
-  expect lines[4..12] == [
+  expect lines[1].ends_with("Problems 1 MISSED 1 AT RISK 1 OVERDUE 1 CLOSE")
+  expect lines[4..13] == [
     "MISSED O8 Hal 06 Jan 00:00 1 9.75 7.50 9.80",
     "AT RISK O7 Gus 05 Jan 00:00 1 9.75 8.00 9.00",
+    "OVERDUE O9 Ida 01 Jan 11:00 1 9.75 9.75 9.00",
     "CLOSE O6 Flo 04 Jan 00:00 1 9.75 8.50 8.40",
     "not packed O5 Ed 03 Jan 00:00 0 - - 9.00",
     "on track O2 Bo 02 Jan 12:00 1 8.75 8.25 7.00",
@@ -108,6 +112,32 @@ test "every status has its word and its place in the list" {
     "went short O4 Di 02 Jan 00:00 1 9.75 9.75 9.80",
     "delivered O3 Cy 02 Jan 00:00 1 9.75 9.75 9.00",
   ]
+}
+
+test "the top of the screen has every count whole, however large they are" {
+  (count, problems) = (each(1, 10, 1000), each(0, 1, 10_000))
+  var orders = List<Text>(), boxes = List<Text>()
+  for number in 0..count {
+    // An unpacked box keeps its days, and one with no location loses 6 a day.
+    for (name, due, packed, days) in [
+      ("M", 13, 12, "7"),
+      ("A", 20, 12, "9"),
+      ("L", 11, 12, "9"),
+      ("C", 14, 13, "8"),
+    ] {
+      orders.push("O{name}{number},Cy,2027-01-01 {due}:00,8,")
+      boxes.push("B{name}{number},Rose,2027-01-01 {packed}:00,{days},O{name}{number}")
+    }
+  }
+
+  var screen = Screen.new([
+    (:orders, orders.join("\n")),
+    (:boxes, boxes.join("\n")),
+    (:scans, "x\n".repeat(problems)),
+  ])
+  tab = if problems == 0 { "Problems" } else { "Problems ({problems})" }
+  counts = "{count} MISSED {count} AT RISK {count} OVERDUE {count} CLOSE"
+  expect screen.after("")[1..3].join(" ").starts_with("1 Orders 2 Boxes 3 {tab} {counts}")
 }
 
 const bold = Style { bold: true }
@@ -120,6 +150,7 @@ test "an order that needs attention is in bold and color right across its row, a
   frame = screen.press(each("1", "2"))
   expect styles_of_rows(frame, "O8") == [bold_magenta]
   expect styles_of_rows(frame, "O7") == [bold_red]
+  expect styles_of_rows(frame, "O9") == [bold_yellow]
   expect styles_of_rows(frame, "O6") == [bold_yellow]
   expect styles_of_rows(frame, "O4") == [Style { color: :magenta, dim: true }]
   expect styles_of_rows(frame, "O3") == [Style { dim: true }]

@@ -74,7 +74,10 @@ pub fn follow(setup: Setup, first: Mark, changed: Notify) {
     has_new_rate = changed.wait_until(poll_interval, () => is_rate_pending())
     if tasks.is_canceled() { return }
     mark = setup.mark()
-    if mark == seen and not has_new_rate { continue }
+
+    // A late order mustn't stay "on track" for the rest of the minute.
+    has_late_order = Updates.latest().snapshot.has_newly_overdue_order(setup.now())
+    if mark == seen and not has_new_rate and not has_late_order { continue }
     Updates.post(next_update(setup, Updates.latest(), rereads: mark != seen) else return)
     seen = mark
   }

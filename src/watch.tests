@@ -145,7 +145,7 @@ test "on a running clock, an order stops being on track as soon as it's late" (s
     wait(due - start)
     expect Updates.latest().snapshot.find_order("O3")?.status == :on_track
     wait(2500ms)
-    expect Updates.latest().snapshot.find_order("O3")?.status != :on_track
+    expect Updates.latest().snapshot.find_order("O3")?.status == :overdue
   })
 }
 

@@ -13,6 +13,7 @@ pub const muted = Style { dim: true }
 pub table status_title(status: Status) -> Str {
   :missed          => "MISSED"
   :at_risk         => "AT RISK"
+  :overdue         => "OVERDUE"
   :close           => "CLOSE"
   :not_packed      => "not packed"
   :on_track        => "on track"
@@ -23,6 +24,7 @@ pub table status_title(status: Status) -> Str {
 pub table status_style(status: Status) -> Style {
   :missed          => Style { color: :magenta, bold: true }
   :at_risk         => Style { color: :red, bold: true }
+  :overdue         => Style { color: :yellow, bold: true }
   :close           => Style { color: :yellow, bold: true }
   :not_packed      => Style {}
   :on_track        => Style { color: :green }
