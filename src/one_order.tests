@@ -138,3 +138,24 @@ test "an order that arrives late is overdue until it does" with scenarios {
     expect shows(Folder { orders }.start(at: "2027-01-08T{at}"), expected)
   })
 }
+
+test "a scanned box that's packed more than a day from now is listed" with scenarios {
+  listed = "boxes.csv: B1 has been scanned, but isn't packed until"
+  (packed, is_scanned, problem) = each(
+    ("2028-01-06 00:00", true, "{listed} 2028-01-06 00:00:00"),
+    ("2028-01-06 00:00", false, "No problems."),
+    ("2027-01-08 00:00:00", true, "No problems."),
+    ("2027-01-08 00:00:01", true, "{listed} 2027-01-08 00:00:01"),
+  )
+  usual = Folder {}
+  boxes = usual.boxes.replace("2027-01-06 00:00", packed)
+  scans = if is_scanned { usual.scans } else { "time,item,into\n2027-01-06 00:00,T1,Cold\n" }
+  scenarios.run(main.main, autostart: false, () => {
+    program = Folder { boxes, scans }.start()
+    expect shows(program, "not packed O1 Ann 08 Jan 00:00 1 10.00 10.00 8.00")
+    count = if problem == "No problems." { "" } else { " (1)" }
+    expect shows(program, "1 Orders 2 Boxes 3 Problems{count}")
+    program.type_text("3")
+    expect shows(program, problem)
+  })
+}
