@@ -83,6 +83,52 @@ test "a line from the future doesn't count, and is a problem unless a clock is j
   ]
 }
 
+type Nudge = Int where -2 <= it <= 2
+
+table Lead | seconds: Int {
+  just_now | 0
+  a_day    | 86_400
+  a_year   | 31_536_000
+  ages     | 250_000_000_000
+}
+
+table Target | name_in_scan: Str {
+  trolley    | "T1"
+  room       | "Hall"
+  mistyped   | "Hal"
+  nowhere    | ""
+}
+
+// Each scan is within a few seconds of now.
+data Planned { lead: Lead, nudge: Nudge, scans: List<(Nudge, Target)>, has_order: Bool }
+
+fn after_noon(seconds: Int) -> Text {
+  utc.format("%F %T", Moment.from_seconds(at("12:00") + seconds))
+}
+
+test "a box is listed once if its scans count over a day before it's packed, and else never" (
+  boxes: [Planned; 3],
+) {
+  var lines = List<(Sheet, Text)>(), expected = List<Text>()
+  for number, box in boxes {
+    (name, ahead) = ("C{number}", box.lead.seconds + box.nudge)
+    lines.push(
+      (:boxes, "{name},Rose,{after_noon(ahead)},9,{if box.has_order { "O1" } else { "" }}")
+    )
+    for (nudge, target) in box.scans {
+      lines.push((:scans, "{after_noon(nudge)},{name},{target.name_in_scan}"))
+    }
+
+    if ahead > 24 * 3600 and box.scans.any(((nudge, _)) => nudge <= 0) {
+      expected.push("{name} has been scanned, but isn't packed until {after_noon(ahead)}")
+    }
+  }
+
+  problems = at_noon(lines.map(line => (line.0, line.1[..]))).problems
+  expect problems.filter(problem => problem.sheet is :boxes).map(problem => copy problem.message)
+    == expected
+}
+
 // The rest compares the program with a model that acts out a small world minute by minute.
 
 type Minute = Int where 0 <= it <= 59
