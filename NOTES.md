@@ -16,8 +16,6 @@ SPEC.md leaves these open. Each says what the program does until the owner decid
 6. **Which of an item's two scans in one second counts?** The later line, so there the order of
    arrival matters (rule 2). If scanners only write minutes, that's any two in one minute. Charging
    for the warmer place would avoid it.
-9. **Should a packing time that's far ahead be a problem?** A box whose year is mistyped is just
-   "not packed", and isn't charged, even if it has been scanned into a warm room.
 11. **May a file be a link to another folder?** No, it's refused as "access is denied". The folder
     itself may be a link.
 12. **Who clears out old lines?** Nobody here, and every update reads them all. After three months

@@ -63,6 +63,10 @@ and reading with a line break, or it's listed as half written.
 A scan with no offset, in the hour that the clocks repeat, could mean either of two moments. It
 counts at the earlier one, and is listed under Problems. That may be wrong, and an offset avoids it.
 
+A box is listed under Problems while its packing time is more than 24 hours ahead and it has a scan
+of its own that already counts, since its year may be mistyped. It's still "not packed", and isn't
+charged.
+
 No cell may hold a line break, even in a header or a column that's ignored. So a quote has to close
 on its own line, and a lone `"` as a ditto mark is a mistake. Quoted commas and doubled quotes work,
 as in `"tall, ""red"""`.

@@ -11,7 +11,14 @@ import ./units { Celsius, Instant }
 // The contents of every file.
 pub type Files = Map<Sheet, List<u8>>
 
-pub data Records { catalog: Catalog, scans: Scans, readings: Readings, problems: List<Problem> }
+// `local` is the zone that the files' times were read in.
+pub data Records {
+  catalog: Catalog,
+  scans: Scans,
+  readings: Readings,
+  problems: List<Problem>,
+  local: Zone,
+}
 
 // A bad line in a log is only listed, since the next one may be good. Anywhere else it's a failure,
 // because a box that's left out could make its order look safe.
@@ -19,7 +26,7 @@ pub fn Records.read(files: Files, local: Zone) -> Records {
   catalog = read_catalog(files, local)
   (scans, scan_problems) = read_scans(files, catalog, local)
   (readings, reading_problems) = read_readings(files, catalog, local)
-  Records { catalog, scans, readings, problems: scan_problems + reading_problems }
+  Records { catalog, scans, readings, problems: scan_problems + reading_problems, local }
 }
 
 // A box goes by its own scans, and ages by its own flower's table.

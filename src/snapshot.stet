@@ -11,6 +11,9 @@ import ./units { Days, Instant, Life }
 // A line may be this far ahead of our clock without being a problem. It counts once its time comes.
 const clock_drift_seconds = 300
 
+// A box may be scanned this long before its packing time without being a problem.
+const early_scan_seconds = 24 * 3600
+
 // `status` is what its order's would be with this box alone. It's none for a box with no order.
 pub data BoxLine { box: FlowerBox, account: Account, status: Status? }
 
@@ -106,10 +109,22 @@ pub fn Snapshot.new(
   boxes = box_lines(records.value, policy, margin, now)
   orders = order_lines(records.catalog, boxes, margin, now)
   problems = records.problems
+    + packed_ahead(records.value, now)
     + dated_ahead(:scans, records.scans.of_boxes, now)
     + dated_ahead(:scans, records.scans.of_trolleys, now)
     + dated_ahead(:temperatures, records.readings, now)
   Snapshot { records, policy, now, boxes, orders, problems }
+}
+
+// A box whose year is mistyped would otherwise just seem not to be packed, and keep all its days.
+fn packed_ahead(records: Records, now: Instant) -> List<Problem> {
+  records.catalog.boxes.filter_map((name, box) => {
+    if box.packed <= now + early_scan_seconds { return none }
+    own_scans = try records.scans.of_boxes.get(name)
+    if (try own_scans.events.first()).time > now { return none }
+    when = records.local.format("%F %T", Moment.from_seconds(box.packed))
+    Problem { sheet: :boxes, message: "{name} has been scanned, but isn't packed until {when}" }
+  })
 }
 
 // A scanner with the wrong year or time zone would otherwise just seem to be silent.

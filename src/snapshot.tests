@@ -1,3 +1,4 @@
+import zone
 import ./samples { at, policy, records_with, utc }
 import ./sheet { Sheet }
 import ./units { days_of }
@@ -81,6 +82,19 @@ test "a line from the future doesn't count, and is a problem unless a clock is j
     "scans.csv: T1 has a line that's dated in the future, and doesn't count yet",
     "temperatures.csv: Store has a line that's dated in the future, and doesn't count yet",
   ]
+}
+
+test "a packing time that's far ahead is listed in local time, even in the last year there is" {
+  nairobi = zone.parse_posix("EAT-3") else panic("that's a zone")
+  (packed, shown) = each(
+    ("2028-01-01T00:00Z", "2028-01-01 03:00:00"),
+    ("9999-12-31 23:59:59", "9999-12-31 23:59:59"),
+    ("9999-12-31T23:59:59Z", "9999-12-31 23:59:59"),  // Local times end there.
+  )
+  files = samples.files_with([(:boxes, "B4,Rose,{packed},9,"), (:scans, "2027-01-01 00:00,B4,T1")])
+  snapshot = Snapshot.new(Frozen.of(Records.read(files, nairobi)), policy, 0.5, at("12:00"))
+  expect snapshot.problems.map(problem => problem.describe())
+    == ["boxes.csv: B4 has been scanned, but isn't packed until {shown}"]
 }
 
 type Nudge = Int where -2 <= it <= 2
