@@ -1,26 +1,5 @@
 # Notes
 
-## Open questions
-SPEC.md leaves these open. Each says what the program does until the owner decides.
-
-1. **When is an order "about to miss"?** Nothing says where a box will go next, so the forecast
-   supposes that it keeps aging at its present rate until the order is due. A box that's cold now
-   and has a warm journey ahead is only caught by the margin (half a day, unless it's set).
-2. **How long does a reading count?** Until the next one, but for an hour at most, unless that's set.
-3. **What if a temperature is outside the aging table?** It's charged at the cautious rate or the
-   nearest row's, whichever is higher, and marked as estimated. That includes one that's too cold.
-4. **How deep do locations nest?** A box goes on a trolley, and either goes in a room or a truck. A
-   scan can't put a trolley on a trolley, or a truck in a room.
-5. **Where does the data come from?** From CSV files that other systems write. The program only
-   reads them, so a forgotten scan is added to the file, and not typed on the screen.
-6. **Which of an item's two scans in one second counts?** The later line, so there the order of
-   arrival matters (rule 2). If scanners only write minutes, that's any two in one minute. Charging
-   for the warmer place would avoid it.
-11. **May a file be a link to another folder?** No, it's refused as "access is denied". The folder
-    itself may be a link.
-12. **Who clears out old lines?** Nobody here, and every update reads them all. After three months
-    of 10,000 boxes a week, a scan took about 12 seconds to show, with 430 MB in use.
-
 ## Rules that must always hold
 1. A box is in exactly one outermost location at any moment. On a trolley, it's wherever that
    trolley is.
@@ -38,6 +17,14 @@ SPEC.md leaves these open. Each says what the program does until the owner decid
 8. An order that's past its due time and isn't delivered never reads "on track".
 
 ## Other rules
+- The forecast supposes that a box keeps aging at its present rate until its order is due. One
+  that's cold now and has a warm journey ahead is only caught by the margin.
+- A reading counts until the next one, but for an hour at most, unless that's set.
+- A temperature outside the aging table, even one that's too cold, is charged at the cautious rate
+  or the nearest row's, whichever is higher, and marked as estimated.
+- A box goes on a trolley, and either goes in a room or a truck. A scan can't put a trolley on a
+  trolley, or a truck in a room.
+- Other systems write the files. A forgotten scan is added to its file, and not typed on the screen.
 - A bad line in scans.csv or temperatures.csv is skipped, and listed under Problems. It doesn't
   count against any order. A line of more than 1 MiB is a bad one.
 - But a scan into a place that's unknown, or can't hold the item, still shows that it left. Its
@@ -49,14 +36,15 @@ SPEC.md leaves these open. Each says what the program does until the owner decid
 - The four files that aren't logs are taken to be saved whole, so replace one by renaming.
 - A quote that isn't closed on its own line is a mistake in the line where it opens. A lone CR in a
   cell counts as a line break.
-- Of an item's scans in one second, the later line counts, and a disagreement is listed. Of a site's
-  readings in one second, the warmest counts.
+- Of an item's scans in one second, the later line counts, and a disagreement is listed. If
+  scanners only write minutes, that's any two in one minute. Of a site's readings in one second, the
+  warmest counts.
 - A scan or a reading that's dated in the future counts once its time comes. If it's more than five
   minutes ahead, it's listed.
 - Times are kept to the second. A date alone is refused, and so is a local time that the clocks skip
   or repeat, unless it has an offset. Only a scan may have a repeated one, as README.md says.
 - Names are matched exactly, apart from spaces around them. A box can't share its name with another
-  box or a place, or be packed after its order was delivered.
+  box or a place, or be packed after its order was delivered, even by a mistyped year.
 - Days and rates go from 0 to 1000, with at most 2 and 3 decimals. A temperature goes from -273.15
   to 1000, with at most 4 in aging.csv. A reading's range is checked after it's rounded.
 - Days left are rounded down on the screen, and can be negative. A rate between two rows is rounded
@@ -76,3 +64,9 @@ SPEC.md leaves these open. Each says what the program does until the owner decid
 - If a list is too wide, its longest names lose their middles, so that figures and stars stay whole.
   Elsewhere, a name of more than 60 columns does.
 - The selection follows its order or box when the ranking changes, unless it's on the first row.
+
+## Limits
+- A file that's a link to another folder is refused, as "access is denied". The folder itself may be
+  a link.
+- The program never clears out old lines, and reads them all each time. After three months of 10,000
+  boxes a week, a scan took about 12 seconds to show, with 430 MB in use.

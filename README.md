@@ -119,9 +119,11 @@ that cross several modules are in src/rules.stet.
 
 ## What's only tested
 - **Reading the files.** That includes reporting every bad or half-written line and every bad file,
+  that no row hides another, rounding a reading, placing a scan in the hour that the clocks repeat,
   giving each scan to the right item in the order of its lines, and keeping the warmest of a site's
   readings in one second. The path from the files' text to the figures, statuses and stars is
   compared with a minute-by-minute model, which has two orders and two flowers.
+- **Listing what's dated ahead,** whether it's a scan, a reading or a box's packing time.
 - **The options,** from the command line to the screen.
 - **Following changes,** also while the disk fails, updating as soon as an order is overdue, and how
   long stars stay.
