@@ -15,10 +15,24 @@
    from loading. No row can hide another, and a file that can't be read is never passed over.
 7. A reading with extra decimals gives the same answers as that reading rounded.
 8. An order that's past its due time and isn't delivered never reads "on track".
+9. Every second of a forecast is charged once, so its lines lead from "Left" to "At due".
+10. A route never changes a box's location, history or days left.
+11. No second is forecast to cost less than its leg's rate.
 
 ## Other rules
-- The forecast supposes that a box keeps aging at its present rate until its order is due. One
-  that's cold now and has a warm journey ahead is only caught by the margin.
+- The forecast follows the order's route, and charges a packed box its present rate where that's
+  higher: to the end of its leg, for one leeway if it's astray, or until it's due if it's off route.
+  A box that isn't packed yet is forecast from its packing time, by the legs alone.
+- Without a route, the forecast carries the present rate all the way, so a warm journey ahead is
+  only caught by the margin. A box that isn't packed yet then keeps all of its days, and its
+  forecast's one line says "not packed".
+- A box is astray while it isn't known to be in its leg's place, and off route once that has lasted
+  for the leeway. Time before it was packed doesn't count, and one second in the right place, or on
+  a leg that has no place, starts the leeway again. It shows at the next update, within a minute.
+- A box can still be astray after its order is due, and its page says so. The order is OVERDUE.
+- A forecast's line is "at the present rate" only if that's strictly higher than its leg's, or there
+  is no route. Its loss has a `~` if a rate that was compared in any of its seconds is an estimate.
+- `f` holds for the page that's open, through updates. A box's page always opens on its history.
 - A reading counts until the next one, but for an hour at most, unless that's set.
 - A temperature outside the aging table, even one that's too cold, is charged at the cautious rate
   or the nearest row's, whichever is higher, and marked as estimated.
@@ -32,8 +46,9 @@
 - In those two files, a last line with no line break may be half written, so it's listed. A reading
   doesn't count until its line ends. A scan does, since it shows that the item left.
 - A mistake in any other file, or a file that's missing or has no header, stops the program from
-  starting. If it's already running, it keeps the last good records and says "Not up to date".
-- The four files that aren't logs are taken to be saved whole, so replace one by renaming.
+  starting. If it's already running, it keeps the last good records and says "Not up to date". Only
+  routes.csv may be missing. A mistake in it counts even in a route that no order uses.
+- The five files that aren't logs are taken to be saved whole, so replace one by renaming.
 - A quote that isn't closed on its own line is a mistake in the line where it opens. A lone CR in a
   cell counts as a line break.
 - Of an item's scans in one second, the later line counts, and a disagreement is listed. If
@@ -46,16 +61,17 @@
 - Names are matched exactly, apart from spaces around them. A box can't share its name with another
   box or a place, or be packed after its order was delivered, even by a mistyped year.
 - Days and rates go from 0 to 1000, with at most 2 and 3 decimals. A temperature goes from -273.15
-  to 1000, with at most 4 in aging.csv. A reading's range is checked after it's rounded.
+  to 1000, with at most 4 in aging.csv and routes.csv. A reading's range is checked after it's
+  rounded. The leeway is at least a second.
 - Days left are rounded down on the screen, and can be negative. A rate between two rows is rounded
   up. A history's "Lost" is the fall in its rounded balance, so that the column adds up. Its bars
   and totals come from the exact losses, so a total may differ from the sum of its lines.
-- An overdue order is judged by what its boxes have now. A box that isn't packed yet is taken to
-  have all of its days.
+- An overdue order is judged by what its boxes have now. A box that isn't packed yet has all of
+  its days left.
 - An order is OVERDUE from the second after it's due. That starts an update, without waiting for
   the minute.
-- The top of the screen counts the MISSED, AT RISK, OVERDUE and CLOSE orders, on two rows if it has
-  to. OVERDUE has CLOSE's color.
+- The top of the screen counts the MISSED, AT RISK, OVERDUE, OFF ROUTE and CLOSE orders, on more
+  rows if it has to. OVERDUE and OFF ROUTE have CLOSE's color.
 - An order's figures have a `~` if any of its boxes' do.
 - A box's page shows its order's status, and then the box's own if that's different. That's what
   the order's would be with this box alone. In a list, a box has the color of its own.
