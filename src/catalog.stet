@@ -1,16 +1,19 @@
 // What the exporter has: its places, aging tables, orders and boxes.
 import ./aging { AgingTable }
+import ./route { Route }
 import ./units { Days, Instant }
 
 pub type PlaceKind = trolley | room | truck
 
-// `promised` is the vase days that each box should have left when it's delivered.
+// `promised` is the vase days that each box should have left when it's delivered. Orders can share
+// a route.
 pub data Order {
   name: Text,
   customer: Text,
   due: Instant,
   promised: Days,
   delivered: Instant? = none,
+  route: Frozen<Route>? = none,
 }
 
 // `vase_days` is what the box had when it was packed.

@@ -10,7 +10,10 @@ fn unreadable(sheet: Sheet, error: io.Error) -> Problem {
 pub fn read_files(folder: Path) -> Files {
   var files: Files = Map()
   for sheet in Sheet.all {
-    files[sheet] = io.read("{folder}/{sheet.file_name()}") catch e { fail unreadable(sheet, e) }
+    files[sheet] = io.read("{folder}/{sheet.file_name()}") catch e {
+      if sheet is :routes and e.reason is :missing { continue }
+      fail unreadable(sheet, e)
+    }
   }
 
   files

@@ -73,7 +73,8 @@ pub fn order(edit app: App, name: Str) {
     Run { text: status_title(line.status), style: status_style(line.status) },
     Run { text: "  {brief(name)}  {brief(line.order.customer)}", style: Style { bold: true } },
   ])
-  ui.label("Promised {line.order.promised} days, {timing(app, line.order)}.")
+  route = if line.order.route is some(known) { ", on the route {brief(known.name)}" } else { "" }
+  ui.text("Promised {line.order.promised} days, {timing(app, line.order)}{route}.")
   ui.separator()
   boxes(edit app)
 }

@@ -4,18 +4,20 @@ import ./main
 import ./options { shows }
 
 // Each field is a file. The box has spent a day on a trolley in the cold room.
-data Folder {
+pub data Folder {
   places: Str = "place,kind\nCold,room\nDock,room\nT1,trolley\n",
   aging: Str = "flower,celsius,rate\nRose,2,0.5\nRose,20,2\nRose,30,6\n",
+  routes: Str? = none,
   orders: Str = "order,customer,due,promised_days,delivered\nO1,Ann,2027-01-08 00:00,8,\n",
   boxes: Str = "box,flower,packed,vase_days,order\nB1,Rose,2027-01-06 00:00,10,O1\n",
   scans: Str = "time,item,into\n2027-01-06 00:00,B1,T1\n2027-01-06 00:00,T1,Cold\n",
   temperatures: Str = "time,place,celsius\n2027-01-06 00:00,Cold,2\n2027-01-06 00:00,Dock,20\n",
 }
 
-fn Folder.start(self, at: Str = "2027-01-07T00:00", options: Str = "") -> HostProcess {
+pub fn Folder.start(self, at: Str = "2027-01-07T00:00", options: Str = "") -> HostProcess {
   write_file("data/places.csv", @places)
   write_file("data/aging.csv", @aging)
+  if @routes is some(routes) { write_file("data/routes.csv", routes) }
   write_file("data/orders.csv", @orders)
   write_file("data/boxes.csv", @boxes)
   write_file("data/scans.csv", @scans)

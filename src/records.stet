@@ -1,14 +1,15 @@
-// Turns the six files into the catalog, the scans and the readings.
+// Turns the files into the catalog, the scans and the readings.
 import zone { Zone }
 import ./aging { AgingTable }
 import ./catalog { Catalog, FlowerBox, Order, PlaceKind }
 import ./ledger { Journey, Policy, Readings }
+import ./route { Leg, Route }
 import ./scans { Holder, Scans }
 import ./sheet { BadRow, Problem, Row, Sheet, each_row }
 import ./timeline { Event, Timeline }
-import ./units { Celsius, Instant }
+import ./units { Celsius, Hours, Instant }
 
-// The contents of every file.
+// The contents of every file. Only routes.csv may be absent.
 pub type Files = Map<Sheet, List<u8>>
 
 // `local` is the zone that the files' times were read in.
@@ -66,7 +67,8 @@ fn read_catalog(files: Files, local: Zone) -> Catalog {
   var catalog = Catalog.new()
   every_row(files, :places, row => add_place(edit catalog, row))
   every_row(files, :aging, row => add_rate(edit catalog, row))
-  every_row(files, :orders, row => add_order(edit catalog, row, local))
+  routes = read_routes(files, catalog)
+  every_row(files, :orders, row => add_order(edit catalog, row, routes, local))
   every_row(files, :boxes, row => add_box(edit catalog, row, local))
   catalog
 }
@@ -88,15 +90,62 @@ fn add_rate(edit catalog: Catalog, row: Row) {
   }
 }
 
-fn add_order(edit catalog: Catalog, row: Row, local: Zone) {
+type Routes = Map<Text, Frozen<Route>>
+
+fn read_routes(files: Files, catalog: Catalog) -> Routes {
+  var legs = Map<Text, Map<Hours, Leg>>(), routes: Routes = Map()
+  if not files.has(:routes) { return routes }
+  every_row(files, :routes, row => {
+    (name, leg) = (row.name("route"), read_leg(catalog, row))
+    edit by_end = legs.get_or_insert(name, Map())
+    if by_end.has(leg.hours_before_due) {
+      fail BadRow { message: "{name} has two legs that end at {row.text("hours_before_due")}" }
+    }
+
+    by_end[leg.hours_before_due] = leg
+  })
+
+  for name, by_end in legs {
+    route = Route.of(name, by_end.values())
+      else fail Problem { sheet: :routes, message: "{name} has no leg that ends at 0" }
+    routes[name] = Frozen.of(route)
+  }
+
+  routes
+}
+
+fn read_leg(catalog: Catalog, row: Row) -> Leg {
+  var leg = Leg { hours_before_due: row.hours("hours_before_due") }
+  if row.optional_name("place") is some(place) {
+    check_site(catalog, place)
+    leg.place = place
+  }
+
+  if not row.text("celsius").is_empty() { leg.celsius = row.celsius("celsius") }
+  leg
+}
+
+fn check_site(catalog: Catalog, name: Str) {
+  if catalog.places.get(name) is not some(:room | :truck) {
+    fail BadRow { message: "{name} isn't a known room or truck" }
+  }
+}
+
+fn add_order(edit catalog: Catalog, row: Row, routes: Routes, local: Zone) {
   name = row.name("order")
   if catalog.orders.has(name) { fail repeated(name) }
+  var route: Frozen<Route>? = none
+  if row.optional_name("route") is some(wanted) {
+    route = routes.get(wanted) else fail unlisted(wanted, :routes)
+  }
+
   catalog.add_order(Order {
     name,
     customer: row.text("customer"),
     due: row.time("due", local),
     promised: row.days("promised_days"),
     delivered: if row.text("delivered").is_empty() { none } else { row.time("delivered", local) },
+    route,
   })
 }
 
@@ -201,10 +250,7 @@ fn read_readings(files: Files, catalog: Catalog, local: Zone) -> (Readings, List
     // 25 °C would pass for 2.
     if not row.has_line_break { fail BadRow { message: unfinished("and doesn't count") } }
     site = row.name("place")
-    if catalog.places.get(site) is not some(:room | :truck) {
-      fail BadRow { message: "{site} isn't a known room or truck" }
-    }
-
+    check_site(catalog, site)
     reading = Event { time: row.time("time", local), value: row.rounded_celsius("celsius") }
     by_site.get_or_insert(site, []).push(reading)
   })

@@ -284,3 +284,48 @@ test "a time that the clocks skip is refused, and so is a repeated one that isn'
 
   expect refused.starts_with(sheet.file_name()) and refused.contains("isn't a single moment")
 }
+
+test "a mistake in a route is refused, though no order uses it" {
+  expect refusal(:routes, "R,1,Stor,2") == "routes.csv line 5: Stor isn't a known room or truck"
+  expect refusal(:routes, "R,1,T1,2") == "routes.csv line 5: T1 isn't a known room or truck"
+  expect refusal(:routes, "R,18.00,,") == "routes.csv line 5: R has two legs that end at 18.00"
+  expect refusal(:routes, "Q,0.01,,") == "routes.csv: Q has no leg that ends at 0"
+  expect refusal(:routes, ",0,,") == "routes.csv line 5: route is empty"
+  expect refusal(:routes, "R,{each("", "x", "-0.01", "1000.01", "1.001")},,")
+    .starts_with("routes.csv line 5: hours_before_due is")
+  expect refusal(:routes, "R,1,,{each("warm", "2.00001", "-273.1501", "1000.0001")}")
+    .starts_with("routes.csv line 5: celsius is")
+  expect refusal(:routes, "Q,0,,\nQ,18,Hall,-273.15\nQ,1000,Truck,1000") == "accepted"
+}
+
+fn with_orders(orders: Str) -> Records {
+  var files = files_with([(:routes, "Q,0,,\nR,0.25,,-1.5")])
+  files[:orders] = concat([orders])
+  Records.read(files, utc)
+}
+
+test "each order has the route that it names, with the legs in the order that they're traveled" {
+  orders = with_orders("""
+     Route ,order,customer,due,promised_days,delivered
+    R,O1,,2027-01-03 00:00,8,
+    ,O2,,2027-01-03 00:00,8,
+     Q ,O3,,2027-01-03 00:00,8,
+    R,O4,,2027-01-04 00:00,8,
+    """).catalog.orders
+  expect orders.map((_, order) => copy (order.route?.name else "-")) == ["R", "-", "Q", "R"]
+  expect orders["O3"].route?.legs == [Leg { hours_before_due: 0 }]
+  expect orders["O4"].route?.legs == [
+    Leg { hours_before_due: 24, place: "Store", celsius: 2 },
+    Leg { hours_before_due: 18, place: "Hall", celsius: 20 },
+    Leg { hours_before_due: 0.25, celsius: -1.5 },
+    Leg { hours_before_due: 0, place: "Truck", celsius: 2 },
+  ]
+}
+
+test "the column of routes may be left out, but not repeated" {
+  expect records_with([]).catalog.orders.all((_, order) => order.route is none)
+  expect with_orders("{Sheet.orders.columns},route,route") fails Problem {
+    message: "its header has two columns called route",
+    ..,
+  }
+}

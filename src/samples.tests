@@ -9,7 +9,7 @@ pub const utc = Zone.new_utc()
 pub const policy = Policy { cautious_rate: 6, reading_lasts_seconds: 24 * 3600 }
 
 // A rose loses half a day each day in the store, and 4 in the hall. B1 and B2 ride on T1, and B3 on
-// T2. Both trolleys are in the store.
+// T2. Both trolleys are in the store. No order is on the route R.
 pub table sample(sheet: Sheet) -> Str {
   :places       => """
     place,kind
@@ -23,6 +23,12 @@ pub table sample(sheet: Sheet) -> Str {
     flower,celsius,rate
     Rose,20,4
     Rose,2,0.5
+    """
+  :routes       => """
+    route,hours_before_due,place,celsius
+    R,0,Truck,2
+    R,24,Store,2
+    R,18,Hall,20
     """
   :orders       => """
     order,customer,due,promised_days,delivered

@@ -2,16 +2,24 @@
 import csv
 import zone { Zone }
 import ./units {
-  Celsius, Days, Hundredths, Instant, Rate, TenThousandths, Thousandths, instant_of, read_rounded,
+  Celsius, Days, Hours, Hundredths, Instant, Rate, TenThousandths, Thousandths, instant_of,
+  read_rounded,
 }
 
 pub table Sheet | columns: Str {
   places        | "place,kind"
   aging         | "flower,celsius,rate"
+  routes        | "route,hours_before_due,place,celsius"
   orders        | "order,customer,due,promised_days,delivered"
   boxes         | "box,flower,packed,vase_days,order"
   scans         | "time,item,into"
   temperatures  | "time,place,celsius"
+}
+
+// The columns that a header may have, beyond those that it must.
+table optional_columns(sheet: Sheet) -> List<Str> {
+  :orders => ["route"]
+  else    => []
 }
 
 pub fn Sheet.file_name(self) -> Text { "{@name}.csv" }
@@ -79,9 +87,12 @@ pub fn each_row(sheet: Sheet, contents: [u8], handle: fn(Row) fails BadRow) -> L
 fn find_columns(sheet: Sheet, header: [Text]) -> List<(Text, Size)> {
   names = header.map(cell => cell.trim().lower_ascii())
   var positions = List<(Text, Size)>()
-  for column in sheet.columns.split(',') {
-    at = names.find_where(name => name == column)
-      else fail Problem { sheet, message: "its header has no column called {column}" }
+  optional = optional_columns(sheet)
+  for column in sheet.columns.split(',').list() + optional {
+    at = names.find_where(name => name == column) else {
+      if optional.has(column) { continue }
+      fail Problem { sheet, message: "its header has no column called {column}" }
+    }
 
     if names.count(name => name == column) > 1 {
       fail Problem { sheet, message: "its header has two columns called {column}" }
@@ -97,6 +108,12 @@ pub fn Row.text(self, column: Str) -> Str {
   (_, at) =
     @positions.first_where(((name, _)) => name == column) else panic("the sheet has that column")
   @cells[at].trim()
+}
+
+// Returns none if the cell is empty, or its column is an optional one that the file doesn't have.
+pub fn Row.optional_name(self, column: Str) -> Str? {
+  if not @positions.any(((name, _)) => name == column) or @text(column).is_empty() { return none }
+  @text(column)
 }
 
 fn Row.refusal(self, column: Str, expected: Str) -> BadRow {
@@ -116,6 +133,9 @@ pub fn Row.days(self, column: Str) -> Days {
 
   fail @refusal(column, "a number from 0 to 1000 with at most 2 decimals")
 }
+
+// Hours have the same range and decimals as days.
+pub fn Row.hours(self, column: Str) -> Hours { @days(column) }
 
 pub fn Row.rate(self, column: Str) -> Rate {
   if Thousandths.read(@text(column)) is some(number) and Rate.of(number) is some(rate) {

@@ -13,6 +13,7 @@ pub type TenThousandths = Decimal(4)
 // The upper limits are far beyond any flower's, and let the longest time be charged without
 // overflow.
 pub type Days = Hundredths where 0 <= it <= 1000
+pub type Hours = Hundredths where 0 <= it <= 1000
 pub type Rate = Thousandths where 0 <= it <= 1000  // vase days lost for each day that passes
 pub type Celsius = TenThousandths where -273.15 <= it <= 1000
 
