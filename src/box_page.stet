@@ -81,6 +81,13 @@ fn summary(app: App, line: BoxLine) {
   ui.styled_text(title)
   ui.label("{balance}.")
   ui.text(present(app, line))
+  match line.account.course {
+    :as_planned => {}
+    :astray(place) =>
+      ui.text("Astray: it should be in {brief(place)}.", style: Style { color: :yellow })
+    :off_route(place) =>
+      ui.text("Off route: it should be in {brief(place)}.", style: status_style(:off_route))
+  }
 }
 
 fn present(app: App, line: BoxLine) -> Text {

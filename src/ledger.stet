@@ -4,8 +4,8 @@ import ./scans { Location, Scans }
 import ./timeline { Timeline }
 import ./units { Celsius, Instant, Life, Rate }
 
-// What the user decides about time without a temperature.
-pub data Policy { cautious_rate: Rate, reading_lasts_seconds: Size }
+// What the user decides about time without a temperature, and how long a box may be astray.
+pub data Policy { cautious_rate: Rate, reading_lasts_seconds: Size, leeway_seconds: Size }
 
 // The readings of each room and truck, by its name.
 pub type Readings = Map<Text, Timeline<Celsius>>

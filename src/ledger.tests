@@ -17,7 +17,7 @@ fn history_with(store: [(Instant, Celsius)], from: Instant, to: Instant) -> List
   }
 
   readings: Readings = Map.of_pairs([("Store", events(store))])
-  policy = Policy { cautious_rate: 5, reading_lasts_seconds: 30 }
+  policy = Policy { cautious_rate: 5, reading_lasts_seconds: 30, leeway_seconds: 1 }
   Journey { box: "B1", aging, scans, readings, policy }.history(from, to)
 }
 

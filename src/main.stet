@@ -23,6 +23,7 @@ data Options {
   folder: cli.File,
   cautious_rate: Rate,           // the vase days that a day without a temperature costs
   reading_lasts: Lifetime = 1h,  // how long a reading counts if no other follows it
+  leeway: Lifetime = 2h,         // how long a box can be astray before it's off route
   margin: Days = 0.5,            // highlight an order that will have fewer days than this to spare
   at: Text?,                     // stop the clock at this time, such as "2027-01-07 12:00"
 }
@@ -66,6 +67,7 @@ fn main() -> u8 {
   policy = Policy {
     cautious_rate: options.cautious_rate,
     reading_lasts_seconds: options.reading_lasts.seconds(),
+    leeway_seconds: options.leeway.seconds(),
   }
 
   setup = Setup { folder: options.folder.path(), local, margin: options.margin, stopped_at }

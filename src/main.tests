@@ -58,6 +58,8 @@ test "a bad option is refused" {
     "--cautious-rate -1",
     "--cautious-rate 1 --at noon",
     "--cautious-rate 1 --reading-lasts 0s",
+    "--cautious-rate 1 --leeway 0s",
+    "--cautious-rate 1 --leeway 2",
   )
   Env.arguments = "data {options}".words().map(word => copy word)
   expect main() == 2

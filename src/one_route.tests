@@ -59,3 +59,25 @@ test "a mistake in the plan stops it from starting" with scenarios {
     expect program.stderr() == "freshness: {message}\n"
   })
 }
+
+test "a trolley that's forgotten in the cold is off route once the leeway has passed"
+    with scenarios {
+  (at, options, dock, status, should_be) = each(
+    ("07T13:59:59", "", "Dock", "on track", "Astray: it should be in Dock."),
+    ("07T14:00:00", "", "Dock", "OFF ROUTE", "Off route: it should be in Dock."),
+    ("07T14:00:00", "--leeway 3h", "Dock", "on track", "Astray: it should be in Dock."),
+    ("07T14:00:00", "--leeway 1000000h", "Dock", "on track", "Astray: it should be in Dock."),
+    ("07T14:00:00", "", "", "on track", "Now: Cold › T1, 2 °C, losing 0.5 a day."),
+    ("07T16:00:00", "", "Dock", "OFF ROUTE", "Off route: it should be in Van."),
+    ("08T00:00:01", "", "Dock", "OVERDUE", "Off route: it should be in Van."),
+  )
+  folder = Folder { ..planned(), routes: legs.replace("Dock", dock) }
+  scenarios.run(main.main, autostart: false, () => {
+    program = folder.start(at: "2027-01-{at}", options: options)
+    count = if status == "on track" { "" } else { " 1 {status}" }
+    expect shows(program, "1 Orders 2 Boxes 3 Problems{count}")
+    program.type_text("\r\r")
+    expect shows(program, "B1 Rose for O1 Ann {status}")
+    expect shows(program, should_be)
+  })
+}

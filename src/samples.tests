@@ -6,7 +6,12 @@ import ./sheet { Sheet, parse_time }
 import ./units { Instant }
 
 pub const utc = Zone.new_utc()
-pub const policy = Policy { cautious_rate: 6, reading_lasts_seconds: 24 * 3600 }
+
+pub const policy = Policy {
+  cautious_rate: 6,
+  reading_lasts_seconds: 24 * 3600,
+  leeway_seconds: 2 * 3600,
+}
 
 // A rose loses half a day each day in the store, and 4 in the hall. B1 and B2 ride on T1, and B3 on
 // T2. Both trolleys are in the store. No order is on the route R.
@@ -60,6 +65,16 @@ pub table sample(sheet: Sheet) -> Str {
 pub fn files_with(lines: [(Sheet, Str)]) -> Files {
   var files: Files = Map.of(Sheet.all, sheet => (sheet, concat([sample(sheet), "\n"])))
   for (sheet, line) in lines { files.get_or_insert(sheet, []).extend("{line}\n") }
+  files
+}
+
+// The same, but O1 is on the route R, and an order that's added has a last cell for its route.
+pub fn routed_files_with(lines: [(Sheet, Str)]) -> Files {
+  var files = files_with(lines)
+  files[:orders] = concat([
+    "{Sheet.orders.columns},route\nO1,Ann,2027-01-03 00:00,8,,R\nO2,Bo,2027-01-02 12:00,7,,\n",
+    lines.filter(line => line.0 is :orders).map(line => "{line.1}\n").join(""),
+  ])
   files
 }
 

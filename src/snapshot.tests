@@ -1,4 +1,5 @@
 import zone
+import ./course { Course }
 import ./samples { at, policy, records_with, utc }
 import ./sheet { Sheet }
 import ./units { days_of }
@@ -172,16 +173,45 @@ type Happening =
 
 data Packing { flower: Flower, buyer: Buyer? }
 
-// The log is in the order of arrival. There's a delivery for each buyer.
-data World { log: List<(Minute, Happening)>, cartons: [Packing; 4], deliveries: [Minute?; 2] }
+data Step { place: Site?, degrees: Degrees? }
+
+// Each of the `earlier` legs ends a multiple of 3 minutes, or 0.05 hours, before the due time.
+type Lag = Int where 1 <= it <= 25
+data Plan { earlier: List<(Lag, Step)>, last: Step }
+
+// The log is in the order of arrival. There's a delivery for each buyer, who may be on the route.
+data World {
+  log: List<(Minute, Happening)>,
+  cartons: [Packing; 4],
+  deliveries: [Minute?; 2],
+  plan: Plan,
+  is_routed: [Bool; 2],
+}
 
 const packed_at = [0, 0, 10, 10]
 const cautious = 3000
 const reading_lasts = 15
+const leeway = 8
 
 fn clock(minute: Int) -> Text { "2027-01-01 0{minute / 60}:{(minute % 60).zero_pad(2)}" }
 
 fn World.delivery(self, buyer: Buyer) -> Int? { (try @deliveries[Int(buyer)]) + 10 }
+
+// Returns the legs, by how many minutes before the due time they end.
+fn Plan.legs(self) -> Map<Int, Step> {
+  var legs = Map.of(@earlier, ((lag, step)) => (lag * 3, step))
+  legs[0] = @last
+  legs
+}
+
+// Returns the minute at which the present leg ends, and the leg.
+fn World.leg(self, buyer: Buyer?, now: Int) -> (Int, Step)? {
+  known = try buyer
+  if not @is_routed[Int(known)] { return none }
+  legs = @plan.legs()
+  lag = legs.keys().filter(lag => known.due - lag > now).max() else 0
+  (known.due - lag, legs[lag])
+}
 
 fn World.files(self) -> records.Files {
   var scans = "time,item,into\n", readings = "time,place,celsius\n"
@@ -201,16 +231,24 @@ fn World.files(self) -> records.Files {
     )
   }
 
-  var orders = "order,customer,due,promised_days,delivered\n"
+  var orders = "order,customer,due,promised_days,delivered,route\n"
   for buyer in Buyer.all {
     delivery = if @delivery(buyer) is some(minute) { clock(minute) } else { "" }
-    orders.add("{buyer.name},,{clock(buyer.due)},0.{buyer.promise},{delivery}\n")
+    route = if @is_routed[Int(buyer)] { "R" } else { "" }
+    orders.add("{buyer.name},,{clock(buyer.due)},0.{buyer.promise},{delivery},{route}\n")
+  }
+
+  var routes = "route,hours_before_due,place,celsius\n"
+  for lag, step in @plan.legs() {
+    celsius = if step.degrees is some(degrees) { "{degrees}" } else { "" }
+    routes.add("R,{units.Hundredths.units(lag * 100 / 60)},{step.place?.name else ""},{celsius}\n")
   }
 
   var files = Map<Sheet, List<u8>>()
   files[:places] =
     concat(["place,kind\nstore,room\nhall,room\ntruck,truck\nT1,trolley\nT2,trolley"])
   files[:aging] = concat(["flower,celsius,rate\nrose,0,0\nrose,20,4\nlily,20,5\nlily,0,0\n"])
+  files[:routes] = routes.into_bytes()
   files[:orders] = orders.into_bytes()
   files[:boxes] = boxes.into_bytes()
   files[:scans] = scans.into_bytes()
@@ -219,7 +257,12 @@ fn World.files(self) -> records.Files {
 }
 
 fn World.snapshot(self, minute: Int) -> Snapshot {
-  rules = Policy { cautious_rate: 3, reading_lasts_seconds: reading_lasts * 60 }
+  rules = Policy {
+    cautious_rate: 3,
+    reading_lasts_seconds: reading_lasts * 60,
+    leeway_seconds: leeway * 60,
+  }
+
   Snapshot.new(Frozen.of(Records.read(@files(), utc)), rules, 0.01, at("00:00") + minute * 60)
 }
 
@@ -231,6 +274,8 @@ type ModelBox {
   cart: Cart? = none,
   site: Site? = none,
   trail: List<(Cart?, Site?)> = [],
+  astray_since: Int? = none,
+  course: Course = :as_planned,
   left: Figure = Figure { life: 86_400_000, is_estimated: false },
   forecast: Figure = Figure { life: 86_400_000, is_estimated: false },
 }
@@ -259,7 +304,7 @@ fn World.act_out(self, end: Int) -> List<ModelBox> {
     for number, edit box in boxes {
       if now < packed_at[number] or box.stage is :delivered { continue }
       if box.buyer is some(buyer) and @delivery(buyer) == now {
-        (box.stage, box.forecast) = (:delivered, box.left)
+        (box.stage, box.forecast, box.course) = (:delivered, box.left, :as_planned)
         continue
       }
 
@@ -273,6 +318,7 @@ fn World.act_out(self, end: Int) -> List<ModelBox> {
 
       (box.stage, box.forecast) = (:on_its_way, box.left)
       box.trail.push((box.cart, box.site))
+      box.check_place(@leg(box.buyer, now)?.1.place, now)
       if now < end {
         charge_a_minute(edit box.left, rate, is_guess)
       } else {
@@ -290,6 +336,16 @@ fn ModelBox.move(edit self, cart: Cart?, site: Site?) {
   if @stage is not :delivered { (@cart, @site) = (cart, site) }
 }
 
+fn ModelBox.check_place(edit self, planned: Site?, now: Int) {
+  if planned is some(place) and @site != place {
+    since = @astray_since else now
+    @astray_since = since
+    @course = if now - since >= leeway { :off_route(place.name) } else { :astray(place.name) }
+  } else {
+    (@astray_since, @course) = (none, :as_planned)
+  }
+}
+
 fn charge_a_minute(edit figure: Figure, rate: Int, is_guess: Bool) {
   figure.life -= rate * 60
   if is_guess { figure.is_estimated = true }
@@ -303,6 +359,7 @@ fn World.verdict(self, buyer: Buyer, boxes: [ModelBox], end: Int) -> Status {
     (false, true) => :missed
     (false, _) if boxes.any(box => box.forecast.life < promise) => :at_risk
     (false, _) if buyer.due < end => :overdue
+    (false, _) if boxes.any(box => box.course is :off_route(_)) => :off_route
     (false, _) if boxes.any(box => box.forecast.life < promise + 864_000) => :close
     _ if boxes.is_empty() or boxes.any(box => box.stage is :not_packed) => :not_packed
     (true, _) => :delivered
@@ -322,7 +379,7 @@ test "the ledger agrees with the model, in whatever order lines arrive" (world: 
   for box in model {
     line = snapshot.find_box(box.name) else panic("it's listed")
     expect left(line.account) == box.left and forecast(line.account) == box.forecast
-    expect line.account.stage == box.stage
+    expect line.account.stage == box.stage and line.account.course == box.course
     expect line.status == box.buyer.map(buyer => world.verdict(buyer, [box], end))
     if box.stage is not :not_packed {
       expect (line.account.conditions.location.site else "") == (box.site?.name else "")

@@ -10,7 +10,7 @@ import ./words { muted, plain, status_style, status_title }
 
 const rate_step: Thousandths = 0.25
 const alarm = Style { color: :red, bold: true }
-const urgent: List<Status> = [:missed, :at_risk, :overdue, :close]
+const urgent: List<Status> = [:missed, :at_risk, :overdue, :off_route, :close]
 
 pub fn show(edit app: App) {
   ui.column(padding: (1, 0), () => {
@@ -110,7 +110,7 @@ fn heading(edit app: App) {
   })
 }
 
-// They take a second row if they don't fit on one.
+// If they don't fit on one row they take two, or else a row for each pair.
 fn urgent_counts(app: App) {
   counts = urgent.filter_map(status => {
     count = app.snapshot.orders.count(line => line.status == status)
@@ -119,8 +119,12 @@ fn urgent_counts(app: App) {
   })
 
   ui.with_size(height: :fit, (width, _) => {
-    fits = counts.sum(count => count.text.size + 1) <= width
-    for group in counts.chunks(if fits { urgent.size } else { 2 }) {
+    choices = [urgent.size, max(counts.size.ceil_div(2), 2)]
+    in_a_row = choices.first_where(
+      size => counts.chunks(size).all(group => group.sum(count => count.text.size + 1) <= width)
+    )
+
+    for group in counts.chunks(in_a_row else 2) {
       ui.row(gap: 1, () => {
         ui.spacer()
         for count in group { ui.label(count.text, style: count.style) }

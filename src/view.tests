@@ -1,5 +1,6 @@
 // A Session runs the view with no terminal.
-import ./samples { at, policy, records_with, utc }
+import ./records { Records }
+import ./samples { at, policy, records_with, routed_files_with, utc }
 import ./sheet { Sheet }
 import ./snapshot { Snapshot }
 import ./watch { Update }
@@ -15,6 +16,12 @@ fn Screen.new(lines: [(Sheet, Str)] = []) -> Screen {
     app: App.new(Update { snapshot: at_noon(lines) }, utc),
     session: ui.Session.new((80, 24)),
   }
+}
+
+fn Screen.routed(lines: [(Sheet, Str)] = []) -> Screen {
+  records = Frozen.of(Records.read(routed_files_with(lines), utc))
+  snapshot = Frozen.of(Snapshot.new(records, policy, 0.5, at("12:00")))
+  Screen { app: App.new(Update { snapshot }, utc), session: ui.Session.new((80, 24)) }
 }
 
 fn Screen.press(edit self, keys: Str) -> tui.Frame {
@@ -116,6 +123,7 @@ test "every status has its word and its place in the list" {
 
 test "the top of the screen has every count whole, however large they are" {
   (count, problems) = (each(1, 10, 1000), each(0, 1, 10_000))
+  has_strays = each(false, true)
   var orders = List<Text>(), boxes = List<Text>()
   for number in 0..count {
     // An unpacked box keeps its days, and one with no location loses 6 a day.
@@ -125,19 +133,26 @@ test "the top of the screen has every count whole, however large they are" {
       ("L", 11, 12, "9"),
       ("C", 14, 13, "8"),
     ] {
-      orders.push("O{name}{number},Cy,2027-01-01 {due}:00,8,")
+      orders.push("O{name}{number},Cy,2027-01-01 {due}:00,8,,")
       boxes.push("B{name}{number},Rose,2027-01-01 {packed}:00,{days},O{name}{number}")
+    }
+
+    if has_strays {
+      orders.push("OS{number},Cy,2027-01-01 13:00,8,,R")
+      boxes.push("BS{number},Rose,2027-01-01 10:00,9,OS{number}")
     }
   }
 
-  var screen = Screen.new([
+  var screen = Screen.routed([
     (:orders, orders.join("\n")),
     (:boxes, boxes.join("\n")),
     (:scans, "x\n".repeat(problems)),
   ])
   tab = if problems == 0 { "Problems" } else { "Problems ({problems})" }
-  counts = "{count} MISSED {count} AT RISK {count} OVERDUE {count} CLOSE"
-  expect screen.after("")[1..3].join(" ").starts_with("1 Orders 2 Boxes 3 {tab} {counts}")
+  strays = if has_strays { " {count} OFF ROUTE" } else { "" }
+  counts = "{count} MISSED {count} AT RISK {count} OVERDUE{strays} {count} CLOSE"
+  rows = if has_strays and count == 1000 and problems > 0 { 3 } else { 2 }
+  expect screen.after("")[1..=rows].join(" ").starts_with("1 Orders 2 Boxes 3 {tab} {counts}")
 }
 
 const bold = Style { bold: true }
@@ -155,6 +170,23 @@ test "an order that needs attention is in bold and color right across its row, a
   expect styles_of_rows(frame, "O4") == [Style { color: :magenta, dim: true }]
   expect styles_of_rows(frame, "O3") == [Style { dim: true }]
   expect styles_of_rows(frame, "1 MISSED") == [Style {}, bold_magenta, bold_red, bold_yellow]
+}
+
+test "an order that's off route ranks between overdue and close, and is colored as a warning" {
+  var screen = Screen.routed([
+    (:scans, "2027-01-01 10:00,B1,Truck"),
+    (:temperatures, "2027-01-01 00:00,Truck,2"),
+    (:orders, "O3,Cy,2027-01-01 11:00,9,,\nO4,Di,2027-01-02 00:00,9,,"),
+    (:boxes, "B4,Rose,2027-01-01 13:00,9,O4"),
+  ])
+  lines = screen.after("")
+  expect lines[1].ends_with("Problems 1 OVERDUE 1 OFF ROUTE 1 CLOSE")
+  expect lines[4..7].map(line => copy line.cut_text(" O").0) == ["OVERDUE", "OFF ROUTE", "CLOSE"]
+  expect styles_of_rows(screen.press(""), "O1") == [bold_yellow]
+  expect styles_of_rows(screen.press("2"), "B1") == [bold_yellow]
+  expect styles_of_rows(screen.press(""), "B2") == [Style {}]
+  expect screen.after("/b2\r\r")[3] == "B2 Rose for O1 Ann OFF ROUTE (this box: on track)"
+  expect not screen.press("").text().contains("should be")
 }
 
 test "the other rows don't compete for attention" {

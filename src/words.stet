@@ -14,6 +14,7 @@ pub table status_title(status: Status) -> Str {
   :missed          => "MISSED"
   :at_risk         => "AT RISK"
   :overdue         => "OVERDUE"
+  :off_route       => "OFF ROUTE"
   :close           => "CLOSE"
   :not_packed      => "not packed"
   :on_track        => "on track"
@@ -25,6 +26,7 @@ pub table status_style(status: Status) -> Style {
   :missed          => Style { color: :magenta, bold: true }
   :at_risk         => Style { color: :red, bold: true }
   :overdue         => Style { color: :yellow, bold: true }
+  :off_route       => Style { color: :yellow, bold: true }
   :close           => Style { color: :yellow, bold: true }
   :not_packed      => Style {}
   :on_track        => Style { color: :green }
