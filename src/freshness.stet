@@ -2,6 +2,7 @@
 import ./catalog { FlowerBox, Order }
 import ./course { Course, course_at }
 import ./ledger { Conditions, Journey }
+import ./outlook { Outlook, Stretch }
 import ./units { Days, Instant, Life, life_of }
 
 pub type Stage = not_packed | on_its_way | delivered
@@ -14,10 +15,22 @@ pub data Account {
   course: Course,
   left: Life,
   is_estimated: Bool,
-  // What it will have when its order is due, if it keeps its present rate. A box that isn't
-  // packed has no rate yet, so this is all that it starts with.
+  // What it will have when its order is due.
   forecast: Life,
   is_forecast_estimated: Bool,
+}
+
+// This is what an undelivered box should be forecast by.
+pub spec fn outlook_at(journey: Journey, box: FlowerBox, order: Order, now: Instant) -> Outlook {
+  is_packed = now >= box.packed
+  Outlook {
+    aging: journey.aging,
+    policy: journey.policy,
+    order,
+    from: max(now, box.packed),
+    present: if is_packed { journey.pace_at(now) } else { none },
+    course: if is_packed { course_at(journey, order, box.packed, now) } else { :as_planned },
+  }
 }
 
 // This is the account that the box should have.
@@ -26,29 +39,27 @@ pub spec fn Account.is_true(
   journey: Journey,
   box: FlowerBox,
   order: Order?,
-  now: Int,
+  now: Instant,
 ) -> Bool {
   is_packed = now >= box.packed
   has_arrived = (order?.delivered else now + 1) <= now
-  pace = journey.pace_at(now)
-  course: Course = if order is some(known) and is_packed and not has_arrived {
-    course_at(journey, known, box.packed, now)
+  is_forecast_true = if order is some(known) and not has_arrived {
+    ahead = outlook_at(journey, box, known, now)
+    @course == ahead.course
+      and @forecast == @left - ahead.lost_between(ahead.from, ahead.end())
+      and @is_forecast_estimated == (@is_estimated or ahead.has_estimate(ahead.from, ahead.end()))
   } else {
-    :as_planned
+    @course == :as_planned and @forecast == @left and @is_forecast_estimated == @is_estimated
   }
-
-  ahead = if is_packed and not has_arrived { max((order?.due else now) - now, 0) } else { 0 }
 
   @until == max(box.packed, min(now, order?.delivered else now))
     and @left == box.vase_days.units * 864_000 - journey.lost_between(box.packed, @until)
     and @is_estimated == journey.has_estimate(box.packed, @until)
     and @conditions.location == journey.scans.location_at(journey.box, @until)
     and @conditions.pace == journey.pace_at(@until)
-    and @course == course
     and (@stage == :not_packed) == (not is_packed)
     and (@stage == :delivered) == (is_packed and has_arrived)
-    and @forecast == @left - pace.rate.units * ahead
-    and @is_forecast_estimated == (@is_estimated or (ahead > 0 and pace.basis.is_estimated))
+    and is_forecast_true
 }
 
 pub fn account(journey: Journey, box: FlowerBox, order: Order?, now: Instant) -> Account {
@@ -74,10 +85,41 @@ pub fn account(journey: Journey, box: FlowerBox, order: Order?, now: Instant) ->
     :as_planned
   }
 
-  wait = if order is some(known) and stage is :on_its_way { max(known.due - now, 0) } else { 0 }
-  forecast = left - conditions.pace.rate.units * wait
-  is_forecast_estimated = is_estimated or (wait > 0 and conditions.pace.basis.is_estimated)
-  Account { stage, until, conditions, course, left, is_estimated, forecast, is_forecast_estimated }
+  var charged = Account {
+    stage,
+    until,
+    conditions,
+    course,
+    left,
+    is_estimated,
+    forecast: left,
+    is_forecast_estimated: is_estimated,
+  }
+
+  ahead = charged.stretches_ahead(journey, order, now)
+  charged.forecast -= ahead.sum(stretch => stretch.lost)
+  charged.is_forecast_estimated = is_estimated or ahead.any(stretch => stretch.is_estimated)
+  charged
+}
+
+pub fn Account.stretches_ahead(
+  self,
+  journey: Journey,
+  order: Order?,
+  now: Instant,
+) -> List<Stretch> {
+  known = order else return []
+  if known.is_delivered(now) { return [] }
+  outlook = Outlook {
+    aging: journey.aging,
+    policy: journey.policy,
+    order: known,
+    from: @until,
+    present: if @stage is :on_its_way { @conditions.pace } else { none },
+    course: @course,
+  }
+
+  outlook.stretches()
 }
 
 // The most urgent come first.

@@ -13,7 +13,7 @@ spec fn is_rescanned(
   records: Records,
   scans: Scans,
   policy: Policy,
-  now: Int,
+  now: Instant,
   before: BoxLine,
   after: BoxLine,
 ) -> Bool {
@@ -34,7 +34,7 @@ pub proof fn late_scans_charge_alike(
   records: Records,
   scans: Scans,
   policy: Policy,
-  now: Int,
+  now: Instant,
   on_time: BoxLine,
   late: BoxLine,
 ) {
@@ -59,7 +59,7 @@ pub proof fn other_boxes_keep_their_figures(
   scans: Scans,
   trolley: Text,
   policy: Policy,
-  now: Int,
+  now: Instant,
   before: BoxLine,
   after: BoxLine,
 ) {
@@ -84,7 +84,7 @@ proof fn same_route_same_figures(
   records: Records,
   scans: Scans,
   policy: Policy,
-  now: Int,
+  now: Instant,
   before: BoxLine,
   after: BoxLine,
 ) {
@@ -108,7 +108,7 @@ spec fn keeps_promise(
   policy: Policy,
   box: FlowerBox,
   order: Order,
-  now: Int,
+  now: Instant,
 ) -> Bool {
   journey = records.own_journey(box, policy) else return false
   spare = (box.vase_days.units - order.promised.units) * 864_000

@@ -40,7 +40,7 @@ pub data Snapshot {
 }
 
 // The box is charged for its own journey, until its own order is delivered.
-pub spec fn BoxLine.is_true(self, records: Records, policy: Policy, now: Int) -> Bool {
+pub spec fn BoxLine.is_true(self, records: Records, policy: Policy, now: Instant) -> Bool {
   journey = records.own_journey(@box, policy) else return false
   name = @box.order else return @account.is_true(journey, @box, none, now)
   @account.is_true(journey, @box, records.catalog.orders.get(name), now)

@@ -302,34 +302,60 @@ fn World.act_out(self, end: Int) -> List<ModelBox> {
     }
 
     for number, edit box in boxes {
+      if now == end and now < packed_at[number] {
+        @look_ahead(edit box, @cartons[number].flower, packed_at[number], present: none)
+      }
+
       if now < packed_at[number] or box.stage is :delivered { continue }
       if box.buyer is some(buyer) and @delivery(buyer) == now {
         (box.stage, box.forecast, box.course) = (:delivered, box.left, :as_planned)
         continue
       }
 
-      var rate = cautious, is_guess = true
+      var reading: Int? = none
       if box.site is some(site)
           and seen.get(site) is some((minute, degrees))
           and now - minute < reading_lasts {
-        is_guess = degrees < 0 or degrees > 20
-        rate = if degrees < 0 { cautious } else { min(degrees, 20) * @cartons[number].flower.slope }
+        reading = degrees
       }
 
+      (rate, is_guess) = @cartons[number].flower.rate(reading)
       (box.stage, box.forecast) = (:on_its_way, box.left)
       box.trail.push((box.cart, box.site))
       box.check_place(@leg(box.buyer, now)?.1.place, now)
       if now < end {
         charge_a_minute(edit box.left, rate, is_guess)
       } else {
-        for _ in now..(box.buyer?.due else now) {
-          charge_a_minute(edit box.forecast, rate, is_guess)
-        }
+        @look_ahead(edit box, @cartons[number].flower, now, present: (rate, is_guess))
       }
     }
   }
 
   boxes
+}
+
+// Returns the rate, and whether it's a guess.
+fn Flower.rate(self, reading: Int?) -> (Int, Bool) {
+  degrees = reading else return (cautious, true)
+  if degrees < 0 { (cautious, true) } else { (min(degrees, 20) * @slope, degrees > 20) }
+}
+
+fn World.look_ahead(self, edit box: ModelBox, flower: Flower, from: Int, present: (Int, Bool)?) {
+  for minute in from..(box.buyer?.due else from) {
+    var rates = List<(Int, Bool)>(), is_compared = true
+    if @leg(box.buyer, minute) is some((leg_end, step)) {
+      rates.push(flower.rate(step.degrees))
+      is_compared = match box.course {
+        :as_planned => @leg(box.buyer, from)?.0 == leg_end
+        :astray(_) => minute - from < leeway
+        :off_route(_) => true
+      }
+    }
+
+    if present is some(rate) and is_compared { rates.push(rate) }
+    highest = rates.map(rate => rate.0).max() else 0
+    charge_a_minute(edit box.forecast, highest, rates.any(rate => rate.1))
+  }
 }
 
 fn ModelBox.move(edit self, cart: Cart?, site: Site?) {

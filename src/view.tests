@@ -144,6 +144,7 @@ test "the top of the screen has every count whole, however large they are" {
   }
 
   var screen = Screen.routed([
+    (:routes, "R,19,Store,2"),  // With only an hour in the hall, O1 is on track.
     (:orders, orders.join("\n")),
     (:boxes, boxes.join("\n")),
     (:scans, "x\n".repeat(problems)),
