@@ -1,6 +1,7 @@
 // The state of the screen, and what the user can do to it.
 import unicode
 import zone { Zone }
+import ./forecast_lines { ForecastLine, forecast_lines }
 import ./history { History }
 import ./sheet { Problem }
 import ./snapshot { BoxLine, OrderLine, Snapshot }
@@ -8,15 +9,18 @@ import ./units { Instant, Rate, Thousandths }
 import ./watch { Update }
 import ./words
 
-pub type Page = orders | boxes | problems | order(Text) | box(Text)
+pub type Page = orders | boxes | problems | order(Text) | box(Text) | forecast(Text)
+
+pub fn Page.is_of_one_box(self) -> Bool { self is :box(_) | :forecast(_) }
 
 // A page, and the user's place in it. `rows` are the positions of what it lists, among the
-// snapshot's orders, boxes or problems. A box's page has its `history` instead.
+// snapshot's orders, boxes or problems. A box's page has its `history` or its `forecast` instead.
 pub data Visit {
   page: Page,
   query: Text = "",
   rows: Frozen<List<Size>>,
   history: Frozen<History>? = none,
+  forecast: Frozen<List<ForecastLine>>? = none,
   selected: Size = 0,
 }
 
@@ -75,6 +79,9 @@ pub fn App.open_selected(edit self) {
   @earlier.push(replace(edit @visit, opened))
 }
 
+// Escape goes back to the same list from either side of a box's page.
+pub fn App.swap_to(edit self, page: Page) { @visit = Visit.new(@snapshot.value, page) }
+
 // Ends the search if there is one, and otherwise leaves the page.
 pub fn App.go_back(edit self) {
   if @is_searching or not @visit.query.is_empty() {
@@ -93,7 +100,7 @@ pub fn Visit.link(self, snapshot: Snapshot, row: Size) -> Page? {
   match @page {
     :orders => :order(snapshot.orders[at].order.name)
     :boxes | :order(_) => :box(snapshot.boxes[at].box.name)
-    :problems | :box(_) => none
+    :problems | :box(_) | :forecast(_) => none
   }
 }
 
@@ -122,6 +129,10 @@ fn Visit.new(snapshot: Snapshot, page: Page, query: Str = "") -> Visit {
     :box(name) => {
       history = snapshot.find_box(name).map(line => Frozen.of(History.new(snapshot, line)))
       return Visit { page, rows: Frozen.of([]), history }
+    }
+    :forecast(name) => {
+      forecast = snapshot.find_box(name).map(line => Frozen.of(forecast_lines(snapshot, line)))
+      return Visit { page, rows: Frozen.of([]), forecast }
     }
   }
 

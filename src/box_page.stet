@@ -25,7 +25,7 @@ const columns = [
   Column { title: "Left", content: :figure },
 ]
 
-fn basis_style(is_estimated: Bool) -> Style {
+pub fn basis_style(is_estimated: Bool) -> Style {
   Style { color: if is_estimated { :yellow } else { :usual } }
 }
 
@@ -57,7 +57,7 @@ fn stays(app: App, lines: [Line], selected: Size) -> Size {
   )
 }
 
-fn summary(app: App, line: BoxLine) {
+pub fn summary(app: App, line: BoxLine) {
   var title: List<Run> = [
     Run { text: "{brief(line.box.name)}  {brief(line.box.flower)}", style: Style { bold: true } },
   ]

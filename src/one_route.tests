@@ -194,3 +194,30 @@ test "the forecasts follow routes.csv as it's added, changed and broken" with sc
     expect shows(program, row("CLOSE", "9.50 8.31"))
   })
 }
+
+test "a box's forecast has a line for each leg, and one for its time astray" with scenarios {
+  (moves, expected) = each<(Str, List<Text>)>(
+    (
+      "",
+      [
+        "07 Jan 00:00 12h 00m Cold 2 0.25 9.25",
+        "07 Jan 12:00 3h 00m Dock 20 0.25 9.00",
+        "07 Jan 15:00 9h 00m Van 2 0.19 8.81",
+      ],
+    ),
+    (
+      left_on_dock,
+      [
+        "07 Jan 00:00 2h 00m Cold 2 0.16 present rate 9.27",
+        "07 Jan 02:00 10h 00m Cold 2 0.21 9.06",
+        "07 Jan 12:00 3h 00m Dock 20 0.25 8.81",
+        "07 Jan 15:00 9h 00m Van 2 0.19 8.62",
+      ],
+    ),
+  )
+  scenarios.run(main.main, autostart: false, () => {
+    program = Folder { ..planned(), scans: scans + moves }.start()
+    program.type_text("\r\rf")
+    for line in expected { expect shows(program, line) }
+  })
+}

@@ -1,5 +1,6 @@
 import zone
 import ./course { Course }
+import ./forecast_lines { forecast_lines }
 import ./samples { at, policy, records_with, utc }
 import ./sheet { Sheet }
 import ./units { days_of }
@@ -266,6 +267,9 @@ fn World.snapshot(self, minute: Int) -> Snapshot {
   Snapshot.new(Frozen.of(Records.read(@files(), utc)), rules, 0.01, at("00:00") + minute * 60)
 }
 
+// A line of a forecast, which begins at the minute `from`.
+data ModelLine { from: Int, leg_end: Int?, rate: Int, is_at_present_rate: Bool, left: Figure }
+
 // `trail` has where the box was in each minute that it was charged for, and then where it is now.
 type ModelBox {
   name: Text,
@@ -276,6 +280,7 @@ type ModelBox {
   trail: List<(Cart?, Site?)> = [],
   astray_since: Int? = none,
   course: Course = :as_planned,
+  ahead: List<ModelLine> = [],
   left: Figure = Figure { life: 86_400_000, is_estimated: false },
   forecast: Figure = Figure { life: 86_400_000, is_estimated: false },
 }
@@ -355,6 +360,20 @@ fn World.look_ahead(self, edit box: ModelBox, flower: Flower, from: Int, present
     if present is some(rate) and is_compared { rates.push(rate) }
     highest = rates.map(rate => rate.0).max() else 0
     charge_a_minute(edit box.forecast, highest, rates.any(rate => rate.1))
+
+    leg_end = @leg(box.buyer, minute)?.0
+    if box.ahead.last() is some(last) and last.leg_end == leg_end and last.rate == highest {
+      box.ahead[box.ahead.size - 1].left = box.forecast
+    } else {
+      is_at_present_rate = if leg_end is none { present is not none } else { highest > rates[0].0 }
+      box.ahead.push(ModelLine {
+        from: minute,
+        leg_end,
+        rate: highest,
+        is_at_present_rate,
+        left: box.forecast,
+      })
+    }
   }
 }
 
@@ -407,6 +426,10 @@ test "the ledger agrees with the model, in whatever order lines arrive" (world: 
     expect left(line.account) == box.left and forecast(line.account) == box.forecast
     expect line.account.stage == box.stage and line.account.course == box.course
     expect line.status == box.buyer.map(buyer => world.verdict(buyer, [box], end))
+    ahead = forecast_lines(snapshot, line)
+    expect ahead.map(each => (Int(each.stretch.from), each.stretch.is_at_present_rate, each.left))
+      == box.ahead.map(each => (at("00:00") + each.from * 60, each.is_at_present_rate, each.left))
+    expect ahead.sum(each => each.lost) == days_of(box.left.life) - days_of(box.forecast.life)
     if box.stage is not :not_packed {
       expect (line.account.conditions.location.site else "") == (box.site?.name else "")
       expect line.account.conditions.location.trolley == box.cart.map(cart => "T{cart + 1}")

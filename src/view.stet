@@ -3,6 +3,7 @@ import extra/term_ui as ui
 import extra/tui { Run, Style }
 import ./app { App, Page }
 import ./box_page
+import ./forecast_page
 import ./freshness { Status }
 import ./lists
 import ./units { Thousandths }
@@ -44,8 +45,14 @@ pub fn show(edit app: App) {
 fn keys(edit app: App) {
   can_open = app.visit.link(app.snapshot.value, app.visit.selected) is not none
   if can_open and ui.is_pressed(:enter, help: "open") { app.open_selected() }
-  if app.visit.page is not :box(_) and ui.is_pressed(:char('/'), help: "find") {
+  if not app.visit.page.is_of_one_box() and ui.is_pressed(:char('/'), help: "find") {
     app.is_searching = true
+  }
+
+  if app.visit.page is :box(name) and ui.is_pressed(:char('f'), help: "forecast") {
+    app.swap_to(:forecast(name))
+  } else if app.visit.page is :forecast(name) and ui.is_pressed(:char('f'), help: "history") {
+    app.swap_to(:box(name))
   }
 
   if ui.is_pressed(:char('+'), help: "raise rate") or ui.is_pressed(:char('=')) {
@@ -63,6 +70,7 @@ fn page(edit app: App) {
     :problems => lists.problems(edit app)
     :order(name) => lists.order(edit app, copy name)
     :box(name) => box_page.show(edit app, copy name)
+    :forecast(name) => forecast_page.show(edit app, copy name)
   }
 }
 
@@ -134,7 +142,7 @@ fn urgent_counts(app: App) {
 }
 
 fn legend(app: App) {
-  key = if app.visit.page is :box(_) {
+  key = if app.visit.page.is_of_one_box() {
     "! is off the aging table."
   } else {
     "Figures are vase days."

@@ -357,6 +357,98 @@ test "a box that has no time to charge still opens" {
   expect screen.after("2\r")[4] == "Packed with 5.00 days, 5.00 left."
 }
 
+test "f swaps a box's history for its forecast and back, and Escape leaves either" {
+  var screen = Screen.routed([(:routes, "R,12,,\nR,6,Truck,25")])
+  history = screen.after("/o1\r\r\r")
+  expect history[23].contains("f forecast")
+  lines = screen.after("f")
+  expect lines[3..13] == [
+    "B1 Rose for O1 Ann AT RISK",
+    "Packed with 10.00 days, 9.75 left, ~5.37 at due, 8.00 promised.",
+    "Now: Store › T1, 2 °C, losing 0.5 a day.",
+    "From For Planned °C Lost Left",
+    "01 Jan 12:00 12h 00m Store 2 0.25 9.50",
+    "02 Jan 00:00 6h 00m Hall 20 1.00 8.50",
+    "02 Jan 06:00 6h 00m anywhere ? ~1.50 ~7.00",
+    "02 Jan 12:00 6h 00m Truck 25! ~1.50 ~5.50",
+    "02 Jan 18:00 6h 00m Truck 2 0.13 ~5.37",
+    "",
+  ]
+  expect lines[22].starts_with("! is off the aging table.") and lines[23].contains("f history")
+  expect styles_of_rows(screen.press(""), "anywhere") == [Style { color: :yellow }]
+  expect screen.after("f") == history
+  expect screen.after("f{escape}")[3] == "AT RISK O1 Ann"
+  expect screen.after("\r") == history
+}
+
+test "a leg is split only where its rate changes" {
+  // The leeway ends at 14:00, in the middle of the first leg.
+  (celsius, expected) = each<(Str, List<Text>)>(
+    ("2", ["01 Jan 12:00 12h 00m Store 2 0.25 9.50"]),
+    (
+      "20",
+      [
+        "01 Jan 12:00 2h 00m Store 2 0.34 present rate 9.41",
+        "01 Jan 14:00 10h 00m Store 2 0.21 9.20",
+      ],
+    ),
+  )
+  var screen = Screen.routed([
+    (:scans, "2027-01-01 12:00,T1,Truck"),
+    (:temperatures, "2027-01-01 12:00,Truck,{celsius}"),
+  ])
+  lines = screen.after("/o1\r\r\rf")
+  expect lines[8..8 + expected.size] == expected
+  expect lines[8 + expected.size].starts_with("02 Jan 00:00 6h 00m Hall 20 1.00 ")
+}
+
+test "a forecast has one line with no route, and says so if there's no time ahead" {
+  nothing = "There's no time ahead to forecast."
+  (order, box, expected) = each(
+    ("18:00,1,,", "12:00,5,O3", "01 Jan 12:00 6h 00m no route - ~1.50 present rate ~3.50"),
+    ("18:00,1,,", "13:00,5,O3", "01 Jan 13:00 5h 00m no route - 0.00 not packed 5.00"),
+    ("18:00,1,,R", "13:00,5,O3", "01 Jan 13:00 5h 00m Truck 2 0.11 4.89"),
+    ("18:00,1,,R", "18:00,5,O3", nothing),
+    ("18:00,1,,R", "12:00,5,", nothing),
+    ("18:00,1,2027-01-01 12:00,R", "11:00,5,O3", nothing),
+    ("12:00,1,,R", "11:00,5,O3", nothing),
+    ("11:30,1,,", "11:00,5,O3", nothing),
+  )
+  var screen =
+    Screen.routed([(:orders, "O3,Cy,2027-01-01 {order}"), (:boxes, "B4,Rose,2027-01-01 {box}")])
+  lines = screen.after("2/b4\r\rf")
+  expect lines[(lines.find("") else 0) - 1] == expected
+  expect lines.count(line => line.starts_with("01 Jan")) == if expected == nothing { 0 } else { 1 }
+}
+
+test "a forecast stays open through updates, and its last line can be reached" {
+  legs = List.filled_by(30, at => "R,{at}.5,,2")
+  var screen = Screen.routed([(:routes, legs.join("\n"))])
+  _ = screen.press("/o1\r\r\rf")
+  expect ui.highlighted_text(screen.press("\x1b[F")).contains("02 Jan 23:30")
+  screen.app.receive(Update { number: 1, snapshot: at_noon([]) })
+  expect screen.after("")[7] == "01 Jan 12:00 1d 12h no route - 0.75 present rate 9.00"
+}
+
+test "long names leave a forecast's figures whole on a small screen" {
+  long = each("x".repeat(2000), "\tz".repeat(28), "花".repeat(40))
+  var screen = Screen.routed([
+    (:places, "T{long},trolley\nR{long},room"),
+    (:routes, "Q{long},0,R{long},-273.15"),
+    (:orders, "O{long},C{long},2027-04-01 00:00,1,,Q{long}"),
+    (:boxes, "B{long},Rose,2027-01-01 00:00,1,O{long}"),
+    (:scans, "2027-01-01 00:00,B{long},T{long}"),
+  ])
+  lines = screen.after("\r")
+  expect lines.join(" ").contains("due 01 Apr 00:00, on the route Q")
+  expect lines.any(line => line.ends_with(" ? ~-2.00 ~-539.00"))
+  page = screen.after("\rf")
+  expect page.any(line => line.starts_with("Off route: it should be in"))
+  expect page.any(
+    line => line.starts_with("01 Jan 12:00 89d 12h R") and line.ends_with("! ~537.00 ~-539.00")
+  )
+}
+
 test "the selection stays on its order when an update reorders them" {
   var screen = Screen.new()
   expect screen.after("\r")[3] == "on track O2 Bo"
@@ -392,6 +484,7 @@ test "a page says so if its box and order are removed" {
   _ = screen.press("\r\r")
   screen.app.receive(Update { number: 1, snapshot: at_noon([]) })
   expect screen.after("")[3] == "B4 is no longer in boxes.csv."
+  expect screen.after("f")[3] == "B4 is no longer in boxes.csv."
   expect screen.after(escape)[3] == "O3 is no longer in orders.csv."
 }
 

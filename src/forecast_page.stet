@@ -1,0 +1,62 @@
+// One box's forecast: its summary, and a line for each leg ahead.
+import extra/term_ui as ui
+import ./app { App }
+import ./box_page { basis_style, summary }
+import ./fitted { Column }
+import ./forecast_lines { ForecastLine }
+import ./outlook { Planned, Stretch }
+import ./words { days, degrees, estimate_mark }
+
+const columns = [
+  Column { title: "From", content: :words, min_width: 12 },
+  Column { title: "For", content: :figure },
+  Column { title: "Planned", content: :main_name },
+  Column { title: "°C", content: :figure },
+  Column { title: "Lost", content: :figure },
+  Column { title: "", content: :words },
+  Column { title: "Left", content: :figure },
+]
+
+pub fn show(edit app: App, name: Str) {
+  line = app.snapshot.find_box(name) else return ui.label("{name} is no longer in boxes.csv.")
+  lines = app.visit.forecast else panic("a listed box's page has its forecast")
+  summary(app, line)
+  if lines.value.is_empty() { return ui.label("There's no time ahead to forecast.") }
+
+  app.visit.selected = fitted.list(
+    "forecast",
+    columns,
+    lines.value.size,
+    app.visit.selected,
+    cell: (row, column) => cell(app, lines.value[row], column),
+    style: (row, _) => basis_style(lines.value[row].stretch.is_estimated),
+  )
+}
+
+fn cell(app: App, line: ForecastLine, column: Size) -> Text {
+  stretch = line.stretch
+  match column {
+    0 => app.when(stretch.from)
+    1 => words.duration(stretch.to - stretch.from)
+    2 => if stretch.planned is some(planned) {
+      planned.leg.place else "anywhere"
+    } else {
+      "no route"
+    }
+    3 => if stretch.planned is some(planned) { temperature(planned) } else { "-" }
+    4 => "{estimate_mark(stretch.is_estimated)}{line.lost}"
+    5 => remark(stretch)
+    else => days(line.left)
+  }
+}
+
+fn temperature(planned: Planned) -> Text {
+  celsius = planned.leg.celsius else return "?"
+  "{degrees(celsius)}{if planned.pace.basis is :outside_table { "!" } else { "" }}"
+}
+
+// With no route, only a box that isn't packed has no present rate to be charged at.
+fn remark(stretch: Stretch) -> Str {
+  if stretch.is_at_present_rate { return "present rate" }
+  if stretch.planned is none { "not packed" } else { "" }
+}
