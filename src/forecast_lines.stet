@@ -1,4 +1,5 @@
 // Where one box's days will go, from "Left" to "At due".
+import ./freshness { outlook_at }
 import ./outlook { Stretch }
 import ./snapshot { BoxLine, Figure, Snapshot, left }
 import ./units { Hundredths, days_of }
@@ -7,14 +8,44 @@ import ./units { Hundredths, days_of }
 pub data ForecastLine { stretch: Stretch, lost: Hundredths, left: Figure }
 
 pub fn forecast_lines(snapshot: Snapshot, line: BoxLine) -> List<ForecastLine> {
+  // The lines lead from the box's one figure to its other, and their losses add up to the gap.
+  claim if line.is_true(snapshot.records.value, snapshot.policy, snapshot.now) {
+    end = result.last()?.left else left(line.account)
+    end.life == line.account.forecast
+      and end.is_estimated == line.account.is_forecast_estimated
+      and result.sum(each => each.lost.units)
+        == line.account.left.floor_div(864_000) - line.account.forecast.floor_div(864_000)
+  }
+
+  // They follow one another until the order is due, and each is true of the box's own outlook.
+  claim if line.is_true(snapshot.records.value, snapshot.policy, snapshot.now)
+      and snapshot.records.own_journey(line.box, snapshot.policy) is some(own)
+      and snapshot.records.order_of(line.box) is some(wanted)
+      and not wanted.is_delivered(snapshot.now) {
+    outlook_at(own, line.box, wanted, snapshot.now).is_covered_by(result.map(each => each.stretch))
+  }
+
   journey = snapshot.records.journey(line.box, snapshot.policy)
   order = snapshot.records.order_of(line.box)
   with_balances(left(line.account), line.account.stretches_ahead(journey, order, snapshot.now))
 }
 
 fn with_balances(start: Figure, stretches: [Stretch]) -> List<ForecastLine> {
+  spec end = start.life - stretches.sum(stretch => stretch.lost)
+  claim result.map(line => line.stretch) == stretches
+  claim result.sum(line => line.lost.units)
+    == start.life.floor_div(864_000) - end.floor_div(864_000)
+  claim (result.last()?.left else start).life == end
+  claim (result.last()?.left else start).is_estimated
+    == (start.is_estimated or stretches.any(stretch => stretch.is_estimated))
+
   var lines = List<ForecastLine>(), balance = start
-  for stretch in stretches {
+  for at, stretch in stretches {
+    invariant balance.life == start.life - stretches[..at].sum(done => done.lost)
+    invariant balance.is_estimated
+      == (start.is_estimated or stretches[..at].any(done => done.is_estimated))
+    invariant (lines.last()?.left else start) == balance
+
     before = days_of(balance.life)
     balance.life -= stretch.lost
     balance.is_estimated = balance.is_estimated or stretch.is_estimated

@@ -82,6 +82,13 @@ pub spec fn Outlook.is_true(self, stretch: Stretch) -> Bool {
     }
 }
 
+// Each second until the order is due is in exactly one stretch.
+pub spec fn Outlook.is_covered_by(self, stretches: [Stretch]) -> Bool {
+  (stretches.last()?.to else @from) == @end() and every at, stretch in stretches {
+    @is_true(stretch) and stretch.from == if at == 0 { @from } else { stretches[at - 1].to }
+  }
+}
+
 // Returns when the present pace stops being compared with the legs'.
 fn Outlook.present_until(self) -> Int {
   require @from < @order.due
@@ -120,25 +127,37 @@ fn Outlook.stretch(self, from: Instant) -> Stretch {
     }
   }
 
+  proof steady(self, from, to, rate)
   Stretch { from, to, planned, is_at_present_rate, is_estimated, lost: rate * (to - from) }
 }
 
 pub fn Outlook.stretches(self) -> List<Stretch> {
-  // Each second is in exactly one stretch.
-  claim every at, stretch in result {
-    @is_true(stretch) and stretch.from == if at == 0 { @from } else { result[at - 1].to }
-  }
-
-  claim (result.last()?.to else @from) == @end()
+  claim @is_covered_by(result)
   claim result.sum(stretch => stretch.lost) == @lost_between(@from, @end())
   claim result.any(stretch => stretch.is_estimated) == @has_estimate(@from, @end())
 
   var stretches = List<Stretch>(), time = @from
   while time < @order.due {
+    invariant stretches.sum(stretch => stretch.lost) == @lost_between(@from, time)
+
     next = @stretch(time)
+    proof adds_up(self, @from, time, next.to)
     time = next.to
     stretches.push(next)
   }
 
   stretches
+}
+
+pub proof fn steady(outlook: Outlook, from: Int, to: Int, rate: Int) {
+  require from <= to, every time in from..to { outlook.rate_at(time) == rate }
+  claim outlook.lost_between(from, to) == rate * (to - from)
+
+  sum_bounds(range_list(from, to), time => outlook.rate_at(time), rate, rate)
+}
+
+proof fn adds_up(outlook: Outlook, from: Int, middle: Int, to: Int) {
+  require from <= middle <= to
+  claim outlook.lost_between(from, to)
+    == outlook.lost_between(from, middle) + outlook.lost_between(middle, to)
 }

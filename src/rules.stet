@@ -1,8 +1,12 @@
-// Rules 2, 5 and 8 in NOTES.md, proved of a snapshot's lines. They're stated from the records and
-// each second's rate alone, so they don't trust the code that finds a box's table or an order's
-// boxes.
+// Rules 2, 5, 8, 10 and 11 in NOTES.md, proved of a snapshot's lines. They're stated from the
+// records and each second's rate alone, so they don't trust the code that finds a box's table or an
+// order's boxes.
 import ./catalog { FlowerBox, Order }
-import ./ledger { Policy, same_route_same_charge }
+import ./course { course_at }
+import ./freshness { Account, outlook_at }
+import ./outlook { steady }
+import ./route { Route }
+import ./ledger { Journey, Policy, same_route_same_charge }
 import ./records { Records }
 import ./scans { Scans, late_scans_locate_alike }
 import ./snapshot { BoxLine, OrderLine, Snapshot }
@@ -27,6 +31,7 @@ spec fn have_same_figures(a: BoxLine, b: BoxLine) -> Bool {
     and a.account.is_estimated == b.account.is_estimated
     and a.account.forecast == b.account.forecast
     and a.account.is_forecast_estimated == b.account.is_forecast_estimated
+    and a.account.course == b.account.course
 }
 
 // Rule 2. A box's figures don't depend on the order in which its scans and its trolley's arrived.
@@ -102,7 +107,7 @@ proof fn same_route_same_figures(
 }
 
 // The box is packed and has the promised days. Unless it has been delivered, it will still have
-// them when the order is due, at its present rate.
+// them when the order is due, along its route or else at its present rate, and it isn't off route.
 spec fn keeps_promise(
   records: Records,
   policy: Policy,
@@ -116,8 +121,16 @@ spec fn keeps_promise(
     return box.packed <= now and journey.lost_between(box.packed, max(box.packed, time)) <= spare
   }
 
-  to_come = journey.pace_at(now).rate.units * max(order.due - now, 0)
-  box.packed <= now and journey.lost_between(box.packed, now) + to_come <= spare
+  ahead = outlook_at(journey, box, order, now)
+  to_come = if order.route is none {
+    journey.pace_at(now).rate.units * max(order.due - now, 0)
+  } else {
+    ahead.lost_between(now, ahead.end())
+  }
+
+  box.packed <= now
+    and journey.lost_between(box.packed, now) + to_come <= spare
+    and course_at(journey, order, box.packed, now) is not :off_route(_)
 }
 
 // Rule 5. No customer is let down by an order that says "on track" or "delivered".
@@ -147,6 +160,11 @@ pub proof fn safe_orders_keep_their_promise(
     charged = snapshot.boxes[at].account
     prove charged.stage != :not_packed and charged.left >= line.order.promised.units * 864_000
     prove if line.status is :on_track { charged.forecast >= line.order.promised.units * 864_000 }
+    if line.order.route is none and records.own_journey(box, policy) is some(journey) {
+      ahead = outlook_at(journey, box, line.order, now)
+      steady(ahead, now, ahead.end(), journey.pace_at(now).rate.units)
+    }
+
     prove keeps_promise(records.value, policy, box, line.order, now)
   }
 }
@@ -164,4 +182,78 @@ pub proof fn late_orders_never_look_safe(
   require snapshot.orders.has(line)
   require line.order.due < now, (line.order.delivered else now + 1) > now
   claim line.status is not :on_track | :delivered
+}
+
+// Rule 10. Giving an order another route, or none, leaves its box's past and present as they were.
+pub proof fn routes_only_change_the_forecast(
+  journey: Journey,
+  box: FlowerBox,
+  order: Order,
+  route: Frozen<Route>?,
+  now: Instant,
+  before: Account,
+  after: Account,
+) {
+  require before.is_true(journey, box, order, now)
+  require after.is_true(journey, box, Order { ..order, route }, now)
+  claim after.left == before.left and after.is_estimated == before.is_estimated
+  claim after.conditions.location == before.conditions.location
+
+  // The history is the journey's, from packing until then.
+  claim after.until == before.until
+}
+
+spec fn leg_rate(journey: Journey, route: Route, due: Instant, time: Int) -> Int {
+  journey.aging.pace(route.leg_at(due, time).celsius, journey.policy.cautious_rate).rate.units
+}
+
+// Rule 11. Being somewhere cold now never makes a warm leg ahead look any cheaper.
+pub proof fn no_leg_is_undercharged(
+  journey: Journey,
+  box: FlowerBox,
+  order: Order,
+  route: Frozen<Route>,
+  now: Instant,
+  account: Account,
+) {
+  require account.is_true(journey, box, order, now)
+  require identical(order.route, route), not order.is_delivered(now)
+
+  spec ahead = outlook_at(journey, box, order, now)
+  spec seconds = range_list(ahead.from, ahead.end())
+  claim every time: Int {
+    ahead.rate_at(time) >= leg_rate(journey, route.value, order.due, time)
+  }
+
+  claim account.left - account.forecast
+    >= seconds.sum(time => leg_rate(journey, route.value, order.due, time))
+
+  sum_le(
+    seconds,
+    time => leg_rate(journey, route.value, order.due, time),
+    time => ahead.rate_at(time),
+  )
+}
+
+// However cold its plan is, a box that's off route never looks better than it would with no route.
+pub proof fn no_plan_hides_a_stray_box(
+  journey: Journey,
+  box: FlowerBox,
+  order: Order,
+  now: Instant,
+  routed: Account,
+  unrouted: Account,
+) {
+  require routed.is_true(journey, box, order, now), routed.course is :off_route(_)
+  require unrouted.is_true(journey, box, Order { ..order, route: none }, now)
+  claim routed.forecast <= unrouted.forecast
+  claim if unrouted.is_forecast_estimated { routed.is_forecast_estimated }
+
+  planned = outlook_at(journey, box, order, now)
+  unplanned = outlook_at(journey, box, Order { ..order, route: none }, now)
+  sum_le(
+    range_list(now, planned.end()),
+    time => unplanned.rate_at(time),
+    time => planned.rate_at(time),
+  )
 }
