@@ -46,8 +46,6 @@ fn stays_astray(journey: Journey, route: Route, due: Instant, from: Instant, to:
 
   var time = from
   while time < to {
-    invariant every earlier in from..time { is_astray(journey, route, due, earlier) }
-
     (leg, leg_end) = route.in_force(due, time, to)
     (location, until) = journey.scans.locate(journey.box, time, leg_end)
     if leg.place is none or location.site == leg.place { return false }

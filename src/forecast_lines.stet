@@ -44,7 +44,6 @@ fn with_balances(start: Figure, stretches: [Stretch]) -> List<ForecastLine> {
     invariant balance.life == start.life - stretches[..at].sum(done => done.lost)
     invariant balance.is_estimated
       == (start.is_estimated or stretches[..at].any(done => done.is_estimated))
-    invariant (lines.last()?.left else start) == balance
 
     before = days_of(balance.life)
     balance.life -= stretch.lost

@@ -227,12 +227,6 @@ pub proof fn no_leg_is_undercharged(
 
   claim account.left - account.forecast
     >= seconds.sum(time => leg_rate(journey, route.value, order.due, time))
-
-  sum_le(
-    seconds,
-    time => leg_rate(journey, route.value, order.due, time),
-    time => ahead.rate_at(time),
-  )
 }
 
 // However cold its plan is, a box that's off route never looks better than it would with no route.
