@@ -11,9 +11,10 @@ to miss their promise first, and opens any box to show where its days went.
  Status     Order  Customer           Due          Boxes   Left At due Promise
  AT RISK    A-1042 Bloom & Stem       08 Jan 09:00     3  ~8.13  ~7.81    8.00
  AT RISK    A-1043 De Vries Bloemen   08 Jan 18:00     4 ~10.80  ~8.78    9.00
+ OFF ROUTE  A-1044 Fleurs du Nord     09 Jan 06:00     3  11.49 ~10.43   10.00
  CLOSE      A-1045 Nordmarkt          09 Jan 12:00     3  13.70  13.27   13.00
  not packed A-1047 Casa Flora         11 Jan 09:00     0      -      -    9.00
- on track   A-1044 Fleurs du Nord     09 Jan 06:00     3  11.49  10.94   10.00
+ on track   A-1046 Kew Weddings       09 Jan 15:00     3  11.61  10.71    9.00
 ```
 
 While it runs, send it a late scan from another terminal. The four boxes on that trolley are
@@ -30,18 +31,21 @@ an unknown place or temperature. A `*` marks what the latest scans recalculated.
 | `1` `2` `3` | Shows the orders, the boxes, or the problems in the files |
 | Up, Down, Page Up, Page Down, Home, End | Moves through a list |
 | Enter, Esc | Opens an order's boxes or a box's history, and goes back |
+| `f` | On a box's page, swaps its history for its forecast, and back |
 | `/` | Finds an order or a customer, or boxes by name, flower, order, trolley or place |
 | `+` `-` | Changes the cautious rate by 0.25, for this run |
 | `q` | Quits |
 
 An order is judged by its weakest box. "At due" is what that will have when the order is due, if it
-keeps aging at its present rate. Until it's delivered, it has the first status that fits.
+follows its route, or with no route, if it keeps aging at its present rate. Until it's delivered, an
+order has the first status that fits.
 
 | Status | Meaning |
 |-|-|
 | MISSED | A box is already below the promise |
 | AT RISK | A box will be below it when the order is due |
 | OVERDUE | Its due time has passed, even if it has no boxes |
+| OFF ROUTE | A box has been away from where its route puts it for the leeway or longer |
 | CLOSE | A box will have less than the margin to spare |
 | not packed | The order has no boxes, or has one whose packing time hasn't come |
 | on track | None of those |
@@ -51,14 +55,53 @@ keeps aging at its present rate. Until it's delivered, it has the first status t
 |-|-|
 | `--cautious-rate 3` | The vase days that a day without a temperature costs. It's required |
 | `--reading-lasts 1h` | How long a reading counts if no other follows it |
+| `--leeway 2h` | How long a box can be astray before it's off route |
 | `--margin 0.5` | The days to spare below which an order is CLOSE |
 | `--at TIME` | Stops the clock there. Without it, the screen follows the real time |
 
+## Routes
+A route says where an order's boxes should be, and how warm you expect that to be. Each row of
+routes.csv is a leg, which **ends** that many hours before the order is due. The first leg covers
+all earlier time, and the last has to end at 0 and runs on until delivery. This is the example's
+route for A-1046 and A-1047, which name it in orders.csv.
+
+    route,hours_before_due,place,celsius
+    London,73,Packing hall,19
+    London,12,Cold room,3
+    London,10.5,Dock,22
+    London,0,Truck 1,5
+
+A packed, undelivered box is **astray** while its leg names a place and it isn't known to be there.
+Its page then says where it should be. Once that has lasted for the leeway without a break, even
+across legs, it's **off route**, until it's no longer astray.
+
+Each second until the order is due is forecast at its leg's rate, by the box's own aging table. A
+leg with no temperature costs the cautious rate, and one that's off the table costs what such a
+reading would. A box that isn't packed yet is forecast from its packing time. A packed one is
+charged its present rate instead, wherever that's higher, for this long:
+
+| The box is | Its present rate counts |
+|-|-|
+| not astray | Until its present leg ends |
+| astray | For one leeway from now |
+| off route | Until the order is due |
+
+"At due" has a `~` if "Left" has, or if any rate that was charged or compared is an estimate. On a
+box's page, `f` shows each leg ahead, and marks any time that's charged at the "present rate".
+
+```
+ From             For Planned                                   °C Lost   Left
+ 07 Jan 12:00  1d 15h Cold room                                  3 0.52  11.09
+ 09 Jan 03:00  1h 30m Dock                                      22 0.21  10.88
+ 09 Jan 04:30 10h 30m Truck 1                                    5 0.17  10.71
+```
+
 ## The files
-The folder has six CSV files, which the program only reads. It looks for changes every second, and
-recalculates at least once a minute. Rows and columns can be in any order, and other columns are
-ignored. A time is local, unless it has an offset, as in `2027-01-07T12:00+03:00`. End every scan
-and reading with a line break, or it's listed as half written.
+The folder has six CSV files, and may have routes.csv too. The program only reads them. It looks for
+changes every second, and recalculates at least once a minute. Rows and columns can be in any order,
+and other columns are ignored. A time is local, unless it has an offset, as in
+`2027-01-07T12:00+03:00`. End every scan and reading with a line break, or it's listed as half
+written.
 
 A scan with no offset, in the hour that the clocks repeat, could mean either of two moments. It
 counts at the earlier one, and is listed under Problems. That may be wrong, and an offset avoids it.
@@ -75,7 +118,8 @@ as in `"tall, ""red"""`.
 |-|-|-|
 | places.csv | place, kind | The kind is trolley, room or truck |
 | aging.csv | flower, celsius, rate | The vase days lost in a day at that temperature. Between rows, the rate follows a straight line |
-| orders.csv | order, customer, due, promised_days, delivered | `delivered` is empty, or the time at which its boxes stop being charged |
+| routes.csv | route, hours_before_due, place, celsius | The hours go from 0 to 1000, with at most 2 decimals, and no two legs of a route end together. `place` is a room or a truck, or empty for anywhere. `celsius` may be empty |
+| orders.csv | order, customer, due, promised_days, delivered, route | `delivered` is empty, or the time at which its boxes stop being charged. `route` may be empty, or the column left out |
 | boxes.csv | box, flower, packed, vase_days, order | `vase_days` is what it had when packed. `order` may be empty |
 | scans.csv | time, item, into | A box joins a trolley, or a box or a trolley enters a room or a truck. An empty `into` means that it left for nowhere known |
 | temperatures.csv | time, place, celsius | For rooms and trucks. `celsius` may have any number of decimals. It's rounded to the nearest 0.0001, and an exact half goes to the warmer side |
@@ -88,8 +132,9 @@ that cross several modules are in src/rules.stet.
 **Where a box is**
 - At each second a box has one location, given by its most recent scan and its trolley's. Boxes on
   one trolley are in one place.
-- The order in which scans arrived makes no difference to a box's location, days left, forecast or
-  marks, unless two of an item's scans in one second disagree. Then the later arrival counts.
+- The order in which scans arrived makes no difference to a box's location, days left, forecast,
+  marks or being off route, unless two of an item's scans in one second disagree. Then the later
+  arrival counts.
 - A trolley's scans don't move or recharge a box that was off it at the times that they change.
 - Given two updates, a box is picked for a star exactly when the scans that count in each disagree
   about where it is now, or where it has been. Only the time from packing to delivery matters.
@@ -103,15 +148,27 @@ that cross several modules are in src/rules.stet.
   hundredth of a day of the exact loss.
 - A second with no temperature is charged at the cautious rate. One outside the aging table is
   charged that or the nearest row's rate, whichever is higher. A box is marked as estimated exactly
-  when it has such a second. Its forecast is also marked if it carries such a rate forward.
+  when it has such a second.
 - A temperature that's in the table gets that row's rate, and one between two rows gets the rate on
   the straight line between them, rounded up to a thousandth.
+
+**What's ahead of it**
+- A box is astray or off route exactly when "Routes" says so, and has the place where it should be.
+- Its forecast is its days left, less the rate that "Routes" gives each second until it's due, and
+  is marked as it says there. With no route, a packed box's rate is its present one.
+- The forecast's lines cover each of those seconds exactly once. Their losses add up to the gap
+  between "Left" and "At due", and the last line ends on "At due".
+- No second is forecast to cost less than its leg's rate. A box that's off route is never forecast
+  to have more than it would with no route.
+- Giving an order another route, or none, doesn't change a box's location, its days left, or the
+  time that its history covers.
 
 **How an order is judged**
 - Every order and every box is in the ledger once, and an order is judged by all of its own boxes
   and no others. Each status means what the table above says.
 - If an order is "on track" or "delivered", it has boxes, and every one is packed and has the
-  promised days. If it's "on track", every one is also forecast to have them when it's due.
+  promised days. If it's "on track", every one is also forecast to have them when it's due, and
+  none is off route.
 - An order that's past its due time and isn't delivered is never "on track", as of the time at the
   top of the screen.
 - An order's figures are the lowest of its boxes', and are marked if any of theirs is. Orders are
@@ -120,18 +177,20 @@ that cross several modules are in src/rules.stet.
 ## What's only tested
 - **Reading the files.** That includes reporting every bad or half-written line and every bad file,
   that no row hides another, rounding a reading, placing a scan in the hour that the clocks repeat,
-  giving each scan to the right item in the order of its lines, and keeping the warmest of a site's
-  readings in one second. The path from the files' text to the figures, statuses and stars is
-  compared with a minute-by-minute model, which has two orders and two flowers.
+  giving each scan to the right item in the order of its lines, giving each order its route, and
+  keeping the warmest of a site's readings in one second. The path from the files' text to the
+  figures, statuses, forecast lines and stars is compared with a minute-by-minute model, which has
+  two orders, two flowers and a route.
 - **Listing what's dated ahead,** whether it's a scan, a reading or a box's packing time.
 - **The options,** from the command line to the screen.
 - **Following changes,** also while the disk fails, updating as soon as an order is overdue, and how
   long stars stay.
 - **All that's drawn,** including the colors and each `~` and `*`, and the searches. So are the
   ranking of the list of all boxes, a box's own status, the temperatures that are shown, naming the
-  outermost place, the chart and the bars, and fitting long names on the screen.
+  outermost place, the chart and the bars, and fitting long names on the screen. So are the balance
+  on each forecast line before the last, and splitting a leg only where its rate changes.
 - **Size.** A script runs a week of 10,000 boxes and 400,000 readings, which takes about half a
-  second on four cores, and 70 MB.
+  second on four cores, and 70 MB. It then puts them on routes, one with the most legs there can be.
 
 ## What's checked at run time
 That a box's flower has a table, and overflow and indexes where they aren't proved. The proofs say

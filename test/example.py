@@ -9,7 +9,12 @@ shutil.copytree(pathlib.Path(__file__).parent.parent / "example", "data")
 
 with Program("data", "--cautious-rate", "3", "--at", "2027-01-07 12:00") as program:
     program.wait_for("AT RISK A-1043 De Vries Bloemen 08 Jan 18:00 4 ~10.80 ~8.78 9.00")
-    program.press("/vries\r\r\r")
+    program.wait_for("OFF ROUTE A-1044 Fleurs du Nord 09 Jan 06:00 3 11.49 ~10.43 10.00")
+    program.press("/fleurs\r\r\rf")
+    program.wait_for("Off route: it should be in Truck 1.")
+    program.wait_for("08 Jan 20:00 4h 00m anywhere ? ~0.50 ~10.53")
+
+    program.press("1/vries\r\r\r")
     program.wait_for("Truck 2 › T-03 no reading ~0.25")
     program.press("++++")
     program.wait_for("Truck 2 › T-03 no reading ~0.33")
