@@ -86,3 +86,5 @@
   a link.
 - The program never clears out old lines, and reads them all each time. After three months of 10,000
   boxes a week, a scan took about 12 seconds to show, with 430 MB in use.
+- Each update charges every box for every leg ahead. With 10,000 boxes on a route of 100,001 legs,
+  which is the most that one can have, that took 38 seconds. With 20 legs it isn't noticed.

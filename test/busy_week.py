@@ -57,4 +57,24 @@ with Program("data", "--cautious-rate", "6.5", "--at", CLOCK[-1]) as program:
 
     program.press("2/b9999\r\r")
     program.wait_for("Packed with 12.00 days, ~7.00 left")
+
+    # Each order is put off by 1000 hours, at 0.1 days a day. O0's route has as many legs as one can.
+    started = time.monotonic()
+    write(
+        "routes",
+        "route,hours_before_due,place,celsius",
+        [f"Longest,{n / 100:.2f},,1" for n in range(100_001)] + [f"Usual,{n * 50},,1" for n in range(20)],
+    )
+    due = f"{START + datetime.timedelta(minutes=MINUTES, hours=1000):%F %H:%M}"
+    write(
+        "orders",
+        "order,customer,due,promised_days,delivered,route",
+        [f"O{n},Shop,{due},1,,{'Usual' if n else 'Longest'}" for n in range(BOXES // PER_ORDER)],
+    )
+    program.press("1/o0\r")
+    program.wait_for("on track O0 Shop 18 Feb 16:00 10 8.50 4.33 1.00")
+    print(f"took in the routes in {time.monotonic() - started:.1f} s")
+
+    program.press("\r\rf\x1b[F")
+    program.wait_for("18 Feb 15:59 36s anywhere 1 0.00 4.33")
     program.quit()
