@@ -1,5 +1,11 @@
 # Notes
 
+## Open question
+- What if an unloading shares its second, or a scanner's minute, with a move of its trolley or a
+  box's scan onto it? The ticket doesn't say, and by rule 2 the order of the lines can't decide. For
+  now the trolley moves first, then it's unloaded, and then the box goes on. That may be wrong, so
+  it's listed under Problems if it decides where a box is.
+
 ## Rules that must always hold
 1. A box is in exactly one outermost location at any moment. On a trolley, it's wherever that
    trolley is.
@@ -18,6 +24,9 @@
 9. Every second of a forecast is charged once, so its lines lead from "Left" to "At due".
 10. A route never changes a box's location, history or days left.
 11. No second is forecast to cost less than its leg's rate.
+12. At the moment that a box is unloaded, its room or truck and its days left stay as they were.
+13. Wherever the trolley goes afterwards, an unloaded box doesn't follow, unless it's scanned back
+    on.
 
 ## Other rules
 - The forecast follows the order's route, and charges a packed box its present rate where that's
@@ -38,6 +47,9 @@
   or the nearest row's, whichever is higher, and marked as estimated.
 - A box goes on a trolley, and either goes in a room or a truck. A scan can't put a trolley on a
   trolley, or a truck in a room.
+- A trolley's scan into `unloaded` leaves its boxes in its room or truck, or nowhere known, even
+  those that aren't packed yet. A late scan from before then can still change which boxes, and where.
+- No place can be called `unloaded`, though a box can. `Unloaded` is a name like any other.
 - Other systems write the files. A forgotten scan is added to its file, and not typed on the screen.
 - A bad line in scans.csv or temperatures.csv is skipped, and listed under Problems. It doesn't
   count against any order. A line of more than 1 MiB is a bad one.
@@ -52,8 +64,8 @@
 - A quote that isn't closed on its own line is a mistake in the line where it opens. A lone CR in a
   cell counts as a line break.
 - Of an item's scans in one second, the later line counts, and a disagreement is listed. If
-  scanners only write minutes, that's any two in one minute. Of a site's readings in one second, the
-  warmest counts.
+  scanners only write minutes, that's any two in one minute. But an unloading and a move both count.
+  Of a site's readings in one second, the warmest counts.
 - A scan or a reading that's dated in the future counts once its time comes. If it's more than five
   minutes ahead, it's listed.
 - Times are kept to the second. A date alone is refused, and so is a local time that the clocks skip
