@@ -1,18 +1,21 @@
 // Where each box was at each moment, according to the scans.
 //
-// A trolley's move is stored once, with the trolley, and is never copied to its boxes. So a late
-// scan has nothing to correct: it applies to whatever was on the trolley at the time.
-import ./timeline { Timeline, is_reordering, reordering_is_ignored }
+// A trolley's move or unloading is stored once, with the trolley, and is never copied to its boxes.
+// So a late scan has nothing to correct: it applies to whatever was on the trolley at the time.
+import ./timeline { Event, Timeline, is_reordering, reordering_is_ignored }
 import ./units { Instant }
 
 // What a box was scanned into. A site is a room or a truck.
 pub type Holder = trolley(Text) | site(Text) | unknown
 
+pub data Unloading {}
+
 // The scans of each box and each trolley, by its name. A trolley goes to a site, or to nowhere
-// known.
+// known. Its unloadings are kept apart from those moves, so that neither can replace the other.
 pub data Scans {
   of_boxes: Map<Text, Timeline<Holder>> = Map(),
   of_trolleys: Map<Text, Timeline<Text?>> = Map(),
+  unloadings: Map<Text, Timeline<Unloading>> = Map(),
 }
 
 pub data Location { trolley: Text? = none, site: Text? = none }
@@ -22,9 +25,34 @@ pub fn Location.outermost(self) -> Holder {
   if @trolley is some(trolley) { :trolley(trolley) } else { :unknown }
 }
 
+pub spec fn Scans.own_scan_at(self, box: Str, time: Int) -> Event<Holder>? {
+  (try @of_boxes.get(box)).latest(time)
+}
+
+pub spec fn Scans.is_unloaded_at(self, trolley: Str, time: Int) -> Bool {
+  timeline = @unloadings.get(trolley) else return false
+  any event in timeline.events { event.time == time }
+}
+
+// Returns when a box that was scanned onto the trolley at `loaded` is unloaded from it.
+pub fn Scans.next_unloading(self, trolley: Str, loaded: Int) -> Instant? {
+  claim if result is some(time) { loaded < time and @is_unloaded_at(trolley, time) }
+  claim every time: Int {
+    if loaded < time and @is_unloaded_at(trolley, time) { result is some(first) and first <= time }
+  }
+
+  (try @unloadings.get(trolley)).next_after(loaded)
+}
+
+// Within one second, a trolley moves, then it's unloaded, and then boxes are scanned.
 pub spec fn Scans.holder_at(self, box: Str, time: Int) -> Holder {
-  timeline = @of_boxes.get(box) else return :unknown
-  scan = timeline.latest(time) else return :unknown
+  scan = @own_scan_at(box, time) else return :unknown
+  if scan.value is :trolley(trolley)
+      and @next_unloading(trolley, scan.time) is some(unloaded)
+      and unloaded <= time {
+    return if @site_at(trolley, unloaded) is some(site) { :site(site) } else { :unknown }
+  }
+
   scan.value
 }
 
@@ -48,19 +76,36 @@ pub spec fn Scans.reroutes(self, other: Scans, as_of: Int, box: Str, from: Int, 
   }
 }
 
-// Returns where the box is at `from`, and when it or its trolley is next scanned or else `limit`.
+// Returns where the trolley is at `from`, and when it's next moved or else `limit`.
+fn Scans.locate_trolley(self, trolley: Str, from: Instant, limit: Int) -> (Text?, Int) {
+  require from < limit
+  claim from < result.1 <= limit
+  claim every time in from..result.1 { @site_at(trolley, time) == result.0 }
+
+  moves = @of_trolleys.get(trolley) else return (none, limit)
+  (move, next_move) = moves.in_force(from, limit)
+  (move?.value, next_move)
+}
+
+// Returns where the box is at `from`, and when it or the trolley that it's on is next scanned, or
+// else `limit`.
 pub fn Scans.locate(self, box: Str, from: Instant, limit: Int) -> (Location, Int) {
   require from < limit
   claim from < result.1 <= limit
   claim every time in from..result.1 { @location_at(box, time) == result.0 }
 
   timeline = @of_boxes.get(box) else return (Location {}, limit)
-  (scan, until) = timeline.in_force(from, limit)
-  match scan?.value else :unknown {
+  (latest, until) = timeline.in_force(from, limit)
+  scan = latest else return (Location {}, until)
+  match scan.value {
     :trolley(trolley) => {
-      moves = @of_trolleys.get(trolley) else return (Location { trolley }, until)
-      (move, next_move) = moves.in_force(from, until)
-      (Location { trolley, site: move?.value }, next_move)
+      unloaded = @next_unloading(trolley, scan.time)
+      if unloaded is some(time) and time <= from {
+        return (Location { site: @locate_trolley(trolley, time, time + 1).0 }, until)
+      }
+
+      (site, next_scan) = @locate_trolley(trolley, from, min(unloaded else until, until))
+      (Location { trolley, site }, next_scan)
     }
     :site(site) => (Location { site }, until)
     :unknown => (Location {}, until)

@@ -1,5 +1,3 @@
-import ./timeline { Event }
-
 fn events<T: Copy + Owned>(pairs: [(Instant, T)]) -> Timeline<T> {
   Timeline.new(pairs.map(((time, value)) => Event { time, value }))
 }
@@ -45,4 +43,31 @@ test "a scan whose time hadn't come is new, though it was already in the file" {
   expect scans.disagrees(scans, 19, "early", 0, 21)
   expect not scans.disagrees(scans, 19, "early", 0, 20)
   expect not scans.disagrees(scans, 20, "early", 0, 21)
+}
+
+fn unloaded_at(times: [Instant], moves: [(Instant, Text?)]) -> Scans {
+  unloadings = events(times.map(time => (time, Unloading {})))
+  Scans { ..with_moves(moves), unloadings: Map.of_pairs([("T1", unloadings)]) }
+}
+
+test "an unloaded box stays where its trolley was, until its own next scan" {
+  scans = unloaded_at([50, 5, 22, 27], [(15, "Truck"), (25, "Dock"), (60, "Hall")])
+  expect scans.locate("early", 15, 99) == (Location { trolley: "T1", site: "Truck" }, 22)
+  expect scans.locate("early", 22, 99) == (Location { site: "Truck" }, 30)
+  expect scans.locate("early", 29, 99) == (Location { site: "Truck" }, 30)
+  expect scans.locate("early", 30, 99) == (Location { site: "Store" }, 99)
+  expect scans.locate("late", 40, 99) == (Location { trolley: "T1", site: "Dock" }, 50)
+  expect scans.locate("late", 50, 99) == (Location { site: "Dock" }, 99)
+}
+
+test "a box that's unloaded from a trolley that's nowhere known is nowhere known" {
+  scans = unloaded_at([20], [(25, "Dock")])
+  expect scans.locate("early", 10, 99) == (Location { trolley: "T1" }, 20)
+  expect scans.locate("early", 25, 99) == (Location {}, 30)
+}
+
+test "in one second a trolley moves, then it's unloaded, and then a box goes on" {
+  scans = unloaded_at([20, 40], [(15, "Hall"), (20, "Truck")])
+  expect scans.locate("early", 20, 99) == (Location { site: "Truck" }, 30)
+  expect scans.locate("late", 40, 99) == (Location { trolley: "T1", site: "Truck" }, 99)
 }

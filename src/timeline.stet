@@ -58,6 +58,18 @@ pub fn Timeline.step<T: Copy + Owned>(
   (@events[cursor - 1], until)
 }
 
+// Returns when the first event that's later than `time` happens.
+pub fn Timeline.next_after<T: Copy + Owned>(self, time: Int) -> Instant? {
+  claim match result {
+    some(next) => time < next
+      and (any event in @events { event.time == next })
+      and every event in @events { event.time <= time or next <= event.time }
+    none => every event in @events { event.time <= time }
+  }
+
+  @events.get(@events.partition_point(event => event.time <= time))?.time
+}
+
 // The event in force is the most recent that has happened, wherever it was among the arrivals.
 pub proof fn arrival_is_ignored<T: Copy + Owned>(
   arrived: [Event<T>],

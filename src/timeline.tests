@@ -18,3 +18,8 @@ test "of two events in one second, the one that arrived last is in force" {
 test "an empty timeline has nothing in force" {
   expect timeline_of([]).in_force(0, 99) == (none, 99)
 }
+
+test "the next event is the first that's strictly later" {
+  timeline = timeline_of([(20, 'b'), (10, 'a'), (10, 'c')])
+  expect [9, 10, 19, 20].map(time => timeline.next_after(time)) == [10, 20, 20, none]
+}
