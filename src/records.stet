@@ -4,10 +4,13 @@ import ./aging { AgingTable }
 import ./catalog { Catalog, FlowerBox, Order, PlaceKind }
 import ./ledger { Journey, Policy, Readings }
 import ./route { Leg, Route }
-import ./scans { Holder, Scans }
+import ./scans { Holder, Scans, Unloading }
 import ./sheet { BadRow, Problem, Row, Sheet, each_row }
 import ./timeline { Event, Timeline }
 import ./units { Celsius, Hours, Instant }
+
+// A trolley that's scanned into this is unloaded.
+const unloading_word = "unloaded"
 
 // The contents of every file. Only routes.csv may be absent.
 pub type Files = Map<Sheet, List<u8>>
@@ -76,6 +79,10 @@ fn read_catalog(files: Files, local: Zone) -> Catalog {
 fn add_place(edit catalog: Catalog, row: Row) {
   name = row.name("place")
   if catalog.places.has(name) { fail repeated(name) }
+  if name == unloading_word {
+    fail BadRow { message: "a place can't be called {name}, since that word unloads a trolley" }
+  }
+
   catalog.places[name] = PlaceKind.from_name(row.text("kind").lower_ascii())
     else fail BadRow { message: "kind has to be trolley, room or truck" }
 }
@@ -179,6 +186,7 @@ fn add_box(edit catalog: Catalog, row: Row, local: Zone) {
 
 fn read_scans(files: Files, catalog: Catalog, local: Zone) -> (Scans, List<Problem>) {
   var of_boxes = Map<Text, List<Event<Holder>>>(), of_trolleys = Map<Text, List<Event<Text?>>>()
+  var unloadings = Map<Text, List<Event<Unloading>>>()
   problems = each_row(:scans, contents(files, :scans), row => {
     (time, is_repeated) = row.earliest_time("time", local)
     (item, into) = (row.name("item"), row.text("into"))
@@ -193,12 +201,15 @@ fn read_scans(files: Files, catalog: Catalog, local: Zone) -> (Scans, List<Probl
     var fits = holder is not :unknown
     if catalog.boxes.has(item) {
       of_boxes.get_or_insert(item, []).push(Event { time, value: holder })
-    } else if catalog.places.get(item) is some(:trolley) {
+    } else if catalog.places.get(item) is not some(:trolley) {
+      fail BadRow { message: "{item} isn't a known box or trolley" }
+    } else if into == unloading_word {
+      fits = true
+      unloadings.get_or_insert(item, []).push(Event { time, value: Unloading {} })
+    } else {
       fits = holder is :site(_)
       site: Text? = if fits { into } else { none }
       of_trolleys.get_or_insert(item, []).push(Event { time, value: site })
-    } else {
-      fail BadRow { message: "{item} isn't a known box or trolley" }
     }
 
     var doubts = List<Text>()
@@ -216,7 +227,12 @@ fn read_scans(files: Files, catalog: Catalog, local: Zone) -> (Scans, List<Probl
     if not doubts.is_empty() { fail BadRow { message: doubts.join("; ") } }
   })
 
-  scans = Scans { of_boxes: timelines(of_boxes), of_trolleys: timelines(of_trolleys) }
+  scans = Scans {
+    of_boxes: timelines(of_boxes),
+    of_trolleys: timelines(of_trolleys),
+    unloadings: timelines(unloadings),
+  }
+
   conflicts = find_conflicts(scans.of_boxes, local) + find_conflicts(scans.of_trolleys, local)
   (scans, problems + conflicts)
 }

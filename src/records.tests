@@ -53,11 +53,32 @@ test "a scan into nothing takes an item out" {
 }
 
 test "a scan into a place that can't hold it doesn't leave a trolley in the cold" {
-  into = each("Stor", "T1", "T2", "B1")
+  into = each("Stor", "T1", "T2", "B1", "Unloaded", "unload")
   records = records_with([(:scans, "2027-01-01 06:00,T1,{into}")])
   expect records.at_noon("B1").location == Location { trolley: "T1" }
   expect records.complaints()
     == ["scans.csv line 7: {into} isn't a known place for T1, so its location became unknown"]
+}
+
+test "only a trolley can be unloaded, and only a place can't have that word as its name" {
+  records = records_with([
+    (:places, "Unloaded,room"),
+    (:boxes, "unloaded,Rose,2027-01-01 00:00,9,"),
+    (:scans, "2027-01-01 05:00,unloaded,T1\n2027-01-01 06:00,T1, unloaded "),
+    (:scans, "2027-01-01 06:00,T2,Unloaded\n2027-01-01 06:00,Truck,unloaded"),
+  ])
+  expect records.at_noon("unloaded").location == Location { site: "Store" }
+  expect records.at_noon("B3").location == Location { trolley: "T2", site: "Unloaded" }
+  expect records.complaints() == ["scans.csv line 10: Truck isn't a known box or trolley"]
+}
+
+test "an unloading that has no line break is listed, and counts" {
+  var files = files_with([])
+  files[:scans].extend("2027-01-01 06:00,T1,unloaded")
+  records = Records.read(files, utc)
+  expect records.at_noon("B1").location == Location { site: "Store" }
+  expect records.complaints()
+    == ["scans.csv line 7: it has no line break yet, so it may be half written, but it counts"]
 }
 
 test "a line about something unknown is listed" {

@@ -111,7 +111,7 @@ pub fn Snapshot.new(
   problems = records.problems
     + packed_ahead(records.value, now)
     + dated_ahead(:scans, records.scans.of_boxes, now)
-    + dated_ahead(:scans, records.scans.of_trolleys, now)
+    + trolleys_dated_ahead(records.value, now)
     + dated_ahead(:temperatures, records.readings, now)
   Snapshot { records, policy, now, boxes, orders, problems }
 }
@@ -141,6 +141,12 @@ fn dated_ahead<T: Copy + Owned>(
       message: "{name} has a line that's dated in the future, and doesn't count yet",
     }
   })
+}
+
+// A trolley is listed once, even if it has both a move and an unloading ahead.
+fn trolleys_dated_ahead(records: Records, now: Instant) -> List<Problem> {
+  moves = dated_ahead(:scans, records.scans.of_trolleys, now)
+  Set.of(moves + dated_ahead(:scans, records.scans.unloadings, now)).keys()
 }
 
 fn box_lines(records: Records, policy: Policy, margin: Days, now: Instant) -> List<BoxLine> {

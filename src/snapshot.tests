@@ -86,6 +86,14 @@ test "a line from the future doesn't count, and is a problem unless a clock is j
   ]
 }
 
+test "an unloading from the future doesn't count either, and its trolley is listed once" {
+  move = each("", "\n2072-01-01 07:00,T1,Hall")
+  snapshot = at_noon([(:scans, "2027-01-01 12:05,T2,unloaded\n2027-01-01 12:06,T1,unloaded{move}")])
+  expect snapshot.boxes == at_noon([]).boxes
+  expect snapshot.problems.map(problem => problem.describe())
+    == ["scans.csv: T1 has a line that's dated in the future, and doesn't count yet"]
+}
+
 test "a packing time that's far ahead is listed in local time, even in the last year there is" {
   nairobi = zone.parse_posix("EAT-3") else panic("that's a zone")
   (packed, shown) = each(
