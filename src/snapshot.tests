@@ -178,7 +178,15 @@ type Happening =
   | loaded(Carton, Cart)
   | put_down(Carton, Site?)
   | pushed(Cart, Site?)
+  | emptied(Cart)
   | measured(Site, Degrees)
+
+// In one minute, carts are pushed, then they're emptied, and then the rest happens.
+table turn(happening: Happening) -> Int {
+  :pushed(_, _) => 0
+  :emptied(_)   => 1
+  else          => 2
+}
 
 data Packing { flower: Flower, buyer: Buyer? }
 
@@ -229,6 +237,7 @@ fn World.files(self) -> records.Files {
       :loaded(box, cart) => scans.add("{clock(minute)},B{box},T{cart + 1}\n")
       :put_down(box, site) => scans.add("{clock(minute)},B{box},{site?.name else ""}\n")
       :pushed(cart, site) => scans.add("{clock(minute)},T{cart + 1},{site?.name else ""}\n")
+      :emptied(cart) => scans.add("{clock(minute)},T{cart + 1},unloaded\n")
       :measured(site, degrees) => readings.add("{clock(minute)},{site.name},{degrees}\n")
     }
   }
@@ -293,13 +302,14 @@ type ModelBox {
   forecast: Figure = Figure { life: 86_400_000, is_estimated: false },
 }
 
-// Pushing a cart carries along each box that's on it. A delivered box has gone, and stays as it
-// was.
+// Pushing a cart carries along each box that's on it, and emptying it puts them down there. A
+// delivered box has gone, and stays as it was.
 fn World.act_out(self, end: Int) -> List<ModelBox> {
   var boxes = List.filled_by(4, at => ModelBox { name: "B{at}", buyer: @cartons[at].buyer })
   var carts: [Site?; 2] = [none, none], seen = Map<Site, (Int, Int)>()
+  log = @log.sorted_by(((_, happening)) => turn(happening))
   for now in 0..=end {
-    for (minute, happening) in @log {
+    for (minute, happening) in log {
       if minute != now { continue }
       match happening {
         :loaded(box, cart) => boxes[box].move(cart, carts[cart])
@@ -309,6 +319,9 @@ fn World.act_out(self, end: Int) -> List<ModelBox> {
           for edit box in boxes {
             if box.cart == cart { box.move(cart, site) }
           }
+        }
+        :emptied(cart) => for edit box in boxes {
+          if box.cart == cart { box.move(none, carts[cart]) }
         }
         :measured(site, degrees) => seen[site] = max(seen.get(site) else (-1, 0), (now, degrees))
       }
