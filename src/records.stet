@@ -234,7 +234,7 @@ fn read_scans(files: Files, catalog: Catalog, local: Zone) -> (Scans, List<Probl
   }
 
   conflicts = find_conflicts(scans.of_boxes, local) + find_conflicts(scans.of_trolleys, local)
-  (scans, problems + conflicts)
+  (scans, problems + conflicts + find_unloading_ties(scans, local))
 }
 
 fn timelines<T: Copy + Owned>(take events: Map<Text, List<Event<T>>>) -> Map<Text, Timeline<T>> {
@@ -258,6 +258,31 @@ fn find_conflicts<T: Equal>(scans: Map<Text, Timeline<T>>, local: Zone) -> List<
   }
 
   problems
+}
+
+// The order of two scans in one second isn't known, so this lists the unloadings where that decides
+// where a box is.
+fn find_unloading_ties(scans: Scans, local: Zone) -> List<Problem> {
+  var messages = Set<Text>()
+  for box, timeline in scans.of_boxes {
+    for at, scan in timeline.events {
+      :trolley(trolley) = scan.value else continue
+      next_scan = timeline.events.get(at + 1)?.time else Int.max_value()
+      if scan.time < next_scan and scans.next_unloading(trolley, scan.time - 1) == scan.time {
+        when = local.format("%F %T", Moment.from_seconds(scan.time))
+        messages.add("{trolley} was unloaded as {box} went on at {when}, so {box} counts as on it")
+      }
+
+      if scans.next_unloading(trolley, scan.time) is some(time)
+          and time < next_scan
+          and scans.locate(box, time - 1, time).0.site != scans.locate(box, time, time + 1).0.site {
+        when = local.format("%F %T", Moment.from_seconds(time))
+        messages.add("{trolley} was unloaded as it moved at {when}, so its boxes moved too")
+      }
+    }
+  }
+
+  messages.map(message => Problem { sheet: :scans, message })
 }
 
 fn read_readings(files: Files, catalog: Catalog, local: Zone) -> (Readings, List<Problem>) {

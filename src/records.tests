@@ -101,6 +101,61 @@ test "of two scans in one second the later line counts, and a repeat is no confl
     == ["scans.csv: T1 went to two places at 2027-01-01 00:00:00, so the later line counts"]
 }
 
+// These all have the same time, and arrive either before or after an unloading of T1 that does too.
+fn with_tie(scans: [Str], is_unloaded_first: Bool) -> Records {
+  lines = if is_unloaded_first { ["T1,unloaded"] + scans } else { scans + ["T1,unloaded"] }
+  records_with([(:scans, lines.map(line => "2027-01-01 06:00,{line}").join("\n"))])
+}
+
+test "a trolley that's unloaded as it moves takes its boxes along, and is listed once" {
+  records = with_tie(["T1,Hall"], each(true, false))
+  expect records.at_noon("B1").location == Location { site: "Hall" }
+  expect records.complaints()
+    == ["scans.csv: T1 was unloaded as it moved at 2027-01-01 06:00:00, so its boxes moved too"]
+}
+
+test "a box that's scanned on as the trolley is unloaded stays on, and is listed" {
+  box = each("B1", "B3")
+  records = with_tie(["{box},T1"], each(true, false))
+  expect records.at_noon(box).location == Location { trolley: "T1", site: "Store" }
+  expect records.at_noon("B2").location == Location { site: "Store" }
+  expect records.complaints() == [
+    "scans.csv: T1 was unloaded as {box} went on at 2027-01-01 06:00:00, so {box} counts as on it",
+  ]
+}
+
+test "a tie with an unloading isn't listed if either order would leave each box in the same place" {
+  (scans, site) = each<(List<Str>, Str)>(
+    (["T1,unloaded"], "Store"),
+    (["T1,Store"], "Store"),
+    (["B1,Hall"], "Hall"),
+    (["B1,Hall", "B2,T2", "T1,Truck"], "Hall"),
+  )
+  records = with_tie(scans, each(true, false))
+  expect records.at_noon("B1").location == Location { site } and records.problems.is_empty()
+}
+
+test "an unloading doesn't hide two moves in its second" {
+  lines = ["T1,Hall", "T1,unloaded", "T1,Store"].map(line => "2027-01-01 06:00,{line}")
+  expect records_with([(:scans, lines.join("\n"))]).complaints()
+    == ["scans.csv: T1 went to two places at 2027-01-01 06:00:00, so the later line counts"]
+}
+
+test "an empty trolley that's unloaded as it moves is no problem" {
+  time = "2027-01-01 06:00"
+  records = records_with([(:places, "T3,trolley"), (:scans, "{time},T3,Hall\n{time},T3,unloaded")])
+  expect records.problems.is_empty()
+}
+
+test "a tie with an unloading is listed even in the first or the last seconds there are" {
+  (loaded, time) = each(
+    ("0000-01-01 00:00:00", "0000-01-01 00:00:01"),
+    ("9999-12-31 23:59:58", "9999-12-31 23:59:59"),
+  )
+  expect records_with([(:scans, "{loaded},B1,T2\n{time},T2,Hall\n{time},T2,unloaded")]).complaints()
+    == ["scans.csv: T2 was unloaded as it moved at {time}, so its boxes moved too"]
+}
+
 test "of two readings in one second the warmer counts" {
   expect records_with([(:temperatures, "2027-01-01 00:00,Store,1")]).at_noon("B1").temperature == 2
   expect records_with([(:temperatures, "2027-01-01 00:00,Store,3")]).at_noon("B1").temperature == 3
