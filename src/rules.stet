@@ -8,7 +8,7 @@ import ./outlook { steady }
 import ./route { Route }
 import ./ledger { Journey, Policy, same_route_same_charge }
 import ./records { Records }
-import ./scans { Scans, late_scans_locate_alike }
+import ./scans { Scans, late_scans_locate_alike, other_boxes_stay }
 import ./snapshot { BoxLine, OrderLine, Snapshot }
 import ./units { Days, Instant }
 
@@ -69,18 +69,19 @@ pub proof fn other_boxes_keep_their_figures(
   after: BoxLine,
 ) {
   require is_rescanned(records, scans, policy, now, before, after)
-  require identical(records.scans.of_boxes, scans.of_boxes)
-  require every other: Text {
-    other == trolley
-      or identical(records.scans.of_trolleys.get(other), scans.of_trolleys.get(other))
-  }
-
+  require records.scans.differs_only_in(scans, trolley)
   require every time in before.box.packed..=before.account.until {
-    records.scans.holder_at(before.box.name, time) != :trolley(trolley)
-      or records.scans.site_at(trolley, time) == scans.site_at(trolley, time)
+    records.scans.agrees_on_ride(scans, trolley, before.box.name, time)
   }
 
   claim have_same_figures(before, after)
+
+  box = before.box
+  prove every time in box.packed..=before.account.until {
+    scans.location_at(box.name, time) == records.scans.location_at(box.name, time)
+  } by {
+    other_boxes_stay(records.scans, scans, trolley, box.name, time)
+  }
 
   same_route_same_figures(records, scans, policy, now, before, after)
 }

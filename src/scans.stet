@@ -146,14 +146,29 @@ pub proof fn trolley_moves_as_one(scans: Scans, first: Text, second: Text, time:
   claim scans.location_at(first, time) == scans.location_at(second, time)
 }
 
+// Only this trolley's scans may differ.
+pub spec fn Scans.differs_only_in(self, other: Scans, trolley: Text) -> Bool {
+  identical(@of_boxes, other.of_boxes) and every name: Text {
+    name == trolley
+      or (identical(@of_trolleys.get(name), other.of_trolleys.get(name))
+        and identical(@unloadings.get(name), other.unloadings.get(name)))
+  }
+}
+
+// If the box's last scan put it on this trolley, both say the same of whether and when it was
+// unloaded, and of where the trolley was then, or else is now.
+pub spec fn Scans.agrees_on_ride(self, other: Scans, trolley: Text, box: Text, time: Int) -> Bool {
+  scan = @own_scan_at(box, time) else return true
+  if scan.value != :trolley(trolley) { return true }
+  end = min(@next_unloading(trolley, scan.time) else time, time)
+  @site_at(trolley, end) == other.site_at(trolley, end) and every second in scan.time + 1..=end {
+    @is_unloaded_at(trolley, second) == other.is_unloaded_at(trolley, second)
+  }
+}
+
 // Whatever is learned about a trolley, it doesn't move a box that wasn't on it at the time.
 pub proof fn other_boxes_stay(before: Scans, after: Scans, trolley: Text, box: Text, time: Int) {
-  require identical(before.of_boxes, after.of_boxes)
-  require every other: Text {
-    other == trolley or identical(before.of_trolleys.get(other), after.of_trolleys.get(other))
-  }
-
-  require before.holder_at(box, time) != :trolley(trolley)
+  require before.differs_only_in(after, trolley), before.agrees_on_ride(after, trolley, box, time)
   claim after.location_at(box, time) == before.location_at(box, time)
 }
 
@@ -163,6 +178,7 @@ pub spec fn Scans.is_reordering_of(self, other: Scans) -> Bool {
   every item: Text {
     is_reordering(@of_boxes.get(item), other.of_boxes.get(item))
       and is_reordering(@of_trolleys.get(item), other.of_trolleys.get(item))
+      and is_reordering(@unloadings.get(item), other.unloadings.get(item))
   }
 }
 
@@ -174,9 +190,11 @@ pub proof fn late_scans_locate_alike(on_time: Scans, late: Scans, box: Text, tim
     reordering_is_ignored(a, b, time)
   }
 
-  if late.holder_at(box, time) is :trolley(trolley)
-      and late.of_trolleys.get(trolley) is some(a)
-      and on_time.of_trolleys.get(trolley) is some(b) {
-    reordering_is_ignored(a, b, time)
+  if late.own_scan_at(box, time) is some(scan) and scan.value is :trolley(trolley) {
+    unloaded = late.next_unloading(trolley, scan.time)
+    prove unloaded == on_time.next_unloading(trolley, scan.time)
+    if late.of_trolleys.get(trolley) is some(a) and on_time.of_trolleys.get(trolley) is some(b) {
+      reordering_is_ignored(a, b, min(unloaded else time, time))
+    }
   }
 }
