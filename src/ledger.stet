@@ -199,11 +199,11 @@ pub proof fn never_gains(journey: Journey, packed: Int, earlier: Int, later: Int
   claim 0 <= journey.lost_between(packed, earlier) <= journey.lost_between(packed, later)
 }
 
-// Scans only matter through where they put the box.
+// Scans only matter through the room or truck that they put the box in.
 pub proof fn same_route_same_charge(a: Journey, b: Journey, from: Int, to: Int) {
   require identical(b, Journey { ..a, scans: b.scans })
   require every time in from..=to {
-    a.scans.location_at(a.box, time) == b.scans.location_at(a.box, time)
+    a.scans.location_at(a.box, time).site == b.scans.location_at(a.box, time).site
   }
 
   claim every time in from..=to { a.pace_at(time) == b.pace_at(time) }

@@ -1,4 +1,4 @@
-// Rules 2, 5, 8, 10 and 11 in NOTES.md, proved of a snapshot's lines. They're stated from the
+// Rules 2, 5, 8 and 10 to 13 in NOTES.md, proved of a snapshot's lines. They're stated from the
 // records and each second's rate alone, so they don't trust the code that finds a box's table or an
 // order's boxes.
 import ./catalog { FlowerBox, Order }
@@ -8,7 +8,7 @@ import ./outlook { steady }
 import ./route { Route }
 import ./ledger { Journey, Policy, same_route_same_charge }
 import ./records { Records }
-import ./scans { Scans, late_scans_locate_alike, other_boxes_stay }
+import ./scans { Location, Scans, late_scans_locate_alike, other_boxes_stay }
 import ./snapshot { BoxLine, OrderLine, Snapshot }
 import ./units { Days, Instant }
 
@@ -96,7 +96,8 @@ proof fn same_route_same_figures(
 ) {
   require is_rescanned(records, scans, policy, now, before, after)
   require every time in before.box.packed..=before.account.until {
-    scans.location_at(before.box.name, time) == records.scans.location_at(before.box.name, time)
+    scans.location_at(before.box.name, time).site
+      == records.scans.location_at(before.box.name, time).site
   }
 
   claim have_same_figures(before, after)
@@ -251,4 +252,62 @@ pub proof fn no_plan_hides_a_stray_box(
     time => unplanned.rate_at(time),
     time => planned.rate_at(time),
   )
+}
+
+// Rule 12. Unloading a trolley this second leaves a box's room or truck and its figures as they
+// were.
+pub proof fn unloading_costs_nothing(
+  records: Records,
+  scans: Scans,
+  policy: Policy,
+  now: Instant,
+  before: BoxLine,
+  after: BoxLine,
+) {
+  require is_rescanned(records, scans, policy, now, before, after), before.box.packed <= now
+  require identical(scans, Scans { ..records.scans, unloadings: scans.unloadings })
+  require every trolley: Text {
+    every time: Int {
+      time >= now
+        or scans.is_unloaded_at(trolley, time) == records.scans.is_unloaded_at(trolley, time)
+    }
+  }
+
+  claim after.account.conditions.location.site == before.account.conditions.location.site
+  claim have_same_figures(before, after)
+
+  box = before.box
+  prove every time in box.packed..=before.account.until {
+    scans.location_at(box.name, time).site == records.scans.location_at(box.name, time).site
+  }
+
+  same_route_same_figures(records, scans, policy, now, before, after)
+}
+
+spec fn is_scanned(scans: Scans, box: Text, from: Int, to: Int) -> Bool {
+  own = scans.of_boxes.get(box) else return false
+  any scan in own.events { from <= scan.time <= to }
+}
+
+// Rule 13. A box that was on a trolley as it was unloaded stays there until it's scanned again.
+pub proof fn unloaded_boxes_stay(scans: Scans, trolley: Text, box: Text, unloaded: Int, time: Int) {
+  require scans.location_at(box, unloaded - 1).trolley == trolley
+  require scans.is_unloaded_at(trolley, unloaded)
+  require unloaded <= time, not is_scanned(scans, box, unloaded, time)
+  claim scans.location_at(box, time) == Location { site: scans.site_at(trolley, unloaded) }
+}
+
+// Rule 13. An empty trolley never takes a box along, whatever else is scanned.
+pub proof fn only_reloaded_boxes_follow(
+  scans: Scans,
+  trolley: Text,
+  box: Text,
+  unloaded: Int,
+  time: Int,
+) {
+  require scans.is_unloaded_at(trolley, unloaded), unloaded <= time
+  require scans.location_at(box, time).trolley == trolley
+  claim scans.of_boxes.get(box) is some(own) and any scan in own.events {
+    unloaded <= scan.time <= time and scan.value == :trolley(trolley)
+  }
 }
