@@ -59,6 +59,20 @@ order has the first status that fits.
 | `--margin 0.5` | The days to spare below which an order is CLOSE |
 | `--at TIME` | Stops the clock there. Without it, the screen follows the real time |
 
+## Unloading a trolley
+Scan a trolley into the word `unloaded`, spelled just so, and every box on it comes off. Each stays
+in the room or truck that the trolley is in, or nowhere known if that's where the trolley is, until
+it's scanned again. The trolley stays where it is, and can be loaded, moved and unloaded again.
+Unloading an empty one does nothing. In the example, five boxes stay in the cold room while T-04 goes
+out to the dock. B-113's history shows it.
+
+    2027-01-07 08:15,T-04,unloaded
+    2027-01-07 08:30,T-04,Dock
+
+Within one second, a trolley moves first, then it's unloaded, and then boxes go on, whatever the
+order of the lines. If that decides where a box is, it's listed under Problems, and giving the scans
+different seconds settles it. A box that's scanned into `unloaded` is nowhere known, and is listed.
+
 ## Routes
 A route says where an order's boxes should be, and how warm you expect that to be. Each row of
 routes.csv is a leg, which **ends** that many hours before the order is due. The first leg covers
@@ -116,12 +130,12 @@ as in `"tall, ""red"""`.
 
 | File | Columns | Notes |
 |-|-|-|
-| places.csv | place, kind | The kind is trolley, room or truck |
+| places.csv | place, kind | The kind is trolley, room or truck. No place can be called `unloaded` |
 | aging.csv | flower, celsius, rate | The vase days lost in a day at that temperature. Between rows, the rate follows a straight line |
 | routes.csv | route, hours_before_due, place, celsius | The hours go from 0 to 1000, with at most 2 decimals, and no two legs of a route end together. `place` is a room or a truck, or empty for anywhere. `celsius` may be empty |
 | orders.csv | order, customer, due, promised_days, delivered, route | `delivered` is empty, or the time at which its boxes stop being charged. `route` may be empty, or the column left out |
 | boxes.csv | box, flower, packed, vase_days, order | `vase_days` is what it had when packed. `order` may be empty |
-| scans.csv | time, item, into | A box joins a trolley, or a box or a trolley enters a room or a truck. An empty `into` means that it left for nowhere known |
+| scans.csv | time, item, into | A box joins a trolley, or a box or a trolley enters a room or a truck. An empty `into` means that it left for nowhere known, and `unloaded` takes every box off a trolley |
 | temperatures.csv | time, place, celsius | For rooms and trucks. `celsius` may have any number of decimals. It's rounded to the nearest 0.0001, and an exact half goes to the warmer side |
 
 ## What's proved
@@ -130,12 +144,16 @@ they've been passed in. They stop at the figures and statuses, before those are 
 that cross several modules are in src/rules.stet.
 
 **Where a box is**
-- At each second a box has one location, given by its most recent scan and its trolley's. Boxes on
-  one trolley are in one place.
+- At each second a box has one location, given by its most recent scan and its trolley's scans.
+  Boxes on one trolley are in one place.
+- At the moment that a packed box is unloaded, its room or truck, days left and forecast are what
+  they'd be without the unloading. It stays there until it's scanned again, and is never on that
+  trolley again unless it's scanned back on.
 - The order in which scans arrived makes no difference to a box's location, days left, forecast,
-  marks or being off route, unless two of an item's scans in one second disagree. Then the later
-  arrival counts.
-- A trolley's scans don't move or recharge a box that was off it at the times that they change.
+  marks or being off route, unless two of an item's scans in one second name different places. Then
+  the later arrival counts.
+- A trolley's scans don't move or recharge a box that was off it at the times that they change. A
+  box counts as on it in the second that it's unloaded.
 - Given two updates, a box is picked for a star exactly when the scans that count in each disagree
   about where it is now, or where it has been. Only the time from packing to delivery matters.
 
@@ -177,10 +195,11 @@ that cross several modules are in src/rules.stet.
 ## What's only tested
 - **Reading the files.** That includes reporting every bad or half-written line and every bad file,
   that no row hides another, rounding a reading, placing a scan in the hour that the clocks repeat,
-  giving each scan to the right item in the order of its lines, giving each order its route, and
+  giving each scan to the right item in the order of its lines, recognizing the word `unloaded`,
+  listing an unloading that shares its second with another scan, giving each order its route, and
   keeping the warmest of a site's readings in one second. The path from the files' text to the
   figures, statuses, forecast lines and stars is compared with a minute-by-minute model, which has
-  two orders, two flowers and a route.
+  two orders, two flowers, a route and trolleys that are unloaded.
 - **Listing what's dated ahead,** whether it's a scan, a reading or a box's packing time.
 - **The options,** from the command line to the screen.
 - **Following changes,** also while the disk fails, updating as soon as an order is overdue, and how

@@ -37,3 +37,5 @@ time,item,into
 2027-01-07 02:00,T-03,Dock
 2027-01-07 03:30,T-03,Truck 2
 2027-01-07 08:00,B-112,T-05
+2027-01-07 08:15,T-04,unloaded
+2027-01-07 08:30,T-04,Dock

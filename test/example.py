@@ -14,6 +14,11 @@ with Program("data", "--cautious-rate", "3", "--at", "2027-01-07 12:00") as prog
     program.wait_for("Off route: it should be in Truck 1.")
     program.wait_for("08 Jan 20:00 4h 00m anywhere ? ~0.50 ~10.53")
 
+    # T-04 went to the dock empty.
+    program.press("2/b-113\r\r")
+    program.wait_for("Now: Cold room, ")
+    program.wait_for("07 Jan 08:15 3h 45m Cold room")
+
     program.press("1/vries\r\r\r")
     program.wait_for("Truck 2 › T-03 no reading ~0.25")
     program.press("++++")
