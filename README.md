@@ -209,7 +209,8 @@ that cross several modules are in src/rules.stet.
   outermost place, the chart and the bars, and fitting long names on the screen. So are the balance
   on each forecast line before the last, and splitting a leg only where its rate changes.
 - **Size.** A script runs a week of 10,000 boxes and 400,000 readings, which takes about half a
-  second on four cores, and 70 MB. It then puts them on routes, one with the most legs there can be.
+  second on four cores, and 70 MB. It then puts them on routes, one with the most legs there can be,
+  and unloads every trolley at every stop.
 
 ## What's checked at run time
 That a box's flower has a table, and overflow and indexes where they aren't proved. The proofs say

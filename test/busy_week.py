@@ -77,4 +77,19 @@ with Program("data", "--cautious-rate", "6.5", "--at", CLOCK[-1]) as program:
 
     program.press("\r\rf\x1b[F")
     program.wait_for("18 Feb 15:59 36s anywhere 1 0.00 4.33")
+
+    # Each trolley was unloaded at every stop and reloaded before the next. Now they all leave empty.
+    started = time.monotonic()
+    lines = [f"{CLOCK[at]},T{n},unloaded" for n in range(TROLLEYS) for at in range(60, MINUTES, 720)]
+    lines += [f"{CLOCK[at - 60]},B{n},T{n // PER_TROLLEY}" for n in range(BOXES) for at in range(720, MINUTES, 720)]
+    lines += [f"{CLOCK[-61]},T{n}," for n in range(TROLLEYS)]
+    with open("data/scans.csv", "a") as scans:
+        scans.write("\n".join([*lines, ""]))
+
+    # The present rate of 0.6 is forecast for the first 50 hours.
+    program.press("2/b9999\r")
+    program.wait_for("B9999* Rose O999 R12 6 8.50 3.29")
+    print(f"took in the unloadings in {time.monotonic() - started:.1f} s")
+    program.press("3")
+    program.wait_for("No problems.")
     program.quit()
