@@ -140,22 +140,24 @@ as in `"tall, ""red"""`.
 
 ## What's proved
 The proofs start from the catalog, scans and readings as they've been read, and from the options as
-they've been passed in. They stop at the figures and statuses, before those are drawn. The rules
-that cross several modules are in src/rules.stet.
+they've been passed in. So they know nothing of a line that was skipped and listed under Problems,
+and its order may still read "on track". They stop at the figures and statuses, before those are
+drawn. The rules that cross several modules are in src/rules.stet.
 
 **Where a box is**
 - At each second a box has one location, given by its most recent scan and its trolley's scans.
   Boxes on one trolley are in one place.
 - At the moment that a packed box is unloaded, its room or truck, days left and forecast are what
   they'd be without the unloading. It stays there until it's scanned again, and is never on that
-  trolley again unless it's scanned back on.
+  trolley again unless it's scanned back on. A move in the same second counts as coming first, so
+  the box does go along on that one.
 - The order in which scans arrived makes no difference to a box's location, days left, forecast,
   marks or being off route, unless two of an item's scans in one second name different places. Then
   the later arrival counts.
-- A trolley's scans don't move or recharge a box that was off it at the times that they change. A
-  box counts as on it in the second that it's unloaded.
-- Given two updates, a box is picked for a star exactly when the scans that count in each disagree
-  about where it is now, or where it has been. Only the time from packing to delivery matters.
+- Adding or changing a trolley's scans leaves a box's location and figures alone, unless it changes
+  where the trolley carried that box, or when or where the box was unloaded.
+- A box is picked for a star exactly when the scans that count now put it somewhere else than those
+  at the earlier update did, at any time from packing to now, or to delivery.
 
 **What it's charged**
 - A box's history covers every second from packing to now, or to delivery, exactly once. Its days
@@ -206,8 +208,10 @@ that cross several modules are in src/rules.stet.
   long stars stay.
 - **All that's drawn,** including the colors and each `~` and `*`, and the searches. So are the
   ranking of the list of all boxes, a box's own status, the temperatures that are shown, naming the
-  outermost place, the chart and the bars, and fitting long names on the screen. So are the balance
-  on each forecast line before the last, and splitting a leg only where its rate changes.
+  outermost place, the chart and the bars, and fitting long names on the screen.
+- **Each line of a history or a forecast.** The sum of "Lost" and the last "Left" are proved. A
+  single line's "Lost", the "Left" on earlier lines, and splitting a leg only where its rate changes
+  are tested.
 - **Size.** A script runs a week of 10,000 boxes and 400,000 readings, which takes about half a
   second on four cores, and 70 MB. It then puts them on routes, one with the most legs there can be,
   and unloads every trolley at every stop.
