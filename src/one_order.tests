@@ -161,3 +161,42 @@ test "a scanned box that's packed more than a day from now is listed" with scena
     expect shows(program, problem)
   })
 }
+
+const at_risk = "AT RISK O1 Ann 08 Jan 00:00 1 8.37 6.37 8.00"
+const too_early = "it's dated more than 180 days before any box was packed"
+
+test "a scan with last year's date is listed until it's corrected" with scenarios {
+  time = each("2026-01-06 06:00", "1970-01-01 06:00")
+  usual = Folder {}.scans
+  scenarios.run(main.main, autostart: false, () => {
+    program = Folder { scans: usual + "{time},T1,Dock\n" }.start()
+    expect shows(program, on_track) and shows(program, "1 Orders 2 Boxes 3 Problems (1)")
+    program.type_text("3")
+    expect shows(program, "scans.csv line 4: {too_early}")
+
+    write_file("data/scans.csv", usual + "2027-01-06 06:00,T1,Dock\n")
+    expect shows(program, "No problems.")
+    program.type_text("1")
+    expect shows(program, at_risk.replace("O1", "O1*"))
+  })
+}
+
+test "a scan is listed from the second that it's over 180 days early, and counts" with scenarios {
+  (time, problem) = each<(Str, Text)>(
+    ("2026-07-10 00:00:00", "No problems."),
+    ("2026-07-09 23:59:59", "scans.csv line 3: {too_early}"),
+  )
+  (later, order, box) = each(
+    ("2027-01-06 00:00,T1,Cold\n", on_track, "Cold › T1 2 9.50 9.00"),
+    ("", "AT RISK O1 Ann 08 Jan 00:00 1 8.00 6.00 8.00", "Dock › T1 20 8.00 6.00"),
+  )
+  scans = "time,item,into\n2027-01-06 00:00,B1,T1\n{time},T1,Dock\n{later}"
+  scenarios.run(main.main, autostart: false, () => {
+    program = Folder { scans }.start()
+    expect shows(program, order)
+    program.type_text("2")
+    expect shows(program, "B1 Rose O1 {box}")
+    program.type_text("3")
+    expect shows(program, problem)
+  })
+}
