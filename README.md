@@ -120,6 +120,11 @@ written.
 A scan with no offset, in the hour that the clocks repeat, could mean either of two moments. It
 counts at the earlier one, and is listed under Problems. That may be wrong, and an offset avoids it.
 
+A scan is listed under Problems if it's dated more than 180 days of 24 hours before the earliest
+packing time in boxes.csv, as it would be with last year's date or 1970. That goes for a box's scan,
+a trolley's and an unloading. It still counts at the time that it gives, so correct it. A smaller
+slip isn't noticed, and with no boxes, no scan is listed for this.
+
 A box is listed under Problems while its packing time is more than 24 hours ahead and it has a scan
 of its own that already counts, since its year may be mistyped. It's still "not packed", and isn't
 charged.
@@ -202,7 +207,8 @@ drawn. The rules that cross several modules are in src/rules.stet.
   keeping the warmest of a site's readings in one second. The path from the files' text to the
   figures, statuses, forecast lines and stars is compared with a minute-by-minute model, which has
   two orders, two flowers, a route and trolleys that are unloaded.
-- **Listing what's dated ahead,** whether it's a scan, a reading or a box's packing time.
+- **Listing what's dated ahead,** whether it's a scan, a reading or a box's packing time, and
+  listing a scan that's dated too early.
 - **The options,** from the command line to the screen.
 - **Following changes,** also while the disk fails, updating as soon as an order is overdue, and how
   long stars stay.

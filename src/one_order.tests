@@ -29,6 +29,8 @@ pub fn Folder.start(self, at: Str = "2027-01-07T00:00", options: Str = "") -> Ho
 }
 
 const on_track = "on track O1 Ann 08 Jan 00:00 1 9.50 9.00 8.00"
+const at_risk = "AT RISK O1 Ann 08 Jan 00:00 1 8.37 6.37 8.00"
+const too_early = "it's dated more than 180 days before any box was packed"
 
 fn boxes_with_notes(first: Str, second: Str) -> Text {
   """
@@ -143,11 +145,14 @@ test "an order that arrives late is overdue until it does" with scenarios {
 
 test "a scanned box that's packed more than a day from now is listed" with scenarios {
   listed = "boxes.csv: B1 has been scanned, but isn't packed until"
-  (packed, is_scanned, problem) = each(
-    ("2028-01-06 00:00", true, "{listed} 2028-01-06 00:00:00"),
-    ("2028-01-06 00:00", false, "No problems."),
-    ("2027-01-08 00:00:00", true, "No problems."),
-    ("2027-01-08 00:00:01", true, "{listed} 2027-01-08 00:00:01"),
+
+  // It's the only box, so a year's slip also makes each scan too early.
+  early = [2, 3].map(line => "scans.csv line {line}: {too_early}")
+  (packed, is_scanned, problems) = each<(Str, Bool, List<Text>)>(
+    ("2028-01-06 00:00", true, early + ["{listed} 2028-01-06 00:00:00"]),
+    ("2028-01-06 00:00", false, [early[0]]),
+    ("2027-01-08 00:00:00", true, []),
+    ("2027-01-08 00:00:01", true, ["{listed} 2027-01-08 00:00:01"]),
   )
   usual = Folder {}
   boxes = usual.boxes.replace("2027-01-06 00:00", packed)
@@ -155,15 +160,13 @@ test "a scanned box that's packed more than a day from now is listed" with scena
   scenarios.run(main.main, autostart: false, () => {
     program = Folder { boxes, scans }.start()
     expect shows(program, "not packed O1 Ann 08 Jan 00:00 1 10.00 10.00 8.00")
-    count = if problem == "No problems." { "" } else { " (1)" }
+    count = if problems.is_empty() { "" } else { " ({problems.size})" }
     expect shows(program, "1 Orders 2 Boxes 3 Problems{count}")
     program.type_text("3")
-    expect shows(program, problem)
+    expect problems.all(problem => shows(program, problem))
+    expect shows(program, "No problems.") == problems.is_empty()
   })
 }
-
-const at_risk = "AT RISK O1 Ann 08 Jan 00:00 1 8.37 6.37 8.00"
-const too_early = "it's dated more than 180 days before any box was packed"
 
 test "a scan with last year's date is listed until it's corrected" with scenarios {
   time = each("2026-01-06 06:00", "1970-01-01 06:00")

@@ -12,6 +12,9 @@ import ./units { Celsius, Hours, Instant }
 // A trolley that's scanned into this is unloaded.
 const unloading_word = "unloaded"
 
+// A scan may be this long before the first box was packed without being a problem.
+const old_scan_days = 180
+
 // The contents of every file. Only routes.csv may be absent.
 pub type Files = Map<Sheet, List<u8>>
 
@@ -187,6 +190,7 @@ fn add_box(edit catalog: Catalog, row: Row, local: Zone) {
 fn read_scans(files: Files, catalog: Catalog, local: Zone) -> (Scans, List<Problem>) {
   var of_boxes = Map<Text, List<Event<Holder>>>(), of_trolleys = Map<Text, List<Event<Text?>>>()
   var unloadings = Map<Text, List<Event<Unloading>>>()
+  first_packed = catalog.boxes.map((_, box) => box.packed).min()
   problems = each_row(:scans, contents(files, :scans), row => {
     (time, is_repeated) = row.earliest_time("time", local)
     (item, into) = (row.name("item"), row.text("into"))
@@ -215,6 +219,11 @@ fn read_scans(files: Files, catalog: Catalog, local: Zone) -> (Scans, List<Probl
     var doubts = List<Text>()
     if is_repeated {
       doubts.push("the clocks repeat its time, so it was taken as the earlier")
+    }
+
+    // With the wrong year it comes before its item's other scans, and so does nothing.
+    if first_packed is some(packed) and time < packed - old_scan_days * 24 * 3600 {
+      doubts.push("it's dated more than {old_scan_days} days before any box was packed")
     }
 
     if not fits and not into.is_empty() {

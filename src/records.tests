@@ -148,12 +148,15 @@ test "an empty trolley that's unloaded as it moves is no problem" {
 }
 
 test "a tie with an unloading is listed even in the first or the last seconds there are" {
-  (loaded, time) = each(
-    ("0000-01-01 00:00:00", "0000-01-01 00:00:01"),
-    ("9999-12-31 23:59:58", "9999-12-31 23:59:59"),
+  (loaded, time, early_lines) = each<(Str, Str, List<Int>)>(
+    ("0000-01-01 00:00:00", "0000-01-01 00:00:01", [7, 8, 9]),
+    ("9999-12-31 23:59:58", "9999-12-31 23:59:59", []),
+  )
+  early = early_lines.map(
+    line => "scans.csv line {line}: it's dated more than 180 days before any box was packed"
   )
   expect records_with([(:scans, "{loaded},B1,T2\n{time},T2,Hall\n{time},T2,unloaded")]).complaints()
-    == ["scans.csv: T2 was unloaded as it moved at {time}, so its boxes moved too"]
+    == early + ["scans.csv: T2 was unloaded as it moved at {time}, so its boxes moved too"]
 }
 
 test "of two readings in one second the warmer counts" {
