@@ -1,11 +1,5 @@
 # Notes
 
-## Open question
-- What if an unloading shares its second, or a scanner's minute, with a move of its trolley or a
-  box's scan onto it? The ticket doesn't say, and by rule 2 the order of the lines can't decide. For
-  now the trolley moves first, then it's unloaded, and then the box goes on. That may be wrong, so
-  it's listed under Problems if it decides where a box is.
-
 ## Rules that must always hold
 1. A box is in exactly one outermost location at any moment. On a trolley, it's wherever that
    trolley is.
