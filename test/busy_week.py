@@ -1,21 +1,14 @@
 #!/usr/bin/env python3
 """Runs a large exporter's week: 10,000 boxes, and 40 thermometers that report every minute."""
 import datetime
-import pathlib
 import time
 
-from driver import Program
+from driver import Program, write
 
 BOXES, PER_TROLLEY, PER_ORDER, ROOMS, MINUTES = 10_000, 25, 10, 40, 7 * 24 * 60
 TROLLEYS = BOXES // PER_TROLLEY
 START = datetime.datetime(2027, 1, 1)
 CLOCK = [f"{START + datetime.timedelta(minutes=minute):%F %H:%M}" for minute in range(MINUTES + 1)]
-
-
-def write(name, header, lines):
-    pathlib.Path("data").mkdir(exist_ok=True)
-    pathlib.Path(f"data/{name}.csv").write_text("\n".join([header, *lines, ""]))
-
 
 write("places", "place,kind", [f"R{n},room" for n in range(ROOMS)] + [f"T{n},trolley" for n in range(TROLLEYS)])
 write("aging", "flower,celsius,rate", ["Rose,0,0", "Rose,10,1", "Rose,30,5"])

@@ -1,5 +1,6 @@
 """Runs the built program, PROGRAM, on a terminal of its own."""
 import os
+import pathlib
 import pty
 import re
 import select
@@ -9,6 +10,11 @@ import time
 
 ESCAPE = re.compile(rb"\x1b\[[0-9;?<=>]*[ -/]*[@-~]")
 REDRAW = "\x0c"
+
+
+def write(name, header, lines):
+    pathlib.Path("data").mkdir(exist_ok=True)
+    pathlib.Path(f"data/{name}.csv").write_text("\n".join([header, *lines, ""]))
 
 
 class Program:
@@ -42,11 +48,11 @@ class Program:
             output += os.read(self.terminal, 65536)
         return " ".join(ESCAPE.sub(b" ", output).decode(errors="replace").split())
 
-    def wait_for(self, text):
+    def wait_for(self, text, seconds=40):
         """Only changed cells are sent, so this asks for the whole screen until it has the text."""
-        deadline = time.monotonic() + 40
+        deadline = time.monotonic() + seconds
         while text not in (screen := self.read()):
-            assert time.monotonic() < deadline, f"it didn't show {text!r}, but {screen!r}"
+            assert time.monotonic() < deadline, f"in {seconds:.0f} s it didn't show {text!r}, but {screen!r}"
             self.press(REDRAW)
 
     def quit(self):
