@@ -11,6 +11,9 @@ import time
 ESCAPE = re.compile(rb"\x1b\[[0-9;?<=>]*[ -/]*[@-~]")
 REDRAW = "\x0c"
 
+# The seconds in which the program has to start, show a scan or turn an order OVERDUE.
+PROMPTLY = 5
+
 
 def write(name, header, lines):
     pathlib.Path("data").mkdir(exist_ok=True)

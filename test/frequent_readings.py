@@ -3,13 +3,10 @@
 import datetime
 import time
 
-from driver import Program, write
+from driver import PROMPTLY, Program, write
 
 BOXES, TROLLEYS, DAY, WEEK = 10_000, 400, 86_400, 7 * 86_400
 START = datetime.datetime(2027, 1, 1)
-
-# The seconds in which the program has to start, show a scan or turn an order OVERDUE.
-PROMPTLY = 5
 
 
 def after(start, seconds):
