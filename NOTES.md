@@ -74,6 +74,8 @@
   and totals come from the exact losses, so a total may differ from the sum of its lines.
 - An overdue order is judged by what its boxes have now. A box that isn't packed yet has all of
   its days left.
+- With 10,000 boxes and a week of readings every second, it starts, shows a scan and turns an order
+  OVERDUE within about five seconds each.
 - An order is OVERDUE from the second after it's due. That starts an update, without waiting for
   the minute.
 - The top of the screen counts the MISSED, AT RISK, OVERDUE, OFF ROUTE and CLOSE orders, on more
@@ -92,5 +94,7 @@
   a link.
 - The program never clears out old lines, and reads them all each time. After three months of 10,000
   boxes a week, a scan took about 12 seconds to show, with 430 MB in use.
+- Each update goes through a room's readings once for each flower that's in it. With a week of
+  readings every second, a scan took 1 second to show with one flower, 3 with 200 and 7 with 1,000.
 - Each update charges every box for every leg ahead. With 10,000 boxes on a route of 100,001 legs,
   which is the most that one can have, that took 38 seconds. With 20 legs it isn't noticed.

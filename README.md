@@ -220,7 +220,8 @@ drawn. The rules that cross several modules are in src/rules.stet.
   are tested.
 - **Size.** A script runs a week of 10,000 boxes and 400,000 readings, which takes about half a
   second on four cores, and 70 MB. It then puts them on routes, one with the most legs there can be,
-  and unloads every trolley at every stop.
+  and unloads every trolley at every stop. Two more give as many boxes a reading every second, and
+  allow five seconds to start, to show a scan and to turn an order OVERDUE.
 
 ## What's checked at run time
 That a box's flower has a table, and overflow and indexes where they aren't proved. The proofs say

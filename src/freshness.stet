@@ -2,6 +2,7 @@
 import ./catalog { FlowerBox, Order }
 import ./course { Course, course_at }
 import ./ledger { Conditions, Journey }
+import ./meter { Meters, are_true, charge }
 import ./outlook { Outlook, Stretch }
 import ./units { Days, Instant, Life, life_of }
 
@@ -62,13 +63,23 @@ pub spec fn Account.is_true(
     and is_forecast_true
 }
 
-pub fn account(journey: Journey, box: FlowerBox, order: Order?, now: Instant) -> Account {
+pub fn charged_until(box: FlowerBox, order: Order?, now: Instant) -> Instant {
+  max(box.packed, min(now, order?.delivered else now))
+}
+
+pub fn account(
+  journey: Journey,
+  meters: Meters,
+  box: FlowerBox,
+  order: Order?,
+  now: Instant,
+) -> Account {
+  proved require are_true(meters, journey.aging, journey.readings, journey.policy)
   claim result.is_true(journey, box, order, now)
 
-  until = max(box.packed, min(now, order?.delivered else now))
-  history = journey.history(box.packed, until)
-  left = life_of(box.vase_days) - history.sum(entry => entry.lost)
-  is_estimated = history.any(entry => entry.basis.is_estimated)
+  until = charged_until(box, order, now)
+  past = charge(journey, meters, box.packed, until)
+  (left, is_estimated) = (life_of(box.vase_days) - past.lost, past.is_estimated)
   conditions = journey.conditions(until)
 
   stage: Stage = if now < box.packed {

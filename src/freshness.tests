@@ -16,7 +16,7 @@ fn account_at(now: Instant, order: Order?, packed: Instant = 0) -> Account {
     Map.of_pairs([("Store", Timeline.new<units.Celsius>([Event { time: 0, value: 4 }]))])
   policy = Policy { cautious_rate: 2, reading_lasts_seconds: 4 * day, leeway_seconds: 1 }
   box = FlowerBox { name: "B1", flower: "Rose", packed, vase_days: 10 }
-  account(Journey { box: "B1", aging, scans, readings, policy }, box, order, now)
+  account(Journey { box: "B1", aging, scans, readings, policy }, Map(), box, order, now)
 }
 
 fn promise(promised: Days, delivered: Instant? = none) -> Order {

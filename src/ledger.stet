@@ -35,7 +35,7 @@ pub data Conditions { location: Location, temperature: Celsius?, pace: Pace }
 
 // These say what a box is charged, one second at a time.
 
-spec fn reading_at(thermometer: Timeline<Celsius>, lasts: Int, time: Int) -> Celsius? {
+pub spec fn reading_at(thermometer: Timeline<Celsius>, lasts: Int, time: Int) -> Celsius? {
   reading = try thermometer.latest(time)
   if time < reading.time + lasts { reading.value } else { none }
 }
@@ -66,7 +66,7 @@ pub spec fn Journey.is_true(self, entry: Entry) -> Bool {
 }
 
 // Returns the temperature at `from`, and when it next changes or runs out, or else `limit`.
-fn reading(
+pub fn reading(
   thermometer: Timeline<Celsius>,
   lasts: Size,
   edit cursor: Size,
@@ -187,7 +187,7 @@ proof fn steady(journey: Journey, from: Int, to: Int, rate: Int) {
   sum_bounds(range_list(from, to), time => journey.pace_at(time).rate.units, rate, rate)
 }
 
-proof fn adds_up(journey: Journey, from: Int, middle: Int, to: Int) {
+pub proof fn adds_up(journey: Journey, from: Int, middle: Int, to: Int) {
   require from <= middle <= to
   claim journey.lost_between(from, to)
     == journey.lost_between(from, middle) + journey.lost_between(middle, to)

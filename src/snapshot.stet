@@ -1,8 +1,9 @@
 // The whole ledger at one moment, with the most urgent orders and boxes first.
 import parallel
 import ./catalog { Catalog, FlowerBox, Order }
-import ./freshness { Account, Status, account, status }
+import ./freshness { Account, Status, account, charged_until, status }
 import ./ledger { Policy }
+import ./meter { Meters, Traffic, add_long_stays, are_true, meters_for }
 import ./records { Records }
 import ./sheet { Problem, Sheet }
 import ./timeline { Timeline }
@@ -149,12 +150,51 @@ fn trolleys_dated_ahead(records: Records, now: Instant) -> List<Problem> {
   Set.of(moves + dated_ahead(:scans, records.scans.unloadings, now)).keys()
 }
 
+// These are the meters for this flower's own table.
+spec fn suits(meters: Meters, flower: Text, records: Records, policy: Policy) -> Bool {
+  aging = records.catalog.tables.get(flower) else return false
+  are_true(meters, aging, records.readings, policy)
+}
+
+fn meters_by_flower(records: Records, policy: Policy, now: Instant) -> Map<Text, Meters> {
+  claim every flower, meters in result { suits(meters, flower, records, policy) }
+
+  flowers = records.catalog.boxes.values().group_by(box => copy box.flower).entry_list()
+  Map.of_pairs(
+    parallel.map(
+      flowers,
+      flower => (copy flower.key, flower_meters(records, flower.key, flower.value, policy, now)),
+    )
+  )
+}
+
+fn flower_meters(
+  records: Records,
+  flower: Text,
+  boxes: [FlowerBox],
+  policy: Policy,
+  now: Instant,
+) -> Meters {
+  claim suits(result, flower, records, policy)
+
+  var traffic: Traffic = Map()
+  for box in boxes {
+    until = charged_until(box, records.order_of(box), now)
+    add_long_stays(edit traffic, records.journey(box, policy), box.packed, until)
+  }
+
+  meters_for(traffic, records.catalog.tables[flower], records.readings, policy)
+}
+
 fn box_lines(records: Records, policy: Policy, margin: Days, now: Instant) -> List<BoxLine> {
   claim is_permutation(result.map(line => line.box), records.catalog.boxes.values())
   claim every line in result { line.is_true(records, policy, now) }
 
-  var lines =
-    parallel.map(records.catalog.boxes.values(), box => box_line(records, box, policy, margin, now))
+  meters = meters_by_flower(records, policy, now)
+  var lines = parallel.map(
+    records.catalog.boxes.values(),
+    box => box_line(records, meters[box.flower], box, policy, margin, now),
+  )
   spec unsorted = lines
   prove unsorted.map(line => line.box) == records.catalog.boxes.values()
   lines.sort_by(line => (line.account.stage is :delivered, line.account.left))
@@ -163,15 +203,17 @@ fn box_lines(records: Records, policy: Policy, margin: Days, now: Instant) -> Li
 
 fn box_line(
   records: Records,
+  meters: Meters,
   box: FlowerBox,
   policy: Policy,
   margin: Days,
   now: Instant,
 ) -> BoxLine {
+  proved require suits(meters, box.flower, records, policy)
   claim result.box == box and result.is_true(records, policy, now)
 
   order = records.order_of(box)
-  charged = account(records.journey(box, policy), box, order, now)
+  charged = account(records.journey(box, policy), meters, box, order, now)
   BoxLine {
     box,
     account: charged,

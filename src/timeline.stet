@@ -70,6 +70,11 @@ pub fn Timeline.next_after<T: Copy + Owned>(self, time: Int) -> Instant? {
   @events.get(@events.partition_point(event => event.time <= time))?.time
 }
 
+pub fn Timeline.count_between<T: Copy + Owned>(self, from: Instant, to: Instant) -> Int {
+  @events.partition_point(event => event.time < to)
+    - @events.partition_point(event => event.time < from)
+}
+
 // The event in force is the most recent that has happened, wherever it was among the arrivals.
 pub proof fn arrival_is_ignored<T: Copy + Owned>(
   arrived: [Event<T>],

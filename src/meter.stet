@@ -1,0 +1,206 @@
+// Running totals of what a room or a truck costs a flower. They charge a stay by one subtraction,
+// so a reading is gone through once for each flower, and not for each box.
+import ./aging { AgingTable, Pace }
+import ./ledger { Journey, Policy, Readings, adds_up, reading, reading_at }
+import ./timeline { Timeline }
+import ./units { Celsius, Instant, Life }
+
+// A stay with fewer readings is quick to go through, and metering it would only take memory.
+const readings_worth_metering = 256
+
+pub data Charge { lost: Life, is_estimated: Bool }
+
+// What was lost from `since` until some moment. None of it from `measured_since` on is estimated.
+pub data Total { since: Instant, lost: Life, measured_since: Instant }
+
+// A site's total at each moment when a box came or went.
+pub type Meter = Map<Instant, Total>
+
+// One flower's meters, by site.
+pub type Meters = Map<Text, Meter>
+
+// For each site, how the number of boxes there changed at each moment.
+pub type Traffic = Map<Text, Map<Instant, Int>>
+
+// What one flower meets in one site, or nowhere known.
+data Climate { aging: read AgingTable, thermometer: read Timeline<Celsius>?, policy: Policy }
+
+spec fn Climate.pace_at(self, time: Int) -> Pace {
+  thermometer = @thermometer else return @aging.pace(none, @policy.cautious_rate)
+  @aging.pace(reading_at(thermometer, @policy.reading_lasts_seconds, time), @policy.cautious_rate)
+}
+
+spec fn Climate.lost_between(self, from: Int, to: Int) -> Int {
+  range_list(from, to).sum(time => @pace_at(time).rate.units)
+}
+
+spec fn Climate.is_total(self, total: Total, until: Int) -> Bool {
+  total.since <= total.measured_since <= until
+    and total.lost == @lost_between(total.since, until)
+    and (total.measured_since == total.since
+      or @pace_at(total.measured_since - 1).basis.is_estimated)
+    and every time in total.measured_since..until { not @pace_at(time).basis.is_estimated }
+}
+
+pub spec fn are_true(
+  meters: Meters,
+  aging: AgingTable,
+  readings: Readings,
+  policy: Policy,
+) -> Bool {
+  every site, meter in meters {
+    every time, total in meter {
+      Climate { aging, thermometer: readings.get(site), policy }.is_total(total, time)
+    }
+  }
+}
+
+fn Total.new(since: Instant) -> Total { Total { since, lost: 0, measured_since: since } }
+
+// Carries a total on from `from` to `to`.
+fn Climate.advance(self, start: Total, from: Instant, to: Instant) -> Total {
+  proved require from <= to and @is_total(start, from)
+  claim result.since == start.since and @is_total(result, to)
+
+  var total = start, time = from, cursor: Size = 0
+  while time < to {
+    invariant time <= to and total.since == start.since and @is_total(total, time)
+
+    (temperature, until) = if @thermometer is some(thermometer) {
+      reading(thermometer, @policy.reading_lasts_seconds, edit cursor, time, to)
+    } else {
+      (none, to)
+    }
+
+    pace = @aging.pace(temperature, @policy.cautious_rate)
+    proof steady(self, total.since, time, until, pace.rate.units)
+    total.lost += pace.rate.units * (until - time)
+    if pace.basis.is_estimated { total.measured_since = until }
+    time = until
+  }
+
+  total
+}
+
+// It passes over any time when the site had no boxes, and starts again from nothing.
+fn Climate.meter(self, changes: Map<Instant, Int>) -> Meter {
+  claim every time, total in result { @is_total(total, time) }
+
+  var meter: Meter = Map(), boxes = 0
+  times = changes.keys().sorted()
+  for at, time in times {
+    meter[time] = if boxes == 0 {
+      Total.new(time)
+    } else {
+      @advance(meter[times[at - 1]], times[at - 1], time)
+    }
+
+    boxes += changes[time]
+  }
+
+  meter
+}
+
+pub fn add_long_stays(edit traffic: Traffic, journey: Journey, from: Instant, to: Instant) {
+  var time = from
+  while time < to {
+    (location, moved) = journey.scans.locate(journey.box, time, to)
+    if location.site is some(site)
+        and journey.readings.get(site) is some(thermometer)
+        and thermometer.count_between(time, moved) >= readings_worth_metering {
+      edit changes = traffic.get_or_insert(site, Map())
+      changes.get_or_insert(time, 0) += 1
+      changes.get_or_insert(moved, 0) -= 1
+    }
+
+    time = moved
+  }
+}
+
+pub fn meters_for(
+  traffic: Traffic,
+  aging: AgingTable,
+  readings: Readings,
+  policy: Policy,
+) -> Meters {
+  claim are_true(result, aging, readings, policy)
+
+  var meters: Meters = Map()
+  for site, changes in traffic {
+    meters[site] = Climate { aging, thermometer: readings.get(site), policy }.meter(changes)
+  }
+
+  meters
+}
+
+fn thermometer_in(readings: Readings, site: Text?) -> read Timeline<Celsius>? {
+  readings.get(try site)
+}
+
+// Returns the totals at both ends of a stay, if the meter ran all through it.
+fn look_up(meters: Meters, site: Text?, from: Instant, to: Instant) -> (Total, Total)? {
+  meter = try meters.get(try site)
+  (start, end) = (try meter.get(from), try meter.get(to))
+  if start.since == end.since { (start, end) } else { none }
+}
+
+// Charges a stay in one site, or nowhere known. The meters only save time, and needn't cover it.
+fn charge_stay(
+  journey: Journey,
+  meters: Meters,
+  site: Text?,
+  from: Instant,
+  to: Instant,
+) -> Charge {
+  proved require are_true(meters, journey.aging, journey.readings, journey.policy)
+  proved require from < to
+    and every time in from..to { journey.scans.location_at(journey.box, time).site == site }
+  claim result.lost == journey.lost_between(from, to)
+  claim result.is_estimated == journey.has_estimate(from, to)
+
+  thermometer = thermometer_in(journey.readings, site)
+  climate = Climate { aging: journey.aging, thermometer, policy: journey.policy }
+  (start, end) = look_up(meters, site, from, to)
+    else (Total.new(from), climate.advance(Total.new(from), from, to))
+  prove climate.is_total(start, from) and climate.is_total(end, to)
+  prove every time in from..to { climate.pace_at(time) == journey.pace_at(time) }
+  prove climate.lost_between(from, to) == journey.lost_between(from, to)
+  proof splits(climate, start.since, from, to)
+  Charge { lost: end.lost - start.lost, is_estimated: end.measured_since > from }
+}
+
+pub fn charge(journey: Journey, meters: Meters, from: Instant, to: Instant) -> Charge {
+  require from <= to
+  proved require are_true(meters, journey.aging, journey.readings, journey.policy)
+  claim result.lost == journey.lost_between(from, to)
+  claim result.is_estimated == journey.has_estimate(from, to)
+
+  var charged = Charge { lost: 0, is_estimated: false }, time = from
+  while time < to {
+    invariant charged.lost == journey.lost_between(from, time)
+    invariant charged.is_estimated == journey.has_estimate(from, time)
+
+    (location, moved) = journey.scans.locate(journey.box, time, to)
+    stay = charge_stay(journey, meters, location.site, time, moved)
+    proof adds_up(journey, from, time, moved)
+    charged.lost += stay.lost
+    charged.is_estimated = charged.is_estimated or stay.is_estimated
+    time = moved
+  }
+
+  charged
+}
+
+proof fn splits(climate: Climate, from: Int, middle: Int, to: Int) {
+  require from <= middle <= to
+  claim climate.lost_between(from, to)
+    == climate.lost_between(from, middle) + climate.lost_between(middle, to)
+}
+
+proof fn steady(climate: Climate, since: Int, from: Int, to: Int, rate: Int) {
+  require since <= from <= to, every time in from..to { climate.pace_at(time).rate.units == rate }
+  claim climate.lost_between(since, to) == climate.lost_between(since, from) + rate * (to - from)
+
+  sum_bounds(range_list(from, to), time => climate.pace_at(time).rate.units, rate, rate)
+  splits(climate, since, from, to)
+}
