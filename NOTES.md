@@ -21,6 +21,8 @@
 12. At the moment that a box is unloaded, its room or truck and its days left stay as they were.
 13. Wherever the trolley goes afterwards, an unloaded box doesn't follow, unless it's scanned back
     on.
+14. An order's figures depend on how warm each second was, and never on how often the thermometer
+    repeated it, so long as no reading ran out.
 
 ## Other rules
 - The forecast follows the order's route, and charges a packed box its present rate where that's

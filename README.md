@@ -174,6 +174,8 @@ drawn. The rules that cross several modules are in src/rules.stet.
 - A second with no temperature is charged at the cautious rate. One outside the aging table is
   charged that or the nearest row's rate, whichever is higher. A box is marked as estimated exactly
   when it has such a second.
+- How often a thermometer repeats a temperature makes no difference to a box's days left, forecast
+  or marks, so long as no reading runs out while the box is there.
 - A temperature that's in the table gets that row's rate, and one between two rows gets the rate on
   the straight line between them, rounded up to a thousandth.
 

@@ -1,4 +1,4 @@
-// Rules 2, 5, 8 and 10 to 13 in NOTES.md, proved of a snapshot's lines. They're stated from the
+// Rules 2, 5, 8 and 10 to 14 in NOTES.md, proved of a snapshot's lines. They're stated from the
 // records and each second's rate alone, so they don't trust the code that finds a box's table or an
 // order's boxes.
 import ./catalog { FlowerBox, Order }
@@ -6,7 +6,7 @@ import ./course { course_at }
 import ./freshness { Account, outlook_at }
 import ./outlook { steady }
 import ./route { Route }
-import ./ledger { Journey, Policy, same_route_same_charge }
+import ./ledger { Journey, Policy, Readings, same_route_same_charge }
 import ./records { Records }
 import ./scans { Location, Scans, late_scans_locate_alike, other_boxes_stay }
 import ./snapshot { BoxLine, OrderLine, Snapshot }
@@ -309,5 +309,44 @@ pub proof fn only_reloaded_boxes_follow(
   require scans.location_at(box, time).trolley == trolley
   claim scans.of_boxes.get(box) is some(own) and any scan in own.events {
     unloaded <= scan.time <= time and scan.value == :trolley(trolley)
+  }
+}
+
+// In both, the site's latest reading is as warm and hasn't run out, or there hasn't been one yet.
+spec fn is_as_warm(a: Readings, b: Readings, site: Text, lasts: Int, time: Int) -> Bool {
+  match (a.get(site)?.latest(time), b.get(site)?.latest(time)) {
+    (some(x), some(y)) => x.value == y.value and time < min(x.time, y.time) + lasts
+    (none, none) => true
+    else => false
+  }
+}
+
+// Rule 14. A box's figures don't depend on how often a thermometer repeated itself.
+pub proof fn repeated_readings_charge_alike(
+  records: Records,
+  readings: Readings,
+  policy: Policy,
+  now: Instant,
+  before: BoxLine,
+  after: BoxLine,
+) {
+  require before.box == after.box and before.is_true(records, policy, now)
+  require after.is_true(Records { ..records, readings }, policy, now)
+  require every time in before.box.packed..=before.account.until {
+    if records.scans.location_at(before.box.name, time).site is some(site) {
+      is_as_warm(records.readings, readings, site, policy.reading_lasts_seconds, time)
+    }
+  }
+
+  claim have_same_figures(before, after)
+
+  if records.own_journey(before.box, policy) is some(a)
+      and Records { ..records, readings }.own_journey(before.box, policy) is some(b) {
+    prove every time in before.box.packed..=before.account.until {
+      a.pace_at(time) == b.pace_at(time)
+    }
+
+    prove a.lost_between(before.box.packed, before.account.until)
+      == b.lost_between(before.box.packed, before.account.until)
   }
 }
