@@ -221,3 +221,21 @@ test "a box's forecast has a line for each leg, and one for its time astray" wit
     for line in expected { expect shows(program, line) }
   })
 }
+
+test "routes that no order can name are listed" with scenarios {
+  header = "route,hours_before_due,place,celsius\n"
+  warm = header + "R,12,Cold,2\nR,0,Dock,30\n"
+  listed = "orders.csv: its header has no column called route, so routes.csv isn't used"
+  (heading, routes, expected, count, problem) = each<(Str, Text?, Text, Str, Str)>(
+    ("route", warm, row("AT RISK", "9.50 6.25"), " 1 AT RISK", "No problems."),
+    ("routes", warm, row("on track", "9.50 9.00"), " (1)", listed),
+    ("routes", header, row("on track", "9.50 9.00"), "", "No problems."),
+    ("routes", none, row("on track", "9.50 9.00"), "", "No problems."),
+  )
+  scenarios.run(main.main, autostart: false, () => {
+    program = Folder { orders: orders.replace("route", heading), routes }.start()
+    expect shows(program, expected) and shows(program, "1 Orders 2 Boxes 3 Problems{count}")
+    program.type_text("3")
+    expect shows(program, problem)
+  })
+}
