@@ -468,3 +468,49 @@ test "any scan is listed once if it's over 180 days before every box is packed, 
     expect counted == dated.time()
   }
 }
+
+table Heading | text: Str  | is_route: Bool {
+  exact       | "route"    | true
+  spaced      | " Route "  | true
+  plural      | "routes"   | false
+  longer      | "route id" | false
+  blank       | ""         | false
+}
+
+table Plans | contents: Str? | has_leg: Bool {
+  missing   | none           | false
+  no_legs   | "route,hours_before_due,place,celsius\n,,,\n" | false
+  one_route | "route,hours_before_due,place,celsius\nR,0,,\n" | true
+  several   | "route,hours_before_due,place,celsius\nR,0,,\nQ,0,,\n" | true
+}
+
+test "an order gets the route that's written for it, or else a problem says why not" (
+  heading: Heading?,
+  plans: Plans,
+  is_routed: List<Bool>,
+) {
+  var files = files_with([])
+  _ = files.swap_remove(:routes)
+  if plans.contents is some(contents) { files[:routes] = concat([contents]) }
+  files[:boxes] = concat([Sheet.boxes.columns])
+  files[:scans] = concat([Sheet.scans.columns])
+  files[:orders] =
+    concat([Sheet.orders.columns, heading.map(known => ",{known.text}") else "", "\n"])
+  cells = is_routed.map(has_route => if has_route and plans.has_leg { ",R" } else { "," })
+  for number, cell in cells {
+    files[:orders].extend(
+      "O{number},,2027-01-03 00:00,8,{if heading is none { "" } else { cell }}\n"
+    )
+  }
+
+  records = Records.read(files, utc)
+  has_column = heading?.is_route else false
+  expect records.catalog.orders.map((_, order) => order.route is not none)
+    == cells.map(cell => has_column and cell == ",R")
+  expect records.complaints()
+    == if has_column or not plans.has_leg {
+      []
+    } else {
+      ["orders.csv: its header has no column called route, so routes.csv isn't used"]
+    }
+}
