@@ -129,6 +129,9 @@ A box is listed under Problems while its packing time is more than 24 hours ahea
 of its own that already counts, since its year may be mistyped. It's still "not packed", and isn't
 charged.
 
+If routes.csv has a leg and orders.csv has no `route` column, that's listed under Problems, and every
+order is forecast with no route. An empty `route` column is no problem, and nor is an unused route.
+
 No cell may hold a line break, even in a header or a column that's ignored. So a quote has to close
 on its own line, and a lone `"` as a ditto mark is a mistake. Quoted commas and doubled quotes work,
 as in `"tall, ""red"""`.
@@ -205,7 +208,8 @@ drawn. The rules that cross several modules are in src/rules.stet.
 - **Reading the files.** That includes reporting every bad or half-written line and every bad file,
   that no row hides another, rounding a reading, placing a scan in the hour that the clocks repeat,
   giving each scan to the right item in the order of its lines, recognizing the word `unloaded`,
-  listing an unloading that shares its second with another scan, giving each order its route, and
+  listing an unloading that shares its second with another scan, giving each order its route,
+  listing a `route` column that's missing, and
   keeping the warmest of a site's readings in one second. The path from the files' text to the
   figures, statuses, forecast lines and stars is compared with a minute-by-minute model, which has
   two orders, two flowers, a route and trolleys that are unloaded.

@@ -30,10 +30,11 @@ pub data Records {
 // A bad line in a log is only listed, since the next one may be good. Anywhere else it's a failure,
 // because a box that's left out could make its order look safe.
 pub fn Records.read(files: Files, local: Zone) -> Records {
-  catalog = read_catalog(files, local)
+  (catalog, catalog_problems) = read_catalog(files, local)
   (scans, scan_problems) = read_scans(files, catalog, local)
   (readings, reading_problems) = read_readings(files, catalog, local)
-  Records { catalog, scans, readings, problems: scan_problems + reading_problems, local }
+  problems = catalog_problems + scan_problems + reading_problems
+  Records { catalog, scans, readings, problems, local }
 }
 
 // A box goes by its own scans, and ages by its own flower's table.
@@ -55,8 +56,11 @@ fn contents(files: Files, sheet: Sheet) -> [u8] {
   files.get(sheet) else panic("every file was read")
 }
 
-fn every_row(files: Files, sheet: Sheet, handle: fn(Row) fails BadRow) {
-  if each_row(sheet, contents(files, sheet), handle).first() is some(problem) { fail copy problem }
+// Returns which of the sheet's columns its file has.
+fn every_row(files: Files, sheet: Sheet, handle: fn(Row) fails BadRow) -> List<Text> {
+  report = each_row(sheet, contents(files, sheet), handle)
+  if report.problems.first() is some(problem) { fail copy problem }
+  report.columns
 }
 
 fn unlisted(name: Str, sheet: Sheet) -> BadRow {
@@ -69,14 +73,18 @@ fn unfinished(effect: Str) -> Text {
   "it has no line break yet, so it may be half written, {effect}"
 }
 
-fn read_catalog(files: Files, local: Zone) -> Catalog {
+fn read_catalog(files: Files, local: Zone) -> (Catalog, List<Problem>) {
   var catalog = Catalog.new()
-  every_row(files, :places, row => add_place(edit catalog, row))
-  every_row(files, :aging, row => add_rate(edit catalog, row))
+  _ = every_row(files, :places, row => add_place(edit catalog, row))
+  _ = every_row(files, :aging, row => add_rate(edit catalog, row))
   routes = read_routes(files, catalog)
-  every_row(files, :orders, row => add_order(edit catalog, row, routes, local))
-  every_row(files, :boxes, row => add_box(edit catalog, row, local))
-  catalog
+  order_columns = every_row(files, :orders, row => add_order(edit catalog, row, routes, local))
+  _ = every_row(files, :boxes, row => add_box(edit catalog, row, local))
+  if routes.is_empty() or order_columns.has("route") { return (catalog, []) }
+
+  // The column is optional, so a misnamed one would otherwise turn every route off in silence.
+  message = "its header has no column called route, so routes.csv isn't used"
+  (catalog, [Problem { sheet: :orders, message }])
 }
 
 fn add_place(edit catalog: Catalog, row: Row) {
@@ -105,7 +113,7 @@ type Routes = Map<Text, Frozen<Route>>
 fn read_routes(files: Files, catalog: Catalog) -> Routes {
   var legs = Map<Text, Map<Hours, Leg>>(), routes: Routes = Map()
   if not files.has(:routes) { return routes }
-  every_row(files, :routes, row => {
+  _ = every_row(files, :routes, row => {
     (name, leg) = (row.name("route"), read_leg(catalog, row))
     edit by_end = legs.get_or_insert(name, Map())
     if by_end.has(leg.hours_before_due) {
@@ -191,7 +199,7 @@ fn read_scans(files: Files, catalog: Catalog, local: Zone) -> (Scans, List<Probl
   var of_boxes = Map<Text, List<Event<Holder>>>(), of_trolleys = Map<Text, List<Event<Text?>>>()
   var unloadings = Map<Text, List<Event<Unloading>>>()
   first_packed = catalog.boxes.map((_, box) => box.packed).min()
-  problems = each_row(:scans, contents(files, :scans), row => {
+  report = each_row(:scans, contents(files, :scans), row => {
     (time, is_repeated) = row.earliest_time("time", local)
     (item, into) = (row.name("item"), row.text("into"))
     holder: Holder = match catalog.places.get(into) {
@@ -243,7 +251,7 @@ fn read_scans(files: Files, catalog: Catalog, local: Zone) -> (Scans, List<Probl
   }
 
   conflicts = find_conflicts(scans.of_boxes, local) + find_conflicts(scans.of_trolleys, local)
-  (scans, problems + conflicts + find_unloading_ties(scans, local))
+  (scans, report.problems + conflicts + find_unloading_ties(scans, local))
 }
 
 fn timelines<T: Copy + Owned>(take events: Map<Text, List<Event<T>>>) -> Map<Text, Timeline<T>> {
@@ -296,7 +304,7 @@ fn find_unloading_ties(scans: Scans, local: Zone) -> List<Problem> {
 
 fn read_readings(files: Files, catalog: Catalog, local: Zone) -> (Readings, List<Problem>) {
   var by_site = Map<Text, List<Event<Celsius>>>()
-  problems = each_row(:temperatures, contents(files, :temperatures), row => {
+  report = each_row(:temperatures, contents(files, :temperatures), row => {
     // 25 °C would pass for 2.
     if not row.has_line_break { fail BadRow { message: unfinished("and doesn't count") } }
     site = row.name("place")
@@ -307,5 +315,5 @@ fn read_readings(files: Files, catalog: Catalog, local: Zone) -> (Readings, List
 
   // Of a site's readings in one second, this puts the warmest last, and so in force.
   for _, edit readings in by_site { readings.sort_by_int(reading => reading.value.units) }
-  (timelines(by_site), problems)
+  (timelines(by_site), report.problems)
 }

@@ -490,7 +490,6 @@ test "an order gets the route that's written for it, or else a problem says why 
   is_routed: List<Bool>,
 ) {
   var files = files_with([])
-  _ = files.swap_remove(:routes)
   if plans.contents is some(contents) { files[:routes] = concat([contents]) }
   files[:boxes] = concat([Sheet.boxes.columns])
   files[:scans] = concat([Sheet.scans.columns])

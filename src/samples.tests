@@ -14,7 +14,7 @@ pub const policy = Policy {
 }
 
 // A rose loses half a day each day in the store, and 4 in the hall. B1 and B2 ride on T1, and B3 on
-// T2. Both trolleys are in the store. No order is on the route R.
+// T2. Both trolleys are in the store.
 pub table sample(sheet: Sheet) -> Str {
   :places       => """
     place,kind
@@ -61,16 +61,23 @@ pub table sample(sheet: Sheet) -> Str {
     """
 }
 
-// Returns the sample's files, with these lines added.
-pub fn files_with(lines: [(Sheet, Str)]) -> Files {
+fn every_file_with(lines: [(Sheet, Str)]) -> Files {
   var files: Files = Map.of(Sheet.all, sheet => (sheet, concat([sample(sheet), "\n"])))
   for (sheet, line) in lines { files.get_or_insert(sheet, []).extend("{line}\n") }
   files
 }
 
+// Returns the sample's files, with these lines added. No order can name a route, so routes.csv is
+// left out unless a line is added to it.
+pub fn files_with(lines: [(Sheet, Str)]) -> Files {
+  var files = every_file_with(lines)
+  files.retain((sheet, _) => sheet is not :routes or lines.any(line => line.0 is :routes))
+  files
+}
+
 // The same, but O1 is on the route R, and an order that's added has a last cell for its route.
 pub fn routed_files_with(lines: [(Sheet, Str)]) -> Files {
-  var files = files_with(lines)
+  var files = every_file_with(lines)
   files[:orders] = concat([
     "{Sheet.orders.columns},route\nO1,Ann,2027-01-03 00:00,8,,R\nO2,Bo,2027-01-02 12:00,7,,\n",
     lines.filter(line => line.0 is :orders).map(line => "{line.1}\n").join(""),

@@ -37,9 +37,11 @@ pub data BadRow { message: Text }
 // A file's last row may have no line break, and then its last cell may be only partly written.
 pub type Row { cells: [Text], positions: [(Text, Size)], pub readonly has_line_break: Bool }
 
-// Passes each row to `handle`, and returns the problems of those that it or the parser refused. It
-// fails if the header can't be read.
-pub fn each_row(sheet: Sheet, contents: [u8], handle: fn(Row) fails BadRow) -> List<Problem> {
+// Which of a sheet's columns its file has, and the problems of the rows that were refused.
+pub data Report { columns: List<Text>, problems: List<Problem> }
+
+// Passes each row that the parser accepts to `handle`. It fails if the header can't be read.
+pub fn each_row(sheet: Sheet, contents: [u8], handle: fn(Row) fails BadRow) -> Report {
   var reader = csv.line_reader(','), problems = List<Problem>()
   var positions = List<(Text, Size)>(), width = 0, rest = contents
   while not rest.is_empty() {
@@ -81,7 +83,7 @@ pub fn each_row(sheet: Sheet, contents: [u8], handle: fn(Row) fails BadRow) -> L
     fail Problem { sheet, message: "it needs the header {sheet.columns}" }
   }
 
-  problems
+  Report { columns: positions.map(((name, _)) => copy name), problems }
 }
 
 fn find_columns(sheet: Sheet, header: [Text]) -> List<(Text, Size)> {

@@ -3,13 +3,13 @@ const utc = Zone.new_utc()
 // Returns each reading as "place=celsius", followed by the problems.
 fn read_log(contents: [u8]) -> List<Text> {
   var found = List<Text>()
-  problems = each_row(:temperatures, contents, row => {
+  report = each_row(:temperatures, contents, row => {
     found.push(
       "{row.name("place")}={row.rounded_celsius("celsius").text().without_trailing_zeros()}"
     )
   })
 
-  found + problems.map(problem => problem.describe())
+  found + report.problems.map(problem => problem.describe())
 }
 
 test "columns are found by name, in a file as a spreadsheet saves it" {
@@ -33,7 +33,7 @@ test "a bad line in a log is reported, and costs only itself" {
 test "no cell may have a line break, and the line where its quote opens is reported" {
   var names = List<Text>()
   contents = "place,kind,note\nA,room,\"one\ntwo\"\nB,room,\"\rC,room,\"\nD,room,\nE,room,\"open"
-  problems = each_row(:places, contents, row => names.push(row.name("place")))
+  problems = each_row(:places, contents, row => names.push(row.name("place"))).problems
   expect names == ["D"]
   expect problems.map(problem => problem.describe()) == [
     "places.csv line 2: a quote isn't closed",
@@ -93,12 +93,12 @@ table Piece | text: Str {
 // Returns how many of a log's rows were taken, and the lines of its problems.
 fn tally(body: Str) -> (Int, List<Int?>) {
   var taken = 0
-  problems = each_row(:temperatures, "time,place,celsius\n{body}", row => {
+  report = each_row(:temperatures, "time,place,celsius\n{body}", row => {
     _ = row.rounded_celsius("celsius")
     taken += 1
   })
 
-  (taken, problems.map(problem => problem.line))
+  (taken, report.problems.map(problem => problem.line))
 }
 
 const punctuation = ascii_set(`,"`)
@@ -159,12 +159,12 @@ test "in any file, every row is taken or its line is reported, whatever the note
   }
 
   var taken = List<Text>()
-  problems = each_row(sheet, contents, row => taken.push(row.text(columns[0]))) catch problem {
+  report = each_row(sheet, contents, row => taken.push(row.text(columns[0]))) catch problem {
     expect problem.line == 1 and (header.0 is :ditto | :opening | :closing or header.1 is :cr)
     return
   }
 
   for number, line in lines {
-    expect taken.has("{number}") != problems.any(problem => problem.line == line)
+    expect taken.has("{number}") != report.problems.any(problem => problem.line == line)
   }
 }
