@@ -3,7 +3,7 @@ import server/scenarios { HostProcess, start_command, write_file }
 import ./main
 import ./options { shows }
 
-// Each field is a file. The box has spent a day on a trolley in the cold room.
+// Each text is a file. The box has spent a day on a trolley in the cold room.
 pub data Folder {
   places: Str = "place,kind\nCold,room\nDock,room\nT1,trolley\n",
   aging: Str = "flower,celsius,rate\nRose,2,0.5\nRose,20,2\nRose,30,6\n",
@@ -12,16 +12,22 @@ pub data Folder {
   boxes: Str = "box,flower,packed,vase_days,order\nB1,Rose,2027-01-06 00:00,10,O1\n",
   scans: Str = "time,item,into\n2027-01-06 00:00,B1,T1\n2027-01-06 00:00,T1,Cold\n",
   temperatures: Str = "time,place,celsius\n2027-01-06 00:00,Cold,2\n2027-01-06 00:00,Dock,20\n",
+  is_latin_1: Bool = false,
+}
+
+fn Folder.write(self, name: Str, text: Str) {
+  bytes = if @is_latin_1 { text.char_list().map(char => u8(Int(char))) } else { copy text.bytes }
+  write_file("data/{name}.csv", bytes)
 }
 
 pub fn Folder.start(self, at: Str = "2027-01-07T00:00", options: Str = "") -> HostProcess {
-  write_file("data/places.csv", @places)
-  write_file("data/aging.csv", @aging)
-  if @routes is some(routes) { write_file("data/routes.csv", routes) }
-  write_file("data/orders.csv", @orders)
-  write_file("data/boxes.csv", @boxes)
-  write_file("data/scans.csv", @scans)
-  write_file("data/temperatures.csv", @temperatures)
+  @write("places", @places)
+  @write("aging", @aging)
+  if @routes is some(routes) { @write("routes", routes) }
+  @write("orders", @orders)
+  @write("boxes", @boxes)
+  @write("scans", @scans)
+  @write("temperatures", @temperatures)
   start_command(
     "data --cautious-rate 3 --reading-lasts 72h --at {at} {options}",
     has_terminal: true,
@@ -201,5 +207,43 @@ test "a scan is listed from the second that it's over 180 days early, and counts
     expect shows(program, "B1 Rose O1 {box}")
     program.type_text("3")
     expect shows(program, problem)
+  })
+}
+
+test "Latin-1 makes no difference in a column that's ignored, or in its heading" with scenarios {
+  scans = """
+    time,item,into,opérateur
+    2027-01-06 00:00,B1,T1,Ann
+    2027-01-06 00:00,T1,Cold,Ann
+    2027-01-06 06:00,T1,Dock,José
+
+    """
+  boxes = each(
+    Folder {}.boxes,
+    "box,flower,packed,vase_days,order,opérateur\nB1,Rose,2027-01-06 00:00,10,O1,José\n",
+  )
+  scenarios.run(main.main, autostart: false, () => {
+    program = Folder { scans, boxes, is_latin_1: true }.start()
+    expect shows(program, at_risk)
+    program.type_text("3")
+    expect shows(program, "No problems.")
+  })
+}
+
+test "a scan with Latin-1 in a column that's used is skipped and listed" with scenarios {
+  scans = Folder {}.scans + "2027-01-06 06:00,T1,Döck\n"
+  scenarios.run(main.main, autostart: false, () => {
+    program = Folder { scans, is_latin_1: true }.start()
+    expect shows(program, on_track)
+    program.type_text("3")
+    expect shows(program, "scans.csv line 4: the data isn't valid UTF-8")
+  })
+}
+
+test "a customer in Latin-1 stops it from starting" with scenarios {
+  scenarios.run(main.main, autostart: false, () => {
+    program = Folder { orders: Folder {}.orders.replace("Ann", "José"), is_latin_1: true }.start()
+    expect program.wait_for_exit(3s) == 1
+    expect program.stderr() == "freshness: orders.csv line 2: the data isn't valid UTF-8\n"
   })
 }
