@@ -168,3 +168,73 @@ test "in any file, every row is taken or its line is reported, whatever the note
     expect taken.has("{number}") != report.problems.any(problem => problem.line == line)
   }
 }
+
+// Any byte but a line break can be in a cell. These are likelier to matter than most.
+type Stuff = comma | quote | accent | latin_1 | cut_short | replacement | other(u8)
+
+fn bytes_of(stuff: [Stuff]) -> List<u8> {
+  stuff.flat_map(piece => match piece {
+    :comma => concat([","])
+    :quote => concat(["\""])
+    :accent => concat(["é"])
+    :latin_1 => [0xe9]
+    :cut_short => [0xf0, 0x9f]
+    :replacement => concat(["\u{fffd}"])
+    :other('\r' | '\n') => []
+    :other(byte) => [byte]
+  })
+}
+
+fn well_formed(cell: [u8]) -> List<u8> {
+  if cell.has(',') or cell.has('"') {
+    concat(["\"", cell.replace("\"", "\"\""), "\""])
+  } else {
+    copy cell
+  }
+}
+
+test "in any file, a row is read by its used cells alone, and only those have to be UTF-8" (
+  sheet: Sheet,
+  position: u8,
+  heading: List<Stuff>,
+  rows: List<(u8, List<Stuff>, List<Stuff>)>,
+) {
+  columns = sheet.columns.split(',').list() + optional_columns(sheet)
+  ignored = position % (columns.size + 1)
+  var header = columns.map(name => concat([name]))
+  header.insert(ignored, well_formed(concat(["#", bytes_of(heading)])))
+  var contents = concat([header.join(","), "\n"])
+  var expected = List<List<Text>>(), refused = List<Problem>()
+  for number, (column, used, note) in rows {
+    var cells = columns.map(name => concat([name]))
+    cells[column % columns.size] = concat(["<", bytes_of(used), ">"])
+    if cells.all(cell => cell.utf8() is not none) {
+      expected.push(cells.map(cell => cell.utf8_lossy()))
+    } else {
+      refused.push(Problem { sheet, line: number + 2, message: "the data isn't valid UTF-8" })
+    }
+
+    cells.insert(ignored, bytes_of(note))
+    contents.extend(concat([cells.map(cell => well_formed(cell)).join(","), "\n"]))
+  }
+
+  var taken = List<List<Text>>()
+  report = each_row(sheet, contents, row => taken.push(columns.map(name => copy row.text(name))))
+  expect taken == expected and report.problems == refused
+}
+
+test "in a column that's ignored, a Latin-1 letter is like any other, even in a bad line" {
+  line = each<Text>(
+    `,A,1,"x`,
+    `,A,1,x"`,
+    `,A,1,""x`,
+    ",A,1,\"x\r\"",
+    ",A,1,x\rx",
+    ",A,1,x,x",
+    ",,,x",
+    ",A,1,{"x".repeat(1_000_000)}",
+    ",A,1,{"x".repeat(1 << 20)}",
+  )
+  contents = concat(["time,place,celsius,note\n{line}\n,B,2,\n"])
+  expect read_log(contents.replace("x", [0xe9])) == read_log(contents)
+}
