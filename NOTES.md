@@ -1,5 +1,10 @@
 # Notes
 
+## Open question
+- What about a row whose only text is in a column that's ignored, such as `,,,José` in scans.csv?
+  By rule 15 it's a blank row, and is passed over, but by rule 6 no row may be. It may be a scan or
+  a box in the wrong columns, so for now rule 6 wins, and it's a bad line or a mistake.
+
 ## Rules that must always hold
 1. A box is in exactly one outermost location at any moment. On a trolley, it's wherever that
    trolley is.
@@ -23,6 +28,8 @@
     on.
 14. An order's figures depend on how warm each second was, and never on how often the thermometer
     repeated it, so long as no reading ran out.
+15. What's written in a column that's ignored never changes an answer, so long as its cells are well
+    formed. The open question is the one exception.
 
 ## Other rules
 - The forecast follows the order's route, and charges a packed box its present rate where that's
@@ -57,6 +64,7 @@
   starting. If it's already running, it keeps the last good records and says "Not up to date". Only
   routes.csv may be missing. A mistake in it counts even in a route that no order uses.
 - The five files that aren't logs are taken to be saved whole, so replace one by renaming.
+- A heading that isn't UTF-8 names no column, so its column is ignored.
 - A quote that isn't closed on its own line is a mistake in the line where it opens. A lone CR in a
   cell counts as a line break.
 - Of an item's scans in one second, the later line counts, and a disagreement is listed. If

@@ -132,6 +132,10 @@ charged.
 If routes.csv has a leg and orders.csv has no `route` column, that's listed under Problems, and every
 order is forecast with no route. An empty `route` column is no problem, and nor is an unused route.
 
+The cells of the columns in the table below, and their headings, have to be UTF-8. One that isn't
+makes a bad line in scans.csv or temperatures.csv, and is a mistake in the other files. A column
+that's ignored, and its heading, may be in Latin-1 or hold any other bytes.
+
 No cell may hold a line break, even in a header or a column that's ignored. So a quote has to close
 on its own line, and a lone `"` as a ditto mark is a mistake. Quoted commas and doubled quotes work,
 as in `"tall, ""red"""`.
@@ -206,7 +210,7 @@ drawn. The rules that cross several modules are in src/rules.stet.
 
 ## What's only tested
 - **Reading the files.** That includes reporting every bad or half-written line and every bad file,
-  that no row hides another, rounding a reading, placing a scan in the hour that the clocks repeat,
+  that no row hides another, that an ignored column changes nothing, rounding a reading, placing a scan in the hour that the clocks repeat,
   giving each scan to the right item in the order of its lines, recognizing the word `unloaded`,
   listing an unloading that shares its second with another scan, giving each order its route,
   listing a `route` column that's missing, and

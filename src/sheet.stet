@@ -46,7 +46,13 @@ pub fn each_row(sheet: Sheet, contents: [u8], handle: fn(Row) fails BadRow) -> R
   var positions = List<(Text, Size)>(), width = 0, rest = contents
   while not rest.is_empty() {
     end = min(rest.find_or_end('\n') + 1, rest.size)
-    var outcome = reader.add_line(rest[..end])
+    var not_utf8 = Set<Size>()
+    var outcome = if rest[..end].utf8() is none {
+      reader.add_line(masked(rest[..end], edit not_utf8))
+    } else {
+      reader.add_line(rest[..end])
+    }
+
     has_line_break = rest[end - 1] == '\n'
     rest = rest[end..]
 
@@ -67,6 +73,8 @@ pub fn each_row(sheet: Sheet, contents: [u8], handle: fn(Row) fails BadRow) -> R
       :row if reader.row.all(cell => cell.is_blank()) => {}
       :row if positions.is_empty() =>
         (positions, width) = (find_columns(sheet, reader.row), reader.row.size)
+      :row if positions.any(((_, at)) => not_utf8.has(at)) =>
+        problems.push(Problem { sheet, line: reader.line, message: "the data isn't valid UTF-8" })
       :row if reader.row.size != width => {
         message = "it has {reader.row.size.with_noun("cell", "cells")}, but the header has {width}"
         problems.push(Problem { sheet, line: reader.line, message })
@@ -84,6 +92,25 @@ pub fn each_row(sheet: Sheet, contents: [u8], handle: fn(Row) fails BadRow) -> R
   }
 
   Report { columns: positions.map(((name, _)) => copy name), problems }
+}
+
+// The parser refuses a whole line for one byte that isn't UTF-8, even in a column that's ignored.
+// So this puts a ? in place of each, and adds the position of its cell to `cells`.
+fn masked(line: [u8], edit cells: Set<Size>) -> List<u8> {
+  var bytes = copy line, at = 0, cell: Size = 0, is_quoted = false
+  while at < line.size {
+    if line.decode_char(at) is some((char, size)) {
+      if char == '"' { is_quoted = not is_quoted }
+      if char == ',' and not is_quoted { cell += 1 }
+      at += size
+    } else {
+      bytes[at] = '?'
+      cells.add(cell)
+      at += 1
+    }
+  }
+
+  bytes
 }
 
 fn find_columns(sheet: Sheet, header: [Text]) -> List<(Text, Size)> {

@@ -238,3 +238,8 @@ test "in a column that's ignored, a Latin-1 letter is like any other, even in a 
   contents = concat(["time,place,celsius,note\n{line}\n,B,2,\n"])
   expect read_log(contents.replace("x", [0xe9])) == read_log(contents)
 }
+
+test "a row that has only a note isn't passed over as blank" {
+  expect read_log("time,place,celsius,note\n,,,\n,,,Hall 25\n")
+    == ["temperatures.csv line 3: place is empty"]
+}
