@@ -284,6 +284,26 @@ test "a search finds an order by its customer, a box by any of its columns, and 
   expect lines.has("Find: {query} 1 found") and lines.any(line => line.starts_with(expected))
 }
 
+test "a search takes every sigma as one letter, and an accent however it's written" {
+  (name, query, found) = each(
+    ("ΚΩΣΤΑΣ ΑΝΘΗ", "ΚΩΣ", 1),
+    ("ΚΩΣΤΑΣ ΑΝΘΗ", "κωσ", 1),
+    ("ΚΩΣΤΑΣ ΑΝΘΗ", "κωστας", 1),
+    ("ΚΩΣΤΑΣ ΑΝΘΗ", "κωστασ", 1),
+    ("ΚΩΣΤΑΣ ΑΝΘΗ", "ΚΩΤ", 0),
+    ("ΚΩΣΤΑΣ-1", "ΚΩΣ", 1),
+    ("Ce\u{301}line", "céline", 1),
+    ("Céline", "ce\u{301}line", 1),
+    ("Céline", "celine", 0),
+    ("Ce\u{301}line", "celine", 0),
+  )
+  var screen = Screen.new([
+    (:orders, "O3,{name},2027-01-03 00:00,8,"),
+    (:boxes, "{name},Rose,2027-01-01 00:00,10,"),
+  ])
+  expect screen.after("{each("1", "2")}/{query}\r").any(line => line.ends_with(" {found} found"))
+}
+
 test "a number key starts its page afresh" {
   var screen = Screen.new()
   expect screen.after("\r\r2{escape}")[3].starts_with("Box Flower Order")
