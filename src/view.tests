@@ -304,6 +304,42 @@ test "a search takes every sigma as one letter, and an accent however it's writt
   expect screen.after("{each("1", "2")}/{query}\r").any(line => line.ends_with(" {found} found"))
 }
 
+// Each row has several ways to write one letter.
+table Spelled | ways: List<Str> {
+  sigma       | ["Σ", "σ", "ς"]
+  omega       | ["Ω", "ω", "\u{2126}"]
+  alpha       | ["Ά", "ά", "Α\u{301}", "\u{1f71}"]
+  plain_e     | ["E", "e"]
+  acute_e     | ["É", "é", "E\u{301}", "e\u{301}"]
+  two_accents | ["ệ", "Ê\u{323}", "e\u{323}\u{302}", "e\u{302}\u{323}"]
+  dotted_i    | ["İ", "I\u{307}", "i\u{307}"]
+  caron_j     | ["ǰ", "J\u{30c}"]
+  sharp_s     | ["ß", "ẞ"]
+  hangul      | ["한", "\u{1112}\u{1161}\u{11ab}"]
+  hyphen      | ["-"]
+}
+
+fn Spelled.written(self, way: u8) -> Text { @ways[way % @ways.size] }
+
+type Place = Int where 0 <= it <= 5
+
+test "any run of whole letters from a name finds it, however each is written" (
+  letters: [(Spelled, u8, u8); 6],
+  ends: (Place, Place),
+) {
+  name = letters.map(((letter, in_file, _)) => letter.written(in_file)).join("")
+  run = letters[min(ends.0, ends.1)..max(ends.0, ends.1) + 1]
+  var screen = Screen.new([
+    (:orders, "O3,{name},2027-01-03 00:00,8,"),
+    (:boxes, "{name},Rose,2027-01-01 00:00,10,O3"),
+  ])
+  as_written = run.map(((letter, in_file, _)) => letter.written(in_file)).join("")
+  respelled = run.map(((letter, _, typed)) => letter.written(typed)).join("")
+  for keys in ["1/{as_written}\r", "2/{as_written}\r", "1/{respelled}\r", "2/{respelled}\r"] {
+    expect screen.after(keys).any(line => line.contains(" O3 "))
+  }
+}
+
 test "a number key starts its page afresh" {
   var screen = Screen.new()
   expect screen.after("\r\r2{escape}")[3].starts_with("Box Flower Order")
