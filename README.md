@@ -36,6 +36,9 @@ an unknown place or temperature. A `*` marks what the latest scans recalculated.
 | `+` `-` | Changes the cautious rate by 0.25, for this run |
 | `q` | Quits |
 
+A search ignores case, takes Σ, σ and ς as one letter, and takes an accented letter as the same
+whether it's one character or two. Accents still count, so `celine` doesn't find Céline.
+
 An order is judged by its weakest box. "At due" is what that will have when the order is due, if it
 follows its route, or with no route, if it keeps aging at its present rate. Until it's delivered, an
 order has the first status that fits.

@@ -117,7 +117,7 @@ fn Visit.carried_over(self, before: Snapshot, after: Snapshot) -> Visit {
 }
 
 fn Visit.new(snapshot: Snapshot, page: Page, query: Str = "") -> Visit {
-  wanted = unicode.lower(query.trim())
+  wanted = searchable(query.trim())
   rows = match page {
     :orders => positions(snapshot.orders, line => order_matches(line, wanted))
     :boxes => positions(snapshot.boxes, line => box_matches(line, wanted))
@@ -148,8 +148,11 @@ fn positions<T>(items: [T], is_wanted: fn(T) -> Bool) -> List<Size> {
   found
 }
 
+// Gives each letter one spelling. In lower case alone, a Σ would be ς or σ by what comes after it.
+fn searchable(text: Str) -> Text { unicode.nfc(unicode.lower(text).replace("ς", "σ")) }
+
 fn matches(text: Str, wanted: Str) -> Bool {
-  wanted.is_empty() or unicode.lower(text).contains(wanted)
+  wanted.is_empty() or searchable(text).contains(wanted)
 }
 
 fn order_matches(line: OrderLine, wanted: Str) -> Bool {
