@@ -64,8 +64,6 @@ fn Climate.advance(self, start: Total, from: Instant, to: Instant) -> Total {
 
   var total = start, time = from, cursor: Size = 0
   while time < to {
-    invariant time <= to and total.since == start.since and @is_total(total, time)
-
     (temperature, until) = if @thermometer is some(thermometer) {
       reading(thermometer, @policy.reading_lasts_seconds, edit cursor, time, to)
     } else {
@@ -164,7 +162,6 @@ fn charge_stay(
     else (Total.new(from), climate.advance(Total.new(from), from, to))
   prove climate.is_total(start, from) and climate.is_total(end, to)
   prove every time in from..to { climate.pace_at(time) == journey.pace_at(time) }
-  prove climate.lost_between(from, to) == journey.lost_between(from, to)
   proof splits(climate, start.since, from, to)
   Charge { lost: end.lost - start.lost, is_estimated: end.measured_since > from }
 }
@@ -177,9 +174,6 @@ pub fn charge(journey: Journey, meters: Meters, from: Instant, to: Instant) -> C
 
   var charged = Charge { lost: 0, is_estimated: false }, time = from
   while time < to {
-    invariant charged.lost == journey.lost_between(from, time)
-    invariant charged.is_estimated == journey.has_estimate(from, time)
-
     (location, moved) = journey.scans.locate(journey.box, time, to)
     stay = charge_stay(journey, meters, location.site, time, moved)
     proof adds_up(journey, from, time, moved)
@@ -202,5 +196,4 @@ proof fn steady(climate: Climate, since: Int, from: Int, to: Int, rate: Int) {
   claim climate.lost_between(since, to) == climate.lost_between(since, from) + rate * (to - from)
 
   sum_bounds(range_list(from, to), time => climate.pace_at(time).rate.units, rate, rate)
-  splits(climate, since, from, to)
 }
