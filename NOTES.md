@@ -75,8 +75,8 @@
   minutes ahead, it's listed.
 - Times are kept to the second. A date alone is refused, and so is a local time that the clocks skip
   or repeat, unless it has an offset. Only a scan may have a repeated one, as README.md says.
-- Names in the files are matched exactly, apart from spaces around them. A box can't share its name with another
-  box or a place, or be packed after its order was delivered, even by a mistyped year.
+- Names in the files are matched exactly, apart from spaces around them. A box can't share its name
+  with another box or a place, or be packed after its order was delivered, even by a mistyped year.
 - Days and rates go from 0 to 1000, with at most 2 and 3 decimals. A temperature goes from -273.15
   to 1000, with at most 4 in aging.csv and routes.csv. A reading's range is checked after it's
   rounded. The leeway is at least a second.

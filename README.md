@@ -132,12 +132,13 @@ A box is listed under Problems while its packing time is more than 24 hours ahea
 of its own that already counts, since its year may be mistyped. It's still "not packed", and isn't
 charged.
 
-If routes.csv has a leg and orders.csv has no `route` column, that's listed under Problems, and every
-order is forecast with no route. An empty `route` column is no problem, and nor is an unused route.
+If routes.csv has a leg and orders.csv has no `route` column, that's listed under Problems, and
+every order is forecast with no route. An empty `route` column is no problem, and nor is an unused
+route.
 
-The cells of the columns in the table below, and their headings, have to be UTF-8. One that isn't
-makes a bad line in scans.csv or temperatures.csv, and is a mistake in the other files. A column
-that's ignored, and its heading, may be in Latin-1 or hold any other bytes.
+The columns in the table below have to be UTF-8. A cell there that isn't makes a bad line in
+scans.csv or temperatures.csv, and is a mistake in the other files. In a column that's ignored, or
+in its heading, bytes that aren't UTF-8 make no difference, so it may be in Latin-1.
 
 No cell may hold a line break, even in a header or a column that's ignored. So a quote has to close
 on its own line, and a lone `"` as a ditto mark is a mistake. Quoted commas and doubled quotes work,
@@ -185,7 +186,7 @@ drawn. The rules that cross several modules are in src/rules.stet.
   charged that or the nearest row's rate, whichever is higher. A box is marked as estimated exactly
   when it has such a second.
 - How often a thermometer repeats a temperature makes no difference to a box's days left, forecast
-  or marks, so long as no reading runs out while the box is there.
+  or marks, so long as the box is never in a place whose last reading has run out.
 - A temperature that's in the table gets that row's rate, and one between two rows gets the rate on
   the straight line between them, rounded up to a thousandth.
 
@@ -213,13 +214,13 @@ drawn. The rules that cross several modules are in src/rules.stet.
 
 ## What's only tested
 - **Reading the files.** That includes reporting every bad or half-written line and every bad file,
-  that no row hides another, that an ignored column changes nothing, rounding a reading, placing a scan in the hour that the clocks repeat,
-  giving each scan to the right item in the order of its lines, recognizing the word `unloaded`,
-  listing an unloading that shares its second with another scan, giving each order its route,
-  listing a `route` column that's missing, and
-  keeping the warmest of a site's readings in one second. The path from the files' text to the
-  figures, statuses, forecast lines and stars is compared with a minute-by-minute model, which has
-  two orders, two flowers, a route and trolleys that are unloaded.
+  that no row hides another, that an ignored column changes nothing, rounding a reading, placing a
+  scan in the hour that the clocks repeat, giving each scan to the right item in the order of its
+  lines, recognizing the word `unloaded`, listing an unloading that shares its second with another
+  scan, giving each order its route, listing a `route` column that's missing, and keeping the
+  warmest of a site's readings in one second. The path from the files' text to the figures,
+  statuses, forecast lines and stars is compared with a minute-by-minute model, which has two
+  orders, two flowers, a route and trolleys that are unloaded.
 - **Listing what's dated ahead,** whether it's a scan, a reading or a box's packing time, and
   listing a scan that's dated too early.
 - **The options,** from the command line to the screen.
@@ -231,7 +232,7 @@ drawn. The rules that cross several modules are in src/rules.stet.
 - **Each line of a history or a forecast.** The sum of "Lost" and the last "Left" are proved. A
   single line's "Lost", the "Left" on earlier lines, and splitting a leg only where its rate changes
   are tested.
-- **Size.** A script runs a week of 10,000 boxes and 400,000 readings, which takes about half a
+- **Size.** A script runs a week of 10,000 boxes and 400,000 readings, which takes under half a
   second on four cores, and 70 MB. It then puts them on routes, one with the most legs there can be,
   and unloads every trolley at every stop. Two more give as many boxes a reading every second, and
   allow five seconds to start, to show a scan and to turn an order OVERDUE.
