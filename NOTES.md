@@ -104,7 +104,7 @@
 - A file that's a link to another folder is refused, as "access is denied". The folder itself may be
   a link.
 - The program never clears out old lines, and reads them all each time. After three months of 10,000
-  boxes a week, a scan took about 12 seconds to show, with 430 MB in use.
+  boxes a week, a scan took about 4 seconds to show with one flower, and 13 with 200, in 600 MB.
 - Each update goes through a room's readings once for each flower that's in it. With a week of
   readings every second, a scan took 1 second to show with one flower, 3 with 200 and 7 with 1,000.
 - Each update charges every box for every leg ahead. With 10,000 boxes on a route of 100,001 legs,
