@@ -1,10 +1,5 @@
 # Notes
 
-## Open question
-- What about a row whose only text is in a column that's ignored, such as `,,,José` in scans.csv?
-  By rule 15 it's a blank row, and is passed over, but by rule 6 no row may be. It may be a scan or
-  a box in the wrong columns, so for now rule 6 wins, and it's a bad line or a mistake.
-
 ## Rules that must always hold
 1. A box is in exactly one outermost location at any moment. On a trolley, it's wherever that
    trolley is.
@@ -29,7 +24,8 @@
 14. An order's figures depend on how warm each second was, and never on how often the thermometer
     repeated it, so long as no reading ran out.
 15. What's written in a column that's ignored never changes an answer, so long as its cells are well
-    formed. The open question is the one exception.
+    formed. The one exception comes from rule 6: a row with text in any cell isn't blank, even if
+    that cell is ignored.
 16. Any run of whole letters from a name finds that name.
 
 ## Other rules
