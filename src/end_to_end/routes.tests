@@ -1,8 +1,7 @@
-// These run the real main on the files of one order that has a route.
+// The forecast and the course of an order that has a route.
 import server/scenarios { write_file }
-import ./main
-import ./one_order { Folder }
-import ./options { shows }
+import ../main
+import ./harness { Folder, shows }
 
 // The plan is Cold until 12:00 on the 7th, Dock until 15:00, and then Van.
 const legs = "route,hours_before_due,place,celsius\nR,9,Dock,20\nR,0,Van,2\nR,12,Cold,2\n"

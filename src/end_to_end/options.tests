@@ -1,10 +1,9 @@
-// These run the real main and read its terminal, so they follow an option all the way to the
-// figures.
-import extra/tui
-import server/scenarios { HostProcess, becomes_true, start_command, wait, write_file }
-import ./main
-import ./samples { files_with }
-import ./sheet { Sheet }
+// These follow each option from the command line to the figures.
+import server/scenarios { HostProcess, start_command, wait, write_file }
+import ../main
+import ./harness { shows }
+import ../samples { files_with }
+import ../sheet { Sheet }
 
 fn write_sample(lines: [(Sheet, Str)]) {
   for sheet, contents in files_with(lines) { write_file("data/{sheet.file_name()}", contents) }
@@ -14,15 +13,6 @@ fn write_sample(lines: [(Sheet, Str)]) {
 fn start_at_noon(options: Str) -> HostProcess {
   write_sample([])
   start_command("data --at 2027-01-01T12:00 {options}", has_terminal: true)
-}
-
-// Waits for a line that has these words.
-pub fn shows(program: HostProcess, expected: Str) -> Bool {
-  becomes_true(3s, () => {
-    var pane = tui.Pane.new(80, 24, 0)
-    _ = pane.push(program.terminal_output().bytes)
-    pane.frame(0).text().lines().any(line => line.words().list().join(" ") == expected)
-  })
 }
 
 test "--margin says which orders are close, before and after an update" with scenarios {

@@ -1,8 +1,7 @@
-// These run the real main on the files of one trolley, whose two boxes are unloaded in the van.
+// Unloading a trolley, whose two boxes come off in the van.
 import server/scenarios { HostProcess, write_file }
-import ./main
-import ./one_order { Folder }
-import ./options { shows }
+import ../main
+import ./harness { Folder, shows }
 
 const places = "place,kind\nCold,room\nDock,room\nVan,truck\nT1,trolley\n"
 const usual = ["06:00,T1,Van", "09:00,T1,unloaded", "12:00,T1,Dock"]
