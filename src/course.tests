@@ -1,12 +1,9 @@
-import ./records { Records }
-import ./samples { at, policy, routed_files_with, utc }
+import ./samples { routed_at_noon }
 import ./sheet { Sheet }
-import ./snapshot { Snapshot }
 
 // R wants O1's boxes in the store all day.
 fn course_at_noon(box: Str, lines: [(Sheet, Str)]) -> Course? {
-  records = Frozen.of(Records.read(routed_files_with(lines), utc))
-  Snapshot.new(records, policy, 0.5, at("12:00")).find_box(box)?.account.course
+  routed_at_noon(lines).find_box(box)?.account.course
 }
 
 fn after_moves(moves: [Str]) -> Course? {

@@ -1,7 +1,7 @@
 import ./aging { AgingTable, Row }
 import ./ledger { Policy, Readings }
+import ./samples { events }
 import ./scans { Holder, Scans }
-import ./timeline { Event, Timeline }
 import ./units { days_of }
 
 const day = 86_400
@@ -10,10 +10,8 @@ const day = 86_400
 // reading runs out after 4 days, and the cautious rate is 2.
 fn account_at(now: Instant, order: Order?, packed: Instant = 0) -> Account {
   aging = AgingTable.new(Row { celsius: 4, rate: 0.5 })
-  stay = Timeline.new<Holder>([Event { time: 0, value: :site("Store") }])
-  scans = Scans { of_boxes: Map.of_pairs([("B1", stay)]) }
-  readings: Readings =
-    Map.of_pairs([("Store", Timeline.new<units.Celsius>([Event { time: 0, value: 4 }]))])
+  scans = Scans { of_boxes: Map.of_pairs([("B1", events<Holder>([(0, :site("Store"))]))]) }
+  readings: Readings = Map.of_pairs([("Store", events<units.Celsius>([(0, 4)]))])
   policy = Policy { cautious_rate: 2, reading_lasts_seconds: 4 * day, leeway_seconds: 1 }
   box = FlowerBox { name: "B1", flower: "Rose", packed, vase_days: 10 }
   account(Journey { box: "B1", aging, scans, readings, policy }, Map(), box, order, now)

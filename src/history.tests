@@ -1,10 +1,10 @@
-import ./samples { at, policy, records_with }
+import ./samples { policy, records_with, snapshot_of }
 
 // B1 spends an hour in the hall twice, and an hour on a truck that has no thermometer.
 fn trip() -> Snapshot {
   moves = ["01:00,T1,Hall", "02:00,T1,Store", "03:00,T1,Hall", "04:00,T1,Truck", "05:00,T1,Store"]
   lines = moves.map(move => "2027-01-01 {move}").join("\n")
-  Snapshot.new(Frozen.of(records_with([(:scans, lines)])), policy, 0.5, at("06:00"))
+  snapshot_of(records_with([(:scans, lines)]), "06:00")
 }
 
 fn first_box(snapshot: Snapshot) -> BoxLine {
@@ -32,7 +32,7 @@ test "visits to one place are added together" {
 
 test "a place's share stays marked after a later visit that's measured" {
   records = records_with([(:temperatures, "2027-01-01 01:00,Store,21\n2027-01-01 02:00,Store,2")])
-  snapshot = Snapshot.new(Frozen.of(records), policy, 0.5, at("06:00"))
+  snapshot = snapshot_of(records, "06:00")
   expect History.new(snapshot, first_box(snapshot)).shares
     == [Share { place: :site("Store"), lost: 0.36, is_estimated: true }]
 }
@@ -50,8 +50,7 @@ test "many short stays don't move the loss to the wrong place, or pass it off as
     (:boxes, "B4,Lily,2027-01-01 00:00,5,"),
     (:scans, moves.join("\n")),
   ])
-  rules = ledger.Policy { ..policy, cautious_rate: 2.5 }
-  snapshot = Snapshot.new(Frozen.of(records), rules, 0.5, at("12:00"))
+  snapshot = snapshot_of(records, rules: ledger.Policy { ..policy, cautious_rate: 2.5 })
   history = History.new(snapshot, snapshot.find_box("B4") else panic("it was added"))
   expect history.estimated == 0.63
   expect history.shares == [

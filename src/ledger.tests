@@ -1,10 +1,6 @@
 import ./aging { Row }
+import ./samples { events }
 import ./scans { Holder }
-import ./timeline { Event }
-
-fn events<T: Copy + Owned>(pairs: [(Instant, T)]) -> Timeline<T> {
-  Timeline.new(pairs.map(((time, value)) => Event { time, value }))
-}
 
 // The box joins a trolley at 10, which enters the store at 20 and the truck at 100. A reading lasts
 // 30 seconds, the cautious rate is 5, and the table's rate is a tenth of the temperature.

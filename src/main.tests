@@ -1,14 +1,8 @@
 // These tests run the real main on a fake terminal. Time is simulated, so waiting takes no time.
 import sockets { FakeSignals }
-import system { FakeDisk, FakeEnv, FakeLog, FakeStdin, FakeStdout }
+import system { FakeEnv, FakeLog, FakeStdin, FakeStdout }
 import unix { FakeTerminal }
-import ./samples { files_with }
-
-fn sample_disk() -> FakeDisk {
-  var disk = FakeDisk.new()
-  for sheet, contents in files_with([]) { disk.files["data/{sheet.file_name()}"] = contents }
-  disk
-}
+import ./samples { sample_disk }
 
 with Env = FakeEnv { arguments: ["data", "--cautious-rate", "6"], trusts_arguments: true },
   Fs, Disk, FileInfo = sample_disk(),

@@ -7,7 +7,7 @@ fn refusal(sheet: Sheet, line: Str) -> Text {
   "accepted"
 }
 
-fn Records.at_noon(self, name: Str) -> Conditions {
+fn Records.conditions_at_noon(self, name: Str) -> Conditions {
   box = @catalog.boxes.get(name) else panic("it's in the sample")
   @journey(box, policy).conditions(at("12:00"))
 }
@@ -17,8 +17,8 @@ fn Records.complaints(self) -> List<Text> { @problems.map(problem => problem.des
 test "the sample is read whole" {
   records = records_with([])
   expect records.problems.is_empty() and records.catalog.boxes.size == 3
-  expect records.at_noon("B1").location == Location { trolley: "T1", site: "Store" }
-  expect records.at_noon("B1").temperature == 2
+  expect records.conditions_at_noon("B1").location == Location { trolley: "T1", site: "Store" }
+  expect records.conditions_at_noon("B1").temperature == 2
 }
 
 test "a mistake in the catalog is refused, with its line" {
@@ -48,14 +48,14 @@ test "a box can't be packed after its order was delivered" {
 test "a scan into nothing takes an item out" {
   records = records_with([(:scans, "2027-01-01 06:00,B1,"), (:scans, "2027-01-01 06:00,T2,")])
   expect records.problems.is_empty()
-  expect records.at_noon("B1").location == Location {}
-  expect records.at_noon("B3").location == Location { trolley: "T2" }
+  expect records.conditions_at_noon("B1").location == Location {}
+  expect records.conditions_at_noon("B3").location == Location { trolley: "T2" }
 }
 
 test "a scan into a place that can't hold it doesn't leave a trolley in the cold" {
   into = each("Stor", "T1", "T2", "B1", "Unloaded", "unload")
   records = records_with([(:scans, "2027-01-01 06:00,T1,{into}")])
-  expect records.at_noon("B1").location == Location { trolley: "T1" }
+  expect records.conditions_at_noon("B1").location == Location { trolley: "T1" }
   expect records.complaints()
     == ["scans.csv line 7: {into} isn't a known place for T1, so its location became unknown"]
 }
@@ -67,8 +67,8 @@ test "only a trolley can be unloaded, and only a place can't have that word as i
     (:scans, "2027-01-01 05:00,unloaded,T1\n2027-01-01 06:00,T1, unloaded "),
     (:scans, "2027-01-01 06:00,T2,Unloaded\n2027-01-01 06:00,Truck,unloaded"),
   ])
-  expect records.at_noon("unloaded").location == Location { site: "Store" }
-  expect records.at_noon("B3").location == Location { trolley: "T2", site: "Unloaded" }
+  expect records.conditions_at_noon("unloaded").location == Location { site: "Store" }
+  expect records.conditions_at_noon("B3").location == Location { trolley: "T2", site: "Unloaded" }
   expect records.complaints() == ["scans.csv line 10: Truck isn't a known box or trolley"]
 }
 
@@ -76,7 +76,7 @@ test "an unloading that has no line break is listed, and counts" {
   var files = files_with([])
   files[:scans].extend("2027-01-01 06:00,T1,unloaded")
   records = Records.read(files, utc)
-  expect records.at_noon("B1").location == Location { site: "Store" }
+  expect records.conditions_at_noon("B1").location == Location { site: "Store" }
   expect records.complaints()
     == ["scans.csv line 7: it has no line break yet, so it may be half written, but it counts"]
 }
@@ -96,7 +96,7 @@ test "a line about something unknown is listed" {
 
 test "of two scans in one second the later line counts, and a repeat is no conflict" {
   records = records_with([(:scans, "2027-01-01 00:00,T1,Hall"), (:scans, "2027-01-01 00:00,B1,T1")])
-  expect records.at_noon("B1").location.site == "Hall"
+  expect records.conditions_at_noon("B1").location.site == "Hall"
   expect records.complaints()
     == ["scans.csv: T1 went to two places at 2027-01-01 00:00:00, so the later line counts"]
 }
@@ -109,7 +109,7 @@ fn with_tie(scans: [Str], is_unloaded_first: Bool) -> Records {
 
 test "a trolley that's unloaded as it moves takes its boxes along, and is listed once" {
   records = with_tie(["T1,Hall"], each(true, false))
-  expect records.at_noon("B1").location == Location { site: "Hall" }
+  expect records.conditions_at_noon("B1").location == Location { site: "Hall" }
   expect records.complaints()
     == ["scans.csv: T1 was unloaded as it moved at 2027-01-01 06:00:00, so its boxes moved too"]
 }
@@ -117,8 +117,8 @@ test "a trolley that's unloaded as it moves takes its boxes along, and is listed
 test "a box that's scanned on as the trolley is unloaded stays on, and is listed" {
   box = each("B1", "B3")
   records = with_tie(["{box},T1"], each(true, false))
-  expect records.at_noon(box).location == Location { trolley: "T1", site: "Store" }
-  expect records.at_noon("B2").location == Location { site: "Store" }
+  expect records.conditions_at_noon(box).location == Location { trolley: "T1", site: "Store" }
+  expect records.conditions_at_noon("B2").location == Location { site: "Store" }
   expect records.complaints() == [
     "scans.csv: T1 was unloaded as {box} went on at 2027-01-01 06:00:00, so {box} counts as on it",
   ]
@@ -132,7 +132,8 @@ test "a tie with an unloading isn't listed if either order would leave each box 
     (["B1,Hall", "B2,T2", "T1,Truck"], "Hall"),
   )
   records = with_tie(scans, each(true, false))
-  expect records.at_noon("B1").location == Location { site } and records.problems.is_empty()
+  expect records.conditions_at_noon("B1").location == Location { site }
+    and records.problems.is_empty()
 }
 
 test "an unloading doesn't hide two moves in its second" {
@@ -160,8 +161,12 @@ test "a tie with an unloading is listed even in the first or the last seconds th
 }
 
 test "of two readings in one second the warmer counts" {
-  expect records_with([(:temperatures, "2027-01-01 00:00,Store,1")]).at_noon("B1").temperature == 2
-  expect records_with([(:temperatures, "2027-01-01 00:00,Store,3")]).at_noon("B1").temperature == 3
+  expect records_with([(:temperatures, "2027-01-01 00:00,Store,1")])
+      .conditions_at_noon("B1").temperature
+    == 2
+  expect records_with([(:temperatures, "2027-01-01 00:00,Store,3")])
+      .conditions_at_noon("B1").temperature
+    == 3
 }
 
 test "a bad time, name or temperature in a log is listed, and changes nothing" {
@@ -180,7 +185,7 @@ test "a bad time, name or temperature in a log is listed, and changes nothing" {
   records = records_with([(sheet, line)])
   expect records.problems.map(problem => (problem.sheet, problem.line))
     == [(sheet, sample(sheet).lines().size + 1)]
-  expect records.at_noon("B1") == records_with([]).at_noon("B1")
+  expect records.conditions_at_noon("B1") == records_with([]).conditions_at_noon("B1")
 }
 
 test "a cell that can't be read in the catalog is refused, and never given a default" {
@@ -218,7 +223,7 @@ test "every file needs its header, even a log" {
 
 test "a box's two scans in one second are listed too" {
   records = records_with([(:scans, "2027-01-01 00:00,B1,T2")])
-  expect records.at_noon("B1").location.trolley == "T2"
+  expect records.conditions_at_noon("B1").location.trolley == "T2"
   expect records.complaints()
     == ["scans.csv: B1 went to two places at 2027-01-01 00:00:00, so the later line counts"]
 }
@@ -233,7 +238,8 @@ test "a last line that has no line break is listed, and only a scan counts" {
   files[:scans].extend("2027-01-01 06:00,T1,Hall")
   files[:temperatures].extend("2027-01-01 06:00,Hall,2")
   records = Records.read(files, utc)
-  expect records.at_noon("B1").location.site == "Hall" and records.at_noon("B1").temperature == 20
+  expect records.conditions_at_noon("B1").location.site == "Hall"
+    and records.conditions_at_noon("B1").temperature == 20
   expect records.complaints() == [
     "scans.csv line 7: it has no line break yet, so it may be half written, but it counts",
     "temperatures.csv line 4: it has no line break yet, so it may be half written, and doesn't count",
@@ -299,9 +305,10 @@ test "a reading with extra decimals is read as that reading rounded, however it'
   text = spelled(rounded * 100_000_000_000 + excess, exponent)
   records = records_with([(:temperatures, "2027-01-01 06:00,Store,{text}")])
   if -2_731_500 <= rounded <= 10_000_000 {
-    expect records.at_noon("B1").temperature?.units == rounded and records.problems.is_empty()
+    expect records.conditions_at_noon("B1").temperature?.units == rounded
+      and records.problems.is_empty()
   } else {
-    expect records.at_noon("B1").temperature == 2 and records.problems.size == 1
+    expect records.conditions_at_noon("B1").temperature == 2 and records.problems.size == 1
   }
 }
 

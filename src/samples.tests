@@ -1,8 +1,11 @@
 // A small exporter, for the tests of several modules.
+import system { FakeDisk }
 import zone { Zone }
 import ./ledger { Policy }
 import ./records { Files, Records }
 import ./sheet { Sheet, parse_time }
+import ./snapshot { Snapshot }
+import ./timeline { Event, Timeline }
 import ./units { Instant }
 
 pub const utc = Zone.new_utc()
@@ -61,23 +64,24 @@ pub table sample(sheet: Sheet) -> Str {
     """
 }
 
-fn every_file_with(lines: [(Sheet, Str)]) -> Files {
-  var files: Files = Map.of(Sheet.all, sheet => (sheet, concat([sample(sheet), "\n"])))
-  for (sheet, line) in lines { files.get_or_insert(sheet, []).extend("{line}\n") }
-  files
-}
+fn sample_file(sheet: Sheet) -> List<u8> { concat([sample(sheet), "\n"]) }
 
-// Returns the sample's files, with these lines added. No order can name a route, so routes.csv is
-// left out unless a line is added to it.
+// Returns the sample's files, with these lines added. No order can name a route, so there's only a
+// routes.csv if a line is added to it.
 pub fn files_with(lines: [(Sheet, Str)]) -> Files {
-  var files = every_file_with(lines)
-  files.retain((sheet, _) => sheet is not :routes or lines.any(line => line.0 is :routes))
+  required = Sheet.all.filter(sheet => sheet is not :routes)
+  var files: Files = Map.of(required, sheet => (sheet, sample_file(sheet)))
+  for (sheet, line) in lines {
+    files.get_or_insert(sheet, sample_file(sheet)).extend("{line}\n")
+  }
+
   files
 }
 
 // The same, but O1 is on the route R, and an order that's added has a last cell for its route.
 pub fn routed_files_with(lines: [(Sheet, Str)]) -> Files {
-  var files = every_file_with(lines)
+  var files = files_with(lines)
+  if not files.has(:routes) { files[:routes] = sample_file(:routes) }
   files[:orders] = concat([
     "{Sheet.orders.columns},route\nO1,Ann,2027-01-03 00:00,8,,R\nO2,Bo,2027-01-02 12:00,7,,\n",
     lines.filter(line => line.0 is :orders).map(line => "{line.1}\n").join(""),
@@ -90,4 +94,25 @@ pub fn records_with(lines: [(Sheet, Str)]) -> Records { Records.read(files_with(
 // Takes a time on the sample's first day, such as "12:00".
 pub fn at(time: Str) -> Instant {
   parse_time("2027-01-01 {time}", utc) catch _ { panic("that's a time") }
+}
+
+pub fn snapshot_of(take records: Records, time: Str = "12:00", rules: Policy = policy) -> Snapshot {
+  Snapshot.new(Frozen.of(records), rules, 0.5, at(time))
+}
+
+pub fn at_noon(lines: [(Sheet, Str)]) -> Snapshot { snapshot_of(records_with(lines)) }
+
+pub fn routed_at_noon(lines: [(Sheet, Str)]) -> Snapshot {
+  snapshot_of(Records.read(routed_files_with(lines), utc))
+}
+
+// The sample's files are in the folder "data".
+pub fn sample_disk() -> FakeDisk {
+  var disk = FakeDisk.new()
+  for sheet, contents in files_with([]) { disk.files["data/{sheet.file_name()}"] = contents }
+  disk
+}
+
+pub fn events<T: Copy + Owned>(pairs: [(Instant, T)]) -> Timeline<T> {
+  Timeline.new(pairs.map(((time, value)) => Event { time, value }))
 }

@@ -1,6 +1,4 @@
-fn events<T: Copy + Owned>(pairs: [(Instant, T)]) -> Timeline<T> {
-  Timeline.new(pairs.map(((time, value)) => Event { time, value }))
-}
+import ./samples { events }
 
 // "early" is on the trolley from 10 to 30, and "late" from 40 on.
 fn with_moves(moves: [(Instant, Text?)]) -> Scans {

@@ -1,13 +1,9 @@
 import zone
 import ./course { Course }
 import ./forecast_lines { forecast_lines }
-import ./samples { at, policy, records_with, utc }
+import ./samples { at, at_noon, snapshot_of, utc }
 import ./sheet { Sheet }
 import ./units { days_of }
-
-fn at_noon(lines: [(Sheet, Str)]) -> Snapshot {
-  Snapshot.new(Frozen.of(records_with(lines)), policy, 0.5, at("12:00"))
-}
 
 fn Snapshot.days_left(self) -> List<Text> {
   @boxes.map(line => "{line.box.name} {days_of(line.account.left)}")
@@ -102,7 +98,7 @@ test "a packing time that's far ahead is listed in local time, even in the last 
     ("9999-12-31T23:59:59Z", "9999-12-31 23:59:59"),  // Local times end there.
   )
   files = samples.files_with([(:boxes, "B4,Rose,{packed},9,"), (:scans, "2027-01-01 00:00,B4,T1")])
-  snapshot = Snapshot.new(Frozen.of(Records.read(files, nairobi)), policy, 0.5, at("12:00"))
+  snapshot = snapshot_of(Records.read(files, nairobi))
   expect snapshot.problems.map(problem => problem.describe())
     == ["boxes.csv: B4 has been scanned, but isn't packed until {shown}"]
 }

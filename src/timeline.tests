@@ -1,9 +1,7 @@
-fn timeline_of(events: [(Instant, Char)]) -> Timeline<Char> {
-  Timeline.new(events.map(((time, value)) => Event { time, value }))
-}
+import ./samples { events }
 
 test "an event is in force from its own second until the next one's" {
-  timeline = timeline_of([(20, 'b'), (10, 'a')])
+  timeline = events<Char>([(20, 'b'), (10, 'a')])
   expect timeline.in_force(9, 99) == (none, 10)
   expect timeline.in_force(10, 99) == (Event { time: 10, value: 'a' }, 20)
   expect timeline.in_force(19, 99) == (Event { time: 10, value: 'a' }, 20)
@@ -12,14 +10,14 @@ test "an event is in force from its own second until the next one's" {
 }
 
 test "of two events in one second, the one that arrived last is in force" {
-  expect timeline_of([(10, 'b'), (5, 'c'), (10, 'a')]).in_force(10, 99).0?.value == 'a'
+  expect events<Char>([(10, 'b'), (5, 'c'), (10, 'a')]).in_force(10, 99).0?.value == 'a'
 }
 
 test "an empty timeline has nothing in force" {
-  expect timeline_of([]).in_force(0, 99) == (none, 99)
+  expect events<Char>([]).in_force(0, 99) == (none, 99)
 }
 
 test "the next event is the first that's strictly later" {
-  timeline = timeline_of([(20, 'b'), (10, 'a'), (10, 'c')])
+  timeline = events<Char>([(20, 'b'), (10, 'a'), (10, 'c')])
   expect [9, 10, 19, 20].map(time => timeline.next_after(time)) == [10, 20, 20, none]
 }

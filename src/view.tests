@@ -1,27 +1,29 @@
 // A Session runs the view with no terminal.
-import ./records { Records }
-import ./samples { at, policy, records_with, routed_files_with, utc }
+import ./samples { at_noon, routed_at_noon, utc }
 import ./sheet { Sheet }
 import ./snapshot { Snapshot }
 import ./watch { Update }
 
 type Screen { app: App, session: ui.Session }
 
-fn at_noon(lines: [(Sheet, Str)]) -> Frozen<Snapshot> {
-  Frozen.of(Snapshot.new(Frozen.of(records_with(lines)), policy, 0.5, at("12:00")))
+fn Screen.of(take snapshot: Snapshot) -> Screen {
+  app = App.new(Update { snapshot: Frozen.of(snapshot) }, utc)
+  Screen { app, session: ui.Session.new((80, 24)) }
 }
 
-fn Screen.new(lines: [(Sheet, Str)] = []) -> Screen {
-  Screen {
-    app: App.new(Update { snapshot: at_noon(lines) }, utc),
-    session: ui.Session.new((80, 24)),
-  }
-}
+fn Screen.new(lines: [(Sheet, Str)] = []) -> Screen { Screen.of(at_noon(lines)) }
 
-fn Screen.routed(lines: [(Sheet, Str)] = []) -> Screen {
-  records = Frozen.of(Records.read(routed_files_with(lines), utc))
-  snapshot = Frozen.of(Snapshot.new(records, policy, 0.5, at("12:00")))
-  Screen { app: App.new(Update { snapshot }, utc), session: ui.Session.new((80, 24)) }
+fn Screen.routed(lines: [(Sheet, Str)] = []) -> Screen { Screen.of(routed_at_noon(lines)) }
+
+// Gives the screen its next update.
+fn Screen.receive(
+  edit self,
+  take snapshot: Snapshot,
+  take trouble: sheet.Problem? = none,
+  take rerouted: Frozen<Set<Text>>? = none,
+) {
+  number = @app.update_number + 1
+  @app.receive(Update { number, snapshot: Frozen.of(snapshot), trouble, rerouted })
 }
 
 fn Screen.press(edit self, keys: Str) -> tui.Frame {
@@ -482,7 +484,7 @@ test "a forecast stays open through updates, and its last line can be reached" {
   var screen = Screen.routed([(:routes, legs.join("\n"))])
   _ = screen.press("/o1\r\r\rf")
   expect ui.highlighted_text(screen.press("\x1b[F")).contains("02 Jan 23:30")
-  screen.app.receive(Update { number: 1, snapshot: at_noon([]) })
+  screen.receive(at_noon([]))
   expect screen.after("")[7] == "01 Jan 12:00 1d 12h no route - 0.75 present rate 9.00"
 }
 
@@ -508,7 +510,7 @@ test "long names leave a forecast's figures whole on a small screen" {
 test "the selection stays on its order when an update reorders them" {
   var screen = Screen.new()
   expect screen.after("\r")[3] == "on track O2 Bo"
-  screen.app.receive(Update { number: 1, snapshot: at_noon(warm_trolley) })
+  screen.receive(at_noon(warm_trolley))
   expect screen.after(escape)[5].contains("O2")
   expect ui.highlighted_text(screen.press("")).contains("O2")
 }
@@ -516,13 +518,10 @@ test "the selection stays on its order when an update reorders them" {
 test "a search and the selected box both outlast an update that reorders the boxes" {
   var screen = Screen.new()
   expect ui.highlighted_text(screen.press("2/t1\r{down}")).contains("B2")
-  screen.app.receive(Update {
-    number: 1,
-    snapshot: at_noon([
-      (:boxes, "B0,Rose,2027-01-01 00:00,1,"),
-      (:scans, "2027-01-01 00:00,B0,T1"),
-    ]),
-  })
+  screen.receive(at_noon([
+    (:boxes, "B0,Rose,2027-01-01 00:00,1,"),
+    (:scans, "2027-01-01 00:00,B0,T1"),
+  ]))
 
   expect screen.after("").has("Find: t1 3 found")
   expect ui.highlighted_text(screen.press("")).contains("B2")
@@ -530,7 +529,7 @@ test "a search and the selected box both outlast an update that reorders the box
 
 test "a list that's at its top stays there, where the most urgent order is" {
   var screen = Screen.new()
-  screen.app.receive(Update { number: 1, snapshot: at_noon(warm_trolley) })
+  screen.receive(at_noon(warm_trolley))
   expect ui.highlighted_text(screen.press("")).contains("AT RISK")
 }
 
@@ -538,7 +537,7 @@ test "a page says so if its box and order are removed" {
   var screen =
     Screen.new([(:orders, "O3,Cy,2027-01-02 00:00,9,"), (:boxes, "B4,Rose,2027-01-01 00:00,5,O3")])
   _ = screen.press("\r\r")
-  screen.app.receive(Update { number: 1, snapshot: at_noon([]) })
+  screen.receive(at_noon([]))
   expect screen.after("")[3] == "B4 is no longer in boxes.csv."
   expect screen.after("f")[3] == "B4 is no longer in boxes.csv."
   expect screen.after(escape)[3] == "O3 is no longer in orders.csv."
@@ -547,7 +546,7 @@ test "a page says so if its box and order are removed" {
 test "recalculated boxes and their orders are starred" {
   var screen = Screen.new()
   rerouted = Frozen.of(Set.of<Text>(["B1", "B2"]))
-  screen.app.receive(Update { number: 1, snapshot: at_noon(warm_trolley), rerouted })
+  screen.receive(at_noon(warm_trolley), rerouted: rerouted)
   lines = screen.after("")
   expect lines[4].starts_with("AT RISK O1* ") and lines[5].starts_with("on track O2 ")
   expect lines.has("* The latest scans recalculated 2 boxes.")
@@ -565,7 +564,7 @@ test "long names don't cut off a box's forecast, its star or where it is" {
     (:temperatures, "2027-01-01 11:00,Store,12.5"),
   ])
   var screen = Screen.new()
-  screen.app.receive(Update { number: 1, snapshot, rerouted: Frozen.of(Set.of<Text>([box])) })
+  screen.receive(snapshot, rerouted: Frozen.of(Set.of<Text>([box])))
   row = screen.after("2")[7]
   expect row.ends_with(" Store › T1 12.5 ~13.52 ~-31.48") and row.contains("123* ")
 }
@@ -577,10 +576,7 @@ test "a wider figure is whole as soon as it comes into view, by a key or by an u
   expect not screen.after("2").any(line => line.starts_with("C100"))
   expect screen.after("\x1b[F").any(line => line.starts_with("C100 Rose - ? ? ~999.99 -"))
 
-  screen.app.receive(Update {
-    number: 1,
-    snapshot: at_noon([(:boxes, "B4,Rose,2027-01-01 11:59,1000,")]),
-  })
+  screen.receive(at_noon([(:boxes, "B4,Rose,2027-01-01 11:59,1000,")]))
 
   expect screen.after("")[7] == "B4 Rose - ? ? ~999.99 -"
 }
@@ -595,7 +591,7 @@ test "names that would fill the screen leave room for the figures on an order's 
   ])
   var screen = Screen.new()
   trouble = sheet.Problem { sheet: :boxes, message: "a cell's line\n".repeat(2) }
-  screen.app.receive(Update { number: 1, snapshot, trouble })
+  screen.receive(snapshot, trouble)
   expect screen.after("\r").any(line => line.ends_with(" ? ~-2.00 ~-47.00"))
   page = screen.after("\r").join(" ")
   expect page.contains("MISSED Packed with 1.00 days, ~-2.00 left, ~-47.00 at due")
@@ -633,7 +629,7 @@ test "whatever the files call things, each page has its figures and stars whole"
   rerouted = Frozen.of(Set.of<Text>([box]))
   var screen = Screen.new()
   screen.session.resize((columns, 24))
-  screen.app.receive(Update { number: 1, snapshot, trouble, rerouted })
+  screen.receive(snapshot, trouble, rerouted)
   for (keys, figures) in [
     ("1", " 09 Jan 00:00 1 ~-2.00 ~-47.00 10.00"),
     ("\r", " ? ~-2.00 ~-47.00"),
@@ -648,12 +644,12 @@ test "whatever the files call things, each page has its figures and stars whole"
 test "every page says when a file can't be read" {
   var screen = Screen.new()
   trouble = sheet.Problem { sheet: :boxes, line: 2, message: "box is empty" }
-  screen.app.receive(Update { number: 1, snapshot: at_noon([]), trouble })
+  screen.receive(at_noon([]), trouble)
   expect screen.after(each("", "2", "3", "\r\r"))[2]
     == "Not up to date. boxes.csv line 2: box is empty"
   expect styles_of_rows(screen.press(""), "Not up to date") == [bold_red]
 
-  screen.app.receive(Update { number: 2, snapshot: at_noon([]) })
+  screen.receive(at_noon([]))
   expect not screen.press("").text().contains("Not up to date")
 }
 
@@ -669,7 +665,7 @@ type Step = key(u8) | resize(u8, u8) | update(Bool)
 
 test "no keys, sizes or updates leave it on a row that isn't there" (steps: List<Step>) {
   var screen = Screen.new(warm_trolley)
-  for number, step in steps.first_items(30) {
+  for step in steps.first_items(30) {
     match step {
       :key(choice) => {
         events = screen.session.active_events()
@@ -678,7 +674,7 @@ test "no keys, sizes or updates leave it on a row that isn't there" (steps: List
       :resize(columns, rows) => screen.session.resize((columns % 100, rows % 30))
       :update(has_more) => {
         extra = if has_more { "B4,Rose,2027-01-01 11:59:57,0,O1" } else { "" }
-        screen.app.receive(Update { number: number + 1, snapshot: at_noon([(:boxes, extra)]) })
+        screen.receive(at_noon([(:boxes, extra)]))
       }
     }
 

@@ -1,14 +1,7 @@
-import system { FakeDisk }
-import ./samples { at, files_with, policy, utc }
+import ./samples { at, at_noon, policy, sample_disk, utc }
 import ./sheet { Sheet }
 import ./snapshot { left }
 import ./words { days }
-
-fn sample_disk() -> FakeDisk {
-  var disk = FakeDisk.new()
-  for sheet, contents in files_with([]) { disk.files["data/{sheet.file_name()}"] = contents }
-  disk
-}
 
 with Fs, Disk, FileInfo, FileControl = sample_disk()
 
@@ -21,9 +14,8 @@ fn days_left(name: Str) -> Text {
 }
 
 fn sample_board() -> Board {
-  snapshot = Snapshot.new(Frozen.of(samples.records_with([])), policy, 0.5, at("12:00"))
   Board {
-    update: Update { snapshot: Frozen.of(snapshot) },
+    update: Update { snapshot: Frozen.of(at_noon([])) },
     rate: policy.cautious_rate,
     changed: Notify.new(),
   }
