@@ -1,40 +1,26 @@
 #!/usr/bin/env python3
 """Runs a large exporter's week: 10,000 boxes, and 40 thermometers that report every minute."""
-import datetime
 import time
 
-from driver import Program, write
+from driver import Program
+from week import WEEK, append, clock, write
 
-BOXES, PER_TROLLEY, PER_ORDER, ROOMS, MINUTES = 10_000, 25, 10, 40, 7 * 24 * 60
+BOXES, PER_TROLLEY, PER_ORDER, ROOMS, MINUTES = 10_000, 25, 10, 40, WEEK // 60
 TROLLEYS = BOXES // PER_TROLLEY
-START = datetime.datetime(2027, 1, 1)
-CLOCK = [f"{START + datetime.timedelta(minutes=minute):%F %H:%M}" for minute in range(MINUTES + 1)]
+CLOCK = [clock(minute * 60) for minute in range(MINUTES + 1)]
 
-write("places", "place,kind", [f"R{n},room" for n in range(ROOMS)] + [f"T{n},trolley" for n in range(TROLLEYS)])
-write("aging", "flower,celsius,rate", ["Rose,0,0", "Rose,10,1", "Rose,30,5"])
-write(
-    "orders",
-    "order,customer,due,promised_days,delivered",
-    [f"O{n},Shop,{CLOCK[-1]},7," for n in range(BOXES // PER_ORDER)],
-)
-write(
-    "boxes",
-    "box,flower,packed,vase_days,order",
-    [f"B{n},Rose,{CLOCK[0]},12,O{n // PER_ORDER}" for n in range(BOXES)],
-)
+write("places", [f"R{n},room" for n in range(ROOMS)] + [f"T{n},trolley" for n in range(TROLLEYS)])
+write("aging", ["Rose,0,0", "Rose,10,1", "Rose,30,5"])
+write("orders", [f"O{n},Shop,{CLOCK[-1]},7," for n in range(BOXES // PER_ORDER)])
+write("boxes", [f"B{n},Rose,{CLOCK[0]},12,O{n // PER_ORDER}" for n in range(BOXES)])
 write(
     "scans",
-    "time,item,into",
     [f"{CLOCK[0]},B{n},T{n // PER_TROLLEY}" for n in range(BOXES)]
     + [f"{CLOCK[at]},T{n},R{(n + at // 720) % ROOMS}" for n in range(TROLLEYS) for at in range(0, MINUTES, 720)],
 )
 
 # Each room swings between 4 and 6 °C, so the week costs exactly 3.5 days.
-write(
-    "temperatures",
-    "time,place,celsius",
-    [f"{CLOCK[at]},R{n},{4 + at % 2 * 2}" for at in range(MINUTES) for n in range(ROOMS)],
-)
+write("temperatures", [f"{CLOCK[at]},R{n},{4 + at % 2 * 2}" for at in range(MINUTES) for n in range(ROOMS)])
 
 started = time.monotonic()
 with Program("data", "--cautious-rate", "6.5", "--at", CLOCK[-1]) as program:
@@ -43,8 +29,7 @@ with Program("data", "--cautious-rate", "6.5", "--at", CLOCK[-1]) as program:
 
     # The last trolley was left outside for its last six hours.
     started = time.monotonic()
-    with open("data/scans.csv", "a") as scans:
-        scans.write(f"{CLOCK[-361]},T{TROLLEYS - 1},\n")
+    append("scans", [f"{CLOCK[-361]},T{TROLLEYS - 1},"])
     program.wait_for("The latest scans recalculated 25 boxes.")
     print(f"took in a late scan in {time.monotonic() - started:.1f} s")
 
@@ -53,16 +38,12 @@ with Program("data", "--cautious-rate", "6.5", "--at", CLOCK[-1]) as program:
 
     # Each order is put off by 1000 hours, at 0.1 days a day. O0's route has as many legs as one can.
     started = time.monotonic()
-    write(
-        "routes",
-        "route,hours_before_due,place,celsius",
-        [f"Longest,{n / 100:.2f},,1" for n in range(100_001)] + [f"Usual,{n * 50},,1" for n in range(20)],
-    )
-    due = f"{START + datetime.timedelta(minutes=MINUTES, hours=1000):%F %H:%M}"
+    write("routes", [f"Longest,{n / 100:.2f},,1" for n in range(100_001)] + [f"Usual,{n * 50},,1" for n in range(20)])
+    due = clock(WEEK + 1000 * 3600)
     write(
         "orders",
-        "order,customer,due,promised_days,delivered,route",
         [f"O{n},Shop,{due},1,,{'Usual' if n else 'Longest'}" for n in range(BOXES // PER_ORDER)],
+        extra_columns=["route"],
     )
     program.press("1/o0\r")
     program.wait_for("on track O0 Shop 18 Feb 16:00 10 8.50 4.33 1.00")
@@ -76,8 +57,7 @@ with Program("data", "--cautious-rate", "6.5", "--at", CLOCK[-1]) as program:
     lines = [f"{CLOCK[at]},T{n},unloaded" for n in range(TROLLEYS) for at in range(60, MINUTES, 720)]
     lines += [f"{CLOCK[at - 60]},B{n},T{n // PER_TROLLEY}" for n in range(BOXES) for at in range(720, MINUTES, 720)]
     lines += [f"{CLOCK[-61]},T{n}," for n in range(TROLLEYS)]
-    with open("data/scans.csv", "a") as scans:
-        scans.write("\n".join([*lines, ""]))
+    append("scans", lines)
 
     # The present rate of 0.6 is forecast for the first 50 hours.
     program.press("2/b9999\r")

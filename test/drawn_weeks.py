@@ -4,15 +4,14 @@
 Each box is packed, taken out to the dock and delivered at its own times, and there are many flowers.
 However the readings go, the program has to be prompt, and to count every one of them.
 """
-import datetime
 import itertools
 import random
 
-from driver import PROMPTLY, Program, write
+from driver import PROMPTLY, Program
+from week import DAY, WEEK, append, clock, write
 
-BOXES, FLOWERS, DAY, WEEK = 10_000, 40, 86_400, 7 * 86_400
-START = datetime.datetime(2027, 1, 1)
-CLOCK = [str(START + datetime.timedelta(seconds=second)) for second in range(WEEK + 1)]
+BOXES, FLOWERS = 10_000, 40
+CLOCK = [clock(second) for second in range(WEEK + 1)]
 
 # Each second has one of these. A table goes from 0 to 10 °C, and None is a second with no reading.
 WEATHERS = {"in the table": [1, 2, 7], "on and off the table": [-1, 2, 11], "often missing": [2, 7, None]}
@@ -38,28 +37,15 @@ def run_week(weather, draw):
             is_estimated |= any(count and celsius not in range(11) for celsius, count in spent.items())
         return f"{'~' * is_estimated}{life // (DAY * 10) / 100:.2f}"
 
-    write("places", "place,kind", ["Cold,room", "Dock,room"])
-    write("aging", "flower,celsius,rate", [f"F{n},{c},{rate(n, c) / 1000}" for n in range(FLOWERS) for c in (0, 10)])
-    write(
-        "orders",
-        "order,customer,due,promised_days,delivered",
-        [f"O{n},Shop,{CLOCK[WEEK]},1,{CLOCK[own[-1]]}" for n, own in enumerate(times)],
-    )
-    write(
-        "boxes",
-        "box,flower,packed,vase_days,order",
-        [f"B{n},F{n % FLOWERS},{CLOCK[own[0]]},30,O{n}" for n, own in enumerate(times)],
-    )
+    write("places", ["Cold,room", "Dock,room"])
+    write("aging", [f"F{n},{c},{rate(n, c) / 1000}" for n in range(FLOWERS) for c in (0, 10)])
+    write("orders", [f"O{n},Shop,{CLOCK[WEEK]},1,{CLOCK[own[-1]]}" for n, own in enumerate(times)])
+    write("boxes", [f"B{n},F{n % FLOWERS},{CLOCK[own[0]]},30,O{n}" for n, own in enumerate(times)])
     write(
         "scans",
-        "time,item,into",
         [f"{CLOCK[t]},B{n},{'Dock' if at % 2 else 'Cold'}" for n, own in enumerate(times) for at, t in enumerate(own)],
     )
-    write(
-        "temperatures",
-        "time,place,celsius",
-        [f"{CLOCK[at]},Cold,{celsius}" for at, celsius in enumerate(seconds) if celsius is not None],
-    )
+    write("temperatures", [f"{CLOCK[at]},Cold,{celsius}" for at, celsius in enumerate(seconds) if celsius is not None])
 
     with Program("data", "--cautious-rate", "3", "--reading-lasts", "1s", "--at", CLOCK[WEEK]) as program:
         program.wait_for("Flower Freshness Ledger", PROMPTLY)
@@ -70,8 +56,7 @@ def run_week(weather, draw):
         # The last of them spent the middle third of its first stay on the dock.
         packed, moved = times[box][:2]
         times[box][1:1] = out, back = (2 * packed + moved) // 3, (packed + 2 * moved) // 3
-        with open("data/scans.csv", "a") as scans:
-            scans.write(f"{CLOCK[out]},B{box},Dock\n{CLOCK[back]},B{box},Cold\n")
+        append("scans", [f"{CLOCK[out]},B{box},Dock", f"{CLOCK[back]},B{box},Cold"])
         program.wait_for(f"O{box}* Shop 08 Jan 00:00 1 {days_left(box)} ", PROMPTLY)
         program.quit()
 

@@ -1,6 +1,5 @@
 """Runs the built program, PROGRAM, on a terminal of its own."""
 import os
-import pathlib
 import pty
 import re
 import select
@@ -13,11 +12,6 @@ REDRAW = "\x0c"
 
 # The seconds in which the program has to start, show a scan or turn an order OVERDUE.
 PROMPTLY = 5
-
-
-def write(name, header, lines):
-    pathlib.Path("data").mkdir(exist_ok=True)
-    pathlib.Path(f"data/{name}.csv").write_text("\n".join([header, *lines, ""]))
 
 
 class Program:
