@@ -1,7 +1,7 @@
 // How the files' cells are read: quotes, encodings and decimals.
 import server/scenarios { write_file }
 import ../main
-import ./harness { Folder, at_risk, on_track, shows }
+import ./harness { Folder, at_risk, lists_problems, on_track, shows }
 
 fn boxes_with_notes(first: Str, second: Str) -> Text {
   """
@@ -34,6 +34,18 @@ test "a note may have a quoted comma and doubled quotes" with scenarios {
   scenarios.run(main.main, autostart: false, () => {
     program = Folder { boxes: boxes_with_notes(`"tall, ""red"""`, "") }.start()
     expect shows(program, "MISSED O1 Ann 08 Jan 00:00 2 ~4.00 ~1.00 8.00")
+  })
+}
+
+test "a row isn't blank if it has text in any cell, even one that's ignored" with scenarios {
+  boxes = "box,flower,packed,vase_days,order,note\nB1,Rose,2027-01-06 00:00,10,O1,\n"
+  scenarios.run(main.main, autostart: false, () => {
+    refused = Folder { boxes: boxes + ",,,,,fragile\n" }.start()
+    expect refused.wait_for_exit(3s) == 1
+    expect refused.stderr() == "freshness: boxes.csv line 3: box is empty\n"
+
+    program = Folder { boxes: boxes + ",,,,,\n" }.start()
+    expect shows(program, on_track) and lists_problems(program, [])
   })
 }
 

@@ -1,7 +1,7 @@
 // Times that are probably wrong, and how they're listed under Problems.
 import server/scenarios { write_file }
 import ../main
-import ./harness { Folder, at_risk, on_track, shows }
+import ./harness { Folder, amsterdam, at_risk, lists_problems, on_track, shows }
 
 const too_early = "it's dated more than 180 days before any box was packed"
 
@@ -17,7 +17,7 @@ test "a scan in the hour that the clocks repeat counts at the earlier time" with
     temperatures: usual.temperatures.replace("01-06", "10-31"),
   }
 
-  scenarios.run(main.main, autostart: false, settings: ["TZ=CET-1CEST,M3.5.0,M10.5.0/3"], () => {
+  scenarios.run(main.main, autostart: false, settings: [amsterdam], () => {
     program = folder.start(at: "2027-11-01T00:00")
     expect shows(program, "AT RISK O1 Ann 02 Nov 00:00 1 8.07 6.07 8.00")
     expect shows(program, "1 Orders 2 Boxes 3 Problems{count} 1 AT RISK")
@@ -84,5 +84,18 @@ test "a scan is listed from the second that it's over 180 days early, and counts
     expect shows(program, "B1 Rose O1 {box}")
     program.type_text("3")
     expect shows(program, problem)
+  })
+}
+
+test "all the doubts about one scan are listed together" with scenarios {
+  (into, last) = each(
+    ("Dok", "Dok isn't a known place for T1, so its location became unknown"),
+    ("Dock", "it has no line break yet, so it may be half written, but it counts"),
+  )
+  scans = Folder {}.scans + "2025-10-26 02:30,T1,{into}"
+  repeated = "the clocks repeat its time, so it was taken as the earlier"
+  scenarios.run(main.main, autostart: false, settings: [amsterdam], () => {
+    program = Folder { scans }.start()
+    expect lists_problems(program, ["scans.csv line 4: {repeated}; {too_early}; {last}"])
   })
 }

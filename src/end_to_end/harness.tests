@@ -38,11 +38,26 @@ pub fn Folder.start(self, at: Str = "2027-01-07T00:00", options: Str = "") -> Ho
 pub const on_track = "on track O1 Ann 08 Jan 00:00 1 9.50 9.00 8.00"
 pub const at_risk = "AT RISK O1 Ann 08 Jan 00:00 1 8.37 6.37 8.00"
 
+pub const amsterdam = "TZ=CET-1CEST,M3.5.0,M10.5.0/3"
+
+// Each line has single spaces between its words.
+fn screen_lines(program: HostProcess) -> List<Text> {
+  var pane = tui.Pane.new(80, 24, 0)
+  _ = pane.push(program.terminal_output().bytes)
+  pane.frame(0).text().lines().map(line => line.words().list().join(" "))
+}
+
 // Waits for a line that has these words.
 pub fn shows(program: HostProcess, expected: Str) -> Bool {
+  becomes_true(3s, () => screen_lines(program).has(expected))
+}
+
+// Opens Problems, and waits until it lists just these, in this order. They may wrap.
+pub fn lists_problems(program: HostProcess, expected: [Text]) -> Bool {
+  program.type_text("3")
+  wanted = if expected.is_empty() { "No problems." } else { expected.join(" ") }
   becomes_true(3s, () => {
-    var pane = tui.Pane.new(80, 24, 0)
-    _ = pane.push(program.terminal_output().bytes)
-    pane.frame(0).text().lines().any(line => line.words().list().join(" ") == expected)
+    page = screen_lines(program).split_where(line => line.starts_with("─")).get(1) else return false
+    page.join(" ").trim() == wanted
   })
 }
