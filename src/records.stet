@@ -2,6 +2,7 @@
 import zone { Zone }
 import ./aging { AgingTable }
 import ./catalog { Catalog, FlowerBox, Order, PlaceKind }
+import ./checks
 import ./ledger { Journey, Policy, Readings }
 import ./route { Leg, Route }
 import ./scans { Holder, Scans, Unloading }
@@ -50,6 +51,11 @@ pub fn Records.journey(self, box: FlowerBox, policy: Policy) -> Journey {
   Journey { box: box.name, aging, scans: @scans, readings: @readings, policy }
 }
 
+// Some lines are only a problem until their time comes.
+pub fn Records.problems_at(self, now: Instant) -> List<Problem> {
+  @problems + checks.future_dates(@catalog, @scans, @readings, @local, now)
+}
+
 pub fn Records.order_of(self, box: FlowerBox) -> read Order? { @catalog.orders.get(try box.order) }
 
 fn contents(files: Files, sheet: Sheet) -> [u8] {
@@ -80,11 +86,7 @@ fn read_catalog(files: Files, local: Zone) -> (Catalog, List<Problem>) {
   routes = read_routes(files, catalog)
   order_columns = every_row(files, :orders, row => add_order(edit catalog, row, routes, local))
   _ = every_row(files, :boxes, row => add_box(edit catalog, row, local))
-  if routes.is_empty() or order_columns.has("route") { return (catalog, []) }
-
-  // The column is optional, so a misnamed one would otherwise turn every route off in silence.
-  message = "its header has no column called route, so routes.csv isn't used"
-  (catalog, [Problem { sheet: :orders, message }])
+  (catalog, checks.unused_routes(not routes.is_empty(), order_columns.has("route")))
 }
 
 fn add_place(edit catalog: Catalog, row: Row) {
@@ -250,56 +252,13 @@ fn read_scans(files: Files, catalog: Catalog, local: Zone) -> (Scans, List<Probl
     unloadings: timelines(unloadings),
   }
 
-  conflicts = find_conflicts(scans.of_boxes, local) + find_conflicts(scans.of_trolleys, local)
-  (scans, report.problems + conflicts + find_unloading_ties(scans, local))
+  (scans, report.problems + checks.ties(scans, local))
 }
 
 fn timelines<T: Copy + Owned>(take events: Map<Text, List<Event<T>>>) -> Map<Text, Timeline<T>> {
   var by_name = Map<Text, Timeline<T>>()
   for name, list in take events { by_name[name] = Timeline.new(list) }
   by_name
-}
-
-fn find_conflicts<T: Equal>(scans: Map<Text, Timeline<T>>, local: Zone) -> List<Problem> {
-  var problems = List<Problem>()
-  for item, timeline in scans {
-    for at in 1..timeline.events.size {
-      time = timeline.events[at].time
-      if timeline.events[at - 1].time == time
-          and timeline.events[at - 1].value != timeline.events[at].value {
-        when = local.format("%F %T", Moment.from_seconds(time))
-        message = "{item} went to two places at {when}, so the later line counts"
-        problems.push(Problem { sheet: :scans, message })
-      }
-    }
-  }
-
-  problems
-}
-
-// The order of two scans in one second isn't known, so this lists the unloadings where that decides
-// where a box is.
-fn find_unloading_ties(scans: Scans, local: Zone) -> List<Problem> {
-  var messages = Set<Text>()
-  for box, timeline in scans.of_boxes {
-    for at, scan in timeline.events {
-      :trolley(trolley) = scan.value else continue
-      next_scan = timeline.events.get(at + 1)?.time else Int.max_value()
-      if scan.time < next_scan and scans.next_unloading(trolley, scan.time - 1) == scan.time {
-        when = local.format("%F %T", Moment.from_seconds(scan.time))
-        messages.add("{trolley} was unloaded as {box} went on at {when}, so {box} counts as on it")
-      }
-
-      if scans.next_unloading(trolley, scan.time) is some(time)
-          and time < next_scan
-          and scans.locate(box, time - 1, time).0.site != scans.locate(box, time, time + 1).0.site {
-        when = local.format("%F %T", Moment.from_seconds(time))
-        messages.add("{trolley} was unloaded as it moved at {when}, so its boxes moved too")
-      }
-    }
-  }
-
-  messages.map(message => Problem { sheet: :scans, message })
 }
 
 fn read_readings(files: Files, catalog: Catalog, local: Zone) -> (Readings, List<Problem>) {

@@ -1,5 +1,4 @@
-import ./ledger { Conditions }
-import ./samples { at, files_with, policy, records_with, sample, utc }
+import ./samples { at, complaints, conditions_at_noon, files_with, records_with, sample, utc }
 import ./scans { Location }
 
 fn refusal(sheet: Sheet, line: Str) -> Text {
@@ -7,18 +6,11 @@ fn refusal(sheet: Sheet, line: Str) -> Text {
   "accepted"
 }
 
-fn Records.conditions_at_noon(self, name: Str) -> Conditions {
-  box = @catalog.boxes.get(name) else panic("it's in the sample")
-  @journey(box, policy).conditions(at("12:00"))
-}
-
-fn Records.complaints(self) -> List<Text> { @problems.map(problem => problem.describe()) }
-
 test "the sample is read whole" {
   records = records_with([])
   expect records.problems.is_empty() and records.catalog.boxes.size == 3
-  expect records.conditions_at_noon("B1").location == Location { trolley: "T1", site: "Store" }
-  expect records.conditions_at_noon("B1").temperature == 2
+  expect conditions_at_noon(records, "B1").location == Location { trolley: "T1", site: "Store" }
+  expect conditions_at_noon(records, "B1").temperature == 2
 }
 
 test "a mistake in the catalog is refused, with its line" {
@@ -48,15 +40,15 @@ test "a box can't be packed after its order was delivered" {
 test "a scan into nothing takes an item out" {
   records = records_with([(:scans, "2027-01-01 06:00,B1,"), (:scans, "2027-01-01 06:00,T2,")])
   expect records.problems.is_empty()
-  expect records.conditions_at_noon("B1").location == Location {}
-  expect records.conditions_at_noon("B3").location == Location { trolley: "T2" }
+  expect conditions_at_noon(records, "B1").location == Location {}
+  expect conditions_at_noon(records, "B3").location == Location { trolley: "T2" }
 }
 
 test "a scan into a place that can't hold it doesn't leave a trolley in the cold" {
   into = each("Stor", "T1", "T2", "B1", "Unloaded", "unload")
   records = records_with([(:scans, "2027-01-01 06:00,T1,{into}")])
-  expect records.conditions_at_noon("B1").location == Location { trolley: "T1" }
-  expect records.complaints()
+  expect conditions_at_noon(records, "B1").location == Location { trolley: "T1" }
+  expect complaints(records)
     == ["scans.csv line 7: {into} isn't a known place for T1, so its location became unknown"]
 }
 
@@ -67,17 +59,17 @@ test "only a trolley can be unloaded, and only a place can't have that word as i
     (:scans, "2027-01-01 05:00,unloaded,T1\n2027-01-01 06:00,T1, unloaded "),
     (:scans, "2027-01-01 06:00,T2,Unloaded\n2027-01-01 06:00,Truck,unloaded"),
   ])
-  expect records.conditions_at_noon("unloaded").location == Location { site: "Store" }
-  expect records.conditions_at_noon("B3").location == Location { trolley: "T2", site: "Unloaded" }
-  expect records.complaints() == ["scans.csv line 10: Truck isn't a known box or trolley"]
+  expect conditions_at_noon(records, "unloaded").location == Location { site: "Store" }
+  expect conditions_at_noon(records, "B3").location == Location { trolley: "T2", site: "Unloaded" }
+  expect complaints(records) == ["scans.csv line 10: Truck isn't a known box or trolley"]
 }
 
 test "an unloading that has no line break is listed, and counts" {
   var files = files_with([])
   files[:scans].extend("2027-01-01 06:00,T1,unloaded")
   records = Records.read(files, utc)
-  expect records.conditions_at_noon("B1").location == Location { site: "Store" }
-  expect records.complaints()
+  expect conditions_at_noon(records, "B1").location == Location { site: "Store" }
+  expect complaints(records)
     == ["scans.csv line 7: it has no line break yet, so it may be half written, but it counts"]
 }
 
@@ -87,86 +79,22 @@ test "a line about something unknown is listed" {
     (:scans, "2027-01-01 06:00,B1,B2"),
     (:temperatures, "2027-01-01 06:00,T1,4"),
   ])
-  expect records.complaints() == [
+  expect complaints(records) == [
     "scans.csv line 7: Truck isn't a known box or trolley",
     "scans.csv line 8: B2 isn't a known place for B1, so its location became unknown",
     "temperatures.csv line 4: T1 isn't a known room or truck",
   ]
 }
 
-test "of two scans in one second the later line counts, and a repeat is no conflict" {
-  records = records_with([(:scans, "2027-01-01 00:00,T1,Hall"), (:scans, "2027-01-01 00:00,B1,T1")])
-  expect records.conditions_at_noon("B1").location.site == "Hall"
-  expect records.complaints()
-    == ["scans.csv: T1 went to two places at 2027-01-01 00:00:00, so the later line counts"]
-}
-
-// These all have the same time, and arrive either before or after an unloading of T1 that does too.
-fn with_tie(scans: [Str], is_unloaded_first: Bool) -> Records {
-  lines = if is_unloaded_first { ["T1,unloaded"] + scans } else { scans + ["T1,unloaded"] }
-  records_with([(:scans, lines.map(line => "2027-01-01 06:00,{line}").join("\n"))])
-}
-
-test "a trolley that's unloaded as it moves takes its boxes along, and is listed once" {
-  records = with_tie(["T1,Hall"], each(true, false))
-  expect records.conditions_at_noon("B1").location == Location { site: "Hall" }
-  expect records.complaints()
-    == ["scans.csv: T1 was unloaded as it moved at 2027-01-01 06:00:00, so its boxes moved too"]
-}
-
-test "a box that's scanned on as the trolley is unloaded stays on, and is listed" {
-  box = each("B1", "B3")
-  records = with_tie(["{box},T1"], each(true, false))
-  expect records.conditions_at_noon(box).location == Location { trolley: "T1", site: "Store" }
-  expect records.conditions_at_noon("B2").location == Location { site: "Store" }
-  expect records.complaints() == [
-    "scans.csv: T1 was unloaded as {box} went on at 2027-01-01 06:00:00, so {box} counts as on it",
-  ]
-}
-
-test "a tie with an unloading isn't listed if either order would leave each box in the same place" {
-  (scans, site) = each<(List<Str>, Str)>(
-    (["T1,unloaded"], "Store"),
-    (["T1,Store"], "Store"),
-    (["B1,Hall"], "Hall"),
-    (["B1,Hall", "B2,T2", "T1,Truck"], "Hall"),
-  )
-  records = with_tie(scans, each(true, false))
-  expect records.conditions_at_noon("B1").location == Location { site }
-    and records.problems.is_empty()
-}
-
-test "an unloading doesn't hide two moves in its second" {
-  lines = ["T1,Hall", "T1,unloaded", "T1,Store"].map(line => "2027-01-01 06:00,{line}")
-  expect records_with([(:scans, lines.join("\n"))]).complaints()
-    == ["scans.csv: T1 went to two places at 2027-01-01 06:00:00, so the later line counts"]
-}
-
-test "an empty trolley that's unloaded as it moves is no problem" {
-  time = "2027-01-01 06:00"
-  records = records_with([(:places, "T3,trolley"), (:scans, "{time},T3,Hall\n{time},T3,unloaded")])
-  expect records.problems.is_empty()
-}
-
-test "a tie with an unloading is listed even in the first or the last seconds there are" {
-  (loaded, time, early_lines) = each<(Str, Str, List<Int>)>(
-    ("0000-01-01 00:00:00", "0000-01-01 00:00:01", [7, 8, 9]),
-    ("9999-12-31 23:59:58", "9999-12-31 23:59:59", []),
-  )
-  early = early_lines.map(
-    line => "scans.csv line {line}: it's dated more than 180 days before any box was packed"
-  )
-  expect records_with([(:scans, "{loaded},B1,T2\n{time},T2,Hall\n{time},T2,unloaded")]).complaints()
-    == early + ["scans.csv: T2 was unloaded as it moved at {time}, so its boxes moved too"]
-}
-
 test "of two readings in one second the warmer counts" {
-  expect records_with([(:temperatures, "2027-01-01 00:00,Store,1")])
-      .conditions_at_noon("B1").temperature
-    == 2
-  expect records_with([(:temperatures, "2027-01-01 00:00,Store,3")])
-      .conditions_at_noon("B1").temperature
-    == 3
+  expect conditions_at_noon(
+    records_with([(:temperatures, "2027-01-01 00:00,Store,1")]),
+    "B1",
+  ).temperature == 2
+  expect conditions_at_noon(
+    records_with([(:temperatures, "2027-01-01 00:00,Store,3")]),
+    "B1",
+  ).temperature == 3
 }
 
 test "a bad time, name or temperature in a log is listed, and changes nothing" {
@@ -185,7 +113,7 @@ test "a bad time, name or temperature in a log is listed, and changes nothing" {
   records = records_with([(sheet, line)])
   expect records.problems.map(problem => (problem.sheet, problem.line))
     == [(sheet, sample(sheet).lines().size + 1)]
-  expect records.conditions_at_noon("B1") == records_with([]).conditions_at_noon("B1")
+  expect conditions_at_noon(records, "B1") == conditions_at_noon(records_with([]), "B1")
 }
 
 test "a cell that can't be read in the catalog is refused, and never given a default" {
@@ -221,13 +149,6 @@ test "every file needs its header, even a log" {
   expect refused == sheet
 }
 
-test "a box's two scans in one second are listed too" {
-  records = records_with([(:scans, "2027-01-01 00:00,B1,T2")])
-  expect records.conditions_at_noon("B1").location.trolley == "T2"
-  expect records.complaints()
-    == ["scans.csv: B1 went to two places at 2027-01-01 00:00:00, so the later line counts"]
-}
-
 test "a last box whose line is too long, with an open quote, isn't left out in silence" {
   expect refusal(:boxes, "B4,Rose,2027-01-01 00:00,1,\"{"O".repeat(1 << 20)}")
     .starts_with("boxes.csv line 5: ")
@@ -238,9 +159,9 @@ test "a last line that has no line break is listed, and only a scan counts" {
   files[:scans].extend("2027-01-01 06:00,T1,Hall")
   files[:temperatures].extend("2027-01-01 06:00,Hall,2")
   records = Records.read(files, utc)
-  expect records.conditions_at_noon("B1").location.site == "Hall"
-    and records.conditions_at_noon("B1").temperature == 20
-  expect records.complaints() == [
+  expect conditions_at_noon(records, "B1").location.site == "Hall"
+    and conditions_at_noon(records, "B1").temperature == 20
+  expect complaints(records) == [
     "scans.csv line 7: it has no line break yet, so it may be half written, but it counts",
     "temperatures.csv line 4: it has no line break yet, so it may be half written, and doesn't count",
   ]
@@ -305,10 +226,10 @@ test "a reading with extra decimals is read as that reading rounded, however it'
   text = spelled(rounded * 100_000_000_000 + excess, exponent)
   records = records_with([(:temperatures, "2027-01-01 06:00,Store,{text}")])
   if -2_731_500 <= rounded <= 10_000_000 {
-    expect records.conditions_at_noon("B1").temperature?.units == rounded
+    expect conditions_at_noon(records, "B1").temperature?.units == rounded
       and records.problems.is_empty()
   } else {
-    expect records.conditions_at_noon("B1").temperature == 2 and records.problems.size == 1
+    expect conditions_at_noon(records, "B1").temperature == 2 and records.problems.size == 1
   }
 }
 
@@ -344,7 +265,7 @@ test "a scan counts at the first moment that its clock showed, and says so if th
   expect records.scans.locate("B1", counted, counted + 1).0.site != "Store"
 
   // The line is listed once, and a repeated time doesn't hide what else is wrong with it.
-  listed = records.complaints().join("\n")
+  listed = complaints(records).join("\n")
   expect records.problems.size == if is_repeated or into == "Hal" or not is_whole { 1 } else { 0 }
   expect listed.contains("taken as the earlier") == is_repeated
   expect listed.contains("became unknown") == (into == "Hal")
@@ -363,7 +284,7 @@ test "a time that the clocks skip is refused, and so is a repeated one that isn'
     records = Records.read(files_with([(sheet, line)]), Region.amsterdam.zone())
     expect records.scans.of_trolleys["T1"].events.size == 1
     expect records.readings["Store"].events.size == 1
-    records.complaints().join("\n")
+    complaints(records).join("\n")
   } catch problem {
     problem.describe()
   }
@@ -474,49 +395,4 @@ test "any scan is listed once if it's over 180 days before every box is packed, 
 
     expect counted == dated.time()
   }
-}
-
-table Heading | text: Str  | is_route: Bool {
-  exact       | "route"    | true
-  spaced      | " Route "  | true
-  plural      | "routes"   | false
-  longer      | "route id" | false
-  blank       | ""         | false
-}
-
-table Plans | contents: Str? | has_leg: Bool {
-  missing   | none           | false
-  no_legs   | "route,hours_before_due,place,celsius\n,,,\n" | false
-  one_route | "route,hours_before_due,place,celsius\nR,0,,\n" | true
-  several   | "route,hours_before_due,place,celsius\nR,0,,\nQ,0,,\n" | true
-}
-
-test "an order gets the route that's written for it, or else a problem says why not" (
-  heading: Heading?,
-  plans: Plans,
-  is_routed: List<Bool>,
-) {
-  var files = files_with([])
-  if plans.contents is some(contents) { files[:routes] = concat([contents]) }
-  files[:boxes] = concat([Sheet.boxes.columns])
-  files[:scans] = concat([Sheet.scans.columns])
-  files[:orders] =
-    concat([Sheet.orders.columns, heading.map(known => ",{known.text}") else "", "\n"])
-  cells = is_routed.map(has_route => if has_route and plans.has_leg { ",R" } else { "," })
-  for number, cell in cells {
-    files[:orders].extend(
-      "O{number},,2027-01-03 00:00,8,{if heading is none { "" } else { cell }}\n"
-    )
-  }
-
-  records = Records.read(files, utc)
-  has_column = heading?.is_route else false
-  expect records.catalog.orders.map((_, order) => order.route is not none)
-    == cells.map(cell => has_column and cell == ",R")
-  expect records.complaints()
-    == if has_column or not plans.has_leg {
-      []
-    } else {
-      ["orders.csv: its header has no column called route, so routes.csv isn't used"]
-    }
 }

@@ -1,7 +1,7 @@
 // A small exporter, for the tests of several modules.
 import system { FakeDisk }
 import zone { Zone }
-import ./ledger { Policy }
+import ./ledger { Conditions, Policy }
 import ./records { Files, Records }
 import ./sheet { Sheet, parse_time }
 import ./snapshot { Snapshot }
@@ -96,6 +96,15 @@ pub fn at(time: Str) -> Instant {
   parse_time("2027-01-01 {time}", utc) catch _ { panic("that's a time") }
 }
 
+pub fn conditions_at_noon(records: Records, name: Str) -> Conditions {
+  box = records.catalog.boxes.get(name) else panic("it's in the sample")
+  records.journey(box, policy).conditions(at("12:00"))
+}
+
+pub fn complaints(records: Records) -> List<Text> {
+  records.problems.map(problem => problem.describe())
+}
+
 pub fn snapshot_of(take records: Records, time: Str = "12:00", rules: Policy = policy) -> Snapshot {
   Snapshot.new(Frozen.of(records), rules, 0.5, at(time))
 }
@@ -115,4 +124,16 @@ pub fn sample_disk() -> FakeDisk {
 
 pub fn events<T: Copy + Owned>(pairs: [(Instant, T)]) -> Timeline<T> {
   Timeline.new(pairs.map(((time, value)) => Event { time, value }))
+}
+
+pub fn after_noon(seconds: Int) -> Text {
+  utc.format("%F %T", Moment.from_seconds(at("12:00") + seconds))
+}
+
+// What a box may be scanned into.
+pub table Target | name_in_scan: Str {
+  trolley        | "T1"
+  room           | "Hall"
+  mistyped       | "Hal"
+  nowhere        | ""
 }

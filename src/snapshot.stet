@@ -5,15 +5,8 @@ import ./freshness { Account, Status, account, charged_until, status }
 import ./ledger { Policy }
 import ./meter { Meters, Traffic, add_long_stays, are_true, meters_for }
 import ./records { Records }
-import ./sheet { Problem, Sheet }
-import ./timeline { Timeline }
+import ./sheet { Problem }
 import ./units { Days, Instant, Life }
-
-// A line may be this far ahead of our clock without being a problem. It counts once its time comes.
-const clock_drift_seconds = 300
-
-// A box may be scanned this long before its packing time without being a problem.
-const early_scan_seconds = 24 * 3600
 
 // `status` is what its order's would be with this box alone. It's none for a box with no order.
 pub data BoxLine { box: FlowerBox, account: Account, status: Status? }
@@ -109,45 +102,7 @@ pub fn Snapshot.new(
 
   boxes = box_lines(records.value, policy, margin, now)
   orders = order_lines(records.catalog, boxes, margin, now)
-  problems = records.problems
-    + packed_ahead(records.value, now)
-    + dated_ahead(:scans, records.scans.of_boxes, now)
-    + trolleys_dated_ahead(records.value, now)
-    + dated_ahead(:temperatures, records.readings, now)
-  Snapshot { records, policy, now, boxes, orders, problems }
-}
-
-// A box whose year is mistyped would otherwise just seem not to be packed, and keep all its days.
-fn packed_ahead(records: Records, now: Instant) -> List<Problem> {
-  records.catalog.boxes.filter_map((name, box) => {
-    if box.packed <= now + early_scan_seconds { return none }
-    own_scans = try records.scans.of_boxes.get(name)
-    if (try own_scans.events.first()).time > now { return none }
-    when = records.local.format("%F %T", Moment.from_seconds(box.packed))
-    Problem { sheet: :boxes, message: "{name} has been scanned, but isn't packed until {when}" }
-  })
-}
-
-// A scanner with the wrong year or time zone would otherwise just seem to be silent.
-fn dated_ahead<T: Copy + Owned>(
-  sheet: Sheet,
-  timelines: Map<Text, Timeline<T>>,
-  now: Instant,
-) -> List<Problem> {
-  timelines.filter_map((name, timeline) => {
-    latest = try timeline.events.last()
-    if latest.time <= now + clock_drift_seconds { return none }
-    Problem {
-      sheet,
-      message: "{name} has a line that's dated in the future, and doesn't count yet",
-    }
-  })
-}
-
-// A trolley is listed once, even if it has both a move and an unloading ahead.
-fn trolleys_dated_ahead(records: Records, now: Instant) -> List<Problem> {
-  moves = dated_ahead(:scans, records.scans.of_trolleys, now)
-  Set.of(moves + dated_ahead(:scans, records.scans.unloadings, now)).keys()
+  Snapshot { records, policy, now, boxes, orders, problems: records.value.problems_at(now) }
 }
 
 // These are the meters for this flower's own table.
