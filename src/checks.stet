@@ -3,8 +3,9 @@
 import zone { Zone }
 import ./catalog { Catalog }
 import ./ledger { Readings }
+import ./scan_line { ScanLine }
 import ./scans { Scans }
-import ./sheet { Problem, Sheet }
+import ./sheet { Problem, Row, Sheet, half_written }
 import ./timeline { Timeline }
 import ./units { Instant }
 
@@ -14,6 +15,9 @@ const clock_drift_seconds = 300
 // A box may be scanned this long before its packing time without being a problem.
 const early_scan_seconds = 24 * 3600
 
+// A scan may be this long before the first box was packed without being a problem.
+const old_scan_days = 180
+
 fn written(time: Instant, local: Zone) -> Text { local.format("%F %T", Moment.from_seconds(time)) }
 
 // The column is optional, so a misnamed one would otherwise turn every route off in silence.
@@ -21,6 +25,29 @@ pub fn unused_routes(has_routes: Bool, has_route_column: Bool) -> List<Problem> 
   if not has_routes or has_route_column { return [] }
   message = "its header has no column called route, so routes.csv isn't used"
   [Problem { sheet: :orders, message }]
+}
+
+// Lists a scan once, with every doubt about it. It counts all the same.
+pub fn doubtful_scan(row: Row, scan: ScanLine, first_packed: Instant?) -> Problem? {
+  var doubts = List<Text>()
+  if scan.is_time_repeated {
+    doubts.push("the clocks repeat its time, so it was taken as the earlier")
+  }
+
+  // With the wrong year it comes before its item's other scans, and so does nothing.
+  if first_packed is some(packed) and scan.time < packed - old_scan_days * 24 * 3600 {
+    doubts.push("it's dated more than {old_scan_days} days before any box was packed")
+  }
+
+  if scan.has_wrong_place() {
+    doubts.push("{scan.into} isn't a known place for {scan.item}, so its location became unknown")
+  } else if not row.has_line_break {
+    // Unlike a reading it counts, since it shows that the item left, and may have been typed.
+    doubts.push("{half_written}, but it counts")
+  }
+
+  if doubts.is_empty() { return none }
+  Problem { sheet: :scans, line: row.line, message: doubts.join("; ") }
 }
 
 // Lists the scans that share a second, where their order decides where an item is.

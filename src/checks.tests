@@ -1,6 +1,6 @@
 import ./records { Records }
 import ./samples {
-  Target, after_noon, at_noon, complaints, conditions_at_noon, files_with, records_with,
+  Target, after_noon, at, at_noon, complaints, conditions_at_noon, files_with, records_with,
   snapshot_of, utc,
 }
 import ./scans { Location }
@@ -190,4 +190,73 @@ test "an order gets the route that's written for it, or else a problem says why 
     } else {
       ["orders.csv: its header has no column called route, so routes.csv isn't used"]
     }
+}
+
+test "an unloading that has no line break is listed, and counts" {
+  var files = files_with([])
+  files[:scans].extend("2027-01-01 06:00,T1,unloaded")
+  records = Records.read(files, utc)
+  expect conditions_at_noon(records, "B1").location == Location { site: "Store" }
+  expect complaints(records)
+    == ["scans.csv line 7: it has no line break yet, so it may be half written, but it counts"]
+}
+
+// A time is this many seconds before the sample's first day, give or take a nudge.
+table Age   | seconds: Int {
+  next_year | -365 * 86_400
+  same_day  | 0
+  half_year | 180 * 86_400
+  twice     | 360 * 86_400
+  last_year | 365 * 86_400
+  reset     | 1_798_761_600
+}
+
+type SmallNudge = Int where -1 <= it <= 1
+data Dated { age: Age, nudge: SmallNudge }
+
+fn Dated.time(self) -> Int { at("00:00") - @age.seconds + @nudge }
+
+fn Dated.text(self) -> Text { utc.format("%F %T", Moment.from_seconds(@time())) }
+
+table Move  | cells: Str    | is_sound: Bool {
+  loading   | "C0,T1"       | true
+  put_down  | "C0,Hall"     | true
+  push      | "T1,Hall"     | true
+  departure | "T1,"         | true
+  unloading | "T1,unloaded" | true
+  mistyped  | "T1,Hal"      | false
+}
+
+test "any scan is listed once if it's over 180 days before every box is packed, and still counts" (
+  packings: List<Dated>,
+  scans: List<(Dated, Move)>,
+) {
+  var files = files_with([])
+  files[:boxes] = concat([Sheet.boxes.columns, "\n"])
+  files[:scans] = concat([Sheet.scans.columns, "\n"])
+  for number, packed in packings { files[:boxes].extend("C{number},Rose,{packed.text()},9,\n") }
+  for (dated, move) in scans { files[:scans].extend("{dated.text()},{move.cells}\n") }
+  records = Records.read(files, utc)
+
+  for number, (dated, move) in scans {
+    listed = records.problems.filter(problem => problem.line == number + 2)
+    if packings.is_empty() and move is :loading | :put_down {
+      expect listed.map(problem => copy problem.message) == ["C0 isn't a known box or trolley"]
+      continue
+    }
+
+    is_early =
+      not packings.is_empty() and packings.all(packed => packed.time() - dated.time() > 15_552_000)
+    expect listed.size == if is_early or not move.is_sound { 1 } else { 0 }
+    expect listed.any(problem => problem.message.contains("more than 180 days")) == is_early
+    expect listed.any(problem => problem.message.contains("became unknown")) != move.is_sound
+
+    counted = match move {
+      :loading | :put_down => records.scans.of_boxes["C0"].next_after(dated.time() - 1)
+      :unloading => records.scans.next_unloading("T1", dated.time() - 1)
+      else => records.scans.of_trolleys["T1"].next_after(dated.time() - 1)
+    }
+
+    expect counted == dated.time()
+  }
 }

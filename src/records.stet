@@ -5,16 +5,11 @@ import ./catalog { Catalog, FlowerBox, Order, PlaceKind }
 import ./checks
 import ./ledger { Journey, Policy, Readings }
 import ./route { Leg, Route }
+import ./scan_line { ScanLine, unloading_word }
 import ./scans { Holder, Scans, Unloading }
-import ./sheet { BadRow, Problem, Row, Sheet, each_row }
+import ./sheet { BadRow, Problem, Row, Sheet, each_row, half_written }
 import ./timeline { Event, Timeline }
 import ./units { Celsius, Hours, Instant }
-
-// A trolley that's scanned into this is unloaded.
-const unloading_word = "unloaded"
-
-// A scan may be this long before the first box was packed without being a problem.
-const old_scan_days = 180
 
 // The contents of every file. Only routes.csv may be absent.
 pub type Files = Map<Sheet, List<u8>>
@@ -74,10 +69,6 @@ fn unlisted(name: Str, sheet: Sheet) -> BadRow {
 }
 
 fn repeated(name: Str) -> BadRow { BadRow { message: "{name} is listed twice" } }
-
-fn unfinished(effect: Str) -> Text {
-  "it has no line break yet, so it may be half written, {effect}"
-}
 
 fn read_catalog(files: Files, local: Zone) -> (Catalog, List<Problem>) {
   var catalog = Catalog.new()
@@ -198,61 +189,43 @@ fn add_box(edit catalog: Catalog, row: Row, local: Zone) {
 }
 
 fn read_scans(files: Files, catalog: Catalog, local: Zone) -> (Scans, List<Problem>) {
-  var of_boxes = Map<Text, List<Event<Holder>>>(), of_trolleys = Map<Text, List<Event<Text?>>>()
-  var unloadings = Map<Text, List<Event<Unloading>>>()
+  var log = ScanLog {}, doubted = List<Problem>()
   first_packed = catalog.boxes.map((_, box) => box.packed).min()
   report = each_row(:scans, contents(files, :scans), row => {
-    (time, is_repeated) = row.earliest_time("time", local)
-    (item, into) = (row.name("item"), row.text("into"))
-    holder: Holder = match catalog.places.get(into) {
-      some(:trolley) => :trolley(into)
-      some(:room | :truck) => :site(into)
-      none => :unknown
-    }
-
-    // Even a scan into the wrong place shows that the item has left. If it were dropped, the item
-    // would seem to stay where it was, which may be in the cold.
-    var fits = holder is not :unknown
-    if catalog.boxes.has(item) {
-      of_boxes.get_or_insert(item, []).push(Event { time, value: holder })
-    } else if catalog.places.get(item) is not some(:trolley) {
-      fail BadRow { message: "{item} isn't a known box or trolley" }
-    } else if into == unloading_word {
-      fits = true
-      unloadings.get_or_insert(item, []).push(Event { time, value: Unloading {} })
-    } else {
-      fits = holder is :site(_)
-      site: Text? = if fits { into } else { none }
-      of_trolleys.get_or_insert(item, []).push(Event { time, value: site })
-    }
-
-    var doubts = List<Text>()
-    if is_repeated {
-      doubts.push("the clocks repeat its time, so it was taken as the earlier")
-    }
-
-    // With the wrong year it comes before its item's other scans, and so does nothing.
-    if first_packed is some(packed) and time < packed - old_scan_days * 24 * 3600 {
-      doubts.push("it's dated more than {old_scan_days} days before any box was packed")
-    }
-
-    if not fits and not into.is_empty() {
-      doubts.push("{into} isn't a known place for {item}, so its location became unknown")
-    } else if not row.has_line_break {
-      // It counts for the same reason, and because a person may have typed it.
-      doubts.push(unfinished("but it counts"))
-    }
-
-    if not doubts.is_empty() { fail BadRow { message: doubts.join("; ") } }
+    scan = ScanLine.read(row, catalog, local)
+    log.add(scan)
+    if checks.doubtful_scan(row, scan, first_packed) is some(problem) { doubted.push(problem) }
   })
 
-  scans = Scans {
+  scans = log.into_scans()
+  var by_line = report.problems + doubted
+  by_line.sort_by_int(problem => problem.line else panic("a row's problem has its line"))
+  (scans, by_line + checks.ties(scans, local))
+}
+
+// Each item's scans, in the order of their lines.
+type ScanLog {
+  of_boxes: Map<Text, List<Event<Holder>>> = Map(),
+  of_trolleys: Map<Text, List<Event<Text?>>> = Map(),
+  unloadings: Map<Text, List<Event<Unloading>>> = Map(),
+}
+
+fn ScanLog.add(edit self, scan: ScanLine) {
+  (item, time) = (scan.item, scan.time)
+  match scan.action {
+    :move_box(holder) => @of_boxes.get_or_insert(item, []).push(Event { time, value: holder })
+    :move_trolley(site) => @of_trolleys.get_or_insert(item, []).push(Event { time, value: site })
+    :unload_trolley => @unloadings.get_or_insert(item, []).push(Event { time, value: Unloading {} })
+  }
+}
+
+fn ScanLog.into_scans(take self) -> Scans {
+  ScanLog { of_boxes, of_trolleys, unloadings } = take self
+  Scans {
     of_boxes: timelines(of_boxes),
     of_trolleys: timelines(of_trolleys),
     unloadings: timelines(unloadings),
   }
-
-  (scans, report.problems + checks.ties(scans, local))
 }
 
 fn timelines<T: Copy + Owned>(take events: Map<Text, List<Event<T>>>) -> Map<Text, Timeline<T>> {
@@ -265,7 +238,7 @@ fn read_readings(files: Files, catalog: Catalog, local: Zone) -> (Readings, List
   var by_site = Map<Text, List<Event<Celsius>>>()
   report = each_row(:temperatures, contents(files, :temperatures), row => {
     // 25 °C would pass for 2.
-    if not row.has_line_break { fail BadRow { message: unfinished("and doesn't count") } }
+    if not row.has_line_break { fail BadRow { message: "{half_written}, and doesn't count" } }
     site = row.name("place")
     check_site(catalog, site)
     reading = Event { time: row.time("time", local), value: row.rounded_celsius("celsius") }

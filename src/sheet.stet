@@ -35,7 +35,14 @@ pub fn Problem.describe(self) -> Text {
 pub data BadRow { message: Text }
 
 // A file's last row may have no line break, and then its last cell may be only partly written.
-pub type Row { cells: [Text], positions: [(Text, Size)], pub readonly has_line_break: Bool }
+pub type Row {
+  cells: [Text],
+  positions: [(Text, Size)],
+  pub readonly line: Int,
+  pub readonly has_line_break: Bool,
+}
+
+pub const half_written = "it has no line break yet, so it may be half written"
 
 // Which of a sheet's columns its file has, and the problems of the rows that were refused.
 pub data Report { columns: List<Text>, problems: List<Problem> }
@@ -79,7 +86,12 @@ pub fn each_row(sheet: Sheet, contents: [u8], handle: fn(Row) fails BadRow) -> R
         message = "it has {reader.row.size.with_noun("cell", "cells")}, but the header has {width}"
         problems.push(Problem { sheet, line: reader.line, message })
       }
-      :row => handle(Row { cells: reader.row, positions, has_line_break }) catch bad {
+      :row => handle(Row {
+        cells: reader.row,
+        positions,
+        line: reader.line,
+        has_line_break,
+      }) catch bad {
         problems.push(Problem { sheet, line: reader.line, message: bad.message })
       }
     }
