@@ -1,9 +1,9 @@
 // How fast a flower ages at each temperature, and without one.
 import ./units { Celsius, Rate, Thousandths }
 
-pub data Row { celsius: Celsius, rate: Rate }
+pub data AgingRow { celsius: Celsius, rate: Rate }
 
-pub type AgingTable { pub readonly rows: List<Row> }
+pub type AgingTable { pub readonly rows: List<AgingRow> }
   claim @rows.size > 0
   claim every i in 0..@rows.size {
     every j in i + 1..@rows.size { @rows[i].celsius < @rows[j].celsius }
@@ -18,14 +18,14 @@ pub table Basis  | is_estimated: Bool {
 
 pub data Pace { rate: Rate, basis: Basis }
 
-pub fn AgingTable.new(first: Row) -> AgingTable {
+pub fn AgingTable.new(first: AgingRow) -> AgingTable {
   claim result.rows == [first]
 
   AgingTable { rows: [first] }
 }
 
 // Returns false if the table already has a row for that temperature.
-pub fn AgingTable.add(edit self, row: Row) -> Bool {
+pub fn AgingTable.add(edit self, row: AgingRow) -> Bool {
   claim result == every other in old @rows { other.celsius != row.celsius }
   claim if result { is_permutation(@rows, old @rows + [row]) } else { @rows == old @rows }
 
@@ -71,12 +71,12 @@ pub fn AgingTable.pace(self, temperature: Celsius?, cautious: Rate) -> Pace {
   Pace { rate: rate_between(@rows[at - 1], @rows[at], celsius), basis: :measured }
 }
 
-fn beyond(nearest: Row, cautious: Rate) -> Pace {
+fn beyond(nearest: AgingRow, cautious: Rate) -> Pace {
   Pace { rate: max(nearest.rate, cautious), basis: :outside_table }
 }
 
 // Follows a straight line from one row to the next, and rounds up.
-fn rate_between(colder: Row, warmer: Row, celsius: Celsius) -> Rate {
+fn rate_between(colder: AgingRow, warmer: AgingRow, celsius: Celsius) -> Rate {
   require colder.celsius < celsius < warmer.celsius
   claim min(colder.rate, warmer.rate) <= result <= max(colder.rate, warmer.rate)
 

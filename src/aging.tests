@@ -1,7 +1,8 @@
 // Cold harms an orchid, so its rate falls before it rises. The rows are added out of order.
 fn orchid() -> AgingTable {
-  var aging = AgingTable.new(Row { celsius: 13, rate: 0.5 })
-  expect aging.add(Row { celsius: 23, rate: 1.5 }) and aging.add(Row { celsius: 10, rate: 2.5 })
+  var aging = AgingTable.new(AgingRow { celsius: 13, rate: 0.5 })
+  expect aging.add(AgingRow { celsius: 23, rate: 1.5 })
+    and aging.add(AgingRow { celsius: 10, rate: 2.5 })
   aging
 }
 
@@ -29,5 +30,5 @@ test "without a temperature, the cautious rate is an estimate" {
 
 test "a temperature can't have two rates" {
   var aging = orchid()
-  expect not aging.add(Row { celsius: 13, rate: 9 }) and aging.pace(13, 2).rate == 0.5
+  expect not aging.add(AgingRow { celsius: 13, rate: 9 }) and aging.pace(13, 2).rate == 0.5
 }

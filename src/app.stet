@@ -29,7 +29,7 @@ pub data App {
   update_number: Int,
   snapshot: Frozen<Snapshot>,
   trouble: Problem? = none,
-  rerouted: Frozen<Set<Text>>? = none,
+  relocated: Frozen<Set<Text>>? = none,
   wanted_rate: Rate,
   local: Zone,
   visit: Visit,
@@ -54,11 +54,11 @@ pub fn App.receive(edit self, update: Update) {
   @update_number = update.number
   @snapshot = update.snapshot
   @trouble = update.trouble
-  @rerouted = update.rerouted
+  @relocated = update.relocated
 }
 
-pub fn App.is_rerouted(self, line: BoxLine) -> Bool {
-  @rerouted is some(names) and names.value.has(line.box.name)
+pub fn App.is_relocated(self, line: BoxLine) -> Bool {
+  @relocated is some(names) and names.value.has(line.box.name)
 }
 
 pub fn App.when(self, time: Instant) -> Text { words.when(time, @snapshot.now, @local) }

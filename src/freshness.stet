@@ -2,7 +2,7 @@
 import ./catalog { FlowerBox, Order }
 import ./course { Course, course_at }
 import ./ledger { Conditions, Journey }
-import ./meter { Meters, are_true, charge }
+import ./meter { Meters, meters_match_readings, charge }
 import ./outlook { Outlook, Stretch }
 import ./units { Days, Instant, Life, life_of }
 
@@ -74,7 +74,7 @@ pub fn account(
   order: Order?,
   now: Instant,
 ) -> Account {
-  proved require are_true(meters, journey.aging, journey.readings, journey.policy)
+  proved require meters_match_readings(meters, journey.aging, journey.readings, journey.policy)
   claim result.is_true(journey, box, order, now)
 
   until = charged_until(box, order, now)

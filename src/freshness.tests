@@ -1,4 +1,4 @@
-import ./aging { AgingTable, Row }
+import ./aging { AgingTable, AgingRow }
 import ./ledger { Policy, Readings }
 import ./samples { events }
 import ./scans { Holder, Scans }
@@ -9,7 +9,7 @@ const day = 86_400
 // The box starts with 10 days, in a store where it loses half a day each day. The store's only
 // reading runs out after 4 days, and the cautious rate is 2.
 fn account_at(now: Instant, order: Order?, packed: Instant = 0) -> Account {
-  aging = AgingTable.new(Row { celsius: 4, rate: 0.5 })
+  aging = AgingTable.new(AgingRow { celsius: 4, rate: 0.5 })
   scans = Scans { of_boxes: Map.of_pairs([("B1", events<Holder>([(0, :site("Store"))]))]) }
   readings: Readings = Map.of_pairs([("Store", events<units.Celsius>([(0, 4)]))])
   policy = Policy { cautious_rate: 2, reading_lasts_seconds: 4 * day, leeway_seconds: 1 }

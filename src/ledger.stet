@@ -200,7 +200,7 @@ pub proof fn never_gains(journey: Journey, packed: Int, earlier: Int, later: Int
 }
 
 // Scans only matter through the room or truck that they put the box in.
-pub proof fn same_route_same_charge(a: Journey, b: Journey, from: Int, to: Int) {
+pub proof fn same_sites_same_charge(a: Journey, b: Journey, from: Int, to: Int) {
   require identical(b, Journey { ..a, scans: b.scans })
   require every time in from..=to {
     a.scans.location_at(a.box, time).site == b.scans.location_at(a.box, time).site

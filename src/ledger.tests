@@ -1,12 +1,12 @@
-import ./aging { Row }
+import ./aging { AgingRow }
 import ./samples { events }
 import ./scans { Holder }
 
 // The box joins a trolley at 10, which enters the store at 20 and the truck at 100. A reading lasts
 // 30 seconds, the cautious rate is 5, and the table's rate is a tenth of the temperature.
 fn history_with(store: [(Instant, Celsius)], from: Instant, to: Instant) -> List<Entry> {
-  var aging = AgingTable.new(Row { celsius: 0, rate: 0 })
-  expect aging.add(Row { celsius: 30, rate: 3 })
+  var aging = AgingTable.new(AgingRow { celsius: 0, rate: 0 })
+  expect aging.add(AgingRow { celsius: 30, rate: 3 })
   scans = Scans {
     of_boxes: Map.of_pairs([("B1", events<Holder>([(10, :trolley("T1"))]))]),
     of_trolleys: Map.of_pairs([("T1", events<Text?>([(20, "Store"), (100, "Truck")]))]),

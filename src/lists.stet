@@ -34,8 +34,8 @@ fn row_style(status: Status?) -> Style {
   if status is some(known) and known is not :on_track { status_style(known) } else { Style {} }
 }
 
-fn marked(name: Str, is_rerouted: Bool) -> Text {
-  if is_rerouted { "{name}*" } else { name }
+fn marked(name: Str, is_relocated: Bool) -> Text {
+  if is_relocated { "{name}*" } else { name }
 }
 
 pub fn orders(edit app: App) {
@@ -57,7 +57,7 @@ pub fn orders(edit app: App) {
 fn order_cell(app: App, line: OrderLine, column: Size) -> Text {
   match column {
     0 => status_title(line.status)
-    1 => marked(line.order.name, line.boxes.any(at => app.is_rerouted(app.snapshot.boxes[at])))
+    1 => marked(line.order.name, line.boxes.any(at => app.is_relocated(app.snapshot.boxes[at])))
     2 => line.order.customer
     3 => app.when(line.order.due)
     4 => "{line.boxes.size}"
@@ -106,7 +106,7 @@ pub fn boxes(edit app: App) {
 
 fn box_cell(app: App, line: BoxLine, column: Size) -> Text {
   match column {
-    0 => marked(line.box.name, app.is_rerouted(line))
+    0 => marked(line.box.name, app.is_relocated(line))
     1 => line.box.flower
     2 => line.box.order else "-"
     3 => whereabouts(line.account)

@@ -42,7 +42,8 @@ spec fn Climate.is_total(self, total: Total, until: Int) -> Bool {
     and every time in total.measured_since..until { not @pace_at(time).basis.is_estimated }
 }
 
-pub spec fn are_true(
+// Each total is what this table charges for its own site's readings.
+pub spec fn meters_match_readings(
   meters: Meters,
   aging: AgingTable,
   readings: Readings,
@@ -121,7 +122,7 @@ pub fn meters_for(
   readings: Readings,
   policy: Policy,
 ) -> Meters {
-  claim are_true(result, aging, readings, policy)
+  claim meters_match_readings(result, aging, readings, policy)
 
   var meters: Meters = Map()
   for site, changes in traffic {
@@ -150,7 +151,7 @@ fn charge_stay(
   from: Instant,
   to: Instant,
 ) -> Charge {
-  proved require are_true(meters, journey.aging, journey.readings, journey.policy)
+  proved require meters_match_readings(meters, journey.aging, journey.readings, journey.policy)
   proved require from < to
     and every time in from..to { journey.scans.location_at(journey.box, time).site == site }
   claim result.lost == journey.lost_between(from, to)
@@ -168,7 +169,7 @@ fn charge_stay(
 
 pub fn charge(journey: Journey, meters: Meters, from: Instant, to: Instant) -> Charge {
   require from <= to
-  proved require are_true(meters, journey.aging, journey.readings, journey.policy)
+  proved require meters_match_readings(meters, journey.aging, journey.readings, journey.policy)
   claim result.lost == journey.lost_between(from, to)
   claim result.is_estimated == journey.has_estimate(from, to)
 

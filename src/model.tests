@@ -339,7 +339,7 @@ test "late lines star the boxes whose trail they change in the model" (
   start = end - (minutes_between else 0)
   later = World { ..world, log: world.log + late }
   before = World { ..world, log: world.log.filter(((minute, _)) => minute <= start) }.act_out(end)
-  starred = later.snapshot(end).rerouted_since(world.snapshot(start))
+  starred = later.snapshot(end).relocated_since(world.snapshot(start))
   for number, box in later.act_out(end) {
     expect starred.has(box.name) == (box.trail != before[number].trail)
   }

@@ -1,6 +1,6 @@
 // Turns the files into the catalog, the scans and the readings.
 import zone { Zone }
-import ./aging { AgingTable }
+import ./aging { AgingRow, AgingTable }
 import ./catalog { Catalog, FlowerBox, Order, PlaceKind }
 import ./checks
 import ./ledger { Journey, Policy, Readings }
@@ -93,7 +93,7 @@ fn add_place(edit catalog: Catalog, row: Row) {
 
 fn add_rate(edit catalog: Catalog, row: Row) {
   flower = row.name("flower")
-  rate = aging.Row { celsius: row.celsius("celsius"), rate: row.rate("rate") }
+  rate = AgingRow { celsius: row.celsius("celsius"), rate: row.rate("rate") }
   if edit catalog.tables.get(flower) is some(known) {
     if not known.add(rate) { fail repeated("{flower} at {row.text("celsius")} °C") }
   } else {

@@ -6,7 +6,7 @@ import ./course { course_at }
 import ./freshness { Account, outlook_at }
 import ./outlook { steady }
 import ./route { Route }
-import ./ledger { Journey, Policy, Readings, same_route_same_charge }
+import ./ledger { Journey, Policy, Readings, same_sites_same_charge }
 import ./records { Records }
 import ./scans { Location, Scans, late_scans_locate_alike, other_boxes_stay }
 import ./snapshot { BoxLine, OrderLine, Snapshot }
@@ -54,7 +54,7 @@ pub proof fn late_scans_charge_alike(
     late_scans_locate_alike(records.scans, scans, box.name, time)
   }
 
-  same_route_same_figures(records, scans, policy, now, on_time, late)
+  same_sites_same_figures(records, scans, policy, now, on_time, late)
 }
 
 // Rule 2. A trolley's scans don't touch the figures of a box that was off it at the times they
@@ -83,10 +83,10 @@ pub proof fn other_boxes_keep_their_figures(
     other_boxes_stay(records.scans, scans, trolley, box.name, time)
   }
 
-  same_route_same_figures(records, scans, policy, now, before, after)
+  same_sites_same_figures(records, scans, policy, now, before, after)
 }
 
-proof fn same_route_same_figures(
+proof fn same_sites_same_figures(
   records: Records,
   scans: Scans,
   policy: Policy,
@@ -104,7 +104,7 @@ proof fn same_route_same_figures(
 
   if records.own_journey(before.box, policy) is some(a)
       and Records { ..records, scans }.own_journey(before.box, policy) is some(b) {
-    same_route_same_charge(a, b, before.box.packed, before.account.until)
+    same_sites_same_charge(a, b, before.box.packed, before.account.until)
   }
 }
 
@@ -281,7 +281,7 @@ pub proof fn unloading_costs_nothing(
     scans.location_at(box.name, time).site == records.scans.location_at(box.name, time).site
   }
 
-  same_route_same_figures(records, scans, policy, now, before, after)
+  same_sites_same_figures(records, scans, policy, now, before, after)
 }
 
 spec fn is_scanned(scans: Scans, box: Text, from: Int, to: Int) -> Bool {

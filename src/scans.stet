@@ -70,7 +70,15 @@ pub spec fn Scans.location_at(self, box: Str, time: Int) -> Location {
   }
 }
 
-pub spec fn Scans.reroutes(self, other: Scans, as_of: Int, box: Str, from: Int, to: Int) -> Bool {
+// This says, one second at a time, what `relocates` has to find.
+pub spec fn Scans.relocates_in_some_second(
+  self,
+  other: Scans,
+  as_of: Int,
+  box: Str,
+  from: Int,
+  to: Int,
+) -> Bool {
   any time in from..to {
     @location_at(box, time) != other.location_at(box, min(time, as_of))
   }
@@ -114,7 +122,7 @@ pub fn Scans.locate(self, box: Str, from: Instant, limit: Int) -> (Location, Int
 
 // Says whether `other` puts the box somewhere else at any time in `from..to`. Its scans after
 // `as_of` don't count.
-pub fn Scans.disagrees(
+pub fn Scans.relocates(
   self,
   other: Scans,
   as_of: Instant,
@@ -122,12 +130,12 @@ pub fn Scans.disagrees(
   from: Instant,
   to: Int,
 ) -> Bool {
-  claim result == @reroutes(other, as_of, box, from, to)
+  claim result == @relocates_in_some_second(other, as_of, box, from, to)
 
   var time: Int = from
   while time < to {
     // Neither location changes within a step, so comparing them at its start is enough.
-    invariant not @reroutes(other, as_of, box, from, time)
+    invariant not @relocates_in_some_second(other, as_of, box, from, time)
 
     (here, until) = @locate(box, time, to)
     (there, next_scan) = other.locate(box, min(time, as_of), until)

@@ -31,16 +31,16 @@ test "the outermost location is the site, or else the trolley" {
 test "a late scan moves what was on the trolley then, and not what's on it now" {
   before = with_moves([(15, "Hall"), (35, "Dock")])
   after = with_moves([(15, "Hall"), (35, "Dock"), (20, "Truck")])
-  expect after.disagrees(before, 99, "early", 0, 99) and before.disagrees(after, 99, "early", 0, 99)
-  expect not after.disagrees(before, 99, "early", 0, 20)
-  expect not after.disagrees(before, 99, "late", 0, 99)
+  expect after.relocates(before, 99, "early", 0, 99) and before.relocates(after, 99, "early", 0, 99)
+  expect not after.relocates(before, 99, "early", 0, 20)
+  expect not after.relocates(before, 99, "late", 0, 99)
 }
 
 test "a scan whose time hadn't come is new, though it was already in the file" {
   scans = with_moves([(15, "Hall"), (20, "Truck")])
-  expect scans.disagrees(scans, 19, "early", 0, 21)
-  expect not scans.disagrees(scans, 19, "early", 0, 20)
-  expect not scans.disagrees(scans, 20, "early", 0, 21)
+  expect scans.relocates(scans, 19, "early", 0, 21)
+  expect not scans.relocates(scans, 19, "early", 0, 20)
+  expect not scans.relocates(scans, 20, "early", 0, 21)
 }
 
 fn unloaded_at(times: [Instant], moves: [(Instant, Text?)]) -> Scans {

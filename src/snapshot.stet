@@ -3,7 +3,7 @@ import parallel
 import ./catalog { Catalog, FlowerBox, Order }
 import ./freshness { Account, Status, account, charged_until, status }
 import ./ledger { Policy }
-import ./meter { Meters, Traffic, add_long_stays, are_true, meters_for }
+import ./meter { Meters, Traffic, add_long_stays, meters_match_readings, meters_for }
 import ./records { Records }
 import ./sheet { Problem }
 import ./units { Days, Instant, Life }
@@ -106,13 +106,18 @@ pub fn Snapshot.new(
 }
 
 // These are the meters for this flower's own table.
-spec fn suits(meters: Meters, flower: Text, records: Records, policy: Policy) -> Bool {
+spec fn meters_match_flower(
+  meters: Meters,
+  flower: Text,
+  records: Records,
+  policy: Policy,
+) -> Bool {
   aging = records.catalog.tables.get(flower) else return false
-  are_true(meters, aging, records.readings, policy)
+  meters_match_readings(meters, aging, records.readings, policy)
 }
 
 fn meters_by_flower(records: Records, policy: Policy, now: Instant) -> Map<Text, Meters> {
-  claim every flower, meters in result { suits(meters, flower, records, policy) }
+  claim every flower, meters in result { meters_match_flower(meters, flower, records, policy) }
 
   flowers = records.catalog.boxes.values().group_by(box => copy box.flower).entry_list()
   Map.of_pairs(
@@ -130,7 +135,7 @@ fn flower_meters(
   policy: Policy,
   now: Instant,
 ) -> Meters {
-  claim suits(result, flower, records, policy)
+  claim meters_match_flower(result, flower, records, policy)
 
   var traffic: Traffic = Map()
   for box in boxes {
@@ -164,7 +169,7 @@ fn box_line(
   margin: Days,
   now: Instant,
 ) -> BoxLine {
-  proved require suits(meters, box.flower, records, policy)
+  proved require meters_match_flower(meters, box.flower, records, policy)
   claim result.box == box and result.is_true(records, policy, now)
 
   order = records.order_of(box)
@@ -266,12 +271,14 @@ pub fn Snapshot.has_newly_overdue_order(self, later: Instant) -> Bool {
 
 // Returns the names of the boxes that have been somewhere, or are somewhere now, that isn't where
 // the scans that counted in `earlier` put them.
-pub fn Snapshot.rerouted_since(self, earlier: Snapshot) -> Set<Text> {
+pub fn Snapshot.relocated_since(self, earlier: Snapshot) -> Set<Text> {
   claim every name: Text {
     result.has(name) == any line in @boxes {
       end = line.account.until + if line.account.stage is :on_its_way { 1 } else { 0 }
       line.box.name == name
-        and @records.scans.reroutes(earlier.records.scans, earlier.now, name, line.box.packed, end)
+        and @records.scans.relocates_in_some_second(
+          earlier.records.scans, earlier.now, name, line.box.packed, end,
+        )
     }
   }
 
@@ -280,7 +287,7 @@ pub fn Snapshot.rerouted_since(self, earlier: Snapshot) -> Set<Text> {
     // The present second hasn't been charged, but the forecast goes by it.
     end = line.account.until + if line.account.stage is :on_its_way { 1 } else { 0 }
     name = line.box.name
-    if @records.scans.disagrees(earlier.records.scans, earlier.now, name, line.box.packed, end) {
+    if @records.scans.relocates(earlier.records.scans, earlier.now, name, line.box.packed, end) {
       names.add(name)
     }
   }

@@ -60,8 +60,8 @@ test "a delivered box is starred for a move before its delivery, and not for one
     (:scans, "2027-01-01 00:00,B4,T2"),
   ]
   earlier = at_noon(delivered)
-  expect at_noon(delivered + [(:scans, "2027-01-01 05:59:59,T2,Hall")]).rerouted_since(earlier)
+  expect at_noon(delivered + [(:scans, "2027-01-01 05:59:59,T2,Hall")]).relocated_since(earlier)
     == Set.of<Text>(["B3", "B4"])
-  expect at_noon(delivered + [(:scans, "2027-01-01 06:00,T2,Hall")]).rerouted_since(earlier)
+  expect at_noon(delivered + [(:scans, "2027-01-01 06:00,T2,Hall")]).relocated_since(earlier)
     == Set.of<Text>(["B3"])
 }

@@ -28,7 +28,7 @@ pub fn show(edit app: App) {
     ui.column(height: :fill, () => ui.component("{app.visit.page}", () => page(edit app)))
     search_line(edit app)
     ui.separator()
-    if app.rerouted is some(names) {
+    if app.relocated is some(names) {
       count = names.value.size.with_noun("box", "boxes")
       ui.label("* The latest scans recalculated {count}.", style: Style { color: :cyan })
     }

@@ -20,10 +20,10 @@ fn Screen.receive(
   edit self,
   take snapshot: Snapshot,
   take trouble: sheet.Problem? = none,
-  take rerouted: Frozen<Set<Text>>? = none,
+  take relocated: Frozen<Set<Text>>? = none,
 ) {
   number = @app.update_number + 1
-  @app.receive(Update { number, snapshot: Frozen.of(snapshot), trouble, rerouted })
+  @app.receive(Update { number, snapshot: Frozen.of(snapshot), trouble, relocated })
 }
 
 fn Screen.press(edit self, keys: Str) -> tui.Frame {
@@ -545,8 +545,8 @@ test "a page says so if its box and order are removed" {
 
 test "recalculated boxes and their orders are starred" {
   var screen = Screen.new()
-  rerouted = Frozen.of(Set.of<Text>(["B1", "B2"]))
-  screen.receive(at_noon(warm_trolley), rerouted: rerouted)
+  relocated = Frozen.of(Set.of<Text>(["B1", "B2"]))
+  screen.receive(at_noon(warm_trolley), relocated: relocated)
   lines = screen.after("")
   expect lines[4].starts_with("AT RISK O1* ") and lines[5].starts_with("on track O2 ")
   expect lines.has("* The latest scans recalculated 2 boxes.")
@@ -564,7 +564,7 @@ test "long names don't cut off a box's forecast, its star or where it is" {
     (:temperatures, "2027-01-01 11:00,Store,12.5"),
   ])
   var screen = Screen.new()
-  screen.receive(snapshot, rerouted: Frozen.of(Set.of<Text>([box])))
+  screen.receive(snapshot, relocated: Frozen.of(Set.of<Text>([box])))
   row = screen.after("2")[7]
   expect row.ends_with(" Store › T1 12.5 ~13.52 ~-31.48") and row.contains("123* ")
 }
@@ -626,10 +626,10 @@ test "whatever the files call things, each page has its figures and stars whole"
     (:scans, "2027-01-01 00:00,{box},{trolley}\n2027-01-01 00:00,{trolley},{room}"),
   ])
   trouble = sheet.Problem { sheet: :boxes, message: "a cell's line\n".repeat(trouble_lines) }
-  rerouted = Frozen.of(Set.of<Text>([box]))
+  relocated = Frozen.of(Set.of<Text>([box]))
   var screen = Screen.new()
   screen.session.resize((columns, 24))
-  screen.receive(snapshot, trouble, rerouted)
+  screen.receive(snapshot, trouble, relocated)
   for (keys, figures) in [
     ("1", " 09 Jan 00:00 1 ~-2.00 ~-47.00 10.00"),
     ("\r", " ? ~-2.00 ~-47.00"),

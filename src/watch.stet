@@ -14,13 +14,13 @@ const poll_interval = 1s
 
 pub data Setup { folder: Path, local: Zone, margin: Days, stopped_at: Instant? }
 
-// While there's `trouble`, the snapshot is from the last files that could be read. `rerouted`
+// While there's `trouble`, the snapshot is from the last files that could be read. `relocated`
 // names the boxes that were recalculated by the last scans to move any.
 pub data Update {
   number: Int = 0,
   snapshot: Frozen<Snapshot>,
   trouble: Problem? = none,
-  rerouted: Frozen<Set<Text>>? = none,
+  relocated: Frozen<Set<Text>>? = none,
 }
 
 // Where the screen finds the latest update, and leaves the cautious rate that the user wants.
@@ -102,7 +102,7 @@ fn next_update(setup: Setup, last: Update, rereads: Bool) -> Update? {
   policy = Policy { ..last.snapshot.policy, cautious_rate: Updates.wanted_rate() }
   snapshot = try cores.compute(() => Frozen.of(Snapshot.new(records, policy, margin, now)))
   earlier = last.snapshot
-  moved = try cores.compute(() => Frozen.of(snapshot.value.rerouted_since(earlier.value)))
-  rerouted = if moved.value.is_empty() { last.rerouted } else { moved }
-  Update { number: last.number + 1, snapshot, trouble, rerouted }
+  moved = try cores.compute(() => Frozen.of(snapshot.value.relocated_since(earlier.value)))
+  relocated = if moved.value.is_empty() { last.relocated } else { moved }
+  Update { number: last.number + 1, snapshot, trouble, relocated }
 }

@@ -82,15 +82,15 @@ test "it names the boxes that were on the trolley, until other scans move others
   while_following(at("12:00"), () => {
     append(:temperatures, "2027-01-01 01:00,Store,5")
     wait(2s)
-    expect Updates.latest().rerouted is none
+    expect Updates.latest().relocated is none
 
     append(:scans, "2027-01-01 06:00,T1,Hall")
     wait(2m)
-    expect Updates.latest().rerouted?.value == Set.of<Text>(["B1", "B2"])
+    expect Updates.latest().relocated?.value == Set.of<Text>(["B1", "B2"])
 
     append(:scans, "2027-01-01 07:00,T2,Hall")
     wait(2s)
-    expect Updates.latest().rerouted?.value == Set.of<Text>(["B3"])
+    expect Updates.latest().relocated?.value == Set.of<Text>(["B3"])
   })
 }
 
@@ -101,7 +101,7 @@ test "a scan from this very second stars the boxes that it moves" {
     append(:scans, "2027-01-01 12:00,T1,Hall")
     wait(2s)
     expect Updates.latest().snapshot.find_order("O1")?.status == :at_risk
-    expect Updates.latest().rerouted?.value == Set.of<Text>(["B1", "B2"])
+    expect Updates.latest().relocated?.value == Set.of<Text>(["B1", "B2"])
   })
 }
 
@@ -121,7 +121,7 @@ test "a scan stars its boxes as it starts to count, whatever its clock says" (
       update = Updates.latest()
       has_moved = update.snapshot.find_box("B1")?.account.conditions.location.site == "Hall"
       expect has_moved or pause < 5m
-      expect (update.rerouted?.value.keys().sorted() else [])
+      expect (update.relocated?.value.keys().sorted() else [])
         == if has_moved { ["B1", "B2"] } else { [] }
     }
   })
