@@ -4,7 +4,7 @@ import extra/tui { Frame, Run, Style }
 import ./app { App }
 import ./fitted { Column, brief }
 import ./history { History, Line, Share, slots }
-import ./snapshot { BoxLine, forecast, left }
+import ./snapshot { BoxLine }
 import ./units { Life, Thousandths }
 import ./words { days, degrees, estimate_mark, muted, plain, status_style, status_title }
 
@@ -61,7 +61,7 @@ pub fn summary(app: App, line: BoxLine) {
   var title: List<Run> = [
     Run { text: "{brief(line.box.name)}  {brief(line.box.flower)}", style: Style { bold: true } },
   ]
-  var balance = "Packed with {line.box.vase_days} days, {days(left(line.account))} left"
+  var balance = "Packed with {line.box.vase_days} days, {days(line.account.left)} left"
   if line.box.order is some(name) {
     // The status beside an order's name is the whole order's, which a weaker box may decide.
     whole = app.snapshot.find_order(name) else panic("a box's order is listed")
@@ -72,7 +72,7 @@ pub fn summary(app: App, line: BoxLine) {
     }
 
     if line.account.stage is not :delivered {
-      balance.add(", {days(forecast(line.account))} at due")
+      balance.add(", {days(line.account.forecast)} at due")
     }
 
     balance.add(", {whole.order.promised} promised")

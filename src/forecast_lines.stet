@@ -1,7 +1,8 @@
 // Where one box's days will go, from "Left" to "At due".
+import ./figure { Figure }
 import ./freshness { outlook_at }
 import ./outlook { Stretch }
-import ./snapshot { BoxLine, Figure, Snapshot, left }
+import ./snapshot { BoxLine, Snapshot }
 import ./units { Hundredths, days_of }
 
 // As in a history, `lost` is the fall in the rounded balance, so that the column adds up.
@@ -10,11 +11,9 @@ pub data ForecastLine { stretch: Stretch, lost: Hundredths, left: Figure }
 pub fn forecast_lines(snapshot: Snapshot, line: BoxLine) -> List<ForecastLine> {
   // The lines lead from the box's one figure to its other, and their losses add up to the gap.
   claim if line.is_true(snapshot.records.value, snapshot.policy, snapshot.now) {
-    end = result.last()?.left else left(line.account)
-    end.life == line.account.forecast
-      and end.is_estimated == line.account.is_forecast_estimated
+    (result.last()?.left else line.account.left) == line.account.forecast
       and result.sum(each => each.lost.units)
-        == line.account.left.floor_div(864_000) - line.account.forecast.floor_div(864_000)
+        == line.account.left.life.floor_div(864_000) - line.account.forecast.life.floor_div(864_000)
   }
 
   // They follow one another until the order is due, and each is true of the box's own outlook.
@@ -27,7 +26,7 @@ pub fn forecast_lines(snapshot: Snapshot, line: BoxLine) -> List<ForecastLine> {
 
   journey = snapshot.records.journey(line.box, snapshot.policy)
   order = snapshot.records.order_of(line.box)
-  with_balances(left(line.account), line.account.stretches_ahead(journey, order, snapshot.now))
+  with_balances(line.account.left, line.account.stretches_ahead(journey, order, snapshot.now))
 }
 
 fn with_balances(start: Figure, stretches: [Stretch]) -> List<ForecastLine> {

@@ -1,10 +1,11 @@
 // How many vase days a box has left, and whether an order will keep its promise.
 import ./catalog { FlowerBox, Order }
 import ./course { Course, course_at }
+import ./figure { Figure }
 import ./ledger { Conditions, Journey }
 import ./meter { Meters, meters_match_readings, charge }
 import ./outlook { Outlook, Stretch }
-import ./units { Days, Instant, Life, life_of }
+import ./units { Days, Instant, life_of }
 
 pub type Stage = not_packed | on_its_way | delivered
 
@@ -14,11 +15,9 @@ pub data Account {
   until: Instant,
   conditions: Conditions,
   course: Course,
-  left: Life,
-  is_estimated: Bool,
+  left: Figure,
   // What it will have when its order is due.
-  forecast: Life,
-  is_forecast_estimated: Bool,
+  forecast: Figure,
 }
 
 // This is what an undelivered box should be forecast by.
@@ -47,15 +46,16 @@ pub spec fn Account.is_true(
   is_forecast_true = if order is some(known) and not has_arrived {
     ahead = outlook_at(journey, box, known, now)
     @course == ahead.course
-      and @forecast == @left - ahead.lost_between(ahead.from, ahead.end())
-      and @is_forecast_estimated == (@is_estimated or ahead.has_estimate(ahead.from, ahead.end()))
+      and @forecast.life == @left.life - ahead.lost_between(ahead.from, ahead.end())
+      and @forecast.is_estimated
+        == (@left.is_estimated or ahead.has_estimate(ahead.from, ahead.end()))
   } else {
-    @course == :as_planned and @forecast == @left and @is_forecast_estimated == @is_estimated
+    @course == :as_planned and @forecast == @left
   }
 
   @until == max(box.packed, min(now, order?.delivered else now))
-    and @left == box.vase_days.units * 864_000 - journey.lost_between(box.packed, @until)
-    and @is_estimated == journey.has_estimate(box.packed, @until)
+    and @left.life == box.vase_days.units * 864_000 - journey.lost_between(box.packed, @until)
+    and @left.is_estimated == journey.has_estimate(box.packed, @until)
     and @conditions.location == journey.scans.location_at(journey.box, @until)
     and @conditions.pace == journey.pace_at(@until)
     and (@stage == :not_packed) == (not is_packed)
@@ -78,8 +78,7 @@ pub fn account(
   claim result.is_true(journey, box, order, now)
 
   until = charged_until(box, order, now)
-  past = charge(journey, meters, box.packed, until)
-  (left, is_estimated) = (life_of(box.vase_days) - past.lost, past.is_estimated)
+  left = Figure.exact(life_of(box.vase_days)).minus(charge(journey, meters, box.packed, until))
   conditions = journey.conditions(until)
 
   stage: Stage = if now < box.packed {
@@ -96,20 +95,13 @@ pub fn account(
     :as_planned
   }
 
-  var charged = Account {
-    stage,
-    until,
-    conditions,
-    course,
-    left,
-    is_estimated,
-    forecast: left,
-    is_forecast_estimated: is_estimated,
-  }
-
+  var charged = Account { stage, until, conditions, course, left, forecast: left }
   ahead = charged.stretches_ahead(journey, order, now)
-  charged.forecast -= ahead.sum(stretch => stretch.lost)
-  charged.is_forecast_estimated = is_estimated or ahead.any(stretch => stretch.is_estimated)
+  charged.forecast = left.minus(Figure {
+    life: ahead.sum(stretch => stretch.lost),
+    is_estimated: ahead.any(stretch => stretch.is_estimated),
+  })
+
   charged
 }
 
@@ -151,10 +143,10 @@ pub fn status(order: Order, boxes: [Account], margin: Days, now: Instant) -> Sta
   spec promise = order.promised.units * 864_000
   spec is_open = (order.delivered else now + 1) > now
   spec is_late = is_open and order.due < now
-  spec is_below = any box in boxes { box.left < promise }
-  spec is_heading_below = any box in boxes { box.forecast < promise }
+  spec is_below = any box in boxes { box.left.life < promise }
+  spec is_heading_below = any box in boxes { box.forecast.life < promise }
   spec is_off_route = any box in boxes { box.course is :off_route(_) }
-  spec is_near = any box in boxes { box.forecast < promise + margin.units * 864_000 }
+  spec is_near = any box in boxes { box.forecast.life < promise + margin.units * 864_000 }
   spec is_packed = boxes.size > 0 and every box in boxes { box.stage != :not_packed }
   claim (result == :missed) == (is_open and is_below)
   claim (result == :at_risk) == (is_open and not is_below and is_heading_below)
@@ -176,15 +168,15 @@ pub fn status(order: Order, boxes: [Account], margin: Days, now: Instant) -> Sta
 
   promised = life_of(order.promised)
   is_delivered = order.is_delivered(now)
-  if boxes.any(box => box.left < promised) {
+  if boxes.any(box => box.left.life < promised) {
     return if is_delivered { :delivered_short } else { :missed }
   }
 
   if not is_delivered {
-    if boxes.any(box => box.forecast < promised) { return :at_risk }
+    if boxes.any(box => box.forecast.life < promised) { return :at_risk }
     if order.is_overdue(now) { return :overdue }
     if boxes.any(box => box.course is :off_route(_)) { return :off_route }
-    if boxes.any(box => box.forecast < promised + life_of(margin)) { return :close }
+    if boxes.any(box => box.forecast.life < promised + life_of(margin)) { return :close }
   }
 
   if boxes.is_empty() or boxes.any(box => box.stage is :not_packed) { return :not_packed }

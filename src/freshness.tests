@@ -27,23 +27,23 @@ fn status_at(now: Instant, order: Order) -> Status {
 
 test "the forecast carries the present rate on to the due time" {
   measured = account_at(2 * day, promise(7))
-  expect days_of(measured.left) == 9 and days_of(measured.forecast) == 7
-  expect not measured.is_estimated and not measured.is_forecast_estimated
+  expect days_of(measured.left.life) == 9 and days_of(measured.forecast.life) == 7
+  expect not measured.left.is_estimated and not measured.forecast.is_estimated
 
   just_silent = account_at(4 * day, promise(7))
-  expect days_of(just_silent.left) == 8 and days_of(just_silent.forecast) == 4
-  expect not just_silent.is_estimated and just_silent.is_forecast_estimated
-  expect account_at(4 * day + 1, promise(7)).is_estimated
+  expect days_of(just_silent.left.life) == 8 and days_of(just_silent.forecast.life) == 4
+  expect not just_silent.left.is_estimated and just_silent.forecast.is_estimated
+  expect account_at(4 * day + 1, promise(7)).left.is_estimated
 }
 
 test "an overdue order gets no days back" {
   overdue = account_at(7 * day, promise(7))
-  expect days_of(overdue.left) == 2 and overdue.forecast == overdue.left
+  expect days_of(overdue.left.life) == 2 and overdue.forecast == overdue.left
 }
 
 test "charging stops at delivery, once that has happened" {
   delivered = account_at(9 * day, promise(7, delivered: 2 * day))
-  expect delivered.stage == :delivered and days_of(delivered.forecast) == 9
+  expect delivered.stage == :delivered and days_of(delivered.forecast.life) == 9
   expect account_at(day, promise(7, delivered: 2 * day)).stage == :on_its_way
 }
 

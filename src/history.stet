@@ -1,7 +1,8 @@
 // Where one box's days went.
+import ./figure { Figure }
 import ./ledger { Entry }
 import ./scans { Holder }
-import ./snapshot { BoxLine, Figure, Snapshot }
+import ./snapshot { BoxLine, Snapshot }
 import ./units { Days, Hundredths, Instant, days_lost, days_of, life_of }
 
 // `lost` is the fall in the rounded balance, and not the entry's own loss rounded, so that the
@@ -30,12 +31,10 @@ pub fn History.new(snapshot: Snapshot, line: BoxLine) -> History {
   // The lines and the shares both add up to what the lists say that the box has lost, and the last
   // line ends on the box's own figure.
   claim if line.is_true(snapshot.records.value, snapshot.policy, snapshot.now) {
-    lost = line.box.vase_days.units - line.account.left.floor_div(864_000)
+    lost = line.box.vase_days.units - line.account.left.life.floor_div(864_000)
     result.lines.sum(each => each.lost.units) == lost
       and result.shares.sum(share => share.lost.units) == lost
-      and if result.lines.last() is some(last) {
-        last.left.life == line.account.left and last.left.is_estimated == line.account.is_estimated
-      }
+      and if result.lines.last() is some(last) { last.left == line.account.left }
   }
 
   // The lines follow one another from packing on, and each is true of the box's own journey.

@@ -15,7 +15,7 @@ test "the losses add up to the box's own figure" {
   history = History.new(trip(), first_box(trip()))
   expect history.lines.map(line => "{line.lost}")
     == ["0.03", "0.16", "0.02", "0.17", "0.25", "0.02"]
-  expect history.lines.last()?.left == snapshot.left(first_box(trip()).account)
+  expect history.lines.last()?.left == first_box(trip()).account.left
   expect history.lines.map(line => line.left.is_estimated)
     == [false, false, false, false, true, true]
 }

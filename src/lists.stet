@@ -5,7 +5,7 @@ import ./app { App }
 import ./catalog { Order }
 import ./fitted { Column, brief }
 import ./freshness { Status }
-import ./snapshot { BoxLine, OrderLine, forecast, left }
+import ./snapshot { BoxLine, OrderLine }
 import ./words { days, degrees, status_style, status_title, whereabouts }
 
 const order_columns = [
@@ -112,8 +112,8 @@ fn box_cell(app: App, line: BoxLine, column: Size) -> Text {
     3 => whereabouts(line.account)
     4 if line.account.stage is not :on_its_way => "-"
     4 => if line.account.conditions.temperature is some(celsius) { degrees(celsius) } else { "?" }
-    5 => days(left(line.account))
-    else => if line.box.order is none { "-" } else { days(forecast(line.account)) }
+    5 => days(line.account.left)
+    else => if line.box.order is none { "-" } else { days(line.account.forecast) }
   }
 }
 

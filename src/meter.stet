@@ -1,14 +1,13 @@
 // Running totals of what a room or a truck costs a flower. They charge a stay by one subtraction,
 // so a reading is gone through once for each flower, and not for each box.
 import ./aging { AgingTable, Pace }
+import ./figure { Figure }
 import ./ledger { Journey, Policy, Readings, adds_up, reading, reading_at }
 import ./timeline { Timeline }
 import ./units { Celsius, Instant, Life }
 
 // A stay with fewer readings is quick to go through, and metering it would only take memory.
 const readings_worth_metering = 256
-
-pub data Charge { lost: Life, is_estimated: Bool }
 
 // What was lost from `since` until some moment. None of it from `measured_since` on is estimated.
 pub data Total { since: Instant, lost: Life, measured_since: Instant }
@@ -150,11 +149,11 @@ fn charge_stay(
   site: Text?,
   from: Instant,
   to: Instant,
-) -> Charge {
+) -> Figure {
   proved require meters_match_readings(meters, journey.aging, journey.readings, journey.policy)
   proved require from < to
     and every time in from..to { journey.scans.location_at(journey.box, time).site == site }
-  claim result.lost == journey.lost_between(from, to)
+  claim result.life == journey.lost_between(from, to)
   claim result.is_estimated == journey.has_estimate(from, to)
 
   thermometer = thermometer_in(journey.readings, site)
@@ -164,22 +163,21 @@ fn charge_stay(
   prove climate.is_total(start, from) and climate.is_total(end, to)
   prove every time in from..to { climate.pace_at(time) == journey.pace_at(time) }
   proof splits(climate, start.since, from, to)
-  Charge { lost: end.lost - start.lost, is_estimated: end.measured_since > from }
+  Figure { life: end.lost - start.lost, is_estimated: end.measured_since > from }
 }
 
-pub fn charge(journey: Journey, meters: Meters, from: Instant, to: Instant) -> Charge {
+pub fn charge(journey: Journey, meters: Meters, from: Instant, to: Instant) -> Figure {
   require from <= to
   proved require meters_match_readings(meters, journey.aging, journey.readings, journey.policy)
-  claim result.lost == journey.lost_between(from, to)
+  claim result.life == journey.lost_between(from, to)
   claim result.is_estimated == journey.has_estimate(from, to)
 
-  var charged = Charge { lost: 0, is_estimated: false }, time = from
+  var charged = Figure.exact(0), time = from
   while time < to {
     (location, moved) = journey.scans.locate(journey.box, time, to)
     stay = charge_stay(journey, meters, location.site, time, moved)
     proof adds_up(journey, from, time, moved)
-    charged.lost += stay.lost
-    charged.is_estimated = charged.is_estimated or stay.is_estimated
+    charged = charged.plus(stay)
     time = moved
   }
 

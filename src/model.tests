@@ -1,13 +1,14 @@
 // Compares the program, from the files' text on, with a model that acts out a small world minute by
 // minute. The model shares none of the program's calculations, so that one slip can't change both.
 import ./course { Course }
+import ./figure { Figure }
 import ./forecast_lines { forecast_lines }
 import ./freshness { Stage, Status }
 import ./ledger { Policy }
 import ./records { Files, Records }
 import ./samples { at, utc }
 import ./sheet { Sheet }
-import ./snapshot { Figure, Snapshot, forecast, left }
+import ./snapshot { Snapshot }
 import ./units { Hundredths, days_of }
 
 type Minute = Int where 0 <= it <= 59
@@ -299,7 +300,7 @@ test "the ledger agrees with the model, in whatever order lines arrive" (world: 
   expect snapshot.boxes.size == 4 and snapshot.orders.size == 2
   for box in model {
     line = snapshot.find_box(box.name) else panic("it's listed")
-    expect left(line.account) == box.left and forecast(line.account) == box.forecast
+    expect line.account.left == box.left and line.account.forecast == box.forecast
     expect line.account.stage == box.stage and line.account.course == box.course
     expect line.status == box.buyer.map(buyer => world.verdict(buyer, [box], end))
     ahead = forecast_lines(snapshot, line)
@@ -320,12 +321,12 @@ test "the ledger agrees with the model, in whatever order lines arrive" (world: 
     expect line.forecast == worst(own.map(box => box.forecast))
     expect line.boxes.map(at => copy snapshot.boxes[at].box.name).sorted()
       == own.map(box => copy box.name)
-    expect line.boxes.map(at => snapshot.boxes[at].account.forecast).is_sorted()
+    expect line.boxes.map(at => snapshot.boxes[at].account.forecast.life).is_sorted()
   }
 
   expect snapshot.orders.map(line => (Int(line.status), line.order.due)).is_sorted()
   expect snapshot.boxes
-    .map(line => (line.account.stage is :delivered, line.account.left))
+    .map(line => (line.account.stage is :delivered, line.account.left.life))
     .is_sorted()
 }
 

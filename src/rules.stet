@@ -28,9 +28,7 @@ spec fn is_rescanned(
 
 spec fn have_same_figures(a: BoxLine, b: BoxLine) -> Bool {
   a.account.left == b.account.left
-    and a.account.is_estimated == b.account.is_estimated
     and a.account.forecast == b.account.forecast
-    and a.account.is_forecast_estimated == b.account.is_forecast_estimated
     and a.account.course == b.account.course
 }
 
@@ -160,8 +158,11 @@ pub proof fn safe_orders_keep_their_promise(
   if snapshot.boxes.find_where(each => each.box == box) is some(at) {
     prove line.boxes.has(at)
     charged = snapshot.boxes[at].account
-    prove charged.stage != :not_packed and charged.left >= line.order.promised.units * 864_000
-    prove if line.status is :on_track { charged.forecast >= line.order.promised.units * 864_000 }
+    prove charged.stage != :not_packed and charged.left.life >= line.order.promised.units * 864_000
+    prove if line.status is :on_track {
+      charged.forecast.life >= line.order.promised.units * 864_000
+    }
+
     if line.order.route is none and records.own_journey(box, policy) is some(journey) {
       ahead = outlook_at(journey, box, line.order, now)
       steady(ahead, now, ahead.end(), journey.pace_at(now).rate.units)
@@ -198,7 +199,7 @@ pub proof fn routes_only_change_the_forecast(
 ) {
   require before.is_true(journey, box, order, now)
   require after.is_true(journey, box, Order { ..order, route }, now)
-  claim after.left == before.left and after.is_estimated == before.is_estimated
+  claim after.left == before.left
   claim after.conditions.location == before.conditions.location
 
   // The history is the journey's, from packing until then.
@@ -227,7 +228,7 @@ pub proof fn no_leg_is_undercharged(
     ahead.rate_at(time) >= leg_rate(journey, route.value, order.due, time)
   }
 
-  claim account.left - account.forecast
+  claim account.left.life - account.forecast.life
     >= seconds.sum(time => leg_rate(journey, route.value, order.due, time))
 }
 
@@ -242,8 +243,8 @@ pub proof fn no_plan_hides_a_stray_box(
 ) {
   require routed.is_true(journey, box, order, now), routed.course is :off_route(_)
   require unrouted.is_true(journey, box, Order { ..order, route: none }, now)
-  claim routed.forecast <= unrouted.forecast
-  claim if unrouted.is_forecast_estimated { routed.is_forecast_estimated }
+  claim routed.forecast.life <= unrouted.forecast.life
+  claim if unrouted.forecast.is_estimated { routed.forecast.is_estimated }
 
   planned = outlook_at(journey, box, order, now)
   unplanned = outlook_at(journey, box, Order { ..order, route: none }, now)

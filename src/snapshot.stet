@@ -1,18 +1,16 @@
 // The whole ledger at one moment, with the most urgent orders and boxes first.
 import parallel
 import ./catalog { Catalog, FlowerBox, Order }
+import ./figure { Figure }
 import ./freshness { Account, Status, account, charged_until, status }
 import ./ledger { Policy }
 import ./meter { Meters, Traffic, add_long_stays, meters_match_readings, meters_for }
 import ./records { Records }
 import ./sheet { Problem }
-import ./units { Days, Instant, Life }
+import ./units { Days, Instant }
 
 // `status` is what its order's would be with this box alone. It's none for a box with no order.
 pub data BoxLine { box: FlowerBox, account: Account, status: Status? }
-
-// Vase life, and whether any of what was charged to reach it is a guess.
-pub data Figure { life: Life, is_estimated: Bool }
 
 // `boxes` are positions in the snapshot's, lowest forecast first. The figures are the lowest of
 // theirs, and are estimated if any of theirs is, since that box may really be the weakest.
@@ -47,24 +45,20 @@ pub spec fn are_members(positions: [Size], boxes: [BoxLine], order: Text) -> Boo
   }
 }
 
-// The figure has the lowest of these lives, and is marked if any of them is.
-pub spec fn is_lowest(figure: Figure?, lives: [Life], marks: [Bool]) -> Bool {
-  known = figure else return lives.is_empty()
-  lives.has(known.life)
-    and (every life in lives { known.life <= life })
-    and known.is_estimated == marks.has(true)
+// The figure has the lowest of their lives, and is marked if any of them is.
+pub spec fn is_lowest(figure: Figure?, figures: [Figure]) -> Bool {
+  known = figure else return figures.is_empty()
+  (any each in figures { each.life == known.life })
+    and (every each in figures { known.life <= each.life })
+    and known.is_estimated == any each in figures { each.is_estimated }
 }
 
 pub spec fn OrderLine.sums_up(self, boxes: [BoxLine]) -> Bool {
   if not (every at in @boxes { at < boxes.size }) { return false }
   own = @boxes.map(at => boxes[at].account)
-  is_lowest(@left, own.map(box => box.left), own.map(box => box.is_estimated))
-    and is_lowest(
-      @forecast,
-      own.map(box => box.forecast),
-      own.map(box => box.is_forecast_estimated),
-    )
-    and every i in 1..own.size { own[i - 1].forecast <= own[i].forecast }
+  is_lowest(@left, own.map(box => box.left))
+    and is_lowest(@forecast, own.map(box => box.forecast))
+    and every i in 1..own.size { own[i - 1].forecast.life <= own[i].forecast.life }
 }
 
 // The most urgent status comes first, and within a status the order that's due soonest.
@@ -157,7 +151,7 @@ fn box_lines(records: Records, policy: Policy, margin: Days, now: Instant) -> Li
   )
   spec unsorted = lines
   prove unsorted.map(line => line.box) == records.catalog.boxes.values()
-  lines.sort_by(line => (line.account.stage is :delivered, line.account.left))
+  lines.sort_by(line => (line.account.stage is :delivered, line.account.left.life))
   lines
 }
 
@@ -233,25 +227,19 @@ fn order_line(
   claim result.status == status(order, accounts_at(result.boxes, boxes), margin, now)
   claim result.sums_up(boxes)
 
-  members.sort_by_int(at => boxes[at].account.forecast)
+  members.sort_by_int(at => boxes[at].account.forecast.life)
   accounts = accounts_at(members, boxes)
   OrderLine {
     order,
     status: status(order, accounts, margin, now),
     boxes: members,
-    left: lowest(accounts.map(each => left(each))),
-    forecast: lowest(accounts.map(each => forecast(each))),
+    left: lowest(accounts.map(each => each.left)),
+    forecast: lowest(accounts.map(each => each.forecast)),
   }
 }
 
-pub fn left(box: Account) -> Figure { Figure { life: box.left, is_estimated: box.is_estimated } }
-
-pub fn forecast(box: Account) -> Figure {
-  Figure { life: box.forecast, is_estimated: box.is_forecast_estimated }
-}
-
 fn lowest(figures: [Figure]) -> Figure? {
-  claim is_lowest(result, figures.map(each => each.life), figures.map(each => each.is_estimated))
+  claim is_lowest(result, figures)
 
   weakest = try figures.min_by(figure => figure.life)
   Figure { life: weakest.life, is_estimated: figures.any(figure => figure.is_estimated) }

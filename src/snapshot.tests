@@ -3,7 +3,7 @@ import ./sheet { Sheet }
 import ./units { days_of }
 
 fn Snapshot.days_left(self) -> List<Text> {
-  @boxes.map(line => "{line.box.name} {days_of(line.account.left)}")
+  @boxes.map(line => "{line.box.name} {days_of(line.account.left.life)}")
 }
 
 fn Snapshot.statuses(self) -> List<(Text, Status)> {

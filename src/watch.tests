@@ -1,6 +1,5 @@
 import ./samples { at, at_noon, policy, sample_disk, utc }
 import ./sheet { Sheet }
-import ./snapshot { left }
 import ./words { days }
 
 with Fs, Disk, FileInfo, FileControl = sample_disk()
@@ -10,7 +9,7 @@ fn append(sheet: Sheet, line: Str) { io.append_lines("data/{sheet.file_name()}",
 fn wait(time: Duration) { _ = tasks.sleep(time) }
 
 fn days_left(name: Str) -> Text {
-  days(Updates.latest().snapshot.find_box(name).map(line => left(line.account)))
+  days(Updates.latest().snapshot.find_box(name).map(line => line.account.left))
 }
 
 fn sample_board() -> Board {
@@ -182,7 +181,7 @@ test "the boxes go on aging while a file is broken" {
     wait(5m)
     after = Updates.latest().snapshot
     expect Updates.latest().trouble?.sheet == :places and after.now - before.now >= 240
-    expect before.boxes[0].account.left - after.boxes[0].account.left
+    expect before.boxes[0].account.left.life - after.boxes[0].account.left.life
       == 6000 * (after.now - before.now)
   })
 }

@@ -1,9 +1,9 @@
 // How figures, times and statuses look on the screen.
 import zone { Zone }
 import extra/tui { Style }
+import ./figure { Figure }
 import ./freshness { Account, Status }
 import ./scans { Location }
-import ./snapshot { Figure }
 import ./units { Celsius, Instant, days_of }
 
 const half_a_year = 183 * 86_400
