@@ -1,8 +1,10 @@
 // The state of the screen, and what the user can do to it.
 import unicode
 import zone { Zone }
-import ./forecast_lines { ForecastLine, forecast_lines }
+import ./balance { Line }
+import ./forecast_lines { forecast_lines }
 import ./history { History }
+import ./outlook { Stretch }
 import ./sheet { Problem }
 import ./snapshot { BoxLine, OrderLine, Snapshot }
 import ./units { Instant, Rate, Thousandths }
@@ -20,7 +22,7 @@ pub data Visit {
   query: Text = "",
   rows: Frozen<List<Size>>,
   history: Frozen<History>? = none,
-  forecast: Frozen<List<ForecastLine>>? = none,
+  forecast: Frozen<List<Line<Stretch>>>? = none,
   selected: Size = 0,
 }
 

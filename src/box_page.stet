@@ -2,8 +2,10 @@
 import extra/term_ui as ui
 import extra/tui { Frame, Run, Style }
 import ./app { App }
+import ./balance { Line }
 import ./fitted { Column, brief }
-import ./history { History, Line, Share, slots }
+import ./history { History, Share, slots }
+import ./ledger { Entry }
 import ./snapshot { BoxLine }
 import ./units { Life, Thousandths }
 import ./words { days, degrees, estimate_mark, muted, plain, status_style, status_title }
@@ -45,15 +47,15 @@ pub fn show(edit app: App, name: Str) {
   app.visit.selected = selected
 }
 
-fn stays(app: App, lines: [Line], selected: Size) -> Size {
-  largest = lines.map(line => line.entry.lost).max() else panic("there's a line")
+fn stays(app: App, lines: [Line<Entry>], selected: Size) -> Size {
+  largest = lines.map(line => line.span.lost).max() else panic("there's a line")
   fitted.list(
     "history",
     columns,
     lines.size,
     selected,
     cell: (row, column) => cell(app, lines[row], column, largest),
-    style: (row, _) => basis_style(lines[row].entry.basis.is_estimated),
+    style: (row, _) => basis_style(lines[row].span.basis.is_estimated),
   )
 }
 
@@ -128,37 +130,36 @@ fn share_text(share: Share) -> Text {
   "{brief(place)} {estimate_mark(share.is_estimated)}{share.lost}"
 }
 
-fn cell(app: App, line: Line, column: Size, largest: Life) -> Text {
-  is_estimated = line.entry.basis.is_estimated
+fn cell(app: App, line: Line<Entry>, column: Size, largest: Life) -> Text {
+  is_estimated = line.span.basis.is_estimated
   match column {
-    0 => app.when(line.entry.from)
-    1 => words.duration(line.entry.to - line.entry.from)
-    2 => words.location(line.entry.location)
+    0 => app.when(line.span.from)
+    1 => words.duration(line.span.to - line.span.from)
+    2 => words.location(line.span.location)
     3 => temperatures(line)
     4 => "{estimate_mark(is_estimated)}{line.lost}"
     5 if largest == 0 => ""
     5 => (if is_estimated { "░" } else { "■" }).repeat(
-      (line.entry.lost * bar_width).ceil_div(largest)
+      (line.span.lost * bar_width).ceil_div(largest)
     )
     else => days(line.left)
   }
 }
 
-fn temperatures(line: Line) -> Text {
-  range = line.entry.temperatures else return "no reading"
+fn temperatures(line: Line<Entry>) -> Text {
+  range = line.span.temperatures else return "no reading"
   (low, high) = (degrees(range.coldest), degrees(range.warmest))
-  note = if line.entry.basis is :outside_table { "!" } else { "" }
+  note = if line.span.basis is :outside_table { "!" } else { "" }
   if low == high { "{low}{note}" } else { "{low}..{high}{note}" }
 }
 
 // The axis has a ~ under estimated time, and the selected line's time is in color.
-fn chart(app: App, line: BoxLine, selected: Line?) {
+fn chart(app: App, line: BoxLine, selected: Line<Entry>?) {
   ui.canvas(height: :fixed(chart_rows + 2), (edit frame) => {
     all = slots(app.snapshot.value, line, frame.columns)
     peak = all.map(slot => slot.rate).max() else return
     for column, slot in all {
-      is_selected =
-        selected is some(stay) and slot.from < stay.entry.to and stay.entry.from < slot.to
+      is_selected = selected is some(stay) and slot.from < stay.span.to and stay.span.from < slot.to
       style = if is_selected { Style { color: :cyan } } else { basis_style(slot.is_estimated) }
       if peak > 0 {
         draw_bar(edit frame, column, (slot.rate * chart_rows * 8).ceil_div(peak), style)

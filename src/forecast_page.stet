@@ -1,9 +1,9 @@
 // One box's forecast: its summary, and a line for each leg ahead.
 import extra/term_ui as ui
 import ./app { App }
+import ./balance { Line }
 import ./box_page { basis_style, summary }
 import ./fitted { Column }
-import ./forecast_lines { ForecastLine }
 import ./outlook { Planned, Stretch }
 import ./words { days, degrees, estimate_mark }
 
@@ -29,12 +29,12 @@ pub fn show(edit app: App, name: Str) {
     lines.value.size,
     app.visit.selected,
     cell: (row, column) => cell(app, lines.value[row], column),
-    style: (row, _) => basis_style(lines.value[row].stretch.is_estimated),
+    style: (row, _) => basis_style(lines.value[row].span.is_estimated),
   )
 }
 
-fn cell(app: App, line: ForecastLine, column: Size) -> Text {
-  stretch = line.stretch
+fn cell(app: App, line: Line<Stretch>, column: Size) -> Text {
+  stretch = line.span
   match column {
     0 => app.when(stretch.from)
     1 => words.duration(stretch.to - stretch.from)

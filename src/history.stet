@@ -1,26 +1,23 @@
 // Where one box's days went.
+import ./balance { Line, with_balances }
 import ./figure { Figure }
 import ./ledger { Entry }
 import ./scans { Holder }
 import ./snapshot { BoxLine, Snapshot }
-import ./units { Days, Hundredths, Instant, days_lost, days_of, life_of }
-
-// `lost` is the fall in the rounded balance, and not the entry's own loss rounded, so that the
-// column adds up on the screen. Don't total some of the lines by it, since its errors can pile up.
-pub data Line { entry: Entry, lost: Hundredths, left: Figure }
+import ./units { Hundredths, Instant, days_lost, life_of }
 
 // What was lost in one outermost location, over all of the box's visits.
 pub data Share { place: Holder, lost: Hundredths, is_estimated: Bool }
 
 // The largest share comes first. `estimated` is the part of the loss that's a guess.
-pub data History { lines: List<Line>, shares: List<Share>, estimated: Hundredths }
+pub data History { lines: List<Line<Entry>>, shares: List<Share>, estimated: Hundredths }
 
-spec fn lost_in(lines: [Line], place: Holder) -> Int {
-  lines.sum(line => if line.entry.location.outermost() == place { line.entry.lost } else { 0 })
+spec fn lost_in(lines: [Line<Entry>], place: Holder) -> Int {
+  lines.sum(line => if line.span.location.outermost() == place { line.span.lost } else { 0 })
 }
 
-spec fn lost_by_estimate(lines: [Line]) -> Int {
-  lines.sum(line => if line.entry.basis.is_estimated { line.entry.lost } else { 0 })
+spec fn lost_by_estimate(lines: [Line<Entry>]) -> Int {
+  lines.sum(line => if line.span.basis.is_estimated { line.span.lost } else { 0 })
 }
 
 spec fn is_within_a_hundredth(shown: Hundredths, life: Int) -> Bool {
@@ -40,12 +37,12 @@ pub fn History.new(snapshot: Snapshot, line: BoxLine) -> History {
   // The lines follow one another from packing on, and each is true of the box's own journey.
   claim if snapshot.records.own_journey(line.box, snapshot.policy) is some(journey) {
     every at, each in result.lines {
-      journey.is_true(each.entry)
-        and each.entry.from == if at == 0 { line.box.packed } else { result.lines[at - 1].entry.to }
+      journey.is_true(each.span)
+        and each.span.from == if at == 0 { line.box.packed } else { result.lines[at - 1].span.to }
     }
   }
 
-  claim (result.lines.last()?.entry.to else line.box.packed) == line.account.until
+  claim (result.lines.last()?.span.to else line.box.packed) == line.account.until
 
   // However many lines there are, rounding doesn't move days to another place, or hide a guess.
   claim every share in result.shares {
@@ -54,9 +51,9 @@ pub fn History.new(snapshot: Snapshot, line: BoxLine) -> History {
 
   claim is_within_a_hundredth(result.estimated, lost_by_estimate(result.lines))
 
-  lines =
-    with_balances(line.box.vase_days, entries(snapshot, line, line.box.packed, line.account.until))
-  estimated = lines.sum(each => if each.entry.basis.is_estimated { each.entry.lost } else { 0 })
+  past = entries(snapshot, line, line.box.packed, line.account.until)
+  lines = with_balances(Figure.exact(life_of(line.box.vase_days)), past, entry => entry.loss())
+  estimated = lines.sum(each => if each.span.basis.is_estimated { each.span.lost } else { 0 })
   History { shares: shares(lines), estimated: days_lost(estimated), lines }
 }
 
@@ -64,37 +61,9 @@ fn entries(snapshot: Snapshot, line: BoxLine, from: Instant, to: Instant) -> Lis
   snapshot.records.journey(line.box, snapshot.policy).history(from, to)
 }
 
-// A balance is marked from the first estimate on.
-spec fn Line.is_balance_after(self, start: Days, done: [Entry]) -> Bool {
-  done.last() == @entry
-    and @left.life == start.units * 864_000 - done.sum(entry => entry.lost)
-    and @left.is_estimated == done.any(entry => entry.basis.is_estimated)
-}
-
-fn with_balances(start: Days, entries: [Entry]) -> List<Line> {
-  claim result.sum(line => line.lost.units)
-    == start.units - (start.units * 864_000 - entries.sum(entry => entry.lost)).floor_div(864_000)
-  claim result.size == entries.size
-  claim every at, line in result { line.is_balance_after(start, entries[..at + 1]) }
-
-  var lines = List<Line>(), left = Figure { life: life_of(start), is_estimated: false }
-  for at, entry in entries {
-    invariant left.life == start.units * 864_000 - entries[..at].sum(done => done.lost)
-    invariant left.is_estimated == entries[..at].any(done => done.basis.is_estimated)
-
-    before = days_of(left.life)
-    left.life -= entry.lost
-    left.is_estimated = left.is_estimated or entry.basis.is_estimated
-    lines.push(Line { entry, lost: before - days_of(left.life), left })
-  }
-
-  lines
-}
-
 // Each share is the rise in the rounded running total, so that they add up.
-fn shares(lines: [Line]) -> List<Share> {
-  claim result.sum(share => share.lost.units)
-    == lines.sum(line => line.entry.lost).ceil_div(864_000)
+fn shares(lines: [Line<Entry>]) -> List<Share> {
+  claim result.sum(share => share.lost.units) == lines.sum(line => line.span.lost).ceil_div(864_000)
   claim every share in result {
     is_within_a_hundredth(share.lost, lost_in(lines, share.place))
   }
@@ -113,21 +82,20 @@ fn shares(lines: [Line]) -> List<Share> {
   rounded.sorted_by(share => -share.lost.units)
 }
 
-fn losses_by_place(lines: [Line]) -> Map<Holder, Figure> {
-  claim result.values().sum(loss => loss.life) == lines.sum(line => line.entry.lost)
+fn losses_by_place(lines: [Line<Entry>]) -> Map<Holder, Figure> {
+  claim result.values().sum(loss => loss.life) == lines.sum(line => line.span.lost)
   claim every place: Holder { (result.get(place)?.life else 0) == lost_in(lines, place) }
 
   var losses = Map<Holder, Figure>()
   for at, line in lines {
-    invariant losses.values().sum(loss => loss.life) == lines[..at].sum(done => done.entry.lost)
+    invariant losses.values().sum(loss => loss.life) == lines[..at].sum(done => done.span.lost)
     invariant every place: Holder {
       (losses.get(place)?.life else 0) == lost_in(lines[..at], place)
     }
 
-    place = line.entry.location.outermost()
-    edit loss = losses.get_or_insert(place, Figure { life: 0, is_estimated: false })
-    loss.life += line.entry.lost
-    loss.is_estimated = loss.is_estimated or line.entry.basis.is_estimated
+    place = line.span.location.outermost()
+    edit loss = losses.get_or_insert(place, Figure.exact(0))
+    loss = loss.plus(line.span.loss())
   }
 
   losses

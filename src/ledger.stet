@@ -1,5 +1,6 @@
 // Charges a box for the warmth that it met.
 import ./aging { AgingTable, Basis, Pace }
+import ./figure { Figure }
 import ./scans { Location, Scans }
 import ./timeline { Timeline }
 import ./units { Celsius, Instant, Life, Rate }
@@ -30,6 +31,8 @@ pub data Entry {
   temperatures: Range?,
   lost: Life,
 }
+
+pub fn Entry.loss(self) -> Figure { Figure { life: @lost, is_estimated: @basis.is_estimated } }
 
 pub data Conditions { location: Location, temperature: Celsius?, pace: Pace }
 

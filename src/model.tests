@@ -304,7 +304,7 @@ test "the ledger agrees with the model, in whatever order lines arrive" (world: 
     expect line.account.stage == box.stage and line.account.course == box.course
     expect line.status == box.buyer.map(buyer => world.verdict(buyer, [box], end))
     ahead = forecast_lines(snapshot, line)
-    expect ahead.map(each => (Int(each.stretch.from), each.stretch.is_at_present_rate, each.left))
+    expect ahead.map(each => (Int(each.span.from), each.span.is_at_present_rate, each.left))
       == box.ahead.map(each => (at("00:00") + each.from * 60, each.is_at_present_rate, each.left))
     expect ahead.sum(each => each.lost) == days_of(box.left.life) - days_of(box.forecast.life)
     if box.stage is not :not_packed {

@@ -2,6 +2,7 @@
 import ./aging { AgingTable, Pace }
 import ./catalog { Order }
 import ./course { Course }
+import ./figure { Figure }
 import ./ledger { Policy }
 import ./route { Leg }
 import ./units { Instant, Life }
@@ -27,6 +28,8 @@ pub data Stretch {
   is_estimated: Bool,
   lost: Life,
 }
+
+pub fn Stretch.loss(self) -> Figure { Figure { life: @lost, is_estimated: @is_estimated } }
 
 // These say what a box is forecast to be charged, one second at a time.
 
