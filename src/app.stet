@@ -5,7 +5,7 @@ import ./balance { Line }
 import ./forecast_lines { forecast_lines }
 import ./history { History }
 import ./outlook { Stretch }
-import ./sheet { Problem }
+import ./sheet { Problem, Sheet }
 import ./snapshot { BoxLine, OrderLine, Snapshot }
 import ./units { Instant, Rate, Thousandths }
 import ./watch { Update }
@@ -15,16 +15,21 @@ pub type Page = orders | boxes | problems | order(Text) | box(Text) | forecast(T
 
 pub fn Page.is_of_one_box(self) -> Bool { self is :box(_) | :forecast(_) }
 
-// A page, and the user's place in it. `rows` are the positions of what it lists, among the
-// snapshot's orders, boxes or problems. A box's page has its `history` or its `forecast` instead.
-pub data Visit {
-  page: Page,
-  query: Text = "",
-  rows: Frozen<List<Size>>,
-  history: Frozen<History>? = none,
-  forecast: Frozen<List<Line<Stretch>>>? = none,
-  selected: Size = 0,
-}
+// Positions among the snapshot's orders, boxes or problems.
+pub type Rows = List<Size>
+
+// What a page shows of one snapshot. Its order or box may have been removed from its file.
+pub type Contents =
+  | orders(Rows)
+  | boxes(Rows)
+  | problems(Rows)
+  | order(OrderLine, Rows)
+  | history(BoxLine, History)
+  | forecast(BoxLine, List<Line<Stretch>>)
+  | removed(Text, Sheet)
+
+// A page, and the user's place in it.
+pub data Visit { page: Page, query: Text, contents: Frozen<Contents>, selected: Size = 0 }
 
 // `earlier` has the pages that Escape goes back to.
 pub data App {
@@ -96,13 +101,20 @@ pub fn App.go_back(edit self) {
 
 pub fn App.search(edit self, query: Str) { @visit = Visit.new(@snapshot.value, @visit.page, query) }
 
+// Returns what the page lists.
+pub fn Visit.rows(self) -> [Size] {
+  match @contents.value {
+    :orders(rows) | :boxes(rows) | :problems(rows) | :order(_, rows) => rows
+    :history(_, _) | :forecast(_, _) | :removed(_, _) => []
+  }
+}
+
 // Returns the page that this row opens.
 pub fn Visit.link(self, snapshot: Snapshot, row: Size) -> Page? {
-  at = try @rows.value.get(row)
-  match @page {
-    :orders => :order(snapshot.orders[at].order.name)
-    :boxes | :order(_) => :box(snapshot.boxes[at].box.name)
-    :problems | :box(_) | :forecast(_) => none
+  match @contents.value {
+    :orders(rows) => :order(snapshot.orders[try rows.get(row)].order.name)
+    :boxes(rows) | :order(_, rows) => :box(snapshot.boxes[try rows.get(row)].box.name)
+    :problems(_) | :history(_, _) | :forecast(_, _) | :removed(_, _) => none
   }
 }
 
@@ -111,7 +123,7 @@ fn Visit.carried_over(self, before: Snapshot, after: Snapshot) -> Visit {
   var next = Visit.new(after, @page, @query)
   next.selected = @selected
   chosen = @link(before, @selected) else return next
-  for row in 0..next.rows.value.size {
+  for row in 0..next.rows().size {
     if next.link(after, row) == chosen { next.selected = row }
   }
 
@@ -119,29 +131,32 @@ fn Visit.carried_over(self, before: Snapshot, after: Snapshot) -> Visit {
 }
 
 fn Visit.new(snapshot: Snapshot, page: Page, query: Str = "") -> Visit {
-  wanted = searchable(query.trim())
-  rows = match page {
-    :orders => positions(snapshot.orders, line => order_matches(line, wanted))
-    :boxes => positions(snapshot.boxes, line => box_matches(line, wanted))
-    :problems => positions(snapshot.problems, problem => matches(problem.describe(), wanted))
-    :order(name) => {
-      members = snapshot.find_order(name)?.boxes else []
-      members.filter(at => box_matches(snapshot.boxes[at], wanted))
-    }
-    :box(name) => {
-      history = snapshot.find_box(name).map(line => Frozen.of(History.new(snapshot, line)))
-      return Visit { page, rows: Frozen.of([]), history }
-    }
-    :forecast(name) => {
-      forecast = snapshot.find_box(name).map(line => Frozen.of(forecast_lines(snapshot, line)))
-      return Visit { page, rows: Frozen.of([]), forecast }
-    }
-  }
-
-  Visit { page, query, rows: Frozen.of(rows) }
+  Visit { page, query, contents: Frozen.of(Contents.new(snapshot, page, query)) }
 }
 
-fn positions<T>(items: [T], is_wanted: fn(T) -> Bool) -> List<Size> {
+fn Contents.new(snapshot: Snapshot, page: Page, query: Str) -> Contents {
+  wanted = searchable(query.trim())
+  match page {
+    :orders => :orders(positions(snapshot.orders, line => order_matches(line, wanted)))
+    :boxes => :boxes(positions(snapshot.boxes, line => box_matches(line, wanted)))
+    :problems =>
+      :problems(positions(snapshot.problems, problem => matches(problem.describe(), wanted)))
+    :order(name) => {
+      line = snapshot.find_order(name) else return :removed(name, :orders)
+      :order(line, line.boxes.filter(at => box_matches(snapshot.boxes[at], wanted)))
+    }
+    :box(name) => {
+      line = snapshot.find_box(name) else return :removed(name, :boxes)
+      :history(line, History.new(snapshot, line))
+    }
+    :forecast(name) => {
+      line = snapshot.find_box(name) else return :removed(name, :boxes)
+      :forecast(line, forecast_lines(snapshot, line))
+    }
+  }
+}
+
+fn positions<T>(items: [T], is_wanted: fn(T) -> Bool) -> Rows {
   var found = List<Size>()
   for at, item in items {
     if is_wanted(item) { found.push(at) }

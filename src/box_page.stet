@@ -31,20 +31,15 @@ pub fn basis_style(is_estimated: Bool) -> Style {
   Style { color: if is_estimated { :yellow } else { :usual } }
 }
 
-pub fn show(edit app: App, name: Str) {
-  line = app.snapshot.find_box(name) else return ui.label("{name} is no longer in boxes.csv.")
-  history = app.visit.history else panic("a listed box's page has its history")
+pub fn show(app: App, line: BoxLine, history: History, edit selected: Size) {
   summary(app, line)
   if history.lines.is_empty() { return }
 
-  ui.column(height: :at_most(2), () => ui.text(where_days_went(history.value)))
-  var selected = app.visit.selected
+  ui.column(height: :at_most(2), () => ui.text(where_days_went(history)))
   ui.with_size((_, rows) => {
     if rows >= rows_for_chart { chart(app, line, history.lines.get(selected)) }
     selected = stays(app, history.lines, selected)
   })
-
-  app.visit.selected = selected
 }
 
 fn stays(app: App, lines: [Line<Entry>], selected: Size) -> Size {

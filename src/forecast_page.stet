@@ -5,6 +5,7 @@ import ./balance { Line }
 import ./box_page { basis_style, summary }
 import ./fitted { Column }
 import ./outlook { Planned, Stretch }
+import ./snapshot { BoxLine }
 import ./words { days, degrees, estimate_mark }
 
 const columns = [
@@ -17,19 +18,17 @@ const columns = [
   Column { title: "Left", content: :figure },
 ]
 
-pub fn show(edit app: App, name: Str) {
-  line = app.snapshot.find_box(name) else return ui.label("{name} is no longer in boxes.csv.")
-  lines = app.visit.forecast else panic("a listed box's page has its forecast")
+pub fn show(app: App, line: BoxLine, lines: [Line<Stretch>], edit selected: Size) {
   summary(app, line)
-  if lines.value.is_empty() { return ui.label("There's no time ahead to forecast.") }
+  if lines.is_empty() { return ui.label("There's no time ahead to forecast.") }
 
-  app.visit.selected = fitted.list(
+  selected = fitted.list(
     "forecast",
     columns,
-    lines.value.size,
-    app.visit.selected,
-    cell: (row, column) => cell(app, lines.value[row], column),
-    style: (row, _) => basis_style(lines.value[row].span.is_estimated),
+    lines.size,
+    selected,
+    cell: (row, column) => cell(app, lines[row], column),
+    style: (row, _) => basis_style(lines[row].span.is_estimated),
   )
 }
 

@@ -38,14 +38,13 @@ fn marked(name: Str, is_relocated: Bool) -> Text {
   if is_relocated { "{name}*" } else { name }
 }
 
-pub fn orders(edit app: App) {
-  rows = app.visit.rows.value
+pub fn orders(app: App, rows: [Size], edit selected: Size) {
   if rows.is_empty() { return ui.label("No orders.") }
-  app.visit.selected = fitted.list(
+  selected = fitted.list(
     "orders",
     order_columns,
     rows.size,
-    app.visit.selected,
+    selected,
     cell: (row, column) => order_cell(app, app.snapshot.orders[rows[row]], column),
     style: (row, column) => {
       status = app.snapshot.orders[rows[row]].status
@@ -67,16 +66,16 @@ fn order_cell(app: App, line: OrderLine, column: Size) -> Text {
   }
 }
 
-pub fn order(edit app: App, name: Str) {
-  line = app.snapshot.find_order(name) else return ui.label("{name} is no longer in orders.csv.")
+pub fn order(app: App, line: OrderLine, rows: [Size], edit selected: Size) {
+  title = "  {brief(line.order.name)}  {brief(line.order.customer)}"
   ui.styled_text([
     Run { text: status_title(line.status), style: status_style(line.status) },
-    Run { text: "  {brief(name)}  {brief(line.order.customer)}", style: Style { bold: true } },
+    Run { text: title, style: Style { bold: true } },
   ])
   route = if line.order.route is some(known) { ", on the route {brief(known.name)}" } else { "" }
   ui.text("Promised {line.order.promised} days, {timing(app, line.order)}{route}.")
   ui.separator()
-  boxes(edit app)
+  boxes(app, rows, edit selected)
 }
 
 fn timing(app: App, order: Order) -> Text {
@@ -91,14 +90,13 @@ fn timing(app: App, order: Order) -> Text {
   }
 }
 
-pub fn boxes(edit app: App) {
-  rows = app.visit.rows.value
+pub fn boxes(app: App, rows: [Size], edit selected: Size) {
   if rows.is_empty() { return ui.label("No boxes.") }
-  app.visit.selected = fitted.list(
+  selected = fitted.list(
     "boxes",
     box_columns,
     rows.size,
-    app.visit.selected,
+    selected,
     cell: (row, column) => box_cell(app, app.snapshot.boxes[rows[row]], column),
     style: (row, _) => row_style(app.snapshot.boxes[rows[row]].status),
   )
@@ -117,14 +115,9 @@ fn box_cell(app: App, line: BoxLine, column: Size) -> Text {
   }
 }
 
-pub fn problems(edit app: App) {
-  rows = app.visit.rows.value
+pub fn problems(app: App, rows: [Size], edit selected: Size) {
   if rows.is_empty() { return ui.label("No problems.") }
-  app.visit.selected = ui.list(
-    "problems",
-    rows.size,
-    app.visit.selected,
-    takes_focus: false,
-    row => { ui.text(app.snapshot.problems[rows[row]].describe()) },
-  )
+  selected = ui.list("problems", rows.size, selected, takes_focus: false, row => {
+    ui.text(app.snapshot.problems[rows[row]].describe())
+  })
 }

@@ -64,14 +64,18 @@ fn keys(edit app: App) {
 }
 
 fn page(edit app: App) {
-  match app.visit.page {
-    :orders => lists.orders(edit app)
-    :boxes => lists.boxes(edit app)
-    :problems => lists.problems(edit app)
-    :order(name) => lists.order(edit app, copy name)
-    :box(name) => box_page.show(edit app, copy name)
-    :forecast(name) => forecast_page.show(edit app, copy name)
+  var selected = app.visit.selected
+  match app.visit.contents.value {
+    :orders(rows) => lists.orders(app, rows, edit selected)
+    :boxes(rows) => lists.boxes(app, rows, edit selected)
+    :problems(rows) => lists.problems(app, rows, edit selected)
+    :order(line, rows) => lists.order(app, line, rows, edit selected)
+    :history(line, history) => box_page.show(app, line, history, edit selected)
+    :forecast(line, ahead) => forecast_page.show(app, line, ahead, edit selected)
+    :removed(name, sheet) => ui.label("{name} is no longer in {sheet.file_name()}.")
   }
+
+  app.visit.selected = selected
 }
 
 fn search_line(edit app: App) {
@@ -87,7 +91,7 @@ fn search_line(edit app: App) {
       ui.label(query, width: :fill)
     }
 
-    ui.label("{app.visit.rows.value.size} found", style: muted)
+    ui.label("{app.visit.rows().size} found", style: muted)
   })
 }
 

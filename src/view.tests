@@ -679,7 +679,7 @@ test "no keys, sizes or updates leave it on a row that isn't there" (steps: List
     }
 
     _ = screen.press("")
-    rows = screen.app.visit.rows.value
+    rows = screen.app.visit.rows()
     expect rows.is_empty() or screen.app.visit.selected < rows.size
   }
 }
