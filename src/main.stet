@@ -11,7 +11,7 @@ import zone
 import extra/term_ui as ui
 import ./app { App }
 import ./ledger { Policy }
-import ./sheet { parse_time }
+import ./times { parse_time }
 import ./units { Days, Instant, Rate }
 import ./view
 import ./watch { Board, Setup, Updates, follow }

@@ -1,5 +1,6 @@
 import ./samples { at, complaints, conditions_at_noon, files_with, records_with, sample, utc }
 import ./scans { Location }
+import ./times { parse_time }
 
 fn refusal(sheet: Sheet, line: Str) -> Text {
   _ = records_with([(sheet, line)]) catch problem { return problem.describe() }
@@ -242,7 +243,7 @@ test "a scan counts at the first moment that its clock showed, and says so if th
   is_whole: Bool,
 ) {
   (item, into) = each(("B1", "Hall"), ("T1", "Hall"), ("T1", "Hal"), ("T1", ""))
-  scanned = sheet.parse_time(region.change, utc) + since_change
+  scanned = parse_time(region.change, utc) + since_change
   time =
     region.zone().format(if has_offset { "%FT%T%z" } else { "%F %T" }, Moment.from_seconds(scanned))
   var files = files_with([])

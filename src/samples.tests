@@ -3,9 +3,10 @@ import system { FakeDisk }
 import zone { Zone }
 import ./ledger { Conditions, Policy }
 import ./records { Files, Records }
-import ./sheet { Sheet, parse_time }
+import ./sheet { Sheet }
 import ./snapshot { Snapshot }
 import ./timeline { Event, Timeline }
+import ./times { parse_time }
 import ./units { Instant }
 
 pub const utc = Zone.new_utc()
