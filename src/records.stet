@@ -7,7 +7,7 @@ import ./ledger { Journey, Policy, Readings }
 import ./route { Leg, Route }
 import ./scan_line { ScanLine, unloading_word }
 import ./scans { Holder, Scans, Unloading }
-import ./sheet { BadRow, Problem, Row, Sheet, each_row, half_written }
+import ./sheet { BadRow, Problem, Row, Sheet, SheetReader, half_written }
 import ./timeline { Event, Timeline }
 import ./units { Celsius, Hours, Instant }
 
@@ -53,15 +53,8 @@ pub fn Records.problems_at(self, now: Instant) -> List<Problem> {
 
 pub fn Records.order_of(self, box: FlowerBox) -> read Order? { @catalog.orders.get(try box.order) }
 
-fn contents(files: Files, sheet: Sheet) -> [u8] {
-  files.get(sheet) else panic("every file was read")
-}
-
-// Returns which of the sheet's columns its file has.
-fn every_row(files: Files, sheet: Sheet, handle: fn(Row) fails BadRow) -> List<Text> {
-  report = each_row(sheet, contents(files, sheet), handle)
-  if report.problems.first() is some(problem) { fail copy problem }
-  report.columns
+fn reader(files: Files, sheet: Sheet) -> SheetReader {
+  SheetReader.new(sheet, files.get(sheet) else panic("every file was read"))
 }
 
 fn unlisted(name: Str, sheet: Sheet) -> BadRow {
@@ -72,12 +65,12 @@ fn repeated(name: Str) -> BadRow { BadRow { message: "{name} is listed twice" } 
 
 fn read_catalog(files: Files, local: Zone) -> (Catalog, List<Problem>) {
   var catalog = Catalog.new()
-  _ = every_row(files, :places, row => add_place(edit catalog, row))
-  _ = every_row(files, :aging, row => add_rate(edit catalog, row))
+  reader(files, :places).each_row_or_fail(row => add_place(edit catalog, row))
+  reader(files, :aging).each_row_or_fail(row => add_rate(edit catalog, row))
   routes = read_routes(files, catalog)
-  order_columns = every_row(files, :orders, row => add_order(edit catalog, row, routes, local))
-  _ = every_row(files, :boxes, row => add_box(edit catalog, row, local))
-  (catalog, checks.unused_routes(not routes.is_empty(), order_columns.has("route")))
+  problems = read_orders(edit catalog, files, routes, local)
+  reader(files, :boxes).each_row_or_fail(row => add_box(edit catalog, row, local))
+  (catalog, problems)
 }
 
 fn add_place(edit catalog: Catalog, row: Row) {
@@ -106,7 +99,7 @@ type Routes = Map<Text, Frozen<Route>>
 fn read_routes(files: Files, catalog: Catalog) -> Routes {
   var legs = Map<Text, Map<Hours, Leg>>(), routes: Routes = Map()
   if not files.has(:routes) { return routes }
-  _ = every_row(files, :routes, row => {
+  reader(files, :routes).each_row_or_fail(row => {
     (name, leg) = (row.name("route"), read_leg(catalog, row))
     edit by_end = legs.get_or_insert(name, Map())
     if by_end.has(leg.hours_before_due) {
@@ -127,7 +120,8 @@ fn read_routes(files: Files, catalog: Catalog) -> Routes {
 
 fn read_leg(catalog: Catalog, row: Row) -> Leg {
   var leg = Leg { hours_before_due: row.hours("hours_before_due") }
-  if row.optional_name("place") is some(place) {
+  place = row.text("place")
+  if not place.is_empty() {
     check_site(catalog, place)
     leg.place = place
   }
@@ -142,12 +136,24 @@ fn check_site(catalog: Catalog, name: Str) {
   }
 }
 
-fn add_order(edit catalog: Catalog, row: Row, routes: Routes, local: Zone) {
+// Only orders.csv has a column that may be left out.
+fn read_orders(edit catalog: Catalog, files: Files, routes: Routes, local: Zone) -> List<Problem> {
+  var orders = reader(files, :orders)
+  has_route_column = orders.use_column("route")
+  orders.each_row_or_fail(row => {
+    route_name = if has_route_column { row.text("route") } else { "" }
+    add_order(edit catalog, row, route_name, routes, local)
+  })
+
+  checks.unused_routes(not routes.is_empty(), has_route_column)
+}
+
+fn add_order(edit catalog: Catalog, row: Row, route_name: Str, routes: Routes, local: Zone) {
   name = row.name("order")
   if catalog.orders.has(name) { fail repeated(name) }
   var route: Frozen<Route>? = none
-  if row.optional_name("route") is some(wanted) {
-    route = routes.get(wanted) else fail unlisted(wanted, :routes)
+  if not route_name.is_empty() {
+    route = routes.get(route_name) else fail unlisted(route_name, :routes)
   }
 
   catalog.add_order(Order {
@@ -191,14 +197,14 @@ fn add_box(edit catalog: Catalog, row: Row, local: Zone) {
 fn read_scans(files: Files, catalog: Catalog, local: Zone) -> (Scans, List<Problem>) {
   var log = ScanLog {}, doubted = List<Problem>()
   first_packed = catalog.boxes.map((_, box) => box.packed).min()
-  report = each_row(:scans, contents(files, :scans), row => {
+  skipped = reader(files, :scans).each_row_or_skip(row => {
     scan = ScanLine.read(row, catalog, local)
     log.add(scan)
     if checks.doubtful_scan(row, scan, first_packed) is some(problem) { doubted.push(problem) }
   })
 
   scans = log.into_scans()
-  var by_line = report.problems + doubted
+  var by_line = skipped + doubted
   by_line.sort_by_int(problem => problem.line else panic("a row's problem has its line"))
   (scans, by_line + checks.ties(scans, local))
 }
@@ -236,7 +242,7 @@ fn timelines<T: Copy + Owned>(take events: Map<Text, List<Event<T>>>) -> Map<Tex
 
 fn read_readings(files: Files, catalog: Catalog, local: Zone) -> (Readings, List<Problem>) {
   var by_site = Map<Text, List<Event<Celsius>>>()
-  report = each_row(:temperatures, contents(files, :temperatures), row => {
+  skipped = reader(files, :temperatures).each_row_or_skip(row => {
     // 25 °C would pass for 2.
     if not row.has_line_break { fail BadRow { message: "{half_written}, and doesn't count" } }
     site = row.name("place")
@@ -247,5 +253,5 @@ fn read_readings(files: Files, catalog: Catalog, local: Zone) -> (Readings, List
 
   // Of a site's readings in one second, this puts the warmest last, and so in force.
   for _, edit readings in by_site { readings.sort_by_int(reading => reading.value.units) }
-  (timelines(by_site), report.problems)
+  (timelines(by_site), skipped)
 }

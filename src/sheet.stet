@@ -1,11 +1,12 @@
 // Reads the rows and cells of the exporter's CSV files.
-import csv
 import zone { Zone }
+import ./csv_lines { CsvLines }
 import ./times { parse_earliest_time, parse_time }
 import ./units {
   Celsius, Days, Hours, Hundredths, Instant, Rate, TenThousandths, Thousandths, read_rounded,
 }
 
+// These are the columns that each file has to have.
 pub table Sheet | columns: Str {
   places        | "place,kind"
   aging         | "flower,celsius,rate"
@@ -14,12 +15,6 @@ pub table Sheet | columns: Str {
   boxes         | "box,flower,packed,vase_days,order"
   scans         | "time,item,into"
   temperatures  | "time,place,celsius"
-}
-
-// The columns that a header may have, beyond those that it must.
-table optional_columns(sheet: Sheet) -> List<Str> {
-  :orders => ["route"]
-  else    => []
 }
 
 pub fn Sheet.file_name(self) -> Text { "{@name}.csv" }
@@ -44,117 +39,84 @@ pub type Row {
 
 pub const half_written = "it has no line break yet, so it may be half written"
 
-// Which of a sheet's columns its file has, and the problems of the rows that were refused.
-pub data Report { columns: List<Text>, problems: List<Problem> }
-
-// Passes each row that the parser accepts to `handle`. It fails if the header can't be read.
-pub fn each_row(sheet: Sheet, contents: [u8], handle: fn(Row) fails BadRow) -> Report {
-  var reader = csv.line_reader(','), problems = List<Problem>()
-  var positions = List<(Text, Size)>(), width = 0, rest = contents
-  while not rest.is_empty() {
-    end = min(rest.find_or_end('\n') + 1, rest.size)
-    var not_utf8 = Set<Size>()
-    var outcome = if rest[..end].utf8() is none {
-      reader.add_line(masked(rest[..end], edit not_utf8))
-    } else {
-      reader.add_line(rest[..end])
-    }
-
-    has_line_break = rest[end - 1] == '\n'
-    rest = rest[end..]
-
-    // A row ends with its line, so that an open quote can't swallow the rows after it.
-    if reader.is_mid_row() {
-      // A row that was just refused as too long isn't refused again here.
-      ending = reader.end()
-      if outcome is :need_input { outcome = ending }
-    }
-
-    match outcome {
-      :need_input => {}
-      :invalid(reason) =>
-        problems.push(Problem { sheet, line: reader.error_line(), message: "{reason.message()}" })
-      // The parser lets a lone CR through between quotes, though some programs end a row with it.
-      :row if reader.row.any(cell => cell.has('\r')) =>
-        problems.push(Problem { sheet, line: reader.line, message: "a cell has a line break" })
-      :row if reader.row.all(cell => cell.is_blank()) => {}
-      :row if positions.is_empty() =>
-        (positions, width) = (find_columns(sheet, reader.row), reader.row.size)
-      :row if positions.any(((_, at)) => not_utf8.has(at)) =>
-        problems.push(Problem { sheet, line: reader.line, message: "the data isn't valid UTF-8" })
-      :row if reader.row.size != width => {
-        message = "it has {reader.row.size.with_noun("cell", "cells")}, but the header has {width}"
-        problems.push(Problem { sheet, line: reader.line, message })
-      }
-      :row => handle(Row {
-        cells: reader.row,
-        positions,
-        line: reader.line,
-        has_line_break,
-      }) catch bad {
-        problems.push(Problem { sheet, line: reader.line, message: bad.message })
-      }
-    }
-
-    if positions.is_empty() and problems.pop() is some(in_header) { fail in_header }
-  }
-
-  if positions.is_empty() {
-    fail Problem { sheet, message: "it needs the header {sheet.columns}" }
-  }
-
-  Report { columns: positions.map(((name, _)) => copy name), problems }
+// A file whose header has been read. `positions` has the columns that are used.
+pub unique type SheetReader {
+  sheet: Sheet,
+  lines: CsvLines,
+  headings: List<Text>,
+  positions: List<(Text, Size)> = [],
 }
 
-// The parser refuses a whole line for one byte that isn't UTF-8, even in a column that's ignored.
-// So this puts a ? in place of each, and adds the position of its cell to `cells`.
-fn masked(line: [u8], edit cells: Set<Size>) -> List<u8> {
-  var bytes = copy line, at = 0, cell: Size = 0, is_quoted = false
-  while at < line.size {
-    if line.decode_char(at) is some((char, size)) {
-      if char == '"' { is_quoted = not is_quoted }
-      if char == ',' and not is_quoted { cell += 1 }
-      at += size
-    } else {
-      bytes[at] = '?'
-      cells.add(cell)
-      at += 1
-    }
+// Fails if the header can't be read, or lacks one of the sheet's columns.
+pub fn SheetReader.new(sheet: Sheet, contents: [u8]) -> SheetReader {
+  var lines = CsvLines.new(contents)
+  headings = match lines.advance() {
+    some(:cells) => lines.cells().map(cell => cell.trim().lower_ascii())
+    some(:malformed(line, message)) => fail Problem { sheet, line, message }
+    none => fail Problem { sheet, message: "it needs the header {sheet.columns}" }
   }
 
-  bytes
-}
-
-fn find_columns(sheet: Sheet, header: [Text]) -> List<(Text, Size)> {
-  names = header.map(cell => cell.trim().lower_ascii())
-  var positions = List<(Text, Size)>()
-  optional = optional_columns(sheet)
-  for column in sheet.columns.split(',').list() + optional {
-    at = names.find_where(name => name == column) else {
-      if optional.has(column) { continue }
+  var reader = SheetReader { sheet, lines, headings }
+  for column in sheet.columns.split(',') {
+    if not reader.use_column(column) {
       fail Problem { sheet, message: "its header has no column called {column}" }
     }
-
-    if names.count(name => name == column) > 1 {
-      fail Problem { sheet, message: "its header has two columns called {column}" }
-    }
-
-    positions.push((column, at))
   }
 
-  positions
+  reader
+}
+
+// Lets the rows be read by this column too. Returns false if the header doesn't have it.
+pub fn SheetReader.use_column(edit self, column: Str) -> Bool {
+  at = @headings.find_where(heading => heading == column) else return false
+  if @headings.count(heading => heading == column) > 1 {
+    fail Problem { sheet: @sheet, message: "its header has two columns called {column}" }
+  }
+
+  @positions.push((column, at))
+  true
+}
+
+// Passes each row to `handle`. Returns the problems of those that were skipped, because they're
+// malformed or `handle` refused them.
+pub fn SheetReader.each_row_or_skip(take self, handle: fn(Row) fails BadRow) -> List<Problem> {
+  var skipped = List<Problem>()
+  while @lines.advance() is some(parsed) {
+    match parsed {
+      :malformed(line, message) => skipped.push(Problem { sheet: @sheet, line, message })
+      :cells => handle(@row()) catch bad {
+        skipped.push(Problem { sheet: @sheet, line: @lines.number(), message: bad.message })
+      }
+    }
+  }
+
+  skipped
+}
+
+// The same, but no row may be skipped. It fails with the first problem.
+pub fn SheetReader.each_row_or_fail(take self, handle: fn(Row) fails BadRow) {
+  if @each_row_or_skip(handle).first() is some(problem) { fail copy problem }
+}
+
+// Returns the present line as a row, if it fits the header.
+fn SheetReader.row(self) -> Row {
+  if @positions.any(((_, at)) => @lines.not_utf8.has(at)) {
+    fail BadRow { message: "the data isn't valid UTF-8" }
+  }
+
+  cells = @lines.cells()
+  if cells.size != @headings.size {
+    count = cells.size.with_noun("cell", "cells")
+    fail BadRow { message: "it has {count}, but the header has {@headings.size}" }
+  }
+
+  Row { cells, positions: @positions, line: @lines.number(), has_line_break: @lines.has_line_break }
 }
 
 pub fn Row.text(self, column: Str) -> Str {
   (_, at) =
     @positions.first_where(((name, _)) => name == column) else panic("the sheet has that column")
   @cells[at].trim()
-}
-
-// Returns none if the cell is empty, or its column is an optional one that the file doesn't have.
-pub fn Row.optional_name(self, column: Str) -> Str? {
-  if not @positions.any(((name, _)) => name == column) or @text(column).is_empty() { return none }
-  @text(column)
 }
 
 fn Row.refusal(self, column: Str, expected: Str) -> BadRow {

@@ -1,13 +1,13 @@
 // Returns each reading as "place=celsius", followed by the problems.
 fn read_log(contents: [u8]) -> List<Text> {
   var found = List<Text>()
-  report = each_row(:temperatures, contents, row => {
+  problems = SheetReader.new(:temperatures, contents).each_row_or_skip(row => {
     found.push(
       "{row.name("place")}={row.rounded_celsius("celsius").text().without_trailing_zeros()}"
     )
   })
 
-  found + report.problems.map(problem => problem.describe())
+  found + problems.map(problem => problem.describe())
 }
 
 test "columns are found by name, in a file as a spreadsheet saves it" {
@@ -31,7 +31,8 @@ test "a bad line in a log is reported, and costs only itself" {
 test "no cell may have a line break, and the line where its quote opens is reported" {
   var names = List<Text>()
   contents = "place,kind,note\nA,room,\"one\ntwo\"\nB,room,\"\rC,room,\"\nD,room,\nE,room,\"open"
-  problems = each_row(:places, contents, row => names.push(row.name("place"))).problems
+  problems =
+    SheetReader.new(:places, contents).each_row_or_skip(row => names.push(row.name("place")))
   expect names == ["D"]
   expect problems.map(problem => problem.describe()) == [
     "places.csv line 2: a quote isn't closed",
@@ -44,7 +45,7 @@ test "no cell may have a line break, and the line where its quote opens is repor
 test "no header may have a line break either" {
   sheet = each(Sheet.all)
   contents = "\n{sheet.columns},\"one{each("\n", "\r\n", "\r")}two\"\n"
-  expect each_row(sheet, contents, _ => {}) fails Problem { line: some(2), .. }
+  expect SheetReader.new(sheet, contents) fails Problem { line: some(2), .. }
 }
 
 test "a file without its header is refused" {
@@ -78,12 +79,12 @@ table Piece | text: Str {
 // Returns how many of a log's rows were taken, and the lines of its problems.
 fn tally(body: Str) -> (Int, List<Int?>) {
   var taken = 0
-  report = each_row(:temperatures, "time,place,celsius\n{body}", row => {
+  problems = SheetReader.new(:temperatures, "time,place,celsius\n{body}").each_row_or_skip(row => {
     _ = row.rounded_celsius("celsius")
     taken += 1
   })
 
-  (taken, report.problems.map(problem => problem.line))
+  (taken, problems.map(problem => problem.line))
 }
 
 const punctuation = ascii_set(`,"`)
@@ -144,13 +145,14 @@ test "in any file, every row is taken or its line is reported, whatever the note
   }
 
   var taken = List<Text>()
-  report = each_row(sheet, contents, row => taken.push(row.text(columns[0]))) catch problem {
+  reader = SheetReader.new(sheet, contents) catch problem {
     expect problem.line == 1 and (header.0 is :ditto | :opening | :closing or header.1 is :cr)
     return
   }
 
+  problems = reader.each_row_or_skip(row => taken.push(row.text(columns[0])))
   for number, line in lines {
-    expect taken.has("{number}") != report.problems.any(problem => problem.line == line)
+    expect taken.has("{number}") != problems.any(problem => problem.line == line)
   }
 }
 
@@ -184,7 +186,8 @@ test "in any file, a row is read by its used cells alone, and only those have to
   heading: List<Stuff>,
   rows: List<(u8, List<Stuff>, List<Stuff>)>,
 ) {
-  columns = sheet.columns.split(',').list() + optional_columns(sheet)
+  optional: List<Str> = if sheet is :orders { ["route"] } else { [] }
+  columns = sheet.columns.split(',').list() + optional
   ignored = position % (columns.size + 1)
   var header = columns.map(name => concat([name]))
   header.insert(ignored, well_formed(concat(["#", bytes_of(heading)])))
@@ -204,8 +207,10 @@ test "in any file, a row is read by its used cells alone, and only those have to
   }
 
   var taken = List<List<Text>>()
-  report = each_row(sheet, contents, row => taken.push(columns.map(name => copy row.text(name))))
-  expect taken == expected and report.problems == refused
+  var reader = SheetReader.new(sheet, contents)
+  for column in optional { expect reader.use_column(column) }
+  problems = reader.each_row_or_skip(row => taken.push(columns.map(name => copy row.text(name))))
+  expect taken == expected and problems == refused
 }
 
 test "in a column that's ignored, a Latin-1 letter is like any other, even in a bad line" {
