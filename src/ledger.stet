@@ -20,6 +20,12 @@ pub data Journey {
   policy: Policy,
 }
 
+// What one flower meets in one site, or nowhere known. There may be no thermometer there.
+pub data Climate { aging: read AgingTable, thermometer: read Timeline<Celsius>?, policy: Policy }
+
+// Time in one climate with one temperature, or with none.
+pub data Spell { until: Int, temperature: Celsius?, pace: Pace }
+
 pub data Range { coldest: Celsius, warmest: Celsius }
 
 // A line of a box's history: a stretch of time in one location, all charged on one basis.
@@ -38,9 +44,18 @@ pub data Conditions { location: Location, temperature: Celsius?, pace: Pace }
 
 // These say what a box is charged, one second at a time.
 
-pub spec fn reading_at(thermometer: Timeline<Celsius>, lasts: Int, time: Int) -> Celsius? {
+spec fn reading_at(thermometer: Timeline<Celsius>, lasts: Int, time: Int) -> Celsius? {
   reading = try thermometer.latest(time)
   if time < reading.time + lasts { reading.value } else { none }
+}
+
+pub spec fn Climate.pace_at(self, time: Int) -> Pace {
+  thermometer = @thermometer else return @aging.pace(none, @policy.cautious_rate)
+  @aging.pace(reading_at(thermometer, @policy.reading_lasts_seconds, time), @policy.cautious_rate)
+}
+
+pub spec fn Climate.lost_between(self, from: Int, to: Int) -> Int {
+  range_list(from, to).sum(time => @pace_at(time).rate.units)
 }
 
 spec fn Journey.temperature_at(self, time: Int) -> Celsius? {
@@ -69,7 +84,7 @@ pub spec fn Journey.is_true(self, entry: Entry) -> Bool {
 }
 
 // Returns the temperature at `from`, and when it next changes or runs out, or else `limit`.
-pub fn reading(
+fn reading(
   thermometer: Timeline<Celsius>,
   lasts: Size,
   edit cursor: Size,
@@ -88,17 +103,37 @@ pub fn reading(
   (none, until)
 }
 
+// Returns the spell from `from` until the next reading comes or this one runs out, or else until
+// `limit`. `cursor` starts at 0, and keeps the place from one spell to the next.
+pub fn Climate.spell(self, edit cursor: Size, from: Instant, limit: Int) -> Spell {
+  require from < limit
+  claim from < result.until <= limit
+  claim every time in from..result.until { @pace_at(time) == result.pace }
+
+  (temperature, until) = if @thermometer is some(thermometer) {
+    reading(thermometer, @policy.reading_lasts_seconds, edit cursor, from, limit)
+  } else {
+    (none, limit)
+  }
+
+  Spell { until, temperature, pace: @aging.pace(temperature, @policy.cautious_rate) }
+}
+
+fn thermometer_in(readings: Readings, site: Text?) -> read Timeline<Celsius>? {
+  readings.get(try site)
+}
+
+pub fn Journey.climate(self, site: Text?) -> Climate {
+  Climate { aging: @aging, thermometer: thermometer_in(@readings, site), policy: @policy }
+}
+
 pub fn Journey.conditions(self, time: Instant) -> Conditions {
   claim result.location == @scans.location_at(@box, time) and result.pace == @pace_at(time)
 
   (location, _) = @scans.locate(@box, time, time + 1)
-  var temperature: Celsius? = none
-  if location.site is some(site) and @readings.get(site) is some(thermometer) {
-    var cursor: Size = 0
-    temperature = reading(thermometer, @policy.reading_lasts_seconds, edit cursor, time, time + 1).0
-  }
-
-  Conditions { location, temperature, pace: @aging.pace(temperature, @policy.cautious_rate) }
+  var cursor: Size = 0
+  spell = @climate(location.site).spell(edit cursor, time, time + 1)
+  Conditions { location, temperature: spell.temperature, pace: spell.pace }
 }
 
 fn widened(range: Range?, temperature: Celsius?) -> Range? {
@@ -108,44 +143,40 @@ fn widened(range: Range?, temperature: Celsius?) -> Range? {
 }
 
 // Charges from `from` until the box is moved or the basis changes, or else until `limit`.
+//
+// `Total.advanced` in meter.stet adds up the same spells, but only for their total, which many
+// boxes can share. An entry also needs its basis and its temperatures, which two totals can't give.
+// So this goes through every reading, and is only for the one box whose page is open.
 fn Journey.entry(self, from: Instant, limit: Instant) -> Entry {
   require from < limit
   claim result.from == from and result.to <= limit and @is_true(result)
 
   (location, moved) = @scans.locate(@box, from, limit)
-  if location.site is some(site) and @readings.get(site) is some(thermometer) {
-    var entry = Entry {
-      from,
-      to: from,
-      location,
-      basis: :no_temperature,
-      temperatures: none,
-      lost: 0,
-    }
-
-    var cursor: Size = 0
-    while entry.to < moved {
-      invariant entry.lost == @lost_between(from, entry.to)
-
-      (temperature, until) =
-        reading(thermometer, @policy.reading_lasts_seconds, edit cursor, entry.to, moved)
-      pace = @aging.pace(temperature, @policy.cautious_rate)
-      if entry.to > from and pace.basis != entry.basis { break }
-      proof steady(self, entry.to, until, pace.rate.units)
-      proof adds_up(self, from, entry.to, until)
-      entry.lost += pace.rate.units * (until - entry.to)
-      entry.temperatures = widened(entry.temperatures, temperature)
-      entry.basis = pace.basis
-      entry.to = until
-    }
-
-    return entry
+  climate = @climate(location.site)
+  var entry = Entry {
+    from,
+    to: from,
+    location,
+    basis: :no_temperature,
+    temperatures: none,
+    lost: 0,
   }
 
-  pace = @aging.pace(none, @policy.cautious_rate)
-  proof steady(self, from, moved, pace.rate.units)
-  lost = pace.rate.units * (moved - from)
-  Entry { from, to: moved, location, basis: pace.basis, temperatures: none, lost }
+  var cursor: Size = 0
+  while entry.to < moved {
+    invariant entry.lost == @lost_between(from, entry.to)
+
+    spell = climate.spell(edit cursor, entry.to, moved)
+    if entry.to > from and spell.pace.basis != entry.basis { break }
+    proof steady(self, entry.to, spell.until, spell.pace.rate.units)
+    proof adds_up(self, from, entry.to, spell.until)
+    entry.lost += spell.pace.rate.units * (spell.until - entry.to)
+    entry.temperatures = widened(entry.temperatures, spell.temperature)
+    entry.basis = spell.pace.basis
+    entry.to = spell.until
+  }
+
+  entry
 }
 
 pub fn Journey.history(self, from: Instant, to: Instant) -> List<Entry> {

@@ -1,10 +1,9 @@
 // Running totals of what a room or a truck costs a flower. They charge a stay by one subtraction,
 // so a reading is gone through once for each flower, and not for each box.
-import ./aging { AgingTable, Pace }
+import ./aging { AgingTable }
 import ./figure { Figure }
-import ./ledger { Journey, Policy, Readings, adds_up, reading, reading_at }
-import ./timeline { Timeline }
-import ./units { Celsius, Instant, Life }
+import ./ledger { Climate, Journey, Policy, Readings, adds_up }
+import ./units { Instant, Life }
 
 // A stay with fewer readings is quick to go through, and metering it would only take memory.
 const readings_worth_metering = 256
@@ -21,24 +20,11 @@ pub type Meters = Map<Text, Meter>
 // For each site, how the number of boxes there changed at each moment.
 pub type Traffic = Map<Text, Map<Instant, Int>>
 
-// What one flower meets in one site, or nowhere known.
-data Climate { aging: read AgingTable, thermometer: read Timeline<Celsius>?, policy: Policy }
-
-spec fn Climate.pace_at(self, time: Int) -> Pace {
-  thermometer = @thermometer else return @aging.pace(none, @policy.cautious_rate)
-  @aging.pace(reading_at(thermometer, @policy.reading_lasts_seconds, time), @policy.cautious_rate)
-}
-
-spec fn Climate.lost_between(self, from: Int, to: Int) -> Int {
-  range_list(from, to).sum(time => @pace_at(time).rate.units)
-}
-
-spec fn Climate.is_total(self, total: Total, until: Int) -> Bool {
-  total.since <= total.measured_since <= until
-    and total.lost == @lost_between(total.since, until)
-    and (total.measured_since == total.since
-      or @pace_at(total.measured_since - 1).basis.is_estimated)
-    and every time in total.measured_since..until { not @pace_at(time).basis.is_estimated }
+spec fn Total.is_true(self, climate: Climate, until: Int) -> Bool {
+  @since <= @measured_since <= until
+    and @lost == climate.lost_between(@since, until)
+    and (@measured_since == @since or climate.pace_at(@measured_since - 1).basis.is_estimated)
+    and every time in @measured_since..until { not climate.pace_at(time).basis.is_estimated }
 }
 
 // Each total is what this table charges for its own site's readings.
@@ -50,39 +36,34 @@ pub spec fn meters_match_readings(
 ) -> Bool {
   every site, meter in meters {
     every time, total in meter {
-      Climate { aging, thermometer: readings.get(site), policy }.is_total(total, time)
+      total.is_true(Climate { aging, thermometer: readings.get(site), policy }, time)
     }
   }
 }
 
 fn Total.new(since: Instant) -> Total { Total { since, lost: 0, measured_since: since } }
 
-// Carries a total on from `from` to `to`.
-fn Climate.advance(self, start: Total, from: Instant, to: Instant) -> Total {
-  proved require from <= to and @is_total(start, from)
-  claim result.since == start.since and @is_total(result, to)
+// Carries a total on from `from` to `to`. This is how the lists' figures are charged. It keeps less
+// than `Journey.entry` does for a history, so that one pass serves every box in the site.
+fn Total.advanced(self, climate: Climate, from: Instant, to: Instant) -> Total {
+  proved require from <= to and @is_true(climate, from)
+  claim result.since == @since and result.is_true(climate, to)
 
-  var total = start, time = from, cursor: Size = 0
+  var total = self, time = from, cursor: Size = 0
   while time < to {
-    (temperature, until) = if @thermometer is some(thermometer) {
-      reading(thermometer, @policy.reading_lasts_seconds, edit cursor, time, to)
-    } else {
-      (none, to)
-    }
-
-    pace = @aging.pace(temperature, @policy.cautious_rate)
-    proof steady(self, total.since, time, until, pace.rate.units)
-    total.lost += pace.rate.units * (until - time)
-    if pace.basis.is_estimated { total.measured_since = until }
-    time = until
+    spell = climate.spell(edit cursor, time, to)
+    proof steady(climate, total.since, time, spell.until, spell.pace.rate.units)
+    total.lost += spell.pace.rate.units * (spell.until - time)
+    if spell.pace.basis.is_estimated { total.measured_since = spell.until }
+    time = spell.until
   }
 
   total
 }
 
 // It passes over any time when the site had no boxes, and starts again from nothing.
-fn Climate.meter(self, changes: Map<Instant, Int>) -> Meter {
-  claim every time, total in result { @is_total(total, time) }
+fn meter_for(climate: Climate, changes: Map<Instant, Int>) -> Meter {
+  claim every time, total in result { total.is_true(climate, time) }
 
   var meter: Meter = Map(), boxes = 0
   times = changes.keys().sorted()
@@ -90,7 +71,7 @@ fn Climate.meter(self, changes: Map<Instant, Int>) -> Meter {
     meter[time] = if boxes == 0 {
       Total.new(time)
     } else {
-      @advance(meter[times[at - 1]], times[at - 1], time)
+      meter[times[at - 1]].advanced(climate, times[at - 1], time)
     }
 
     boxes += changes[time]
@@ -125,14 +106,10 @@ pub fn meters_for(
 
   var meters: Meters = Map()
   for site, changes in traffic {
-    meters[site] = Climate { aging, thermometer: readings.get(site), policy }.meter(changes)
+    meters[site] = meter_for(Climate { aging, thermometer: readings.get(site), policy }, changes)
   }
 
   meters
-}
-
-fn thermometer_in(readings: Readings, site: Text?) -> read Timeline<Celsius>? {
-  readings.get(try site)
 }
 
 // Returns the totals at both ends of a stay, if the meter ran all through it.
@@ -156,11 +133,10 @@ fn charge_stay(
   claim result.life == journey.lost_between(from, to)
   claim result.is_estimated == journey.has_estimate(from, to)
 
-  thermometer = thermometer_in(journey.readings, site)
-  climate = Climate { aging: journey.aging, thermometer, policy: journey.policy }
+  climate = journey.climate(site)
   (start, end) = look_up(meters, site, from, to)
-    else (Total.new(from), climate.advance(Total.new(from), from, to))
-  prove climate.is_total(start, from) and climate.is_total(end, to)
+    else (Total.new(from), Total.new(from).advanced(climate, from, to))
+  prove start.is_true(climate, from) and end.is_true(climate, to)
   prove every time in from..to { climate.pace_at(time) == journey.pace_at(time) }
   proof splits(climate, start.since, from, to)
   Figure { life: end.lost - start.lost, is_estimated: end.measured_since > from }
