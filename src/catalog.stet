@@ -60,3 +60,8 @@ pub fn Catalog.add_box(edit self, take box: FlowerBox) {
 pub fn Order.is_delivered(self, now: Instant) -> Bool { @delivered is some(time) and time <= now }
 
 pub fn Order.is_overdue(self, now: Instant) -> Bool { @due < now and not @is_delivered(now) }
+
+// A box is charged from its packing until now, or until its order was delivered.
+pub fn FlowerBox.charged_until(self, order: Order?, now: Instant) -> Instant {
+  max(@packed, min(now, order?.delivered else now))
+}

@@ -63,10 +63,6 @@ pub spec fn Account.is_true(
     and is_forecast_true
 }
 
-pub fn charged_until(box: FlowerBox, order: Order?, now: Instant) -> Instant {
-  max(box.packed, min(now, order?.delivered else now))
-}
-
 pub fn account(
   journey: Journey,
   meters: Meters,
@@ -77,7 +73,7 @@ pub fn account(
   proved require meters_match_readings(meters, journey.aging, journey.readings, journey.policy)
   claim result.is_true(journey, box, order, now)
 
-  until = charged_until(box, order, now)
+  until = box.charged_until(order, now)
   left = Figure.exact(life_of(box.vase_days)).minus(charge(journey, meters, box.packed, until))
   conditions = journey.conditions(until)
 

@@ -1,8 +1,11 @@
 // Running totals of what a room or a truck costs a flower. They charge a stay by one subtraction,
 // so a reading is gone through once for each flower, and not for each box.
+import parallel
 import ./aging { AgingTable }
+import ./catalog { FlowerBox }
 import ./figure { Figure }
 import ./ledger { Climate, Journey, Policy, Readings, adds_up }
+import ./records { Records }
 import ./units { Instant, Life }
 
 // A stay with fewer readings is quick to go through, and metering it would only take memory.
@@ -18,7 +21,7 @@ pub type Meter = Map<Instant, Total>
 pub type Meters = Map<Text, Meter>
 
 // For each site, how the number of boxes there changed at each moment.
-pub type Traffic = Map<Text, Map<Instant, Int>>
+type Traffic = Map<Text, Map<Instant, Int>>
 
 spec fn Total.is_true(self, climate: Climate, until: Int) -> Bool {
   @since <= @measured_since <= until
@@ -39,6 +42,17 @@ pub spec fn meters_match_readings(
       total.is_true(Climate { aging, thermometer: readings.get(site), policy }, time)
     }
   }
+}
+
+// These are the meters for this flower's own table.
+pub spec fn meters_match_flower(
+  meters: Meters,
+  flower: Text,
+  records: Records,
+  policy: Policy,
+) -> Bool {
+  aging = records.catalog.tables.get(flower) else return false
+  meters_match_readings(meters, aging, records.readings, policy)
 }
 
 fn Total.new(since: Instant) -> Total { Total { since, lost: 0, measured_since: since } }
@@ -80,7 +94,7 @@ fn meter_for(climate: Climate, changes: Map<Instant, Int>) -> Meter {
   meter
 }
 
-pub fn add_long_stays(edit traffic: Traffic, journey: Journey, from: Instant, to: Instant) {
+fn add_long_stays(edit traffic: Traffic, journey: Journey, from: Instant, to: Instant) {
   var time = from
   while time < to {
     (location, moved) = journey.scans.locate(journey.box, time, to)
@@ -96,20 +110,42 @@ pub fn add_long_stays(edit traffic: Traffic, journey: Journey, from: Instant, to
   }
 }
 
-pub fn meters_for(
-  traffic: Traffic,
-  aging: AgingTable,
-  readings: Readings,
+fn flower_meters(
+  records: Records,
+  flower: Text,
+  boxes: [FlowerBox],
   policy: Policy,
+  now: Instant,
 ) -> Meters {
-  claim meters_match_readings(result, aging, readings, policy)
+  claim meters_match_flower(result, flower, records, policy)
 
+  var traffic: Traffic = Map()
+  for box in boxes {
+    until = box.charged_until(records.order_of(box), now)
+    add_long_stays(edit traffic, records.journey(box, policy), box.packed, until)
+  }
+
+  aging = records.catalog.tables[flower]
   var meters: Meters = Map()
   for site, changes in traffic {
-    meters[site] = meter_for(Climate { aging, thermometer: readings.get(site), policy }, changes)
+    climate = Climate { aging, thermometer: records.readings.get(site), policy }
+    meters[site] = meter_for(climate, changes)
   }
 
   meters
+}
+
+// Sets up the meters for every box's long stays, until `now`.
+pub fn meters_by_flower(records: Records, policy: Policy, now: Instant) -> Map<Text, Meters> {
+  claim every flower, meters in result { meters_match_flower(meters, flower, records, policy) }
+
+  flowers = records.catalog.boxes.values().group_by(box => copy box.flower).entry_list()
+  Map.of_pairs(
+    parallel.map(
+      flowers,
+      flower => (copy flower.key, flower_meters(records, flower.key, flower.value, policy, now)),
+    )
+  )
 }
 
 // Returns the totals at both ends of a stay, if the meter ran all through it.

@@ -2,9 +2,9 @@
 import parallel
 import ./catalog { Catalog, FlowerBox, Order }
 import ./figure { Figure }
-import ./freshness { Account, Status, account, charged_until, status }
+import ./freshness { Account, Status, account, status }
 import ./ledger { Policy }
-import ./meter { Meters, Traffic, add_long_stays, meters_match_readings, meters_for }
+import ./meter { Meters, meters_by_flower, meters_match_flower }
 import ./records { Records }
 import ./sheet { Problem }
 import ./units { Days, Instant }
@@ -97,47 +97,6 @@ pub fn Snapshot.new(
   boxes = box_lines(records.value, policy, margin, now)
   orders = order_lines(records.catalog, boxes, margin, now)
   Snapshot { records, policy, now, boxes, orders, problems: records.value.problems_at(now) }
-}
-
-// These are the meters for this flower's own table.
-spec fn meters_match_flower(
-  meters: Meters,
-  flower: Text,
-  records: Records,
-  policy: Policy,
-) -> Bool {
-  aging = records.catalog.tables.get(flower) else return false
-  meters_match_readings(meters, aging, records.readings, policy)
-}
-
-fn meters_by_flower(records: Records, policy: Policy, now: Instant) -> Map<Text, Meters> {
-  claim every flower, meters in result { meters_match_flower(meters, flower, records, policy) }
-
-  flowers = records.catalog.boxes.values().group_by(box => copy box.flower).entry_list()
-  Map.of_pairs(
-    parallel.map(
-      flowers,
-      flower => (copy flower.key, flower_meters(records, flower.key, flower.value, policy, now)),
-    )
-  )
-}
-
-fn flower_meters(
-  records: Records,
-  flower: Text,
-  boxes: [FlowerBox],
-  policy: Policy,
-  now: Instant,
-) -> Meters {
-  claim meters_match_flower(result, flower, records, policy)
-
-  var traffic: Traffic = Map()
-  for box in boxes {
-    until = charged_until(box, records.order_of(box), now)
-    add_long_stays(edit traffic, records.journey(box, policy), box.packed, until)
-  }
-
-  meters_for(traffic, records.catalog.tables[flower], records.readings, policy)
 }
 
 fn box_lines(records: Records, policy: Policy, margin: Days, now: Instant) -> List<BoxLine> {
