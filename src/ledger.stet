@@ -2,6 +2,7 @@
 import ./aging { AgingTable, Basis, Pace }
 import ./figure { Figure }
 import ./scans { Location, Scans }
+import ./sums { adds_up, steady }
 import ./timeline { Timeline }
 import ./units { Celsius, Instant, Life, Rate }
 
@@ -168,8 +169,13 @@ fn Journey.entry(self, from: Instant, limit: Instant) -> Entry {
 
     spell = climate.spell(edit cursor, entry.to, moved)
     if entry.to > from and spell.pace.basis != entry.basis { break }
-    proof steady(self, entry.to, spell.until, spell.pace.rate.units)
-    proof adds_up(self, from, entry.to, spell.until)
+    proof steady(
+      second => @pace_at(second).rate.units,
+      entry.to,
+      spell.until,
+      spell.pace.rate.units,
+    )
+    proof adds_up(second => @pace_at(second).rate.units, from, entry.to, spell.until)
     entry.lost += spell.pace.rate.units * (spell.until - entry.to)
     entry.temperatures = widened(entry.temperatures, spell.temperature)
     entry.basis = spell.pace.basis
@@ -205,26 +211,13 @@ pub fn Journey.history(self, from: Instant, to: Instant) -> List<Entry> {
     invariant entries.sum(entry => entry.lost) == @lost_between(from, time)
 
     next = @entry(time, to)
-    proof adds_up(self, from, time, next.to)
+    proof adds_up(second => @pace_at(second).rate.units, from, time, next.to)
     prove @pace_at(time).basis == next.basis
     time = next.to
     entries.push(next)
   }
 
   entries
-}
-
-proof fn steady(journey: Journey, from: Int, to: Int, rate: Int) {
-  require from <= to, every time in from..to { journey.pace_at(time).rate.units == rate }
-  claim journey.lost_between(from, to) == rate * (to - from)
-
-  sum_bounds(range_list(from, to), time => journey.pace_at(time).rate.units, rate, rate)
-}
-
-pub proof fn adds_up(journey: Journey, from: Int, middle: Int, to: Int) {
-  require from <= middle <= to
-  claim journey.lost_between(from, to)
-    == journey.lost_between(from, middle) + journey.lost_between(middle, to)
 }
 
 // Flowers never get fresher by waiting.

@@ -4,8 +4,9 @@ import parallel
 import ./aging { AgingTable }
 import ./catalog { FlowerBox }
 import ./figure { Figure }
-import ./ledger { Climate, Journey, Policy, Readings, adds_up }
+import ./ledger { Climate, Journey, Policy, Readings }
 import ./records { Records }
+import ./sums { adds_up, steady }
 import ./units { Instant, Life }
 
 // A stay with fewer readings is quick to go through, and metering it would only take memory.
@@ -66,7 +67,13 @@ fn Total.advanced(self, climate: Climate, from: Instant, to: Instant) -> Total {
   var total = self, time = from, cursor: Size = 0
   while time < to {
     spell = climate.spell(edit cursor, time, to)
-    proof steady(climate, total.since, time, spell.until, spell.pace.rate.units)
+    proof adds_up(second => climate.pace_at(second).rate.units, total.since, time, spell.until)
+    proof steady(
+      second => climate.pace_at(second).rate.units,
+      time,
+      spell.until,
+      spell.pace.rate.units,
+    )
     total.lost += spell.pace.rate.units * (spell.until - time)
     if spell.pace.basis.is_estimated { total.measured_since = spell.until }
     time = spell.until
@@ -174,7 +181,7 @@ fn charge_stay(
     else (Total.new(from), Total.new(from).advanced(climate, from, to))
   prove start.is_true(climate, from) and end.is_true(climate, to)
   prove every time in from..to { climate.pace_at(time) == journey.pace_at(time) }
-  proof splits(climate, start.since, from, to)
+  proof adds_up(second => climate.pace_at(second).rate.units, start.since, from, to)
   Figure { life: end.lost - start.lost, is_estimated: end.measured_since > from }
 }
 
@@ -188,23 +195,10 @@ pub fn charge(journey: Journey, meters: Meters, from: Instant, to: Instant) -> F
   while time < to {
     (location, moved) = journey.scans.locate(journey.box, time, to)
     stay = charge_stay(journey, meters, location.site, time, moved)
-    proof adds_up(journey, from, time, moved)
+    proof adds_up(second => journey.pace_at(second).rate.units, from, time, moved)
     charged = charged.plus(stay)
     time = moved
   }
 
   charged
-}
-
-proof fn splits(climate: Climate, from: Int, middle: Int, to: Int) {
-  require from <= middle <= to
-  claim climate.lost_between(from, to)
-    == climate.lost_between(from, middle) + climate.lost_between(middle, to)
-}
-
-proof fn steady(climate: Climate, since: Int, from: Int, to: Int, rate: Int) {
-  require since <= from <= to, every time in from..to { climate.pace_at(time).rate.units == rate }
-  claim climate.lost_between(since, to) == climate.lost_between(since, from) + rate * (to - from)
-
-  sum_bounds(range_list(from, to), time => climate.pace_at(time).rate.units, rate, rate)
 }

@@ -5,6 +5,7 @@ import ./course { Course }
 import ./figure { Figure }
 import ./ledger { Policy }
 import ./route { Leg }
+import ./sums { adds_up, steady }
 import ./units { Instant, Life }
 
 // `from` is now. A box that isn't packed yet starts when it will be, and has no `present` pace.
@@ -130,7 +131,7 @@ fn Outlook.stretch(self, from: Instant) -> Stretch {
     }
   }
 
-  proof steady(self, from, to, rate)
+  proof steady(second => @rate_at(second), from, to, rate)
   Stretch { from, to, planned, is_at_present_rate, is_estimated, lost: rate * (to - from) }
 }
 
@@ -144,23 +145,10 @@ pub fn Outlook.stretches(self) -> List<Stretch> {
     invariant stretches.sum(stretch => stretch.lost) == @lost_between(@from, time)
 
     next = @stretch(time)
-    proof adds_up(self, @from, time, next.to)
+    proof adds_up(second => @rate_at(second), @from, time, next.to)
     time = next.to
     stretches.push(next)
   }
 
   stretches
-}
-
-pub proof fn steady(outlook: Outlook, from: Int, to: Int, rate: Int) {
-  require from <= to, every time in from..to { outlook.rate_at(time) == rate }
-  claim outlook.lost_between(from, to) == rate * (to - from)
-
-  sum_bounds(range_list(from, to), time => outlook.rate_at(time), rate, rate)
-}
-
-proof fn adds_up(outlook: Outlook, from: Int, middle: Int, to: Int) {
-  require from <= middle <= to
-  claim outlook.lost_between(from, to)
-    == outlook.lost_between(from, middle) + outlook.lost_between(middle, to)
 }

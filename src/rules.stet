@@ -4,12 +4,12 @@
 import ./catalog { FlowerBox, Order }
 import ./course { course_at }
 import ./freshness { Account, outlook_at }
-import ./outlook { steady }
 import ./route { Route }
 import ./ledger { Journey, Policy, Readings, same_sites_same_charge }
 import ./records { Records }
 import ./scans { Location, Scans, late_scans_locate_alike, other_boxes_stay }
 import ./snapshot { BoxLine, OrderLine, Snapshot }
+import ./sums { steady }
 import ./units { Days, Instant }
 
 // These are one box's lines, in snapshots whose records differ only in their scans.
@@ -165,7 +165,7 @@ pub proof fn safe_orders_keep_their_promise(
 
     if line.order.route is none and records.own_journey(box, policy) is some(journey) {
       ahead = outlook_at(journey, box, line.order, now)
-      steady(ahead, now, ahead.end(), journey.pace_at(now).rate.units)
+      steady(second => ahead.rate_at(second), now, ahead.end(), journey.pace_at(now).rate.units)
     }
 
     prove keeps_promise(records.value, policy, box, line.order, now)
