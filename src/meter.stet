@@ -67,7 +67,6 @@ fn Total.advanced(self, climate: Climate, from: Instant, to: Instant) -> Total {
   var total = self, time = from, cursor: Size = 0
   while time < to {
     spell = climate.spell(edit cursor, time, to)
-    proof adds_up(second => climate.pace_at(second).rate.units, total.since, time, spell.until)
     proof steady(
       second => climate.pace_at(second).rate.units,
       time,
