@@ -105,8 +105,9 @@ fn reading(
 }
 
 // Returns the spell from `from` until the next reading comes or this one runs out, or else until
-// `limit`. `cursor` starts at 0, and keeps the place from one spell to the next.
-pub fn Climate.spell(self, edit cursor: Size, from: Instant, limit: Int) -> Spell {
+// `limit`. `cursor` starts at 0, and keeps the place from one spell to the next. Without `inline`,
+// metering many flowers takes a sixth longer.
+pub inline fn Climate.spell(self, edit cursor: Size, from: Instant, limit: Int) -> Spell {
   require from < limit
   claim from < result.until <= limit
   claim every time in from..result.until { @pace_at(time) == result.pace }

@@ -199,8 +199,8 @@ fn read_scans(files: Files, catalog: Catalog, local: Zone) -> (Scans, List<Probl
   first_packed = catalog.boxes.map((_, box) => box.packed).min()
   skipped = reader(files, :scans).each_row_or_skip(row => {
     scan = ScanLine.read(row, catalog, local)
-    log.add(scan)
     if checks.doubtful_scan(row, scan, first_packed) is some(problem) { doubted.push(problem) }
+    log.add(scan)
   })
 
   scans = log.into_scans()
@@ -216,9 +216,9 @@ type ScanLog {
   unloadings: Map<Text, List<Event<Unloading>>> = Map(),
 }
 
-fn ScanLog.add(edit self, scan: ScanLine) {
+fn ScanLog.add(edit self, take scan: ScanLine) {
   (item, time) = (scan.item, scan.time)
-  match scan.action {
+  match take scan.action {
     :move_box(holder) => @of_boxes.get_or_insert(item, []).push(Event { time, value: holder })
     :move_trolley(site) => @of_trolleys.get_or_insert(item, []).push(Event { time, value: site })
     :unload_trolley => @unloadings.get_or_insert(item, []).push(Event { time, value: Unloading {} })

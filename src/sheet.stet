@@ -99,8 +99,8 @@ pub fn SheetReader.each_row_or_fail(take self, handle: fn(Row) fails BadRow) {
 }
 
 // Returns the present line as a row, if it fits the header.
-fn SheetReader.row(self) -> Row {
-  if @positions.any(((_, at)) => @lines.not_utf8.has(at)) {
+inline fn SheetReader.row(self) -> Row {
+  if @lines.not_utf8.any(cell => @positions.any(((_, at)) => at == cell)) {
     fail BadRow { message: "the data isn't valid UTF-8" }
   }
 
