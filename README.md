@@ -1,11 +1,22 @@
 # Flower Freshness Ledger
-A terminal screen that follows flower boxes through trolleys, rooms and trucks, and charges each for
-the warmth that it met. It estimates the vase days left in every box, puts the orders that are about
-to miss their promise first, and opens any box to show where its days went.
+This is a terminal screen for a flower exporter that has thermometers in its rooms and trucks, but
+none in its boxes. It follows each box through trolleys, rooms and trucks, and charges it for the
+warmth that it met. It estimates the vase days left in every box, puts the orders that are about to
+miss their promise first, and opens any box to show where its days went.
+
+You need a folder with six CSV files: places.csv, aging.csv, orders.csv, boxes.csv, scans.csv and
+temperatures.csv. A seventh, routes.csv, is optional. "The files" gives their columns, and example/
+has one of each. Read "Limits" before you rely on an order that's on track.
+
+## Running it
+Run these commands from the top of the project. They open a copy of the example with the clock
+stopped, and charge 3 vase days for each day that has no temperature. Press `q` to quit.
 
     stet build
     cp -r example tmp/demo
     tmp/main tmp/demo --cautious-rate 3 --at "2027-01-07 12:00"
+
+The list of orders begins like this.
 
 ```
  Status     Order  Customer           Due          Boxes   Left At due Promise
@@ -21,6 +32,42 @@ While it runs, send it a late scan from another terminal. The four boxes on that
 recalculated and starred, and order A-1043 is back on track.
 
     echo "2027-01-07 05:00,T-03,Cold room" >> tmp/demo/scans.csv
+
+For your own folder, leave out `--at`, and the screen follows the real time.
+
+| Option | Meaning |
+|-|-|
+| `--cautious-rate 3` | The vase days that a day without a temperature costs. It's required |
+| `--reading-lasts 1h` | The longest that a reading counts, if no other follows it sooner |
+| `--leeway 2h` | How long a box can be astray before it's off route |
+| `--margin 0.5` | The days to spare below which an order is CLOSE |
+| `--at TIME` | The time at which to stop the clock |
+
+The values shown for `--reading-lasts`, `--leeway` and `--margin` are their defaults.
+
+## The files
+| File | Columns | Notes |
+|-|-|-|
+| places.csv | place, kind | The kind is trolley, room or truck. No place can be called `unloaded` |
+| aging.csv | flower, celsius, rate | The rate is the vase days lost in a day at that temperature |
+| orders.csv | order, customer, due, promised_days, delivered, route | `delivered` is empty, or the time at which its boxes stop being charged. `route` may be empty, or the column left out |
+| boxes.csv | box, flower, packed, vase_days, order | `vase_days` is what it had when packed. `order` may be empty |
+| scans.csv | time, item, into | A box joins a trolley, or a box or a trolley enters a room or a truck. An empty `into` means that it left for nowhere known, and `unloaded` takes every box off a trolley |
+| temperatures.csv | time, place, celsius | The place is a room or a truck. `celsius` may have any number of decimals |
+| routes.csv | route, hours_before_due, place, celsius | `place` is a room or a truck, or empty for anywhere. `celsius` may be empty |
+
+Your other systems write the files, and the program only reads them. So if a scan was forgotten, add
+it to scans.csv. The program looks for changes every second, and recalculates at least once a
+minute.
+
+Rows and columns can be in any order, and other columns are ignored. Write the columns above in
+UTF-8, keep each row on one line, and end every scan and reading with a line break. Quoted commas
+and doubled quotes work, as in `"tall, ""red"""`. A time such as `2027-01-07 12:00` is local, unless
+it has an offset, as in `2027-01-07T12:00+03:00`.
+
+Between two rows of a flower's aging table, its rate follows a straight line. A temperature outside
+the table costs the cautious rate or the nearest row's, whichever is higher, and is marked as
+estimated.
 
 ## The screen
 It's laid out for 80 columns or more. A `~` marks a figure that includes estimated time, and a `?`
@@ -40,8 +87,8 @@ A search ignores case, takes Σ, σ and ς as one letter, and takes an accented 
 whether it's one character or two. Accents still count, so `celine` doesn't find Céline.
 
 An order is judged by its weakest box. "At due" is what that will have when the order is due, if it
-follows its route, or with no route, if it keeps aging at its present rate. Until it's delivered, an
-order has the first status that fits.
+follows its route. With no route, it's taken to keep aging at its present rate, so a warm journey
+ahead is only caught by the margin. Until it's delivered, an order has the first status that fits.
 
 | Status | Meaning |
 |-|-|
@@ -53,14 +100,6 @@ order has the first status that fits.
 | not packed | The order has no boxes, or has one whose packing time hasn't come |
 | on track | None of those |
 | delivered, went short | It has arrived, and kept its promise or didn't |
-
-| Option | Meaning |
-|-|-|
-| `--cautious-rate 3` | The vase days that a day without a temperature costs. It's required |
-| `--reading-lasts 1h` | How long a reading counts if no other follows it |
-| `--leeway 2h` | How long a box can be astray before it's off route |
-| `--margin 0.5` | The days to spare below which an order is CLOSE |
-| `--at TIME` | Stops the clock there. Without it, the screen follows the real time |
 
 ## Unloading a trolley
 Scan a trolley into the word `unloaded`, spelled just so, and every box on it comes off. Each stays
@@ -79,8 +118,8 @@ different seconds settles it. A box that's scanned into `unloaded` is nowhere kn
 ## Routes
 A route says where an order's boxes should be, and how warm you expect that to be. Each row of
 routes.csv is a leg, which **ends** that many hours before the order is due. The first leg covers
-all earlier time, and the last has to end at 0 and runs on until delivery. This is the example's
-route for A-1046 and A-1047, which name it in orders.csv.
+all earlier time, and the last has to end at 0 and runs on until delivery. No two legs of a route
+may end together. This is the example's route for A-1046 and A-1047, which name it in orders.csv.
 
     route,hours_before_due,place,celsius
     London,73,Packing hall,19
@@ -113,46 +152,67 @@ box's page, `f` shows each leg ahead, and marks any time that's charged at the "
  09 Jan 04:30 10h 30m Truck 1                                    5 0.17  10.71
 ```
 
-## The files
-The folder has six CSV files, and may have routes.csv too. The program only reads them. It looks for
-changes every second, and recalculates at least once a minute. Rows and columns can be in any order,
-and other columns are ignored. A time is local, unless it has an offset, as in
-`2027-01-07T12:00+03:00`. End every scan and reading with a line break, or it's listed as half
-written.
+## Problems
+A mistake in any file but scans.csv and temperatures.csv stops the program from starting. So does a
+required file that's missing, or any file that has no header. If the program is already running, it
+keeps the last good records and says "Not up to date".
 
-A scan with no offset, in the hour that the clocks repeat, could mean either of two moments. It
-counts at the earlier one, and is listed under Problems. That may be wrong, and an offset avoids it.
+A bad line in scans.csv or temperatures.csv is skipped, and is listed on the Problems page. That
+page also lists these, which may be mistakes.
 
-A scan is listed under Problems if it's dated more than 180 days of 24 hours before the earliest
-packing time in boxes.csv, as it would be with last year's date or 1970. That goes for a box's scan,
-a trolley's and an unloading. It still counts at the time that it gives, so correct it. A smaller
-slip isn't noticed, and with no boxes, no scan is listed for this.
+| What's listed | What the program does with it |
+|-|-|
+| A scan into a place that's unknown, or that can't hold its item | The item's location becomes unknown |
+| A last scan or reading with no line break, which may be half written | A scan counts, but a reading doesn't until its line ends |
+| Two scans that put an item in different places in one second | The later line counts |
+| An unloading in the same second as another scan, if that decides where a box is | It follows the order in "Unloading a trolley" |
+| A scan with no offset, in the hour that the clocks repeat | It counts at the earlier of the two moments |
+| A scan more than 180 days before the first box was packed, as with last year's date | It counts at the time that it gives |
+| A scan or a reading more than five minutes in the future | It counts once its time comes |
+| A box that has been scanned, but is packed more than 24 hours from now | The box stays "not packed", and isn't charged |
+| A routes.csv that has a leg, when orders.csv has no `route` column | Every order is forecast with no route |
 
-A box is listed under Problems while its packing time is more than 24 hours ahead and it has a scan
-of its own that already counts, since its year may be mistyped. It's still "not packed", and isn't
-charged.
+## Limits
+**These are listed under Problems, but their order isn't marked.** It may still read "on track", so
+look at Problems whenever its tab shows a count.
+- A scan that's skipped, such as one with a mistyped time, leaves its item where it was. Correct the
+  line.
+- A misspelled `Unloaded` leaves the boxes on the trolley, and they follow its next move. Spell the
+  word `unloaded`.
+- If a scanner writes only minutes, an unloading can share its minute with the trolley's next move.
+  The boxes then go along on that move. Add seconds to the two times, to show which came first.
+- In the hour that the clocks repeat, an unloading can be counted before the move that it followed.
+  The boxes then stay behind. Give both times an offset.
 
-If routes.csv has a leg and orders.csv has no `route` column, that's listed under Problems, and
-every order is forecast with no route. An empty `route` column is no problem, and nor is an unused
-route.
+**These aren't listed at all.**
+- A boxes.csv that's cut short can drop a box from its order. Write the new file under another name,
+  and then rename it. Do the same for places.csv, aging.csv, orders.csv and routes.csv.
+- If a place has two thermometers, each reading replaces the other's, so the colder can hide the
+  warmer. Log only the warmer one. Or give both readings the same second, and the warmer counts.
+- Frost is just a temperature outside the aging table, so frozen flowers can be on track, with a
+  `~`. Add a row such as `Rose,-1,1000` to aging.csv. The rate then climbs steeply from the next
+  row down, so have a row for the coldest temperature that's safe too.
+- A delivery that's entered too early stops the charging then, and hides the scans after it. Enter a
+  delivery only once it has happened, and compare its time with the last scan.
+- A reading with last year's date is lost. The reading before it counts until it runs out. Check the
+  thermometers' clocks, and keep `--reading-lasts` short, so that the gap soon shows as a `~`.
 
-The columns in the table below have to be UTF-8. A cell there that isn't makes a bad line in
-scans.csv or temperatures.csv, and is a mistake in the other files. In a column that's ignored, or
-in its heading, bytes that aren't UTF-8 make no difference, so it may be in Latin-1.
+**Clearing out old boxes** leaves their delivered orders reading "not packed", and lists the scans
+that were kept for them. Remove an order, its boxes and their scans together. A trolley's scans are
+listed too, once they're more than 180 days older than every box that's left.
 
-No cell may hold a line break, even in a header or a column that's ignored. So a quote has to close
-on its own line, and a lone `"` as a ditto mark is a mistake. Quoted commas and doubled quotes work,
-as in `"tall, ""red"""`.
+**Large files are slower.** With 10,000 boxes and a week of readings every second, the program
+starts, shows a scan and turns an order OVERDUE within about five seconds each. These go further.
+- It never clears out old lines, and reads them all each time. After three months of 10,000 boxes a
+  week, a scan took about 4 seconds to show with one flower, and 13 with 200, in 600 MB. Move old
+  weeks out of the files.
+- It goes through a room's readings once for each flower that's in it. With a week of readings every
+  second, a scan took 1 second to show with one flower, 3 with 200 and 7 with 1,000. Log less often.
+- It charges every box for every leg ahead. With 10,000 boxes on a route of 100,001 legs, which is
+  the most that one can have, an update took 38 seconds. Use fewer legs, as 20 aren't noticed.
 
-| File | Columns | Notes |
-|-|-|-|
-| places.csv | place, kind | The kind is trolley, room or truck. No place can be called `unloaded` |
-| aging.csv | flower, celsius, rate | The vase days lost in a day at that temperature. Between rows, the rate follows a straight line |
-| routes.csv | route, hours_before_due, place, celsius | The hours go from 0 to 1000, with at most 2 decimals, and no two legs of a route end together. `place` is a room or a truck, or empty for anywhere. `celsius` may be empty |
-| orders.csv | order, customer, due, promised_days, delivered, route | `delivered` is empty, or the time at which its boxes stop being charged. `route` may be empty, or the column left out |
-| boxes.csv | box, flower, packed, vase_days, order | `vase_days` is what it had when packed. `order` may be empty |
-| scans.csv | time, item, into | A box joins a trolley, or a box or a trolley enters a room or a truck. An empty `into` means that it left for nowhere known, and `unloaded` takes every box off a trolley |
-| temperatures.csv | time, place, celsius | For rooms and trucks. `celsius` may have any number of decimals. It's rounded to the nearest 0.0001, and an exact half goes to the warmer side |
+**A link to a file in another folder is refused,** as "access is denied". Link the whole folder
+instead.
 
 ## What's proved
 The proofs start from the catalog, scans and readings as they've been read, and from the options as
@@ -213,30 +273,31 @@ drawn. The rules that cross several modules are in src/rules.stet.
   ranked by status and then by due time, and an order's boxes by forecast.
 
 ## What's only tested
-- **Reading the files.** That includes reporting every bad or half-written line and every bad file,
-  that no row hides another, that an ignored column changes nothing, rounding a reading, placing a
-  scan in the hour that the clocks repeat, giving each scan to the right item in the order of its
-  lines, recognizing the word `unloaded`, listing an unloading that shares its second with another
-  scan, giving each order its route, listing a `route` column that's missing, and keeping the
-  warmest of a site's readings in one second. The path from the files' text to the figures,
-  statuses, forecast lines and stars is compared with a minute-by-minute model, which has two
-  orders, two flowers, a route and trolleys that are unloaded.
-- **Listing what's dated ahead,** whether it's a scan, a reading or a box's packing time, and
-  listing a scan that's dated too early.
-- **The options,** from the command line to the screen.
-- **Following changes,** also while the disk fails, updating as soon as an order is overdue, and how
-  long stars stay.
-- **All that's drawn,** including the colors and each `~` and `*`, and the searches. So are the
-  ranking of the list of all boxes, a box's own status, the temperatures that are shown, naming the
-  outermost place, the chart and the bars, and fitting long names on the screen.
-- **Each line of a history or a forecast.** The sum of "Lost" and the last "Left" are proved. A
-  single line's "Lost", the "Left" on earlier lines, and splitting a leg only where its rate changes
-  are tested.
-- **Size.** A script runs a week of 10,000 boxes and 400,000 readings, which takes under half a
-  second on four cores, and 70 MB. It then puts them on routes, one with the most legs there can be,
-  and unloads every trolley at every stop. Two more give as many boxes a reading every second, and
-  allow five seconds to start, to show a scan and to turn an order OVERDUE.
+- **Reading the files** is only tested. The tests check that every bad line and bad file is
+  reported, that no row hides another, and that an ignored column changes nothing. They cover how a
+  reading is rounded, and which of a place's readings in one second counts. They also check that
+  each scan goes to the right item at the right time, and that each order gets its route.
+- **The whole path** from the files' text to the figures, statuses, forecast lines and stars is
+  compared with a minute-by-minute model. It has two orders, two flowers, a route, and trolleys that
+  are unloaded.
+- **Everything that's listed under Problems** is only tested, and so is the order of that list.
+- **The options** are tested from the command line to the screen.
+- **Following changes** is tested, also while the disk fails. That includes updating as soon as an
+  order is overdue, and how long stars stay.
+- **All that's drawn** is only tested, including the colors, each `~` and `*`, the temperatures, the
+  chart and the bars, and how long names are fitted. So are the searches, the ranking of the list of
+  all boxes, a box's own status, and naming the outermost place.
+- **A single line of a history or a forecast** is only tested, though the sum of "Lost" and the last
+  "Left" are proved. That covers its "Lost", the "Left" on earlier lines, and splitting a leg only
+  where its rate changes.
+- **Size** is tested by scripts. One runs a week of 10,000 boxes and 400,000 readings, which takes
+  under half a second on four cores, and 70 MB. It then puts them on routes, one with the most legs
+  there can be, and unloads every trolley at every stop. Two more give as many boxes a reading every
+  second, and allow five seconds to start, to show a scan and to turn an order OVERDUE.
 
 ## What's checked at run time
-That a box's flower has a table, and overflow and indexes where they aren't proved. The proofs say
-nothing about a calculation that such a check stops.
+The program checks as it runs that a box's flower has a table. It also checks for overflow and bad
+indexes, where those aren't proved. The proofs say nothing about a calculation that such a check
+stops.
+
+To run the proofs and the tests, use `stet prove --thorough` and `stet test --thorough --scripts`.

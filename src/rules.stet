@@ -1,6 +1,6 @@
-// Rules 2, 5, 8 and 10 to 14 in NOTES.md, proved of a snapshot's lines. They're stated from the
-// records and each second's rate alone, so they don't trust the code that finds a box's table or an
-// order's boxes.
+// Rules 2, 5 and 8 to 12 in NOTES.md, proved of a snapshot's lines. They're stated from the records
+// and each second's rate alone, so they don't trust the code that finds a box's table or an order's
+// boxes.
 import ./catalog { FlowerBox, Order }
 import ./course { course_at }
 import ./freshness { Account, outlook_at }
@@ -187,7 +187,7 @@ pub proof fn late_orders_never_look_safe(
   claim line.status is not :on_track | :delivered
 }
 
-// Rule 10. Giving an order another route, or none, leaves its box's past and present as they were.
+// Rule 9. Giving an order another route, or none, leaves its box's past and present as they were.
 pub proof fn routes_only_change_the_forecast(
   journey: Journey,
   box: FlowerBox,
@@ -210,7 +210,7 @@ spec fn leg_rate(journey: Journey, route: Route, due: Instant, time: Int) -> Int
   journey.aging.pace(route.leg_at(due, time).celsius, journey.policy.cautious_rate).rate.units
 }
 
-// Rule 11. Being somewhere cold now never makes a warm leg ahead look any cheaper.
+// Rule 10. Being somewhere cold now never makes a warm leg ahead look any cheaper.
 pub proof fn no_leg_is_undercharged(
   journey: Journey,
   box: FlowerBox,
@@ -255,7 +255,7 @@ pub proof fn no_plan_hides_a_stray_box(
   )
 }
 
-// Rule 12. Unloading a trolley this second leaves a box's room or truck and its figures as they
+// Rule 11. Unloading a trolley this second leaves a box's room or truck and its figures as they
 // were.
 pub proof fn unloading_costs_nothing(
   records: Records,
@@ -290,7 +290,7 @@ spec fn is_scanned(scans: Scans, box: Text, from: Int, to: Int) -> Bool {
   any scan in own.events { from <= scan.time <= to }
 }
 
-// Rule 13. A box that was on a trolley as it was unloaded stays there until it's scanned again.
+// Rule 11. A box that was on a trolley as it was unloaded stays there until it's scanned again.
 pub proof fn unloaded_boxes_stay(scans: Scans, trolley: Text, box: Text, unloaded: Int, time: Int) {
   require scans.location_at(box, unloaded - 1).trolley == trolley
   require scans.is_unloaded_at(trolley, unloaded)
@@ -298,7 +298,7 @@ pub proof fn unloaded_boxes_stay(scans: Scans, trolley: Text, box: Text, unloade
   claim scans.location_at(box, time) == Location { site: scans.site_at(trolley, unloaded) }
 }
 
-// Rule 13. An empty trolley never takes a box along, whatever else is scanned.
+// Rule 11. An empty trolley never takes a box along, whatever else is scanned.
 pub proof fn only_reloaded_boxes_follow(
   scans: Scans,
   trolley: Text,
@@ -322,7 +322,7 @@ spec fn is_as_warm(a: Readings, b: Readings, site: Text, lasts: Int, time: Int) 
   }
 }
 
-// Rule 14. A box's figures don't depend on how often a thermometer repeated itself.
+// Rule 12. A box's figures don't depend on how often a thermometer repeated itself.
 pub proof fn repeated_readings_charge_alike(
   records: Records,
   readings: Readings,
